@@ -1,0 +1,31 @@
+// An entry is one dog's run in one class.
+
+// The five Swedish jump heights.
+pub table Height | short: Str | title: Str {
+  extra_small    | "XS"       | "X-Small"
+  small          | "S"        | "Small"
+  medium         | "M"        | "Medium"
+  large          | "L"        | "Large"
+  extra_large    | "XL"       | "X-Large"
+}
+
+// Two entries have the same handler exactly when the names are equal.
+pub data Entry { class: Text, height: Height, number: Text, handler: Text, dog: Text }
+
+// The two kinds of group that run without a break: a whole class, and one height in a class.
+pub type Grouping = class | height
+
+pub fn Grouping.joins(self, a: Entry, b: Entry) -> Bool {
+  claim if self is :class { result == (a.class == b.class) }
+  claim if self is :height { result == (a.class == b.class and a.height == b.height) }
+
+  (self is :class or a.height == b.height) and a.class == b.class
+}
+
+// True if these can't both be entered: they share a start number in one height of a class, or
+// they're the same dog in one class.
+pub fn Entry.repeats(self, other: Entry) -> Bool {
+  is_same_start = @height == other.height and @number == other.number
+  is_same_dog = @dog == other.dog and @handler == other.handler
+  (is_same_start or is_same_dog) and @class == other.class
+}

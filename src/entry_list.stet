@@ -1,0 +1,93 @@
+// Reads the entry list, as a spreadsheet exports it.
+import csv
+import unicode
+import ./entries { Entry, Height }
+import ./trials { Trial }
+
+pub data Invalid { message: LogLine }
+
+// A column can be headed by its name here, or in Swedish.
+table Column | swedish: Str {
+  ring       | "ring"
+  class      | "klass"
+  height     | "storlek"
+  number     | "startnummer"
+  handler    | "förare"
+  dog        | "hund"
+}
+
+// The first spelling of each name, by a key that ignores case. If "anna berg" and "Anna Berg" were
+// two handlers, their clash would be missed.
+type Spellings { first: Map<Text, Text> = Map() }
+
+fn Spellings.settle(edit self, name: Str) -> Text {
+  @first.get_or_insert(unicode.name_key(name), name)
+}
+
+pub fn read(bytes: [u8]) -> Trial {
+  trial = read_rows(decode(bytes)) catch csv.ParseError(e) { fail Invalid { message: "{e}" } }
+  if trial.rings.is_empty() { fail Invalid { message: "it has no entries" } }
+  trial
+}
+
+// Excel on Windows writes å, ä and ö as Latin-1 does. The bytes that Latin-1 has no letters for
+// differ from one computer to another, so they aren't guessed at.
+fn decode(bytes: [u8]) -> Text {
+  if bytes.utf8() is some(text) { return text }
+  if bytes.any(byte => byte is 0 | 0x80..=0x9f) { fail Invalid { message: "save it as CSV UTF-8" } }
+  Text.from_latin1(bytes)
+}
+
+fn read_rows(text: Str) -> Trial {
+  var reader = csv.named_reader(text, csv.guess_separator(text))
+  reader.rename_columns(column_name)
+
+  var trial = Trial.new(), rings = Spellings {}, classes = Spellings {}, handlers = Spellings {}
+  while reader.next() {
+    if reader.row.all(value => value.is_blank()) { continue }
+    entry = Entry {
+      class: classes.settle(cell(reader, :class)),
+      height: read_height(cell(reader, :height))
+        else fail Invalid { message: "line {reader.line}: the height isn't XS, S, M, L or XL" },
+      number: cell(reader, :number),
+      handler: handlers.settle(cell(reader, :handler)),
+      dog: cell(reader, :dog),
+    }
+
+    trial.enter(rings.settle(cell(reader, :ring)), entry) catch _ {
+      fail Invalid { message: "line {reader.line}: that dog or number is already in the class" }
+    }
+  }
+
+  trial
+}
+
+fn column_name(heading: Str) -> Text {
+  key = unicode.name_key(heading)
+  if Column.all.first_where(column => column.swedish == key) is some(column) {
+    column.name
+  } else {
+    key
+  }
+}
+
+// Returns the cell with single spaces between its words.
+fn cell(reader: csv.Reader, column: Column) -> Text {
+  value = reader.get(column.name) else fail Invalid { message: "it has no {column.name} column" }
+  words = unicode.split_where(value, char => char.is_space()).filter(word => not word.is_empty())
+  if words.is_empty() {
+    fail Invalid { message: "line {reader.line}: the {column.name} is missing" }
+  }
+
+  words.join(" ")
+}
+
+fn read_height(text: Str) -> Height? {
+  for height in Height.all {
+    if text.equals_no_case_ascii(height.short) or text.equals_no_case_ascii(height.title) {
+      return height
+    }
+  }
+
+  none
+}

@@ -1,0 +1,55 @@
+const header = "ring,class,height,number,handler,dog\n"
+
+fn dogs(trial: Trial) -> List<Text> {
+  trial.rings.map(ring => "{ring.name}: {ring.runs.map(run => run.dog).join(" ")}")
+}
+
+fn problem(bytes: [u8]) -> Text {
+  _ = read(bytes) catch e { return "{e.message}" }
+  "none"
+}
+
+test "entries are grouped by class and height, in the order that each first appears" {
+  rows = """
+    1,Agility 1,L,1,Anna,Zack
+    2,Hopp 1,S,1,Bo,Tuva
+    1,Agility 2,L,1,Cia,Rex
+    1,Agility 1,S,1,Bo,Tuva
+    1,Agility 1,L,2,Dan,Ior
+    """
+  expect dogs(read(header + rows)) == ["1: Zack Ior Tuva Rex", "2: Tuva"]
+}
+
+test "a Swedish export is read, with its semicolons, extra columns and empty rows" {
+  text = "\u{feff}Hund;Ras;Förare;Startnummer;Storlek;Klass;Ring\r\nTuva;Pudel;Åsa;7;x-small;Hopp 1;A\r\n;;;;;;\r\n"
+  expect read(text).rings[0].runs
+    == [Entry { class: "Hopp 1", height: :extra_small, number: "7", handler: "Åsa", dog: "Tuva" }]
+}
+
+test "Latin-1 is read, and other old encodings are refused" {
+  expect read(concat([header, "1,A,S,1,", [0xc5], "sa,Tuva"])).rings[0].runs[0].handler == "Åsa"
+  expect problem(concat([header, "1,A,S,1,", [0x81], "sa,Tuva"])) == "save it as CSV UTF-8"
+}
+
+test "case and spacing don't make a second handler, class or ring" {
+  trial = read(header + "Röd,Hopp 1,S,1,Åsa Berg,Tuva\nRÖD,hopp  1,S,2, åsa\u{a0}BERG ,Ior")
+  expect dogs(trial) == ["Röd: Tuva Ior"]
+  expect trial.rings[0].runs.all(run => run.handler == "Åsa Berg" and run.class == "Hopp 1")
+}
+
+test "a dog or a number can't be entered twice, even in another ring" {
+  repeated = "line 3: that dog or number is already in the class"
+  expect problem(header + "1,A,S,1,Bo,Tuva\n2,A,M,2,Bo,Tuva") == repeated
+  expect problem(header + "1,A,S,1,Bo,Tuva\n1,A,S,1,Cia,Rex") == repeated
+  expect problem(header + "1,A,S,1,Bo,Tuva\n1,A,M,1,Cia,Tuva\n1,B,S,1,Bo,Tuva") == "none"
+}
+
+test "a mistake is reported with its line" {
+  expect problem(header + "1,A,XXL,1,Bo,Tuva") == "line 2: the height isn't XS, S, M, L or XL"
+  expect problem(header + "1,A,S,1, ,Tuva") == "line 2: the handler is missing"
+  expect problem("ring,class,height,number,handler\n1,A,S,1,Bo") == "it has no dog column"
+  expect problem(header + "1,A,S").contains("line 2")
+  expect problem(header) == "it has no entries"
+}
+
+test "any bytes are read or refused" (bytes: List<u8>) { _ = problem(concat([header, bytes])) }

@@ -1,0 +1,41 @@
+"""Runs the built program, $PROGRAM, on a pseudo-terminal."""
+import fcntl
+import os
+import pty
+import select
+import struct
+import subprocess
+import termios
+
+
+class Program:
+    def __init__(self, *arguments):
+        self.keyboard, terminal = pty.openpty()
+        fcntl.ioctl(terminal, termios.TIOCSWINSZ, struct.pack("4H", 30, 120, 0, 0))
+        command = [os.environ["PROGRAM"], *arguments]
+        self.process = subprocess.Popen(command, stdin=terminal, stdout=terminal)
+        os.close(terminal)
+
+    def read(self):
+        if not select.select([self.keyboard], [], [], 60)[0]:
+            self.process.kill()
+            raise TimeoutError("the program drew nothing more")
+        try:
+            return os.read(self.keyboard, 65536)
+        except OSError:
+            return b""  # On Linux, this is how a read says that the program has ended.
+
+    def press(self, keys, expected):
+        """Types the keys, and waits until the expected text is drawn."""
+        os.write(self.keyboard, keys.encode())
+        drawn = b""
+        while expected.encode() not in drawn:
+            more = self.read()
+            assert more, f"it ended without showing {expected!r}: {drawn!r}"
+            drawn += more
+
+    def quit(self):
+        os.write(self.keyboard, b"q")
+        while self.read():
+            pass
+        assert self.process.wait() == 0
