@@ -1,8 +1,17 @@
 // A day's rings.
 import ./entries { Entry }
-import ./rings { Ring }
+import ./rings { Mark, Ring }
+import ./times { TimeOfDay, Timing }
 
-pub type Trial { pub readonly rings: List<Ring> = [] }
+pub type Trial { pub readonly timing: Timing = Timing {}, pub readonly rings: List<Ring> = [] }
+  // Nothing but entering a dog changes how often any entry appears.
+  claim every method except [enter] {
+    every entry: Entry { @times_listed(entry) == (old self).times_listed(entry) }
+  }
+  claim every method except [correct_mark] {
+    @rings.size >= (old @rings).size
+      and every index, ring in old @rings { rings.keeps_started(ring, @rings[index]) }
+  }
 
 pub data AlreadyEntered {}
 
@@ -30,3 +39,11 @@ pub fn Trial.enter(edit self, ring_name: Str, entry: Entry) {
   opened.add(entry)
   @rings.push(opened)
 }
+
+pub fn Trial.set_timing(edit self, timing: Timing) { @timing = timing }
+
+pub fn Trial.open_at(edit self, ring: Size, time: TimeOfDay) { @rings[ring].open_at(time) }
+
+pub fn Trial.mark_current(edit self, ring: Size, mark: Mark) { @rings[ring].mark_current(mark) }
+
+pub fn Trial.correct_mark(edit self, ring: Size, mark: Mark?) { @rings[ring].correct_mark(mark) }

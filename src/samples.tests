@@ -1,0 +1,26 @@
+// Small trials for the other modules' tests.
+import ./entries { Entry, Height }
+import ./trials { Trial }
+
+// Each text is a ring, such as "A/S: Anna Bo, A/L: Cia, B/S: Anna", which has the classes A and B.
+// The rings are named 1, 2 and so on. Every entry has its own number, and its own dog named after
+// it.
+pub fn trial_of(orders: [Str]) -> Trial {
+  var trial = Trial.new(), number = 0
+  for index, order in orders {
+    for group in order.split_text(", ") {
+      (heading, some(handlers)) = group.cut(':') else panic("a group has a heading")
+      (class, some(short)) = heading.cut('/') else panic("a heading has a height")
+      height = Height.all.first_where(each => each.short == short) else panic("that's no height")
+      for handler in handlers.words() {
+        number += 1
+        entry = Entry { class, height, number: "{number}", handler, dog: "Dog{number}" }
+        trial.enter("{index + 1}", entry) catch _ { panic("the entries differ") }
+      }
+    }
+  }
+
+  trial
+}
+
+pub fn at(hour: Int, minute: Int, second: Int = 0) -> Int { hour * 3600 + minute * 60 + second }

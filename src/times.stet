@@ -1,0 +1,27 @@
+// Times are whole seconds. A time of day counts from the midnight that begins the trial.
+
+const day = 24 * 3600
+
+pub type TimeOfDay = Int where 0 <= it < day
+pub type Seconds = Int where 0 <= it <= day
+
+// The club's own figures.
+pub data Timing {
+  // From the end of a handler's run to the start of their next.
+  minimum_gap: Seconds = 5 * 60,
+  // From one dog's start to the next one's.
+  run: Seconds = 50,
+  height_change: Seconds = 2 * 60,
+  // This includes setting the jumps for the first height.
+  course_build: Seconds = 10 * 60,
+  course_walk: Seconds = 8 * 60,
+}
+
+// Rounds down to the minute, so that nobody comes late by trusting it. An estimate past midnight
+// reads as 24:10.
+pub fn clock_text(time: Size) -> Text {
+  "{(time / 3600).zero_pad(2)}:{(time / 60 % 60).zero_pad(2)}"
+}
+
+expect clock_text(8 * 3600 + 5 * 60 + 59) == "08:05"
+expect clock_text(day + 600) == "24:10"
