@@ -18,7 +18,7 @@ pub type Ring {
   // The runs that have started keep their places, and stay started.
   claim every method except [correct_mark] { keeps_started(old self, self) }
 
-pub type Refusal = already_started
+pub type Refusal = already_started | splits_a_group
 
 pub spec fn keeps_started(before: Ring, after: Ring) -> Bool {
   if before.mark is some(was) {
@@ -81,4 +81,66 @@ pub fn Ring.correct_mark(edit self, mark: Mark?) {
   claim @runs == old @runs
 
   @mark = mark
+}
+
+// The places from `first` up to, but not including, `end`.
+pub data Span { first: Size, end: Size } where first < end
+
+// Returns the places of the whole class or height that this run is in.
+pub fn Ring.group_at(self, place: Size, grouping: Grouping) -> Span {
+  require place < @runs.size
+  claim result.first <= place < result.end <= @runs.size
+
+  var first = place, end = place + 1
+  while not @is_edge(first, grouping) { first -= 1 }
+  while not @is_edge(end, grouping) { end += 1 }
+  Span { first, end }
+}
+
+// True if no group has runs on both sides of the line just before this place.
+pub fn Ring.is_edge(self, place: Size, grouping: Grouping) -> Bool {
+  place == 0 or place >= @runs.size or not grouping.joins(@runs[place - 1], @runs[place])
+}
+
+// The runs in `first..middle` trade places with those in `middle..end`. Moving a dog, a height or a
+// class up or down is one such swap.
+pub fn Ring.swap(edit self, first: Size, middle: Size, end: Size) {
+  require first < middle < end <= @runs.size
+  claim if fails { self == old self }
+  claim if succeeds {
+    @runs
+      == (old @runs)[..first]
+        + (old @runs)[middle..end]
+        + (old @runs)[first..middle]
+        + (old @runs)[end..]
+  }
+
+  claim is_permutation(@runs, old @runs)
+
+  if first < @started_count() { fail Refusal.already_started }
+  if not (@can_swap(first, middle, end, :class) and @can_swap(first, middle, end, :height)) {
+    fail Refusal.splits_a_group
+  }
+
+  @runs[first..end].rotate_left(middle - first)
+}
+
+// A swap leaves the groups whole if it stays inside one, or if it only moves whole ones.
+fn Ring.can_swap(self, first: Size, middle: Size, end: Size, grouping: Grouping) -> Bool {
+  require first < middle < end <= @runs.size
+
+  grouping.joins(@runs[first], @runs[end - 1])
+    or (@is_edge(first, grouping) and @is_edge(middle, grouping) and @is_edge(end, grouping))
+}
+
+// Two dogs of one height trade places, and those between them stay where they are.
+pub fn Ring.exchange(edit self, a: Size, b: Size) {
+  require a < @runs.size, b < @runs.size
+  claim if fails { self == old self }
+  claim if succeeds { @runs[a] == old @runs[b] and @runs[b] == old @runs[a] }
+  claim is_permutation(@runs, old @runs)
+
+  if min(a, b) < @started_count() { fail Refusal.already_started }
+  if not Grouping.height.joins(@runs[a], @runs[b]) { fail Refusal.splits_a_group }
+  @runs.swap(a, b)
 }

@@ -24,3 +24,19 @@ pub fn trial_of(orders: [Str]) -> Trial {
 }
 
 pub fn at(hour: Int, minute: Int, second: Int = 0) -> Int { hour * 3600 + minute * 60 + second }
+
+// Writes each ring as `trial_of` reads it.
+pub fn orders(trial: Trial) -> List<Text> {
+  trial.rings.map(ring => {
+    var order = ""
+    for place, run in ring.runs {
+      if ring.is_edge(place, :height) {
+        order.add("{if place > 0 { ", " } else { "" }}{run.class}/{run.height.short}:")
+      }
+
+      order.add(" {run.handler}")
+    }
+
+    order
+  })
+}

@@ -1,5 +1,6 @@
 // A day's rings.
 import ./entries { Entry }
+import ./moves { Move }
 import ./rings { Mark, Ring }
 import ./times { TimeOfDay, Timing }
 
@@ -47,3 +48,13 @@ pub fn Trial.open_at(edit self, ring: Size, time: TimeOfDay) { @rings[ring].open
 pub fn Trial.mark_current(edit self, ring: Size, mark: Mark) { @rings[ring].mark_current(mark) }
 
 pub fn Trial.correct_mark(edit self, ring: Size, mark: Mark?) { @rings[ring].correct_mark(mark) }
+
+// Every change of order goes through here, whether it's by hand, a proposed fix or an undo.
+pub fn Trial.apply(edit self, move: Move) {
+  claim if fails { self == old self }
+
+  match move {
+    :swap(ring, first, middle, end) => @rings[ring].swap(first, middle, end)
+    :exchange(ring, a, b) => @rings[ring].exchange(a, b)
+  }
+}
