@@ -5,6 +5,7 @@ import ./rings { Ring, Span }
 pub type Move =
   | swap(ring: Size, first: Size, middle: Size, end: Size)
   | exchange(ring: Size, a: Size, b: Size)
+  | send_class(ring: Size, first: Size, to_ring: Size, to: Size)
 
 // What the secretary can pick up and move.
 pub table Level | grouping: Grouping? | inside: Grouping? {
@@ -19,6 +20,7 @@ pub fn Move.opposite(self) -> Move {
   match self {
     :swap(ring, first, middle, end) => :swap(ring, first, first + end - middle, end)
     :exchange(..) => self
+    :send_class(ring, first, to_ring, to) => :send_class(to_ring, to, ring, first)
   }
 }
 

@@ -53,3 +53,23 @@ test "every step is allowed before the ring starts, and its opposite undoes it" 
   trial.apply(move.opposite())
   expect orders(trial) == [order]
 }
+
+test "a class goes to another ring and back, even if that leaves its ring empty" {
+  var trial = trial_of([order, "C/S: Gun, C/M: Hans"])
+  move = Move.send_class(1, 0, 0, 5)
+  trial.apply(move)
+  expect orders(trial) == ["A/S: Anna Bo Cia, A/L: Dan Eva, C/S: Gun, C/M: Hans, B/L: Fia", ""]
+  trial.apply(move.opposite())
+  expect orders(trial) == [order, "C/S: Gun, C/M: Hans"]
+}
+
+test "a class isn't sent once it has started, into a class, or to a ring with one of its name" {
+  var trial = trial_of([order, "C/S: Gun Hans, B/S: Ida"])
+  expect trial.apply(:send_class(0, 0, 1, 1)) fails :splits_a_group
+  expect trial.apply(:send_class(0, 3, 1, 3)) fails :splits_a_group
+  expect trial.apply(:send_class(0, 5, 1, 3)) fails :class_is_there
+
+  trial.mark_current(1, Mark { place: 0, time: at(8, 10) })
+  expect trial.apply(:send_class(1, 0, 0, 6)) fails :already_started
+  expect trial.apply(:send_class(0, 0, 1, 0)) fails :already_started
+}

@@ -18,7 +18,7 @@ pub type Ring {
   // The runs that have started keep their places, and stay started.
   claim every method except [correct_mark] { keeps_started(old self, self) }
 
-pub type Refusal = already_started | splits_a_group
+pub type Refusal = already_started | splits_a_group | class_is_there
 
 pub spec fn keeps_started(before: Ring, after: Ring) -> Bool {
   if before.mark is some(was) {
@@ -90,6 +90,8 @@ pub data Span { first: Size, end: Size } where first < end
 pub fn Ring.group_at(self, place: Size, grouping: Grouping) -> Span {
   require place < @runs.size
   claim result.first <= place < result.end <= @runs.size
+  claim @is_edge(result.first, grouping), @is_edge(result.end, grouping)
+  claim every other in result.first..result.end { grouping.joins(@runs[other], @runs[place]) }
 
   var first = place, end = place + 1
   while not @is_edge(first, grouping) { first -= 1 }
@@ -143,4 +145,23 @@ pub fn Ring.exchange(edit self, a: Size, b: Size) {
   if min(a, b) < @started_count() { fail Refusal.already_started }
   if not Grouping.height.joins(@runs[a], @runs[b]) { fail Refusal.splits_a_group }
   @runs.swap(a, b)
+}
+
+// Moves the whole class that begins at `first` to the place `to` in another ring.
+pub fn Ring.send_class(edit self, first: Size, edit other: Ring, to: Size) {
+  require first < @runs.size, to <= other.runs.size
+  claim if fails { self == old self and other == old other }
+  claim keeps_started(old other, other)
+  claim every entry: Entry {
+    @runs.count_of(entry) + other.runs.count_of(entry)
+      == (old @runs).count_of(entry) + (old other.runs).count_of(entry)
+  }
+
+  span = @group_at(first, :class)
+  if span.first < @started_count() or to < other.started_count() { fail Refusal.already_started }
+  if span.first != first or not other.is_edge(to, :class) { fail Refusal.splits_a_group }
+  if other.runs.any(run => run.class == @runs[first].class) { fail Refusal.class_is_there }
+
+  other.runs = other.runs[..to] + @runs[first..span.end] + other.runs[to..]
+  @runs.remove_range(first, span.end)
 }

@@ -56,5 +56,10 @@ pub fn Trial.apply(edit self, move: Move) {
   match move {
     :swap(ring, first, middle, end) => @rings[ring].swap(first, middle, end)
     :exchange(ring, a, b) => @rings[ring].exchange(a, b)
+    :send_class(ring, first, to_ring, to) => @rings.edit_two(
+      ring,
+      to_ring,
+      (edit from, edit other) => { from.send_class(first, edit other, to) },
+    )
   }
 }
