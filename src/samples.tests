@@ -1,5 +1,7 @@
 // Small trials for the other modules' tests.
 import ./entries { Entry, Height }
+import ./rings { Mark }
+import ./times { Timing }
 import ./trials { Trial }
 
 // Each text is a ring, such as "A/S: Anna Bo, A/L: Cia, B/S: Anna", which has the classes A and B.
@@ -39,4 +41,39 @@ pub fn orders(trial: Trial) -> List<Text> {
 
     order
   })
+}
+
+// A generated entry. There are few handlers, so that they often clash.
+pub data Draw { ring: Few, class: Few, is_large: Bool, handler: Handler }
+pub type Few = Int where 0 <= it <= 2
+pub type Handler = Int where 0 <= it <= 5
+
+// A generated trial, with short pauses so that classes interleave, and perhaps a ring under way.
+pub fn drawn_trial(draws: [Draw], marked: u8) -> Trial {
+  var trial = Trial.new()
+  trial.set_timing(Timing {
+    minimum_gap: 60,
+    run: 60,
+    height_change: 30,
+    course_build: 60,
+    course_walk: 30,
+  })
+
+  for number, draw in draws.first_items(30) {
+    entry = Entry {
+      class: "C{draw.class}",
+      height: if draw.is_large { :large } else { :small },
+      number: "{number}",
+      handler: "H{draw.handler}",
+      dog: "Dog{number}",
+    }
+
+    trial.enter("{draw.ring}", entry) catch _ { panic("the entries differ") }
+  }
+
+  if trial.rings.first() is some(ring) and marked < ring.runs.size {
+    trial.correct_mark(0, Mark { place: marked, time: at(8, 3) })
+  }
+
+  trial
 }

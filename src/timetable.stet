@@ -2,6 +2,7 @@
 import ./entries { Entry, Grouping }
 import ./rings { Ring }
 import ./times { Timing }
+import ./trials { Trial }
 
 // How long the ring stands still between two runs.
 fn pause(before: Entry, after: Entry, timing: Timing) -> Int {
@@ -41,4 +42,44 @@ pub fn starts(ring: Ring, timing: Timing) -> List<Int> {
 
   delay = if ring.mark is some(mark) { mark.time - planned[mark.place] } else { 0 }
   planned.map(start => start + delay)
+}
+
+// An entry, with where and when it runs.
+pub data Slot { ring: Size, place: Size, start: Int, is_finished: Bool, entry: Entry }
+
+pub fn ring_slots(trial: Trial, index: Size) -> List<Slot> {
+  require index < trial.rings.size
+  claim result.size == trial.rings[index].runs.size
+  claim every place, slot in result {
+    slot.ring == index
+      and slot.place == place
+      and slot.entry == trial.rings[index].runs[place]
+      and slot.start == starts(trial.rings[index], trial.timing)[place]
+      and slot.is_finished == (trial.rings[index].mark is some(mark) and place < mark.place)
+  }
+
+  ring = trial.rings[index]
+  times = starts(ring, trial.timing)
+  List.filled_by(ring.runs.size, place => Slot {
+    ring: index,
+    place,
+    start: times[place],
+    is_finished: ring.is_finished(place),
+    entry: ring.runs[place],
+  })
+}
+
+// Returns every run of the day, a ring at a time.
+pub fn slots(trial: Trial) -> List<Slot> {
+  claim every ring in 0..trial.rings.size {
+    every slot in ring_slots(trial, ring) { result.has(slot) }
+  }
+
+  claim every slot in result {
+    slot.ring < trial.rings.size and ring_slots(trial, slot.ring).has(slot)
+  }
+
+  var all = List<Slot>()
+  for ring in 0..trial.rings.size { all.append(ring_slots(trial, ring)) }
+  all
 }

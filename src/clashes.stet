@@ -1,0 +1,122 @@
+// Finds the handlers who have too little time between two runs.
+import ./entries { Entry }
+import ./times { Timing }
+import ./timetable { Slot }
+import ./trials { Trial }
+
+// The gap is from the end of the earlier run to the start of the later one. It's negative if they
+// overlap.
+pub data Clash { earlier: Slot, later: Slot, gap: Int }
+
+// True if one handler has both runs, and too little time to get from either of them to the other.
+pub spec fn are_too_close(a: Slot, b: Slot, timing: Timing) -> Bool {
+  a.entry.handler == b.entry.handler
+    and (a.ring != b.ring or a.place != b.place)
+    and not (a.is_finished and b.is_finished)
+    and b.start < a.start + timing.run + timing.minimum_gap
+    and a.start < b.start + timing.run + timing.minimum_gap
+}
+
+pub spec fn Clash.is_of(self, a: Slot, b: Slot) -> Bool {
+  (@earlier == a and @later == b) or (@earlier == b and @later == a)
+}
+
+pub spec fn Clash.is_real(self, timing: Timing) -> Bool {
+  are_too_close(@earlier, @later, timing)
+    and @earlier.start <= @later.start
+    and @gap == @later.start - (@earlier.start + timing.run)
+}
+
+// Returns every clash, the earliest first.
+pub fn find(trial: Trial) -> List<Clash> {
+  claim every a in timetable.slots(trial) {
+    every b in timetable.slots(trial) {
+      if are_too_close(a, b, trial.timing) {
+        any clash in result { clash.is_of(a, b) }
+      }
+    }
+  }
+
+  claim every clash in result {
+    timetable.slots(trial).has(clash.earlier)
+      and timetable.slots(trial).has(clash.later)
+      and clash.is_real(trial.timing)
+  }
+
+  among(timetable.slots(trial), trial.timing)
+    .sorted_by(clash => (clash.earlier.start, clash.earlier.ring, clash.later.start))
+}
+
+fn among(slots: [Slot], timing: Timing) -> List<Clash> {
+  claim every a in slots {
+    every b in slots {
+      if are_too_close(a, b, timing) {
+        any clash in result { clash.is_of(a, b) }
+      }
+    }
+  }
+
+  claim every clash in result {
+    slots.has(clash.earlier) and slots.has(clash.later) and clash.is_real(timing)
+  }
+
+  by_handler = slots.group_by(slot => slot.entry.handler)
+  var found = List<Clash>()
+  for handler, own in by_handler {
+    invariant every a in slots {
+      every b in slots {
+        if not _rest.has(a.entry.handler) and are_too_close(a, b, timing) {
+          any clash in found { clash.is_of(a, b) }
+        }
+      }
+    }
+
+    invariant every clash in found {
+      slots.has(clash.earlier) and slots.has(clash.later) and clash.is_real(timing)
+    }
+
+    prove every slot in own { slots.has(slot) and slot.entry.handler == handler }
+    prove every slot in slots {
+      if slot.entry.handler == handler { own.has(slot) }
+    }
+
+    found.append(of_one_handler(own, timing))
+  }
+
+  found
+}
+
+fn of_one_handler(own: [Slot], timing: Timing) -> List<Clash> {
+  proved require every a in own {
+    every b in own { a.entry.handler == b.entry.handler }
+  }
+
+  claim every a in own {
+    every b in own {
+      if are_too_close(a, b, timing) {
+        any clash in result { clash.is_of(a, b) }
+      }
+    }
+  }
+
+  claim every clash in result {
+    own.has(clash.earlier) and own.has(clash.later) and clash.is_real(timing)
+  }
+
+  own.flat_map(a => own.filter_map(b => clash_between(a, b, timing)))
+}
+
+// Takes two runs of one handler. Of the two orders that they can come in, only one gives a clash.
+fn clash_between(earlier: Slot, later: Slot, timing: Timing) -> Clash? {
+  if earlier.ring == later.ring and earlier.place == later.place { return none }
+  is_in_order =
+    (earlier.start, earlier.ring, earlier.place) < (later.start, later.ring, later.place)
+  gap = later.start - earlier.start - timing.run
+  if not is_in_order or gap >= timing.minimum_gap { return none }
+  if earlier.is_finished and later.is_finished { return none }
+  Clash { earlier, later, gap }
+}
+
+pub fn Clash.involves(self, entry: Entry) -> Bool {
+  @earlier.entry == entry or @later.entry == entry
+}
