@@ -120,3 +120,9 @@ fn clash_between(earlier: Slot, later: Slot, timing: Timing) -> Clash? {
 pub fn Clash.involves(self, entry: Entry) -> Bool {
   @earlier.entry == entry or @later.entry == entry
 }
+
+// True if it's the same two entries, wherever they have moved to.
+pub fn Clash.has_same_runs(self, other: Clash) -> Bool {
+  (@earlier.entry == other.earlier.entry and @later.entry == other.later.entry)
+    or (@earlier.entry == other.later.entry and @later.entry == other.earlier.entry)
+}

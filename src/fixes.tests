@@ -1,0 +1,93 @@
+import ./rings { Mark }
+import ./samples { Draw, at, drawn_trial, orders, trial_of }
+import ./times { Timing }
+
+// A handler needs one dog's run between two of their own.
+fn brisk_trial(rings: [Str]) -> Trial {
+  var trial = trial_of(rings)
+  trial.set_timing(Timing { minimum_gap: 50, run: 50 })
+  trial
+}
+
+// Returns the orders that each fix for the handler's first clash would give.
+fn outcomes(trial: Trial, handler: Str) -> List<List<Text>> {
+  clash = clashes.find(trial).first_where(each => each.later.entry.handler == handler)
+    else panic("the handler has a clash")
+  propose(trial, clash)
+    .map(fix => orders(moved(trial, fix.candidate.move) else panic("it's allowed")))
+}
+
+test "the smallest move comes first, and a delay before an earlier start" {
+  expect outcomes(brisk_trial(["A/S: Bo Anna Anna Cia"]), "Anna").first_items(2)
+    == [["A/S: Bo Anna Cia Anna"], ["A/S: Anna Bo Anna Cia"]]
+}
+
+test "a move that would give another handler a clash isn't proposed" {
+  // Sliding Anna down would bring Cia up next to her other run.
+  trial = brisk_trial(["A/S: Anna Bo Cia Dan", "B/S: Anna", "C/S: Cia"])
+  expect outcomes(trial, "Anna") == [["A/S: Dan Bo Cia Anna", "B/S: Anna", "C/S: Cia"]]
+}
+
+test "a move that would tighten another handler's clash isn't proposed" {
+  trial = brisk_trial(["A/S: Anna Bo Cia", "B/S: Anna", "C/S: Bo"])
+  expect outcomes(trial, "Anna") == [["A/S: Cia Bo Anna", "B/S: Anna", "C/S: Bo"]]
+}
+
+test "a height or a class moves when no dog can" {
+  expect outcomes(brisk_trial(["A/S: Anna, A/L: Bo, B/S: Cia", "C/S: Anna"]), "Anna") == [
+    ["A/L: Bo, A/S: Anna, B/S: Cia", "C/S: Anna"],
+    ["B/S: Cia, A/S: Anna, A/L: Bo", "C/S: Anna"],
+  ]
+}
+
+test "when one of the runs has started, only the other moves" {
+  var trial = brisk_trial(["A/S: Anna Bo Cia", "B/S: Anna Dan Eva"])
+  trial.mark_current(0, Mark { place: 0, time: at(8, 8) })
+  expect outcomes(trial, "Anna")
+    == [["A/S: Anna Bo Cia", "B/S: Dan Eva Anna"], ["A/S: Anna Bo Cia", "B/S: Eva Dan Anna"]]
+}
+
+test "some clashes have no fix" {
+  expect outcomes(brisk_trial(["A/S: Anna", "B/S: Anna"]), "Anna") == []
+}
+
+// How far apart each two runs of a handler start, by their dogs, leaving out what's finished.
+fn distances(trial: Trial) -> Map<(Text, Text), Int> {
+  var found = Map<(Text, Text), Int>()
+  all = timetable.slots(trial)
+  for a in all {
+    for b in all {
+      if a != b and a.entry.handler == b.entry.handler and not (a.is_finished and b.is_finished) {
+        found[(a.entry.dog, b.entry.dog)] = (a.start - b.start).abs()
+      }
+    }
+  }
+
+  found
+}
+
+fn jump_settings(trial: Trial) -> Int {
+  trial.rings.sum(ring => ring.runs.chunks_by(run => "{run.class} {run.height}").size)
+}
+
+test "a fix does what it says, and harms nobody" (draws: List<Draw>, marked: u8, choice: u8) {
+  trial = drawn_trial(draws, marked)
+  all = clashes.find(trial)
+  if all.is_empty() { return }
+
+  clash = all[choice % all.size]
+  enough = trial.timing.run + trial.timing.minimum_gap
+  before = distances(trial)
+  for fix in propose(trial, clash) {
+    after = moved(trial, fix.candidate.move) else panic("it's allowed")
+    now = distances(after)
+    expect now.get((clash.earlier.entry.dog, clash.later.entry.dog))
+      == fix.new_gap + trial.timing.run
+    expect fix.new_gap >= trial.timing.minimum_gap and fix.clashes_left < all.size
+    expect now.all(
+      (dogs, distance) => distance >= min(enough, before.get(dogs) else panic("no run finished"))
+    )
+    expect after.rings[fix.candidate.from.ring].runs[fix.candidate.to] == fix.candidate.from.entry
+    expect jump_settings(after) == jump_settings(trial)
+  }
+}
