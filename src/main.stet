@@ -6,6 +6,7 @@ import io
 import screen_io { ScreenIo }
 import terminal
 import extra/term_ui as ui
+import ./app { App }
 import ./entry_list
 import ./trials { Trial }
 import ./view
@@ -30,10 +31,10 @@ fn read_entries(path: Path) -> Trial {
 }
 
 // Takes over the terminal, runs the view until it ends, and then puts the terminal back.
-fn run_on_screen(edit trial: Trial) -> ui.Ending {
+fn run_on_screen(edit app: App) -> ui.Ending {
   (ending, received) = terminal.full_screen(time_to_stop, screen => with ScreenIo = screen.io() {
-    ui.run(edit trial, (edit draft, edit provider) => with ui.View = edit provider {
-      view.show(draft)
+    ui.run(edit app, (edit draft, edit provider) => with ui.View = edit provider {
+      view.show(edit draft)
     })
   }) catch e {
     fail Failure { message: "can't use the terminal: {e}" }
@@ -45,8 +46,8 @@ fn run_on_screen(edit trial: Trial) -> ui.Ending {
 }
 
 fn run(options: Options) -> ui.Ending {
-  var trial = read_entries(options.entries.path())
-  run_on_screen(edit trial)
+  var app = App.new(read_entries(options.entries.path()))
+  run_on_screen(edit app)
 }
 
 fn main() -> u8 {

@@ -45,6 +45,11 @@ spec fn is_grouped(runs: [Entry], grouping: Grouping) -> Bool {
 
 pub fn Ring.new(name: Str) -> Ring { Ring { name } }
 
+// The entry list may call a ring "1" or "Ring 1".
+pub fn Ring.title(self) -> Text {
+  if @name.lower_ascii().contains("ring") { @name } else { "Ring {@name}" }
+}
+
 // Puts the entry last in its height. A new height goes last in its class, and a new class goes last
 // in the ring.
 pub fn Ring.add(edit self, take entry: Entry) {

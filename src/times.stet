@@ -25,3 +25,8 @@ pub fn clock_text(time: Size) -> Text {
 
 expect clock_text(8 * 3600 + 5 * 60 + 59) == "08:05"
 expect clock_text(day + 600) == "24:10"
+
+// Minutes and seconds.
+pub fn length_text(seconds: Size) -> Text { "{seconds / 60}:{(seconds % 60).zero_pad(2)}" }
+
+expect length_text(305) == "5:05"

@@ -1,0 +1,77 @@
+// A Session runs the view with no terminal.
+import extra/tui { Frame }
+import ./samples { trial_of }
+
+const up = "\x1b[A"
+const down = "\x1b[B"
+const right = "\x1b[C"
+const left = "\x1b[D"
+const page_down = "\x1b[6~"
+
+// Anna is due in both rings at 08:08.
+const two_rings: [Str] = ["A/S: Anna Bo Cia, A/L: Dan Eva, B/L: Fia", "C/S: Anna Gun Hans"]
+
+type Desk { app: App, session: ui.Session }
+
+fn Desk.new(rings: [Str], size: (Int, Int) = (80, 24)) -> Desk {
+  Desk { app: App.new(trial_of(rings)), session: ui.Session.new(size) }
+}
+
+fn Desk.render(edit self) -> Frame {
+  @session.render((edit provider) => with ui.View = edit provider { show(edit @app) })
+}
+
+// Returns the screen after these keys.
+fn Desk.press(edit self, keys: Str) -> Text {
+  @session.send_keys(keys)
+  @render().text()
+}
+
+// Returns the row that the cursor is on after these keys.
+fn Desk.selected(edit self, keys: Str) -> Text {
+  @session.send_keys(keys)
+  ui.highlighted_text(@render()).words().list().join(" ")
+}
+
+test "the board has each ring's classes, heights and times, and flags a clash at both ends" {
+  var desk = Desk.new(two_rings)
+  screen = desk.press("")
+  for text in [
+    "Ring 1 · ends 08:33",
+    "A · walk 08:00",
+    "Large · 2 dogs",
+    "B · walk 08:24",
+    "08:32   6 Dog6",
+  ] {
+    expect screen.contains(text)
+  }
+
+  expect screen.count("!same") == 2
+}
+
+test "the arrows visit dogs and headings, and stop at the ends" {
+  var desk = Desk.new(two_rings)
+  expect desk.selected(down) == "08:08 2 Dog2 Bo"
+  expect desk.selected(page_down) == "Large · 2 dogs"
+  expect desk.selected(up.repeat(9)) == "A · walk 08:00"
+  expect desk.selected(down.repeat(20)) == "08:32 6 Dog6 Fia"
+}
+
+test "the next ring is entered at the same time of day" {
+  var desk = Desk.new(two_rings)
+  expect desk.selected(down + right + right) == "08:08 8 Dog8 Gun"
+  expect desk.selected(down + left) == "08:09 3 Dog3 Cia"
+}
+
+test "a small screen scrolls to the cursor, down and sideways" {
+  var desk = Desk.new(["A/S: Anna", "B/S: {"Bo ".repeat(40)}Cia"], (40, 14))
+  expect desk.press("").contains("›") and not desk.press("").contains("Ring 2")
+  expect desk.selected(right + down.repeat(40)) == "08:41 42 Dog42 Cia"
+  expect desk.press("").contains("↑ B · Small")
+}
+
+test "any size of screen can be drawn" {
+  var desk = Desk.new(two_rings, (each(0, 1, 5, 13, 39, 300), each(0, 1, 3, 7, 90)))
+  _ = desk.press(down + right)
+  expect desk.app.cursor == cursors.on_dog(1, 1)
+}
