@@ -1,21 +1,58 @@
 // What the screen shows, and what each key does.
 import extra/term_ui as ui
-import extra/tui { Key }
+import extra/tui { Key, Style }
 import ./app { App }
 import ./board
-import ./clashes
+import ./clashes { Clash }
 import ./cursors
+import ./times
+import ./timetable
+import ./wording
+
+const clash_rows = 4
 
 // This runs again after every key, so the state changes only inside a handler.
 pub fn show(edit app: App) {
-  board.show(app.trial, clashes.find(app.trial), app.cursor)
+  found = clashes.find(app.trial)
+  board.show(app.trial, found, app.cursor)
+  clash_list(app, found)
+  status_line(app)
+  ui.label("n next clash  q quit", style: Style { dim: true })
   ui.on_event(event => event is :key(key, :plain) and press(edit app, key))
-  if ui.is_pressed(:char('q'), help: "quit") { ui.quit() }
-  ui.key_help()
+}
+
+fn clash_list(app: App, found: [Clash]) {
+  minimum = "minimum gap {times.length_text(app.trial.timing.minimum_gap)}"
+  selected = app.selected_clash(found)
+    else return ui.label(" No clashes · {minimum}", style: Style { color: :green })
+
+  top = (selected - 1).clamp(0, max(found.size - clash_rows, 0))
+  title = "Clash {selected + 1} of {found.size} · {minimum}"
+  ui.panel(title, border_style: Style { color: :red }, () => {
+    for line, clash in found[top..].first_items(clash_rows) {
+      is_selected = top + line == selected
+      pointer = if is_selected { "›" } else { " " }
+      text = "{pointer} {wording.gap(clash.gap).pad_end(9)}  {wording.both_runs(app.trial, clash)}"
+      ui.label(text, style: Style { bold: is_selected })
+    }
+  })
+}
+
+// Shows the notice, or else the runs that the selected dog's handler has left.
+fn status_line(app: App) {
+  if not app.notice.is_empty() { return ui.label(app.notice, style: Style { color: :yellow }) }
+  entry = app.selected_entry() else return ui.label(" ")
+  runs = timetable.slots(app.trial)
+    .filter(slot => slot.entry.handler == entry.handler and not slot.is_finished)
+    .sorted_by(slot => slot.start)
+    .map(slot => wording.run(app.trial, slot))
+  left = if runs.is_empty() { "no runs left" } else { runs.join(" · ") }
+  ui.label("{entry.handler}: {left}", style: Style { color: :cyan })
 }
 
 // Returns false if the key means nothing.
 fn press(edit app: App, key: Key) -> Bool {
+  app.notice.clear()
   match key {
     :up => app.go_to(app.cursor.step(app.trial, :earlier, _ => true))
     :down => app.go_to(app.cursor.step(app.trial, :later, _ => true))
@@ -24,6 +61,9 @@ fn press(edit app: App, key: Key) -> Bool {
     :left => app.go_to(app.cursor.beside(app.trial, :left))
     :right => app.go_to(app.cursor.beside(app.trial, :right))
     :home => app.go_to(cursors.on_current_dog(app.trial, app.cursor.ring))
+    :char('n') => app.visit_clash(:later)
+    :char('p') => app.visit_clash(:earlier)
+    :char('q') => ui.quit()
     else => return false
   }
 

@@ -65,7 +65,7 @@ test "the next ring is entered at the same time of day" {
 
 test "a small screen scrolls to the cursor, down and sideways" {
   var desk = Desk.new(["A/S: Anna", "B/S: {"Bo ".repeat(40)}Cia"], (40, 14))
-  expect desk.press("").contains("›") and not desk.press("").contains("Ring 2")
+  expect desk.press("").contains("›") and not desk.press("").contains("Ring 2 · ends")
   expect desk.selected(right + down.repeat(40)) == "08:41 42 Dog42 Cia"
   expect desk.press("").contains("↑ B · Small")
 }
@@ -74,4 +74,27 @@ test "any size of screen can be drawn" {
   var desk = Desk.new(two_rings, (each(0, 1, 5, 13, 39, 300), each(0, 1, 3, 7, 90)))
   _ = desk.press(down + right)
   expect desk.app.cursor == cursors.on_dog(1, 1)
+}
+
+test "a clash is listed with both runs, and the selected handler's day is shown" {
+  var desk = Desk.new(two_rings)
+  screen = desk.press("")
+  expect screen.contains("Clash 1 of 1 · minimum gap 5:00")
+  expect screen.contains("› same time  Anna: Dog1 08:08 Ring 1 → Dog7 08:08 Ring 2")
+  expect desk.press(down).contains("Bo: Dog2 08:08 Ring 1")
+}
+
+test "n and p reach every clash, however many there are" {
+  var desk = Desk.new(["A/S: A B C D E F G", "B/S: A B C D E F G"])
+  for handler in ["B", "C", "D", "E", "F", "G", "A"] {
+    expect desk.press("n").contains("› same time  {handler}:")
+  }
+
+  expect desk.selected("p") == "08:13 14 Dog14 G !same"
+  expect desk.press(up + up).contains("Clash 5 of 7")
+}
+
+test "it says so when there are no clashes" {
+  var desk = Desk.new(["A/S: Anna Bo"])
+  expect desk.press("").contains("No clashes") and desk.press("n").contains("There are no clashes.")
 }
