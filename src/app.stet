@@ -1,8 +1,9 @@
 // The state of the interface, and what the secretary can do to it. There are no ports here.
 import ./clashes { Clash }
-import ./cursors { Cursor }
+import ./cursors { Cursor, Row, Side }
 import ./entries { Entry }
-import ./moves { Direction }
+import ./moves { Direction, Level, Move }
+import ./rings { Refusal }
 import ./trials { Trial }
 
 pub data App {
@@ -12,6 +13,22 @@ pub data App {
   clash: Size = 0,
   // What the last key did, or why it did nothing.
   notice: Text = "",
+  history: List<Undo> = [],
+}
+
+// An undo is a move like any other, so it can't disturb a run that has started since.
+pub data Undo { move: Move, cursor: Cursor }
+
+table refusal_text(refusal: Refusal) -> Str {
+  :already_started => "Runs that have started stay where they are."
+  :splits_a_group  => "That would split a class or a height."
+  :class_is_there  => "That ring already has a class of this name."
+}
+
+table no_neighbor_text(level: Level) -> Str {
+  :dog    => "A dog stays in its own height. To move the whole height, go to its heading."
+  :height => "A height stays in its own class. To move the whole class, go to its heading."
+  :class  => "There's no class to move past. < and > send it to another ring."
 }
 
 pub fn App.new(trial: Trial) -> App { App { trial, cursor: cursors.first(trial) } }
@@ -47,3 +64,57 @@ pub fn App.visit_clash(edit self, direction: Direction) {
 }
 
 pub fn App.say(edit self, notice: Str) { @notice = notice }
+
+// Moves the dog, the height or the class under the cursor past its neighbor.
+pub fn App.shift(edit self, direction: Direction) {
+  ring = @trial.rings[@cursor.ring]
+  level = @cursor.row.level
+  span = moves.span_at(ring, @cursor.row.place, level)
+  next = moves.neighbor(ring, span, level, direction) else return @say(no_neighbor_text(level))
+  place = match direction {
+    :earlier => next.first
+    :later => span.first + next.end - next.first
+  }
+
+  @make(moves.past(@cursor.ring, span, next), Cursor {
+    ring: @cursor.ring,
+    row: Row { place, level },
+  })
+}
+
+// Sends the class under the cursor to the end of the next ring that has no class of its name.
+pub fn App.send_class(edit self, side: Side) {
+  if @cursor.row.level is not :class {
+    return @say("Only a whole class changes rings. Go to its heading.")
+  }
+
+  class = @trial.rings[@cursor.ring].runs[@cursor.row.place].class
+  var ring = @cursor.ring + side.offset
+  while @trial.rings.get(ring) is some(other) and other.has_class(class) { ring += side.offset }
+  to = @trial.rings.get(ring)?.runs.size
+    else return @say("No ring on that side can take this class.")
+  @make(:send_class(@cursor.ring, @cursor.row.place, ring, to), Cursor {
+    ring,
+    row: Row { place: to, level: :class },
+  })
+}
+
+fn App.make(edit self, move: Move, cursor_after: Cursor) {
+  before = clashes.find(@trial)
+  @trial.apply(move) catch refusal { return @say(refusal_text(refusal)) }
+  @history.push(Undo { move: move.opposite(), cursor: @cursor })
+  @go_to(cursor_after)
+
+  made = clashes.find(@trial).count(clash => not before.any(was => was.has_same_runs(clash)))
+  if made > 0 {
+    @say("That made {made.with_noun("new clash", "new clashes")}. Press u to undo it.")
+  }
+}
+
+pub fn App.undo(edit self) {
+  last = @history.last() else return @say("There's no move to undo.")
+  @trial.apply(last.move) catch refusal { return @say("Can't undo. {refusal_text(refusal)}") }
+  @go_to(last.cursor)
+  _ = @history.pop()
+  @say("Undone.")
+}

@@ -152,6 +152,8 @@ pub fn Ring.exchange(edit self, a: Size, b: Size) {
   @runs.swap(a, b)
 }
 
+pub fn Ring.has_class(self, class: Str) -> Bool { @runs.any(run => run.class == class) }
+
 // Moves the whole class that begins at `first` to the place `to` in another ring.
 pub fn Ring.send_class(edit self, first: Size, edit other: Ring, to: Size) {
   require first < @runs.size, to <= other.runs.size
@@ -165,7 +167,7 @@ pub fn Ring.send_class(edit self, first: Size, edit other: Ring, to: Size) {
   span = @group_at(first, :class)
   if span.first < @started_count() or to < other.started_count() { fail Refusal.already_started }
   if span.first != first or not other.is_edge(to, :class) { fail Refusal.splits_a_group }
-  if other.runs.any(run => run.class == @runs[first].class) { fail Refusal.class_is_there }
+  if other.has_class(@runs[first].class) { fail Refusal.class_is_there }
 
   other.runs = other.runs[..to] + @runs[first..span.end] + other.runs[to..]
   @runs.remove_range(first, span.end)

@@ -17,7 +17,7 @@ pub fn show(edit app: App) {
   board.show(app.trial, found, app.cursor)
   clash_list(app, found)
   status_line(app)
-  ui.label("n next clash  q quit", style: Style { dim: true })
+  ui.label("-/+ move  u undo  n next clash  q quit", style: Style { dim: true })
   ui.on_event(event => event is :key(key, :plain) and press(edit app, key))
 }
 
@@ -61,6 +61,11 @@ fn press(edit app: App, key: Key) -> Bool {
     :left => app.go_to(app.cursor.beside(app.trial, :left))
     :right => app.go_to(app.cursor.beside(app.trial, :right))
     :home => app.go_to(cursors.on_current_dog(app.trial, app.cursor.ring))
+    :char('-') => app.shift(:earlier)
+    :char('+') => app.shift(:later)
+    :char('<') => app.send_class(:left)
+    :char('>') => app.send_class(:right)
+    :char('u') => app.undo()
     :char('n') => app.visit_clash(:later)
     :char('p') => app.visit_clash(:earlier)
     :char('q') => ui.quit()

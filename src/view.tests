@@ -1,6 +1,6 @@
 // A Session runs the view with no terminal.
 import extra/tui { Frame }
-import ./samples { trial_of }
+import ./samples { orders, trial_of }
 
 const up = "\x1b[A"
 const down = "\x1b[B"
@@ -97,4 +97,39 @@ test "n and p reach every clash, however many there are" {
 test "it says so when there are no clashes" {
   var desk = Desk.new(["A/S: Anna Bo"])
   expect desk.press("").contains("No clashes") and desk.press("n").contains("There are no clashes.")
+}
+
+test "+ and - move whatever the cursor is on, and the cursor follows" {
+  var desk = Desk.new(two_rings)
+  expect desk.selected(down + "+") == "08:09 2 Dog2 Bo"
+  expect desk.selected(page_down + "-") == "Large · 2 dogs"
+  expect desk.selected(up + "+") == "A · walk 08:18"
+  expect orders(desk.app.trial)[0] == "B/L: Fia, A/L: Dan Eva, A/S: Anna Cia Bo"
+
+  expect desk.selected("uuu") == "08:08 2 Dog2 Bo"
+  expect orders(desk.app.trial) == orders(trial_of(two_rings))
+  expect desk.press("u").contains("There's no move to undo.")
+}
+
+test "it says why a dog can't leave its height or its ring" {
+  var desk = Desk.new(two_rings)
+  expect desk.press("-").contains("A dog stays in its own height.")
+  expect desk.press(">").contains("Only a whole class changes rings.")
+  expect orders(desk.app.trial) == orders(trial_of(two_rings))
+}
+
+test "a class goes to the next ring that can take it" {
+  var desk = Desk.new(["A/S: Anna", "A/L: Bo", "B/S: Cia"])
+  expect desk.press(up + up + "<").contains("No ring on that side")
+  _ = desk.press(">")
+  expect orders(desk.app.trial) == ["", "A/L: Bo", "B/S: Cia, A/S: Anna"]
+  expect desk.selected(left + left) == "08:08 2 Dog2 Bo"
+  _ = desk.press("u")
+  expect orders(desk.app.trial) == ["A/S: Anna", "A/L: Bo", "B/S: Cia"]
+}
+
+test "a move by hand may make a clash, and it says so" {
+  var desk = Desk.new(["A/S: Anna B C D E F G Anna"])
+  expect desk.press("+").contains("That made 1 new clash.")
+  expect desk.press("u").contains("No clashes")
 }
