@@ -2,6 +2,7 @@
 import ./clashes { Clash }
 import ./cursors { Cursor, Row, Side }
 import ./entries { Entry }
+import ./fixes { Fix }
 import ./moves { Direction, Level, Move }
 import ./rings { Refusal }
 import ./trials { Trial }
@@ -14,7 +15,13 @@ pub data App {
   // What the last key did, or why it did nothing.
   notice: Text = "",
   history: List<Undo> = [],
+  dialog: Dialog? = none,
 }
+
+pub type Dialog = fixes(FixChoice)
+
+// The order can't change while the dialog is open, so these stay safe.
+pub data FixChoice { clash: Clash, fixes: List<Fix> } where not fixes.is_empty()
 
 // An undo is a move like any other, so it can't disturb a run that has started since.
 pub data Undo { move: Move, cursor: Cursor }
@@ -117,4 +124,22 @@ pub fn App.undo(edit self) {
   @go_to(last.cursor)
   _ = @history.pop()
   @say("Undone.")
+}
+
+pub fn App.propose_fixes(edit self) {
+  found = clashes.find(@trial)
+  clash = found[@selected_clash(found) else return @say("There are no clashes.")]
+  proposed = fixes.propose(@trial, clash)
+  if proposed.is_empty() {
+    return @say("No single move fixes that without harming someone. Try another clash first.")
+  }
+
+  @dialog = :fixes(FixChoice { clash, fixes: proposed })
+}
+
+pub fn App.accept(edit self, fix: Fix) {
+  from = fix.candidate.from
+  @dialog = none
+  @say("Fixed for {from.entry.handler}.")
+  @make(fix.candidate.move, cursors.on_dog(from.ring, fix.candidate.to))
 }

@@ -5,6 +5,7 @@ import ./app { App }
 import ./board
 import ./clashes { Clash }
 import ./cursors
+import ./dialogs
 import ./times
 import ./timetable
 import ./wording
@@ -17,8 +18,9 @@ pub fn show(edit app: App) {
   board.show(app.trial, found, app.cursor)
   clash_list(app, found)
   status_line(app)
-  ui.label("-/+ move  u undo  n next clash  q quit", style: Style { dim: true })
+  ui.label("-/+ move  u undo  n next clash  f fix  q quit", style: Style { dim: true })
   ui.on_event(event => event is :key(key, :plain) and press(edit app, key))
+  dialogs.show(edit app)
 }
 
 fn clash_list(app: App, found: [Clash]) {
@@ -68,6 +70,7 @@ fn press(edit app: App, key: Key) -> Bool {
     :char('u') => app.undo()
     :char('n') => app.visit_clash(:later)
     :char('p') => app.visit_clash(:earlier)
+    :char('f') => app.propose_fixes()
     :char('q') => ui.quit()
     else => return false
   }

@@ -7,6 +7,7 @@ const down = "\x1b[B"
 const right = "\x1b[C"
 const left = "\x1b[D"
 const page_down = "\x1b[6~"
+const escape = "\x1b"
 
 // Anna is due in both rings at 08:08.
 const two_rings: [Str] = ["A/S: Anna Bo Cia, A/L: Dan Eva, B/L: Fia", "C/S: Anna Gun Hans"]
@@ -132,4 +133,31 @@ test "a move by hand may make a clash, and it says so" {
   var desk = Desk.new(["A/S: Anna B C D E F G Anna"])
   expect desk.press("+").contains("That made 1 new clash.")
   expect desk.press("u").contains("No clashes")
+}
+
+const long_rings: [Str] = ["A/S: Anna B C D E F G H, A/L: I", "C/S: Anna J"]
+
+test "f proposes fixes, and nothing changes until one is taken" {
+  var desk = Desk.new(long_rings)
+  screen = desk.press("f")
+  expect screen.contains("1  Ring 1: run Dog1 7 places later")
+  expect screen.contains("2  Ring 1: swap Dog1 with 8 Dog8 (H)")
+  expect screen.contains("gap 5:00 · leaves 0 clashes")
+
+  _ = desk.press("+9" + escape)
+  expect desk.app.dialog is none and orders(desk.app.trial) == orders(trial_of(long_rings))
+}
+
+test "Enter takes the first fix, a number takes another, and either can be undone" {
+  var desk = Desk.new(long_rings)
+  expect desk.selected("f\r") == "08:13 1 Dog1 Anna"
+  expect orders(desk.app.trial)[0] == "A/S: B C D E F G H Anna, A/L: I"
+  expect desk.press("uf2").contains("No clashes")
+  expect orders(desk.app.trial)[0] == "A/S: H B C D E F G Anna, A/L: I"
+}
+
+test "a clash that has no fix stays on the screen" {
+  var desk = Desk.new(["A/S: Anna", "B/S: Anna"])
+  screen = desk.press("f")
+  expect screen.contains("No single move fixes that") and screen.contains("Clash 1 of 1")
 }
