@@ -4,7 +4,8 @@ import ./cursors { Cursor, Row, Side }
 import ./entries { Entry }
 import ./fixes { Fix }
 import ./moves { Direction, Level, Move }
-import ./rings { Refusal }
+import ./rings { Mark, Refusal }
+import ./times { TimeOfDay }
 import ./trials { Trial }
 
 pub data App {
@@ -18,10 +19,17 @@ pub data App {
   dialog: Dialog? = none,
 }
 
-pub type Dialog = fixes(FixChoice)
+pub type Dialog = fixes(FixChoice) | mark(MarkForm) | clear_mark
 
 // The order can't change while the dialog is open, so these stay safe.
 pub data FixChoice { clash: Clash, fixes: List<Fix> } where not fixes.is_empty()
+
+// The mark is for the time that the dialog opened, unless another is typed.
+pub data MarkForm { opened: TimeOfDay, digits: Text = "" }
+
+pub fn MarkForm.time(self) -> TimeOfDay? {
+  if @digits.is_empty() { @opened } else { times.from_digits(@digits) }
+}
 
 // An undo is a move like any other, so it can't disturb a run that has started since.
 pub data Undo { move: Move, cursor: Cursor }
@@ -112,10 +120,14 @@ fn App.make(edit self, move: Move, cursor_after: Cursor) {
   @history.push(Undo { move: move.opposite(), cursor: @cursor })
   @go_to(cursor_after)
 
-  made = clashes.find(@trial).count(clash => not before.any(was => was.has_same_runs(clash)))
+  made = @new_clash_count(before)
   if made > 0 {
     @say("That made {made.with_noun("new clash", "new clashes")}. Press u to undo it.")
   }
+}
+
+fn App.new_clash_count(self, before: [Clash]) -> Size {
+  clashes.find(@trial).count(clash => not before.any(was => was.has_same_runs(clash)))
 }
 
 pub fn App.undo(edit self) {
@@ -142,4 +154,35 @@ pub fn App.accept(edit self, fix: Fix) {
   @dialog = none
   @say("Fixed for {from.entry.handler}.")
   @make(fix.candidate.move, cursors.on_dog(from.ring, fix.candidate.to))
+}
+
+pub fn App.ask_to_mark(edit self, now: TimeOfDay) {
+  if @cursor.row.level is not :dog { return @say("Go to the dog that's in the ring first.") }
+  if @trial.rings[@cursor.ring].is_finished(@cursor.row.place) {
+    return @say("That run is finished. If the ring's mark is a mistake, press M.")
+  }
+
+  @dialog = :mark(MarkForm { opened: now })
+}
+
+pub fn App.mark(edit self, time: TimeOfDay) {
+  before = clashes.find(@trial)
+  @dialog = none
+  @trial.mark_current(@cursor.ring, Mark { place: @cursor.row.place, time }) catch refusal {
+    return @say(refusal_text(refusal))
+  }
+
+  made = @new_clash_count(before)
+  @say("The times are updated, with {made.with_noun("new clash", "new clashes")}.")
+}
+
+pub fn App.ask_to_clear_mark(edit self) {
+  if @trial.rings[@cursor.ring].mark is none { return @say("This ring has no mark.") }
+  @dialog = :clear_mark
+}
+
+pub fn App.clear_mark(edit self) {
+  @dialog = none
+  @trial.clear_mark(@cursor.ring)
+  @say("The mark is gone. If the ring has started, mark the right dog now.")
 }

@@ -1,8 +1,9 @@
 // The boxes that open over the board. Each takes every key until it's closed.
 import extra/term_ui as ui
 import extra/tui { Style }
-import ./app { App, FixChoice }
+import ./app { App, FixChoice, MarkForm }
 import ./fixes { Candidate }
+import ./times
 import ./trials { Trial }
 import ./wording
 
@@ -11,6 +12,8 @@ const width = ui.Length.at_most(78)
 pub fn show(edit app: App) {
   match app.dialog else return {
     :fixes(choice) => choose_fix(edit app, choice)
+    :mark(form) => confirm_mark(edit app, form)
+    :clear_mark => confirm_clear_mark(edit app)
   }
 }
 
@@ -60,4 +63,41 @@ fn describe(trial: Trial, candidate: Candidate) -> Text {
   }
 
   "{ring.title()}: run {what} {count.with_noun("place", "places")} {way}"
+}
+
+fn confirm_mark(edit app: App, take form: MarkForm) {
+  ring = app.trial.rings[app.cursor.ring]
+  entry = ring.runs[app.cursor.row.place]
+  finishing = app.cursor.row.place - (ring.mark?.place else 0)
+  ui.dialog("mark", "Current dog in {ring.title()}", () => {
+    ui.text("{entry.number} {entry.dog} ({entry.handler})", style: Style { bold: true })
+    ui.text("This finishes {finishing.with_noun("more run", "more runs")}.")
+    ui.label(match form.time() {
+      some(time) => "Went in at {times.clock_text(time)}. For another time, type HHMM."
+      none => "Went in at {form.digits}_ (not a time yet)"
+    })
+
+    for digit in "0123456789".chars {
+      if ui.is_pressed(:char(digit)) and form.digits.size < 4 {
+        form.digits.push_char(digit)
+        app.dialog = :mark(form)
+      }
+    }
+
+    if ui.is_pressed(:backspace) {
+      _ = form.digits.pop()
+      app.dialog = :mark(form)
+    }
+
+    if ui.is_pressed(:enter, help: "mark") and form.time() is some(time) { app.mark(time) }
+    footer(edit app)
+  })
+}
+
+fn confirm_clear_mark(edit app: App) {
+  ui.dialog("clear", "Take back the mark in {app.trial.rings[app.cursor.ring].title()}?", () => {
+    ui.text("None of its runs will count as finished until you mark a dog again.")
+    if ui.is_pressed(:char('y'), help: "take it back") { app.clear_mark() }
+    footer(edit app)
+  })
 }

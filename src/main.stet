@@ -4,10 +4,13 @@
 import cli
 import io
 import screen_io { ScreenIo }
+import system
 import terminal
+import zone { Zone }
 import extra/term_ui as ui
 import ./app { App }
 import ./entry_list
+import ./times { TimeOfDay }
 import ./trials { Trial }
 import ./view
 
@@ -30,11 +33,15 @@ fn read_entries(path: Path) -> Trial {
   }
 }
 
+fn time_of_day(local_zone: Zone) -> TimeOfDay {
+  local_zone.to_local(Clock.now()).time.ms_since_midnight() / 1000
+}
+
 // Takes over the terminal, runs the view until it ends, and then puts the terminal back.
-fn run_on_screen(edit app: App) -> ui.Ending {
+fn run_on_screen(edit app: App, local_zone: Zone) -> ui.Ending {
   (ending, received) = terminal.full_screen(time_to_stop, screen => with ScreenIo = screen.io() {
     ui.run(edit app, (edit draft, edit provider) => with ui.View = edit provider {
-      view.show(edit draft)
+      view.show(edit draft, time_of_day(local_zone))
     })
   }) catch e {
     fail Failure { message: "can't use the terminal: {e}" }
@@ -46,8 +53,9 @@ fn run_on_screen(edit app: App) -> ui.Ending {
 }
 
 fn run(options: Options) -> ui.Ending {
+  local_zone = zone.local(system.time_zone()) catch e { fail Failure { message: "{e}" } }
   var app = App.new(read_entries(options.entries.path()))
-  run_on_screen(edit app)
+  run_on_screen(edit app, local_zone)
 }
 
 fn main() -> u8 {

@@ -16,7 +16,7 @@ pub type Ring {
   // A class runs without a break, and so does each height within it.
   claim is_grouped(@runs, :class), is_grouped(@runs, :height)
   // The runs that have started keep their places, and stay started.
-  claim every method except [correct_mark] { keeps_started(old self, self) }
+  claim every method except [clear_mark] { keeps_started(old self, self) }
 
 pub type Refusal = already_started | splits_a_group | class_is_there
 
@@ -81,11 +81,10 @@ pub fn Ring.mark_current(edit self, mark: Mark) {
 }
 
 // Takes back a mark that was made by mistake. This is the only way for a run to become unfinished.
-pub fn Ring.correct_mark(edit self, mark: Mark?) {
-  require if mark is some(given) { given.place < @runs.size }
+pub fn Ring.clear_mark(edit self) {
   claim @runs == old @runs
 
-  @mark = mark
+  @mark = none
 }
 
 // The places from `first` up to, but not including, `end`.

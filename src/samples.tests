@@ -72,7 +72,9 @@ pub fn drawn_trial(draws: [Draw], marked: u8) -> Trial {
   }
 
   if trial.rings.first() is some(ring) and marked < ring.runs.size {
-    trial.correct_mark(0, Mark { place: marked, time: at(8, 3) })
+    trial.mark_current(0, Mark { place: marked, time: at(8, 3) }) catch _ {
+      panic("nothing has run")
+    }
   }
 
   trial

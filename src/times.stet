@@ -30,3 +30,14 @@ expect clock_text(day + 600) == "24:10"
 pub fn length_text(seconds: Size) -> Text { "{seconds / 60}:{(seconds % 60).zero_pad(2)}" }
 
 expect length_text(305) == "5:05"
+
+// Reads a time that's typed as three or four digits.
+pub fn from_digits(digits: Str) -> TimeOfDay? {
+  if not 3 <= digits.size <= 4 { return none }
+  number = try digits.parse_digits(10)
+  if number % 100 >= 60 { return none }
+  TimeOfDay.of(number / 100 * 3600 + number % 100 * 60)
+}
+
+expect from_digits("905") == 9 * 3600 + 5 * 60 and from_digits("2359") == day - 60
+expect ["", "12", "960", "2400", "01000"].all(digits => from_digits(digits) is none)

@@ -23,12 +23,13 @@ test "a mark shifts its own ring, and no other" {
   expect starts(trial.rings[1], trial.timing) == [at(8, 8)]
 }
 
-test "a finished dog is marked again only as a correction" {
+test "a finished dog is marked again only after the mark is taken back" {
   var trial = trial_of([order])
   trial.mark_current(0, Mark { place: 2, time: at(8, 20) })
   trial.mark_current(0, Mark { place: 2, time: at(8, 25) })
   expect trial.mark_current(0, Mark { place: 1, time: at(8, 30) }) fails :already_started
 
-  trial.correct_mark(0, Mark { place: 1, time: at(8, 30) })
+  trial.clear_mark(0)
+  trial.mark_current(0, Mark { place: 1, time: at(8, 30) })
   expect starts(trial.rings[0], trial.timing)[1] == at(8, 30)
 }

@@ -9,7 +9,7 @@ pub type Trial { pub readonly timing: Timing = Timing {}, pub readonly rings: Li
   claim every method except [enter] {
     every entry: Entry { @times_listed(entry) == (old self).times_listed(entry) }
   }
-  claim every method except [correct_mark] {
+  claim every method except [clear_mark] {
     @rings.size >= (old @rings).size
       and every index, ring in old @rings { rings.keeps_started(ring, @rings[index]) }
   }
@@ -47,7 +47,7 @@ pub fn Trial.open_at(edit self, ring: Size, time: TimeOfDay) { @rings[ring].open
 
 pub fn Trial.mark_current(edit self, ring: Size, mark: Mark) { @rings[ring].mark_current(mark) }
 
-pub fn Trial.correct_mark(edit self, ring: Size, mark: Mark?) { @rings[ring].correct_mark(mark) }
+pub fn Trial.clear_mark(edit self, ring: Size) { @rings[ring].clear_mark() }
 
 // Every change of order goes through here, whether it's by hand, a proposed fix or an undo.
 pub fn Trial.apply(edit self, move: Move) {

@@ -6,20 +6,20 @@ import ./board
 import ./clashes { Clash }
 import ./cursors
 import ./dialogs
-import ./times
+import ./times { TimeOfDay }
 import ./timetable
 import ./wording
 
 const clash_rows = 4
 
 // This runs again after every key, so the state changes only inside a handler.
-pub fn show(edit app: App) {
+pub fn show(edit app: App, now: TimeOfDay) {
   found = clashes.find(app.trial)
   board.show(app.trial, found, app.cursor)
   clash_list(app, found)
   status_line(app)
-  ui.label("-/+ move  u undo  n next clash  f fix  q quit", style: Style { dim: true })
-  ui.on_event(event => event is :key(key, :plain) and press(edit app, key))
+  ui.label("-/+ move  u undo  n next clash  f fix  m mark  q quit", style: Style { dim: true })
+  ui.on_event(event => event is :key(key, :plain) and press(edit app, key, now))
   dialogs.show(edit app)
 }
 
@@ -53,7 +53,7 @@ fn status_line(app: App) {
 }
 
 // Returns false if the key means nothing.
-fn press(edit app: App, key: Key) -> Bool {
+fn press(edit app: App, key: Key, now: TimeOfDay) -> Bool {
   app.notice.clear()
   match key {
     :up => app.go_to(app.cursor.step(app.trial, :earlier, _ => true))
@@ -71,6 +71,8 @@ fn press(edit app: App, key: Key) -> Bool {
     :char('n') => app.visit_clash(:later)
     :char('p') => app.visit_clash(:earlier)
     :char('f') => app.propose_fixes()
+    :char('m') => app.ask_to_mark(now)
+    :char('M') => app.ask_to_clear_mark()
     :char('q') => ui.quit()
     else => return false
   }

@@ -1,6 +1,6 @@
 // A Session runs the view with no terminal.
 import extra/tui { Frame }
-import ./samples { orders, trial_of }
+import ./samples { at, orders, trial_of }
 
 const up = "\x1b[A"
 const down = "\x1b[B"
@@ -19,7 +19,7 @@ fn Desk.new(rings: [Str], size: (Int, Int) = (80, 24)) -> Desk {
 }
 
 fn Desk.render(edit self) -> Frame {
-  @session.render((edit provider) => with ui.View = edit provider { show(edit @app) })
+  @session.render((edit provider) => with ui.View = edit provider { show(edit @app, at(8, 20)) })
 }
 
 // Returns the screen after these keys.
@@ -160,4 +160,39 @@ test "a clash that has no fix stays on the screen" {
   var desk = Desk.new(["A/S: Anna", "B/S: Anna"])
   screen = desk.press("f")
   expect screen.contains("No single move fixes that") and screen.contains("Clash 1 of 1")
+}
+
+test "m marks the current dog at the present time, and the later runs follow" {
+  var desk = Desk.new(two_rings)
+  expect desk.press(down + "m").contains("This finishes 1 more run.")
+  screen = desk.press("\r")
+  for text in ["done    1 Dog1", "▶08:20   2 Dog2", "08:20   3 Dog3", "B · walk 08:35"] {
+    expect screen.contains(text)
+  }
+}
+
+test "another time can be typed, and one that isn't a time is refused" {
+  var desk = Desk.new(two_rings)
+  expect desk.press("m975\r").contains("not a time yet") and desk.app.trial.rings[0].mark is none
+  expect desk.press("\x7f\x7f15\r").contains("▶09:15")
+}
+
+test "no key moves a run that has started, not even undo" {
+  var desk = Desk.new(two_rings)
+  _ = desk.press("+m\r")
+  marked = orders(desk.app.trial)
+  expect desk.press("u").contains("Can't undo. Runs that have started stay where they are.")
+  for keys in ["+", "-", down + "-", page_down + "-", up.repeat(9) + "+", ">"] {
+    expect desk.press(keys).contains("Runs that have started stay where they are.")
+  }
+
+  expect orders(desk.app.trial) == marked
+}
+
+test "a mistaken mark is taken back only with M and y" {
+  var desk = Desk.new(two_rings)
+  expect desk.press("M").contains("This ring has no mark.")
+  expect desk.press(down + "m\r" + up + "m").contains("That run is finished.")
+  expect desk.press("M\r" + escape).contains("done ")
+  expect not desk.press("My").contains("done ")
 }
