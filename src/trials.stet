@@ -23,8 +23,11 @@ pub spec fn Trial.times_listed(self, entry: Entry) -> Int {
 
 pub fn Trial.new() -> Trial { Trial {} }
 
-// Adds the entry to the ring with this name, which is opened if it's new.
+// Adds the entry to the ring with this name, which is added if it's new. That ring can't have
+// started.
 pub fn Trial.enter(edit self, ring_name: Str, entry: Entry) {
+  claim if (old self).times_listed(entry) > 0 { fails }
+  claim if fails { self == old self }
   claim if succeeds {
     every other: Entry {
       @times_listed(other) == (old self).times_listed(other) + Int(other == entry)
@@ -32,13 +35,14 @@ pub fn Trial.enter(edit self, ring_name: Str, entry: Entry) {
   }
 
   if @rings.any(ring => ring.runs.any(run => run.repeats(entry))) { fail AlreadyEntered {} }
-  if @rings.find_where(ring => ring.name == ring_name) is some(index) {
-    return @rings[index].add(entry)
-  }
+  index = @find_or_add_ring(ring_name)
+  @rings[index].add(entry)
+}
 
-  var opened = Ring.new(ring_name)
-  opened.add(entry)
-  @rings.push(opened)
+pub fn Trial.find_or_add_ring(edit self, name: Str) -> Size {
+  if @rings.find_where(ring => ring.name == name) is some(index) { return index }
+  @rings.push(Ring.new(name))
+  @rings.size - 1
 }
 
 pub fn Trial.set_timing(edit self, timing: Timing) { @timing = timing }
