@@ -17,6 +17,8 @@ pub data App {
   notice: Text = "",
   history: List<Undo> = [],
   dialog: Dialog? = none,
+  // Why the last save failed, until one succeeds.
+  save_error: Text? = none,
 }
 
 pub type Dialog = fixes(FixChoice) | mark(MarkForm) | clear_mark

@@ -1,6 +1,6 @@
-// agility --entries FILE
+// agility FOLDER [--entries FILE]
 //
-// Shows the running orders of a dog agility trial.
+// Plans the running orders of a dog agility trial, and keeps them in FOLDER.
 import cli
 import io
 import screen_io { ScreenIo }
@@ -9,39 +9,56 @@ import terminal
 import zone { Zone }
 import extra/term_ui as ui
 import ./app { App }
-import ./entry_list
+import ./folders { Failure }
 import ./times { TimeOfDay }
+import ./trial_file
 import ./trials { Trial }
 import ./view
 
-// Plans the running orders of a dog agility trial.
+// Plans the running orders of the dog agility trial that's kept in FOLDER.
 data Options {
-  entries: cli.File,  // start a new trial from this CSV file
+  folder: cli.File,
+  entries: cli.File?,  // start a new trial from this CSV file
 }
 
-Options is cli.Cli { entries as "--entries FILE" }
-
-type Failure { message: LogLine }
+Options is cli.Cli { folder as "FOLDER", entries as "--entries FILE" }
 
 // How long the program has to finish after a signal such as SIGTERM.
 const time_to_stop = 5s
+const time_between_tries = 2s
 
-fn read_entries(path: Path) -> Trial {
-  bytes = io.read(path) catch e { fail Failure { message: "can't read the entries: {e}" } }
-  entry_list.read(bytes) catch e {
-    fail Failure { message: "can't use the entries: {e.message}" }
-  }
-}
+// `saved` is the trial that the folder holds.
+type State { app: App, saved: Trial }
 
 fn time_of_day(local_zone: Zone) -> TimeOfDay {
   local_zone.to_local(Clock.now()).time.ms_since_midnight() / 1000
 }
 
+// A change is saved before it's drawn. The dogs won't wait for a full disk, so after a failure the
+// work goes on, and the save is tried again.
+fn autosave(folder: Path, edit state: State) {
+  if state.app.save_error is none {
+    if state.app.trial == state.saved { return }
+  } else if not ui.every("save again", time_between_tries) {
+    return
+  }
+
+  save(folder, edit state) catch e { state.app.save_error = "{e}" }
+}
+
+fn save(folder: Path, edit state: State) {
+  folders.save(folder, state.app.trial)
+  state.saved = state.app.trial
+  state.app.save_error = none
+}
+
 // Takes over the terminal, runs the view until it ends, and then puts the terminal back.
-fn run_on_screen(edit app: App, local_zone: Zone) -> ui.Ending {
+fn run_on_screen(folder: Path, edit state: State, local_zone: Zone) -> ui.Ending {
+  options = ui.Options { uses_mouse: false, uses_alt: false }
   (ending, received) = terminal.full_screen(time_to_stop, screen => with ScreenIo = screen.io() {
-    ui.run(edit app, (edit draft, edit provider) => with ui.View = edit provider {
-      view.show(edit draft, time_of_day(local_zone))
+    ui.run(edit state, options, (edit draft, edit provider) => with ui.View = edit provider {
+      view.show(edit draft.app, time_of_day(local_zone))
+      autosave(folder, edit draft)
     })
   }) catch e {
     fail Failure { message: "can't use the terminal: {e}" }
@@ -54,8 +71,22 @@ fn run_on_screen(edit app: App, local_zone: Zone) -> ui.Ending {
 
 fn run(options: Options) -> ui.Ending {
   local_zone = zone.local(system.time_zone()) catch e { fail Failure { message: "{e}" } }
-  var app = App.new(read_entries(options.entries.path()))
-  run_on_screen(edit app, local_zone)
+  folder = options.folder.path()
+  if options.entries is some(entries) { folders.create(folder, entries.path()) }
+
+  _lock = folders.lock(folder)
+  saved = folders.load(folder)
+  var state = State { app: App.new(saved), saved }
+  ending = run_on_screen(folder, edit state, local_zone)
+
+  if state.app.trial != state.saved or state.app.save_error is not none {
+    save(folder, edit state) catch e {
+      Console.print(trial_file.encode(state.app.trial))
+      fail Failure { message: "can't save order.json, so it's printed above: {e}" }
+    }
+  }
+
+  ending
 }
 
 fn main() -> u8 {

@@ -16,8 +16,8 @@ fn disk_with_entries() -> FakeDisk {
   disk
 }
 
-with Env = FakeEnv { vars: Map(), arguments: ["--entries", "entries.csv"] },
-  Fs, Disk = disk_with_entries(),
+with Env = FakeEnv { vars: Map(), arguments: ["trial", "--entries", "entries.csv"] },
+  Fs, Disk, FileInfo, FileControl = disk_with_entries(),
   Log = FakeLog.new(),
   Signals = FakeSignals.new(),
   Stdin = FakeStdin { input: [], stays_open: true },
@@ -48,4 +48,54 @@ test "the terminal is put back after SIGTERM" {
 test "it says so if there's no terminal" {
   Terminal.attached = false
   expect main() == 1 and Log.lines.any(line => line.contains("can't use the terminal"))
+}
+
+fn saved_dogs() -> List<Text> { folders.load("trial").rings[0].runs.map(run => run.dog) }
+
+fn has_reported(text: Str) -> Bool { Log.lines.any(line => line.contains(text)) }
+
+test "moves and marks are there when the trial is opened again" {
+  run_as_written()
+  Stdin.after(1s, "+m0915\rq")
+  expect main() == 0 and saved_dogs() == ["Rex", "Tuva"]
+
+  Env.arguments = ["trial"]
+  Stdin.after(1s, "q")
+  expect main() == 0 and Stdout.out.contains("▶09:15")
+}
+
+test "a new trial doesn't replace an old one" {
+  run_as_written()
+  Stdin.after(1s, "+q")
+  expect main() == 0
+  expect main() == 1 and has_reported("there's a trial there already")
+  expect saved_dogs() == ["Rex", "Tuva"]
+}
+
+test "a bad entry list makes no trial" {
+  run_as_written()
+  Fs.files["entries.csv"] = copy entries.replace(",L,", ",Huge,").bytes
+  expect main() == 1 and has_reported("can't use the entries: line 4")
+
+  Env.arguments = ["trial"]
+  expect main() == 1 and has_reported("there's no trial there")
+}
+
+test "a damaged file is left alone" {
+  run_as_written()
+  Env.arguments = ["trial"]
+  Fs.files["trial/order.json"] = copy "shopping list".bytes
+  expect main() == 1 and has_reported("order.json is damaged")
+  expect Fs.files["trial/order.json"] == "shopping list"
+}
+
+test "a full disk is shown, and what can't be saved is printed at the end" {
+  run_as_written()
+  folders.create("trial", "entries.csv")
+  Env.arguments = ["trial"]
+  Fs.free_bytes = 0
+  Stdin.after(1s, "+")
+  Stdin.after(9s, "q")
+  expect main() == 1 and saved_dogs() == ["Tuva", "Rex"]
+  expect Stdout.out.contains("NOT SAVED") and Stdout.out.contains(`"dog":"Rex"},{"class"`)
 }

@@ -15,6 +15,10 @@ const clash_rows = 4
 // This runs again after every key, so the state changes only inside a handler.
 pub fn show(edit app: App, now: TimeOfDay) {
   found = clashes.find(app.trial)
+  if app.save_error is some(reason) {
+    ui.label("NOT SAVED: {reason}", style: Style { color: :red, reverse: true })
+  }
+
   board.show(app.trial, found, app.cursor)
   clash_list(app, found)
   status_line(app)

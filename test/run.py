@@ -5,6 +5,6 @@ from driver import Program
 with open("entries.csv", "w", encoding="utf-8") as file:
     file.write("ring,class,height,number,handler,dog\n1,Hopp 1,S,1,Åsa,Tuva\n")
 
-program = Program("--entries", "entries.csv")
+program = Program("trial", "--entries", "entries.csv")
 program.press("", "Tuva")
 program.quit()
