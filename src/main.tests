@@ -1,7 +1,11 @@
-// These tests run the real main on a fake terminal. Time is simulated, so waiting takes no time.
-import sockets { FakeSignals }
-import system { FakeDisk, FakeEnv, FakeLog, FakeStdin, FakeStdout }
-import unix { FakeTerminal }
+// These tests run the real main on a simulated machine, so waiting takes no time.
+import extra/tui
+import server/scenarios {
+  HostProcess, becomes_true, power_loss, read_file, run_command, set_disk_fault, start_command,
+  wait, write_file,
+}
+
+with scenarios
 
 const entries = """
   ring,class,height,number,handler,dog
@@ -10,92 +14,135 @@ const entries = """
   2,Hopp 1,L,1,Åsa,Zack
   """
 
-fn disk_with_entries() -> FakeDisk {
-  var disk = FakeDisk.new()
-  disk.files["entries.csv"] = copy entries.bytes
-  disk
+// The terminal's code for leaving the full screen.
+const screen_put_back = "\x1b[?1049l"
+
+fn on_laptop(scene: fn()) { scenarios.run(main, autostart: false, scene) }
+
+fn screen(window: HostProcess) -> Text {
+  var pane = tui.Pane.new(80, 24, 0)
+  _ = pane.push(window.terminal_output().bytes)
+  pane.frame(0).text()
 }
 
-with Env = FakeEnv { vars: Map(), arguments: ["trial", "--entries", "entries.csv"] },
-  Fs, Disk, FileInfo, FileControl = disk_with_entries(),
-  Log = FakeLog.new(),
-  Signals = FakeSignals.new(),
-  Stdin = FakeStdin { input: [], stays_open: true },
-  Stdout, Console = FakeStdout.new(),
-  Terminal = FakeTerminal.new()
+// Types the keys, and waits for the screen to show the text.
+fn press(window: HostProcess, keys: Str, expected: Str) {
+  window.type_text(keys)
+  expect becomes_true(5s, () => screen(window).contains(expected))
+}
+
+fn open_new_trial() -> HostProcess {
+  write_file("entries.csv", entries)
+  window = start_command("trial --entries entries.csv", has_terminal: true)
+  press(window, "", "08:08   1 Tuva")
+  window
+}
+
+// Returns the message of a command that has to fail.
+fn refusal(arguments: Str) -> Text {
+  result = run_command(arguments)
+  expect result.exit_code == 1
+  result.stderr
+}
 
 test "q quits, and the terminal is put back" {
-  // If the q were lost, the program would rightly keep running.
-  run_as_written()
-  Stdin.after(2s, "q")
-  expect main() == 0 and Terminal.mode is :normal
-  expect Stdout.out.contains("Tuva")
+  on_laptop(() => {
+    window = open_new_trial()
+    window.type_text("q")
+    expect window.wait_for_exit(5s) == 0 and window.terminal_output().contains(screen_put_back)
+  })
 }
 
 test "Ctrl-C isn't a success" {
-  run_as_written()
-  Stdin.after(1s, "\x03")
-  expect main() == 130
+  on_laptop(() => {
+    window = open_new_trial()
+    window.type_text("\x03")
+    expect window.wait_for_exit(5s) == 130
+  })
 }
 
 test "the terminal is put back after SIGTERM" {
-  run_as_written()  // If the signal were lost, the program would rightly keep running.
-  Signals.after(1s, :term)
-  _ = main()
-  expect Terminal.mode is :normal and Signals.exit_signal == :term
+  on_laptop(() => {
+    window = open_new_trial()
+    window.signal(:term)
+    expect window.wait_for_exit(10s) == 143 and window.terminal_output().contains(screen_put_back)
+  })
 }
 
 test "it says so if there's no terminal" {
-  Terminal.attached = false
-  expect main() == 1 and Log.lines.any(line => line.contains("can't use the terminal"))
+  on_laptop(() => {
+    write_file("entries.csv", entries)
+    expect refusal("trial --entries entries.csv").contains("can't use the terminal")
+  })
 }
 
-fn saved_dogs() -> List<Text> { folders.load("trial").rings[0].runs.map(run => run.dog) }
-
-fn has_reported(text: Str) -> Bool { Log.lines.any(line => line.contains(text)) }
-
-test "moves and marks are there when the trial is opened again" {
-  run_as_written()
-  Stdin.after(1s, "+m0915\rq")
-  expect main() == 0 and saved_dogs() == ["Rex", "Tuva"]
-
-  Env.arguments = ["trial"]
-  Stdin.after(1s, "q")
-  expect main() == 0 and Stdout.out.contains("▶09:15")
-}
-
-test "a new trial doesn't replace an old one" {
-  run_as_written()
-  Stdin.after(1s, "+q")
-  expect main() == 0
-  expect main() == 1 and has_reported("there's a trial there already")
-  expect saved_dogs() == ["Rex", "Tuva"]
+test "a move is there when the trial is opened again, and a new trial doesn't replace it" {
+  on_laptop(() => {
+    window = open_new_trial()
+    window.type_text("+q")
+    expect window.wait_for_exit(5s) == 0
+    expect refusal("trial --entries entries.csv").contains("there's a trial there already")
+    press(start_command("trial", has_terminal: true), "", "│ 08:08   2 Rex")
+    expect (read_file("trial/order.json") else "").contains(`"dog":"Rex"},{"class"`)
+  })
 }
 
 test "a bad entry list makes no trial" {
-  run_as_written()
-  Fs.files["entries.csv"] = copy entries.replace(",L,", ",Huge,").bytes
-  expect main() == 1 and has_reported("can't use the entries: line 4")
-
-  Env.arguments = ["trial"]
-  expect main() == 1 and has_reported("there's no trial there")
+  on_laptop(() => {
+    write_file("entries.csv", entries.replace(",L,", ",Huge,"))
+    expect refusal("trial --entries entries.csv").contains("can't use the entries: line 4")
+    expect refusal("trial").contains("there's no trial there")
+  })
 }
 
 test "a damaged file is left alone" {
-  run_as_written()
-  Env.arguments = ["trial"]
-  Fs.files["trial/order.json"] = copy "shopping list".bytes
-  expect main() == 1 and has_reported("order.json is damaged")
-  expect Fs.files["trial/order.json"] == "shopping list"
+  on_laptop(() => {
+    write_file("trial/order.json", "shopping list")
+    expect refusal("trial").contains("order.json is damaged")
+    expect read_file("trial/order.json") == "shopping list"
+  })
 }
 
 test "a full disk is shown, and what can't be saved is printed at the end" {
-  run_as_written()
-  folders.create("trial", "entries.csv")
-  Env.arguments = ["trial"]
-  Fs.free_bytes = 0
-  Stdin.after(1s, "+")
-  Stdin.after(9s, "q")
-  expect main() == 1 and saved_dogs() == ["Tuva", "Rex"]
-  expect Stdout.out.contains("NOT SAVED") and Stdout.out.contains(`"dog":"Rex"},{"class"`)
+  on_laptop(() => {
+    window = open_new_trial()
+    saved = read_file("trial/order.json")
+    set_disk_fault(:full)
+    press(window, "+", "NOT SAVED")
+    window.type_text("q")
+    expect window.wait_for_exit(5s) == 1 and read_file("trial/order.json") == saved
+    expect window.terminal_output().contains(`"dog":"Rex"},{"class"`)
+  })
+}
+
+test "a mark that has been shown outlasts a power cut" {
+  on_laptop(() => {
+    press(open_new_trial(), "+m0915\r", "▶09:15   1 Tuva")
+    power_loss()
+    press(start_command("trial", has_terminal: true), "", "▶09:15   1 Tuva")
+  })
+}
+
+test "a second window can't open the trial until the first has gone" {
+  on_laptop(() => {
+    first = open_new_trial()
+    expect refusal("trial").contains("already open in another window")
+
+    press(first, "+m0915\r", "▶09:15   1 Tuva")
+    first.signal(:kill)
+    wait(1s)
+    press(start_command("trial", has_terminal: true), "", "▶09:15   1 Tuva")
+  })
+}
+
+test "a failed save is made good once the disk has room" {
+  on_laptop(() => {
+    window = open_new_trial()
+    set_disk_fault(:full)
+    press(window, "m0915\r", "NOT SAVED")
+    set_disk_fault(:ok)
+    expect becomes_true(5s, () => not screen(window).contains("NOT SAVED"))
+    power_loss()
+    press(start_command("trial", has_terminal: true), "", "▶09:15   1 Tuva")
+  })
 }
