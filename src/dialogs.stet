@@ -2,6 +2,8 @@
 import extra/term_ui as ui
 import extra/tui { Style }
 import ./app { App, FixChoice, MarkForm }
+import ./clashes
+import ./club_settings
 import ./fixes { Candidate }
 import ./times
 import ./trials { Trial }
@@ -14,6 +16,7 @@ pub fn show(edit app: App) {
     :fixes(choice) => choose_fix(edit app, choice)
     :mark(form) => confirm_mark(edit app, form)
     :clear_mark => confirm_clear_mark(edit app)
+    :settings(selected) => adjust_settings(edit app, selected)
   }
 }
 
@@ -98,6 +101,26 @@ fn confirm_clear_mark(edit app: App) {
   ui.dialog("clear", "Take back the mark in {app.trial.rings[app.cursor.ring].title()}?", () => {
     ui.text("None of its runs will count as finished until you mark a dog again.")
     if ui.is_pressed(:char('y'), help: "take it back") { app.clear_mark() }
+    footer(edit app)
+  })
+}
+
+fn adjust_settings(edit app: App, selected: Size) {
+  settings = club_settings.all(app.trial)
+  ui.dialog("settings", "Settings", () => {
+    chosen = ui.list("settings", settings.size, selected, height: :at_most(12), index => {
+      ui.row(() => {
+        ui.label(settings[index].title(app.trial), width: :fill)
+        ui.label(settings[index].value(app.trial))
+      })
+    })
+
+    if chosen != selected { app.dialog = :settings(chosen) }
+
+    ui.label(" ")
+    ui.label("With these settings: {clashes.find(app.trial).size.with_noun("clash", "clashes")}")
+    if ui.is_pressed(:char('-'), help: "less") { settings[chosen].adjust(edit app.trial, -1) }
+    if ui.is_pressed(:char('+'), help: "more") { settings[chosen].adjust(edit app.trial, 1) }
     footer(edit app)
   })
 }
