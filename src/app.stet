@@ -17,6 +17,8 @@ pub data App {
   notice: Text = "",
   history: List<Undo> = [],
   dialog: Dialog? = none,
+  // The caller saves them, since it has the files.
+  wants_gate_lists: Bool = false,
   // Why the last save failed, until one succeeds.
   save_error: Text? = none,
 }
@@ -175,7 +177,7 @@ pub fn App.mark(edit self, time: TimeOfDay) {
   }
 
   made = @new_clash_count(before)
-  @say("The times are updated, with {made.with_noun("new clash", "new clashes")}.")
+  @say("Marked, with {made.with_noun("new clash", "new clashes")}. Press g for fresh gate lists.")
 }
 
 pub fn App.ask_to_clear_mark(edit self) {

@@ -1,6 +1,8 @@
 // A trial is kept in a folder of its own.
 import io
 import ./entry_list
+import ./gate_lists
+import ./times { TimeOfDay }
 import ./trial_file
 import ./trials { Trial }
 
@@ -55,3 +57,9 @@ pub fn load(folder: Path) -> Trial {
 }
 
 pub fn save(folder: Path, trial: Trial) { io.save(order_path(folder), trial_file.encode(trial)) }
+
+pub const gate_lists_name = "gate-lists.html"
+
+pub fn save_gate_lists(folder: Path, trial: Trial, now: TimeOfDay) {
+  io.save("{folder}/{gate_lists_name}", gate_lists.page(trial, now).text())
+}

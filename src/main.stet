@@ -52,12 +52,25 @@ fn save(folder: Path, edit state: State) {
   state.app.save_error = none
 }
 
+fn save_gate_lists(folder: Path, edit app: App, now: TimeOfDay) {
+  folders.save_gate_lists(folder, app.trial, now) catch e {
+    return app.say("The gate lists were NOT saved: {e}")
+  }
+
+  app.say("Saved {folders.gate_lists_name} in the trial's folder. Print it from a browser.")
+}
+
 // Takes over the terminal, runs the view until it ends, and then puts the terminal back.
 fn run_on_screen(folder: Path, edit state: State, local_zone: Zone) -> ui.Ending {
   options = ui.Options { uses_mouse: false, uses_alt: false }
   (ending, received) = terminal.full_screen(time_to_stop, screen => with ScreenIo = screen.io() {
     ui.run(edit state, options, (edit draft, edit provider) => with ui.View = edit provider {
-      view.show(edit draft.app, time_of_day(local_zone))
+      now = time_of_day(local_zone)
+      view.show(edit draft.app, now)
+      if replace(edit draft.app.wants_gate_lists, false) {
+        save_gate_lists(folder, edit draft.app, now)
+      }
+
       autosave(folder, edit draft)
     })
   }) catch e {

@@ -146,3 +146,18 @@ test "a failed save is made good once the disk has room" {
     press(start_command("trial", has_terminal: true), "", "▶09:15   1 Tuva")
   })
 }
+
+test "g saves fresh gate lists, or says that it couldn't" {
+  on_laptop(() => {
+    window = open_new_trial()
+    press(window, "g", "Saved gate-lists.html")
+    expect (read_file("trial/gate-lists.html") else "").contains("<td>08:08</td><td>2</td>")
+
+    press(window, "m0915\r", "Press g for fresh gate lists.")
+    press(window, "g", "Saved gate-lists.html")
+    expect (read_file("trial/gate-lists.html") else "").contains("<td>09:15</td><td>2</td>")
+
+    set_disk_fault(:full)
+    press(window, "g", "The gate lists were NOT saved")
+  })
+}

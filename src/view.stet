@@ -22,9 +22,10 @@ pub fn show(edit app: App, now: TimeOfDay) {
   board.show(app.trial, found, app.cursor)
   clash_list(app, found)
   status_line(app)
-  ui.label("-/+ move  u undo  n next clash  f fix  m mark  s settings  q quit", style: Style {
-    dim: true,
-  })
+  ui.label(
+    "-/+ move  u undo  n next clash  f fix  m mark  g gate lists  s settings  q quit",
+    style: Style { dim: true },
+  )
 
   ui.on_event(event => event is :key(key, :plain) and press(edit app, key, now))
   dialogs.show(edit app)
@@ -81,6 +82,7 @@ fn press(edit app: App, key: Key, now: TimeOfDay) -> Bool {
     :char('m') => app.ask_to_mark(now)
     :char('M') => app.ask_to_clear_mark()
     :char('s') => app.dialog = :settings(0)
+    :char('g') => app.wants_gate_lists = true
     :char('q') => ui.quit()
     else => return false
   }
