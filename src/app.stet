@@ -23,7 +23,7 @@ pub data App {
   save_error: Text? = none,
 }
 
-pub type Dialog = fixes(FixChoice) | mark(MarkForm) | clear_mark | settings(selected: Size)
+pub type Dialog = fixes(FixChoice) | mark(MarkForm) | clear_mark | settings(selected: Size) | help
 
 // The order can't change while the dialog is open, so these stay safe.
 pub data FixChoice { clash: Clash, fixes: List<Fix> } where not fixes.is_empty()

@@ -17,6 +17,7 @@ pub fn show(edit app: App) {
     :mark(form) => confirm_mark(edit app, form)
     :clear_mark => confirm_clear_mark(edit app)
     :settings(selected) => adjust_settings(edit app, selected)
+    :help => list_keys(edit app)
   }
 }
 
@@ -107,7 +108,7 @@ fn confirm_clear_mark(edit app: App) {
 
 fn adjust_settings(edit app: App, selected: Size) {
   settings = club_settings.all(app.trial)
-  ui.dialog("settings", "Settings", () => {
+  ui.dialog("settings", "Setup", () => {
     chosen = ui.list("settings", settings.size, selected, height: :at_most(12), index => {
       ui.row(() => {
         ui.label(settings[index].title(app.trial), width: :fill)
@@ -121,6 +122,30 @@ fn adjust_settings(edit app: App, selected: Size) {
     ui.label("With these settings: {clashes.find(app.trial).size.with_noun("clash", "clashes")}")
     if ui.is_pressed(:char('-'), help: "less") { settings[chosen].adjust(edit app.trial, -1) }
     if ui.is_pressed(:char('+'), help: "more") { settings[chosen].adjust(edit app.trial, 1) }
+    footer(edit app)
+  })
+}
+
+const keys: [(Str, Str)] = [
+  ("↑ ↓", "Go to a dog, or to the heading of a height or a class"),
+  ("PgUp PgDn", "Go to the previous or next height"),
+  ("← →", "Go to another ring, at the same time of day"),
+  ("Home", "Go to the dog that's in the ring"),
+  ("- +", "Run the dog, the height or the class earlier or later"),
+  ("< >", "Send the class to the end of another ring"),
+  ("u", "Undo the last move"),
+  ("n p", "Go to the next or previous clash"),
+  ("f", "Propose fixes for the selected clash"),
+  ("m", "Mark the dog as the current one, which updates the times"),
+  ("M", "Take back this ring's mark, if it was a mistake"),
+  ("g", "Save fresh gate lists"),
+  ("s", "Set the minimum gap, the timings and when the rings open"),
+  ("q", "Quit. Every change is saved as it's made"),
+]
+
+fn list_keys(edit app: App) {
+  ui.dialog("help", "Keys", width: width, () => {
+    for (key, meaning) in keys { ui.label("{key.pad_end(10)} {meaning}") }
     footer(edit app)
   })
 }

@@ -11,6 +11,7 @@ import ./timetable
 import ./wording
 
 const clash_rows = 4
+const key_hints = "? help  -/+ move  u undo  n clash  f fix  m mark  g gate lists  s setup  q quit"
 
 // This runs again after every key, so the state changes only inside a handler.
 pub fn show(edit app: App, now: TimeOfDay) {
@@ -22,10 +23,7 @@ pub fn show(edit app: App, now: TimeOfDay) {
   board.show(app.trial, found, app.cursor)
   clash_list(app, found)
   status_line(app)
-  ui.label(
-    "-/+ move  u undo  n next clash  f fix  m mark  g gate lists  s settings  q quit",
-    style: Style { dim: true },
-  )
+  ui.label(key_hints, style: Style { dim: true })
 
   ui.on_event(event => event is :key(key, :plain) and press(edit app, key, now))
   dialogs.show(edit app)
@@ -83,6 +81,7 @@ fn press(edit app: App, key: Key, now: TimeOfDay) -> Bool {
     :char('M') => app.ask_to_clear_mark()
     :char('s') => app.dialog = :settings(0)
     :char('g') => app.wants_gate_lists = true
+    :char('?') => app.dialog = :help
     :char('q') => ui.quit()
     else => return false
   }

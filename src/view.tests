@@ -212,3 +212,10 @@ test "a later ring or a lower minimum ends a clash, and no setting goes below no
   expect desk.press(up.repeat(6) + "--").contains("With these settings: 0 clashes")
   expect desk.press("-".repeat(20) + escape).contains("No clashes · minimum gap 0:00")
 }
+
+test "? lists the keys" {
+  var desk = Desk.new(two_rings)
+  expect desk.press("").contains("q quit")
+  expect desk.press("?").contains("Undo the last move")
+  expect not desk.press(escape).contains("Undo the last move")
+}
