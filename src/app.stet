@@ -154,10 +154,10 @@ pub fn App.propose_fixes(edit self) {
 }
 
 pub fn App.accept(edit self, fix: Fix) {
-  from = fix.candidate.from
+  from = fix.step.from
   @dialog = none
   @say("Fixed for {from.entry.handler}.")
-  @make(fix.candidate.move, cursors.on_dog(from.ring, fix.candidate.to))
+  @make(fix.step.move, cursors.on_dog(from.ring, fix.step.to))
 }
 
 pub fn App.ask_to_mark(edit self, now: TimeOfDay) {

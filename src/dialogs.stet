@@ -4,7 +4,7 @@ import extra/tui { Style }
 import ./app { App, FixChoice, MarkForm }
 import ./clashes
 import ./club_settings
-import ./fixes { Candidate }
+import ./search { Step }
 import ./times
 import ./trials { Trial }
 import ./wording
@@ -33,9 +33,7 @@ fn choose_fix(edit app: App, choice: FixChoice) {
     ui.text(wording.both_runs(app.trial, choice.clash), style: Style { color: :red })
     ui.label(" ")
     for index, fix in choice.fixes {
-      ui.text("{index + 1}  {describe(app.trial, fix.candidate)}", style: Style {
-        bold: index == 0,
-      })
+      ui.text("{index + 1}  {describe(app.trial, fix.step)}", style: Style { bold: index == 0 })
 
       left = fix.clashes_left.with_noun("clash", "clashes")
       ui.label("   {wording.gap(fix.new_gap)} · leaves {left}", style: Style { dim: true })
@@ -50,17 +48,17 @@ fn choose_fix(edit app: App, choice: FixChoice) {
   })
 }
 
-fn describe(trial: Trial, candidate: Candidate) -> Text {
-  from = candidate.from
+fn describe(trial: Trial, step: Step) -> Text {
+  from = step.from
   ring = trial.rings[from.ring]
-  if candidate.move is :exchange(..) {
-    other = ring.runs[candidate.to]
+  if step.move is :exchange(..) {
+    other = ring.runs[step.to]
     return "{ring.title()}: swap {from.entry.dog} with {other.number} {other.dog} ({other.handler})"
   }
 
-  count = (candidate.to - from.place).abs()
-  way = if candidate.to < from.place { "earlier" } else { "later" }
-  what = match candidate.level {
+  count = (step.to - from.place).abs()
+  way = if step.to < from.place { "earlier" } else { "later" }
+  what = match step.level {
     :dog => from.entry.dog
     :height => "{from.entry.height.title} in {from.entry.class}"
     :class => "all of {from.entry.class}"

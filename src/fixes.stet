@@ -1,14 +1,12 @@
 // Proposes small moves that separate a handler's two runs. The search can suggest any move, and
 // `check` decides whether it's safe to offer.
 import ./clashes { Clash }
-import ./moves { Direction, Level, Move }
+import ./moves { Move }
+import ./search { Step }
 import ./timetable { Slot }
 import ./trials { Trial }
 
-// A move, and what it does to the run that it's meant for.
-pub data Candidate { move: Move, level: Level, from: Slot, to: Size, disturbance: Int }
-
-pub data Fix { candidate: Candidate, new_gap: Int, clashes_left: Size }
+pub data Fix { step: Step, new_gap: Int, clashes_left: Size }
 
 const fixes_offered = 5
 
@@ -28,23 +26,23 @@ spec fn is_same_pair(a: Clash, b: Clash) -> Bool {
 
 // Returns the safe fixes that disturb the order least.
 pub fn propose(trial: Trial, clash: Clash) -> List<Fix> {
-  claim every fix in result { is_safe_fix(trial, clash, fix.candidate.move) }
+  claim every fix in result { is_safe_fix(trial, clash, fix.step.move) }
 
   before = clashes.find(trial)
   var found = List<Fix>()
-  for candidate in candidates(trial, clash) {
-    if check(trial, before, clash, candidate) is some(fix) { found.push(fix) }
+  for step in search.candidates(trial, clash) {
+    if check(trial, before, clash, step) is some(fix) { found.push(fix) }
     if found.size == fixes_offered { break }
   }
 
   found
 }
 
-fn check(trial: Trial, before: [Clash], clash: Clash, candidate: Candidate) -> Fix? {
+fn check(trial: Trial, before: [Clash], clash: Clash, step: Step) -> Fix? {
   proved require before == clashes.find(trial)
-  claim if result is some(fix) { is_safe_fix(trial, clash, fix.candidate.move) }
+  claim if result is some(fix) { is_safe_fix(trial, clash, fix.step.move) }
 
-  after = try moved(trial, candidate.move)
+  after = try moved(trial, step.move)
   new_gap = (start_of(after, clash.later) - start_of(after, clash.earlier)).abs() - trial.timing.run
   if new_gap < trial.timing.minimum_gap { return none }
 
@@ -54,7 +52,7 @@ fn check(trial: Trial, before: [Clash], clash: Clash, candidate: Candidate) -> F
     if not before.any(was => was.gap <= left.gap and was.has_same_runs(left)) { return none }
   }
 
-  Fix { candidate, new_gap, clashes_left: remaining.size }
+  Fix { step, new_gap, clashes_left: remaining.size }
 }
 
 fn moved(take trial: Trial, move: Move) -> Trial? {
@@ -67,51 +65,4 @@ fn start_of(after: Trial, was: Slot) -> Int {
   ring = after.rings[was.ring]
   place = ring.runs.find(was.entry) else panic("a fix keeps each run in its ring")
   timetable.starts(ring, after.timing)[place]
-}
-
-// Every way to move either dog, its height or its class within the ring. Of two that disturb as
-// much, a delay comes first, since nobody misses a run that's later than the old list said.
-fn candidates(trial: Trial, clash: Clash) -> List<Candidate> {
-  var all = List<Candidate>()
-  for slot in [clash.later, clash.earlier] {
-    for level in Level.all {
-      for direction in Direction.all { all.append(candidates_for(trial, slot, level, direction)) }
-    }
-  }
-
-  all.sort_by(
-    candidate => (Int(candidate.level), candidate.disturbance, candidate.to < candidate.from.place)
-  )
-  all
-}
-
-// A move's disturbance is half the number of places that all the dogs move, added up.
-fn candidates_for(trial: Trial, from: Slot, level: Level, direction: Direction) -> List<Candidate> {
-  ring = trial.rings[from.ring]
-  span = moves.span_at(ring, from.place, level)
-  var found = List<Candidate>(), passed = span, distance = 0
-  while moves.neighbor(ring, passed, level, direction) is some(next) {
-    passed = next
-    distance += next.end - next.first
-    to = match direction {
-      :earlier => from.place - distance
-      :later => from.place + distance
-    }
-
-    disturbance = distance * (span.end - span.first)
-    found.push(Candidate { move: moves.past(from.ring, span, next), level, from, to, disturbance })
-
-    // An exchange often works where a slide doesn't, since the dogs between keep their times.
-    if level is :dog and distance > 1 {
-      found.push(Candidate {
-        move: :exchange(from.ring, from.place, to),
-        level,
-        from,
-        to,
-        disturbance,
-      })
-    }
-  }
-
-  found
 }

@@ -1,4 +1,5 @@
-import ./rings { Mark }
+import ./entries { Grouping }
+import ./rings { Mark, Span }
 import ./samples { Draw, at, drawn_trial, orders, trial_of }
 import ./times { Timing }
 
@@ -13,8 +14,7 @@ fn brisk_trial(rings: [Str]) -> Trial {
 fn outcomes(trial: Trial, handler: Str) -> List<List<Text>> {
   clash = clashes.find(trial).first_where(each => each.later.entry.handler == handler)
     else panic("the handler has a clash")
-  propose(trial, clash)
-    .map(fix => orders(moved(trial, fix.candidate.move) else panic("it's allowed")))
+  propose(trial, clash).map(fix => orders(moved(trial, fix.step.move) else panic("it's allowed")))
 }
 
 test "the smallest move comes first, and a delay before an earlier start" {
@@ -79,7 +79,7 @@ test "a fix does what it says, and harms nobody" (draws: List<Draw>, marked: u8,
   enough = trial.timing.run + trial.timing.minimum_gap
   before = distances(trial)
   for fix in propose(trial, clash) {
-    after = moved(trial, fix.candidate.move) else panic("it's allowed")
+    after = moved(trial, fix.step.move) else panic("it's allowed")
     now = distances(after)
     expect now.get((clash.earlier.entry.dog, clash.later.entry.dog))
       == fix.new_gap + trial.timing.run
@@ -87,7 +87,40 @@ test "a fix does what it says, and harms nobody" (draws: List<Draw>, marked: u8,
     expect now.all(
       (dogs, distance) => distance >= min(enough, before.get(dogs) else panic("no run finished"))
     )
-    expect after.rings[fix.candidate.from.ring].runs[fix.candidate.to] == fix.candidate.from.entry
+    expect after.rings[fix.step.from.ring].runs[fix.step.to] == fix.step.from.entry
     expect jump_settings(after) == jump_settings(trial)
+  }
+}
+
+test "the search finds just the moves of a dog that the check accepts" (
+  draws: List<Draw>,
+  marked: u8,
+) {
+  trial = drawn_trial(draws, marked)
+  before = clashes.find(trial)
+  clash = before.last() else return
+  searched =
+    search.candidates(trial, clash).filter(step => step.level is :dog).map(step => step.move)
+  for from in [clash.earlier, clash.later] {
+    for to in 0..trial.rings[from.ring].runs.size {
+      is_in_height = Grouping.height.joins(from.entry, trial.rings[from.ring].runs[to])
+      if to == from.place or not is_in_height { continue }
+
+      slide = moves.past(
+        from.ring,
+        Span { first: from.place, end: from.place + 1 },
+        Span { first: to, end: to + 1 },
+      )
+      exchange = if (to - from.place).abs() > 1 {
+        Move.exchange(from.ring, from.place, to)
+      } else {
+        slide
+      }
+
+      for move in [slide, exchange] {
+        step = Step { move, level: :dog, from, to, disturbance: 0 }
+        expect searched.has(move) == (check(trial, before, clash, step) is not none)
+      }
+    }
   }
 }

@@ -27,7 +27,8 @@ class Program:
 
     def press(self, keys, expected):
         """Types the keys, and waits until the expected text is drawn."""
-        os.write(self.keyboard, keys.encode())
+        # Only the cells that change are sent, which can split the text, so Ctrl-L redraws them all.
+        os.write(self.keyboard, keys.encode() + (b"\x0c" if keys else b""))
         drawn = b""
         while expected.encode() not in drawn:
             more = self.read()

@@ -1,0 +1,45 @@
+#!/usr/bin/env python3
+"""Takes a trial of about 4,000 runs in eight rings through a secretary's day."""
+import collections
+import csv
+import json
+import time
+
+from driver import Program
+from made_up import entry_list
+
+with open("entries.csv", "w", encoding="utf-8") as file:
+    file.write(entry_list(600, 8, ["Agility A", "Hopp A", "Agility B", "Hopp B"]))
+
+
+def timed(what, keys, expected):
+    began = time.monotonic()
+    program.press(keys, expected)
+    print(f"{what}: {time.monotonic() - began:.2f} s")
+
+
+def saved_rings():
+    with open("trial/order.json", encoding="utf-8") as file:
+        return json.load(file)["rings"]
+
+
+program = Program("trial", "--entries", "entries.csv")
+timed("start", "", "Clash 1 of")
+timed("100 rows down, and a mark", "\x1b[B" * 100 + "m0930\r", "Marked, with")
+marked = saved_rings()[0]
+started = marked["runs"][: marked["mark"]["place"] + 1]
+
+# The n goes past a clash that has no fix.
+timed("50 fixes, and gate lists", "f\rn" * 50 + "g", "Saved gate-lists.html")
+program.quit()
+
+rings = saved_rings()
+assert rings[0]["runs"] != marked["runs"] and rings[0]["runs"][: len(started)] == started
+
+with open("entries.csv", encoding="utf-8") as file:
+    entered = collections.Counter((row["class"], row["number"]) for row in csv.DictReader(file))
+listed = collections.Counter((run["class"], run["number"]) for ring in rings for run in ring["runs"])
+assert listed == entered
+
+with open("trial/gate-lists.html", encoding="utf-8") as file:
+    assert file.read().count("<tr class=") == sum(entered.values())
