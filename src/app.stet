@@ -36,7 +36,7 @@ pub fn MarkForm.time(self) -> TimeOfDay? {
 }
 
 // An undo is a move like any other, so it can't disturb a run that has started since.
-pub data Undo { move: Move, cursor: Cursor }
+pub data Undo { moves: List<Move>, cursor: Cursor }
 
 table refusal_text(refusal: Refusal) -> Str {
   :already_started => "Runs that have started stay where they are."
@@ -95,7 +95,7 @@ pub fn App.shift(edit self, direction: Direction) {
     :later => span.first + next.end - next.first
   }
 
-  @make(moves.past(@cursor.ring, span, next), Cursor {
+  @make([moves.past(@cursor.ring, span, next)], Cursor {
     ring: @cursor.ring,
     row: Row { place, level },
   })
@@ -112,16 +112,16 @@ pub fn App.send_class(edit self, side: Side) {
   while @trial.rings.get(ring) is some(other) and other.has_class(class) { ring += side.offset }
   to = @trial.rings.get(ring)?.runs.size
     else return @say("No ring on that side can take this class.")
-  @make(:send_class(@cursor.ring, @cursor.row.place, ring, to), Cursor {
+  @make([Move.send_class(@cursor.ring, @cursor.row.place, ring, to)], Cursor {
     ring,
     row: Row { place: to, level: :class },
   })
 }
 
-fn App.make(edit self, move: Move, cursor_after: Cursor) {
+fn App.make(edit self, all: [Move], cursor_after: Cursor) {
   before = clashes.find(@trial)
-  @trial.apply(move) catch refusal { return @say(refusal_text(refusal)) }
-  @history.push(Undo { move: move.opposite(), cursor: @cursor })
+  @trial.apply_all(all) catch refusal { return @say(refusal_text(refusal)) }
+  @history.push(Undo { moves: all.reversed().map(move => move.opposite()), cursor: @cursor })
   @go_to(cursor_after)
 
   made = @new_clash_count(before)
@@ -136,7 +136,7 @@ fn App.new_clash_count(self, before: [Clash]) -> Size {
 
 pub fn App.undo(edit self) {
   last = @history.last() else return @say("There's no move to undo.")
-  @trial.apply(last.move) catch refusal { return @say("Can't undo. {refusal_text(refusal)}") }
+  @trial.apply_all(last.moves) catch refusal { return @say("Can't undo. {refusal_text(refusal)}") }
   @go_to(last.cursor)
   _ = @history.pop()
   @say("Undone.")
@@ -147,17 +147,17 @@ pub fn App.propose_fixes(edit self) {
   clash = found[@selected_clash(found) else return @say("There are no clashes.")]
   proposed = fixes.propose(@trial, clash)
   if proposed.is_empty() {
-    return @say("No single move fixes that without harming someone. Try another clash first.")
+    return @say("No small move fixes that without harming someone. Press n for the next clash.")
   }
 
   @dialog = :fixes(FixChoice { clash, fixes: proposed })
 }
 
 pub fn App.accept(edit self, fix: Fix) {
-  from = fix.step.from
+  last = fix.steps.last() else panic("a fix has a step")
   @dialog = none
-  @say("Fixed for {from.entry.handler}.")
-  @make(fix.step.move, cursors.on_dog(from.ring, fix.step.to))
+  @say("Fixed for {last.from.entry.handler}.")
+  @make(fix.steps.map(step => step.move), cursors.on_dog(last.from.ring, last.to))
 }
 
 pub fn App.ask_to_mark(edit self, now: TimeOfDay) {

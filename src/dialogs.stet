@@ -33,7 +33,10 @@ fn choose_fix(edit app: App, choice: FixChoice) {
     ui.text(wording.both_runs(app.trial, choice.clash), style: Style { color: :red })
     ui.label(" ")
     for index, fix in choice.fixes {
-      ui.text("{index + 1}  {describe(app.trial, fix.step)}", style: Style { bold: index == 0 })
+      for number, step in fix.steps {
+        lead = if number == 0 { "{index + 1}  " } else { "   and " }
+        ui.text("{lead}{describe(app.trial, step)}", style: Style { bold: index == 0 })
+      }
 
       left = fix.clashes_left.with_noun("clash", "clashes")
       ui.label("   {wording.gap(fix.new_gap)} · leaves {left}", style: Style { dim: true })

@@ -1,19 +1,18 @@
 // Proposes small moves that separate a handler's two runs. The search can suggest any move, and
 // `check` decides whether it's safe to offer.
 import ./clashes { Clash }
-import ./moves { Move }
 import ./search { Step }
 import ./timetable { Slot }
 import ./trials { Trial }
 
-pub data Fix { step: Step, new_gap: Int, clashes_left: Size }
+pub data Fix { steps: List<Step>, new_gap: Int, clashes_left: Size }
 
 const fixes_offered = 5
 
-// The move can be made. After it, these two runs don't clash, and every clash that's left was there
-// before, with a gap that was no longer.
-spec fn is_safe_fix(trial: Trial, clash: Clash, move: Move) -> Bool {
-  moved(trial, move) is some(after) and every left in clashes.find(after) {
+// The steps can be taken. After them, these two runs don't clash, and every clash that's left was
+// there before, with a gap that was no longer.
+spec fn is_safe_fix(trial: Trial, clash: Clash, steps: [Step]) -> Bool {
+  moved(trial, steps) is some(after) and every left in clashes.find(after) {
     not is_same_pair(left, clash)
       and any was in clashes.find(trial) { is_same_pair(was, left) and was.gap <= left.gap }
   }
@@ -26,23 +25,23 @@ spec fn is_same_pair(a: Clash, b: Clash) -> Bool {
 
 // Returns the safe fixes that disturb the order least.
 pub fn propose(trial: Trial, clash: Clash) -> List<Fix> {
-  claim every fix in result { is_safe_fix(trial, clash, fix.step.move) }
+  claim every fix in result { is_safe_fix(trial, clash, fix.steps) }
 
   before = clashes.find(trial)
   var found = List<Fix>()
-  for step in search.candidates(trial, clash) {
-    if check(trial, before, clash, step) is some(fix) { found.push(fix) }
+  for steps in search.plans(trial, clash) {
+    if check(trial, before, clash, steps) is some(fix) { found.push(fix) }
     if found.size == fixes_offered { break }
   }
 
   found
 }
 
-fn check(trial: Trial, before: [Clash], clash: Clash, step: Step) -> Fix? {
+fn check(trial: Trial, before: [Clash], clash: Clash, steps: [Step]) -> Fix? {
   proved require before == clashes.find(trial)
-  claim if result is some(fix) { is_safe_fix(trial, clash, fix.step.move) }
+  claim if result is some(fix) { is_safe_fix(trial, clash, fix.steps) }
 
-  after = try moved(trial, step.move)
+  after = try moved(trial, steps)
   new_gap = (start_of(after, clash.later) - start_of(after, clash.earlier)).abs() - trial.timing.run
   if new_gap < trial.timing.minimum_gap { return none }
 
@@ -52,15 +51,15 @@ fn check(trial: Trial, before: [Clash], clash: Clash, step: Step) -> Fix? {
     if not before.any(was => was.gap <= left.gap and was.has_same_runs(left)) { return none }
   }
 
-  Fix { step, new_gap, clashes_left: remaining.size }
+  Fix { steps, new_gap, clashes_left: remaining.size }
 }
 
-fn moved(take trial: Trial, move: Move) -> Trial? {
-  trial.apply(move) catch _ { return none }
+fn moved(take trial: Trial, steps: [Step]) -> Trial? {
+  trial.apply_all(steps.map(step => step.move)) catch _ { return none }
   trial
 }
 
-// When the entry starts after a move.
+// When the entry starts after the steps.
 fn start_of(after: Trial, was: Slot) -> Int {
   ring = after.rings[was.ring]
   place = ring.runs.find(was.entry) else panic("a fix keeps each run in its ring")

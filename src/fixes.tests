@@ -2,6 +2,7 @@ import ./entries { Grouping }
 import ./rings { Mark, Span }
 import ./samples { Draw, at, drawn_trial, orders, trial_of }
 import ./times { Timing }
+import ./moves
 
 // A handler needs one dog's run between two of their own.
 fn brisk_trial(rings: [Str]) -> Trial {
@@ -14,7 +15,7 @@ fn brisk_trial(rings: [Str]) -> Trial {
 fn outcomes(trial: Trial, handler: Str) -> List<List<Text>> {
   clash = clashes.find(trial).first_where(each => each.later.entry.handler == handler)
     else panic("the handler has a clash")
-  propose(trial, clash).map(fix => orders(moved(trial, fix.step.move) else panic("it's allowed")))
+  propose(trial, clash).map(fix => orders(moved(trial, fix.steps) else panic("it's allowed")))
 }
 
 test "the smallest move comes first, and a delay before an earlier start" {
@@ -38,6 +39,11 @@ test "a height or a class moves when no dog can" {
     ["A/L: Bo, A/S: Anna, B/S: Cia", "C/S: Anna"],
     ["B/S: Cia, A/S: Anna, A/L: Bo", "C/S: Anna"],
   ]
+}
+
+test "both dogs move when neither can go far enough" {
+  expect outcomes(brisk_trial(["A/S: Bo Anna", "B/S: Cia Anna Dan"]), "Anna")
+    == [["A/S: Anna Bo", "B/S: Cia Dan Anna"]]
 }
 
 test "when one of the runs has started, only the other moves" {
@@ -79,7 +85,7 @@ test "a fix does what it says, and harms nobody" (draws: List<Draw>, marked: u8,
   enough = trial.timing.run + trial.timing.minimum_gap
   before = distances(trial)
   for fix in propose(trial, clash) {
-    after = moved(trial, fix.step.move) else panic("it's allowed")
+    after = moved(trial, fix.steps) else panic("it's allowed")
     now = distances(after)
     expect now.get((clash.earlier.entry.dog, clash.later.entry.dog))
       == fix.new_gap + trial.timing.run
@@ -87,7 +93,7 @@ test "a fix does what it says, and harms nobody" (draws: List<Draw>, marked: u8,
     expect now.all(
       (dogs, distance) => distance >= min(enough, before.get(dogs) else panic("no run finished"))
     )
-    expect after.rings[fix.step.from.ring].runs[fix.step.to] == fix.step.from.entry
+    expect fix.steps.all(step => after.rings[step.from.ring].runs[step.to] == step.from.entry)
     expect jump_settings(after) == jump_settings(trial)
   }
 }
@@ -99,8 +105,8 @@ test "the search finds just the moves of a dog that the check accepts" (
   trial = drawn_trial(draws, marked)
   before = clashes.find(trial)
   clash = before.last() else return
-  searched =
-    search.candidates(trial, clash).filter(step => step.level is :dog).map(step => step.move)
+  searched = search.plans(trial, clash)
+    .filter_map(plan => if plan is [step] and step.level is :dog { step.move } else { none })
   for from in [clash.earlier, clash.later] {
     for to in 0..trial.rings[from.ring].runs.size {
       is_in_height = Grouping.height.joins(from.entry, trial.rings[from.ring].runs[to])
@@ -112,14 +118,14 @@ test "the search finds just the moves of a dog that the check accepts" (
         Span { first: to, end: to + 1 },
       )
       exchange = if (to - from.place).abs() > 1 {
-        Move.exchange(from.ring, from.place, to)
+        moves.Move.exchange(from.ring, from.place, to)
       } else {
         slide
       }
 
       for move in [slide, exchange] {
         step = Step { move, level: :dog, from, to, disturbance: 0 }
-        expect searched.has(move) == (check(trial, before, clash, step) is not none)
+        expect searched.has(move) == (check(trial, before, clash, [step]) is not none)
       }
     }
   }

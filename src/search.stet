@@ -63,22 +63,42 @@ fn Day.separates(self, step: Step, clash: Clash) -> Bool {
   (@start_after(step, clash.later) - @start_after(step, clash.earlier)).abs() >= @enough
 }
 
-// Returns moves of either dog, then of its height and then of its class, the smallest first. Of two
-// that disturb as much, a delay comes first, since nobody misses a run that's later than they read.
-pub fn candidates(trial: Trial, clash: Clash) -> List<Step> {
+// Returns plans of one or two steps. First come moves of one dog, then of both, then of a height,
+// and last of a class.
+pub fn plans(trial: Trial, clash: Clash) -> List<List<Step>> {
   day = Day.new(trial)
-  var all = List<Step>()
-  for slot in [clash.later, clash.earlier] {
-    for level in Level.all {
-      for direction in Direction.all { all.append(steps(trial, slot, level, direction)) }
+  dogs = steps_of_either(trial, clash, :dog).filter(step => day.is_harmless(step))
+  one_dog = dogs.filter(step => day.separates(step, clash))
+  both_dogs = day.pairs(dogs.filter(step => not day.separates(step, clash)), clash)
+  groups = steps_of_either(trial, clash, :height) + steps_of_either(trial, clash, :class)
+  one_dog.map(step => List.filled(1, step)) + both_dogs + groups.map(step => List.filled(1, step))
+}
+
+// In short heights, neither dog may have room to go far enough. Then one goes earlier and the other
+// later. As they move apart, neither step changes the places that the other one names.
+fn Day.pairs(self, too_small: [Step], clash: Clash) -> List<List<Step>> {
+  var found = List<List<Step>>()
+  for forward in too_small.filter(
+    step => step.from == clash.earlier and step.to < step.from.place
+  ) {
+    for back in too_small.filter(step => step.from == clash.later and step.to > step.from.place) {
+      distance = @start_after(back, clash.later) - @start_after(forward, clash.earlier)
+      if distance >= @enough { found.push([forward, back]) }
     }
   }
 
-  all.retain(
-    step => step.level is not :dog or (day.separates(step, clash) and day.is_harmless(step))
-  )
-  all.sort_by(step => (Int(step.level), step.disturbance, step.to < step.from.place))
-  all
+  found.sorted_by(pair => pair.sum(step => step.disturbance))
+}
+
+// The smallest comes first. Of two that disturb as much, that's the one that delays its run, since
+// nobody misses a run that's later than they read.
+fn steps_of_either(trial: Trial, clash: Clash, level: Level) -> List<Step> {
+  var all = List<Step>()
+  for slot in [clash.later, clash.earlier] {
+    for direction in Direction.all { all.append(steps(trial, slot, level, direction)) }
+  }
+
+  all.sorted_by(step => (step.disturbance, step.to < step.from.place))
 }
 
 // Every way to move the dog, its height or its class in one direction, among what hasn't started.

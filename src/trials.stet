@@ -67,3 +67,12 @@ pub fn Trial.apply(edit self, move: Move) {
     )
   }
 }
+
+// Makes all of the moves, or none.
+pub fn Trial.apply_all(edit self, all: [Move]) {
+  claim if fails { self == old self }
+
+  var changed = self
+  for move in all { changed.apply(move) }
+  self = changed
+}

@@ -160,7 +160,7 @@ test "Enter takes the first fix, a number takes another, and either can be undon
 test "a clash that has no fix stays on the screen" {
   var desk = Desk.new(["A/S: Anna", "B/S: Anna"])
   screen = desk.press("f")
-  expect screen.contains("No single move fixes that") and screen.contains("Clash 1 of 1")
+  expect screen.contains("No small move fixes that") and screen.contains("Clash 1 of 1")
 }
 
 test "m marks the current dog at the present time, and the later runs follow" {
@@ -218,4 +218,15 @@ test "? lists the keys" {
   expect desk.press("").contains("q quit")
   expect desk.press("?").contains("Undo the last move")
   expect not desk.press(escape).contains("Undo the last move")
+}
+
+test "a fix that moves both dogs is taken and undone as one" {
+  rings: [Str] = ["A/S: B C D E Anna", "C/S: F G H I Anna J K L M"]
+  var desk = Desk.new(rings)
+  screen = desk.press("f")
+  expect screen.contains("1  Ring 1: run Dog5 3 places earlier")
+  expect screen.contains("and Ring 2: run Dog10 4 places later")
+  expect desk.press("\r").contains("No clashes")
+  _ = desk.press("u")
+  expect orders(desk.app.trial) == orders(trial_of(rings))
 }
