@@ -1,7 +1,9 @@
 // A Session runs the view with no terminal.
 import extra/tui { Frame }
 import ./times { Timing }
-import ./samples { at, orders, trial_of }
+import ./entries { Entry }
+import ./trials { Trial }
+import ./samples { Draw, at, drawn_trial, orders, trial_of }
 
 const up = "\x1b[A"
 const down = "\x1b[B"
@@ -229,4 +231,66 @@ test "a fix that moves both dogs is taken and undone as one" {
   expect desk.press("\r").contains("No clashes")
   _ = desk.press("u")
   expect orders(desk.app.trial) == orders(trial_of(rings))
+}
+
+test "a name can't reach the terminal as a command, or push a gap off its row" {
+  var trial = Trial.new()
+  for ring in ["1", "2"] {
+    trial.enter(ring, Entry {
+      class: ring,
+      height: :small,
+      number: "1",
+      handler: "犬\x1b[2J".repeat(20),
+      dog: "🐕\x07\t",
+    })
+  }
+
+  var desk = Desk { app: App.new(trial), session: ui.Session.new((80, 24)) }
+  screen = desk.press("")
+  expect screen.count("!same│") == 2 and not screen.contains("\x1b") and not screen.contains("\x07")
+}
+
+// Everything but M, which is allowed to reopen finished runs.
+table Action | keys: Str {
+  go_up      | up
+  go_down    | down
+  go_left    | left
+  go_right   | right
+  go_height  | page_down
+  go_class   | "\x1b[5~\x1b[A"
+  go_clash   | "n"
+  earlier    | "-"
+  later      | "+"
+  send_left  | "<"
+  send_right | ">"
+  undo       | "u"
+  fix        | "f\r"
+  mark       | "m\r"
+  mark_early | "m0000\r"
+  lower_gap  | "s-\x1b"
+}
+
+fn sorted_dogs(trial: Trial) -> List<Text> {
+  trial.rings.flat_map(ring => ring.runs.map(run => "{run.dog} {run.class} {run.height}")).sorted()
+}
+
+test "whatever is pressed, each entry is there once, started runs stay and clashes are counted" (
+  draws: List<Draw>,
+  actions: List<Action>,
+) {
+  if draws.is_empty() { return }
+  var desk = Desk { app: App.new(drawn_trial(draws, 255)), session: ui.Session.new((80, 16)) }
+  for action in actions.first_items(25) {
+    before = copy desk.app.trial
+    screen = desk.press(action.keys)
+    after = desk.app.trial
+    expect sorted_dogs(after) == sorted_dogs(before)
+    for index, ring in before.rings {
+      expect after.rings[index].runs.first_items(ring.started_count())
+        == ring.runs[..ring.started_count()]
+    }
+
+    count = clashes.find(after).size
+    expect screen.contains(if count == 0 { "No clashes" } else { " of {count} · minimum" })
+  }
 }
