@@ -7,7 +7,23 @@
 ## Rules that always hold
 1. Every entry appears exactly once, whatever I move.
 2. A dog stays with its own class and height, so the jumps are set once for each height in a class.
-3. Finished runs never move, and nor does the dog that's in the ring.
+3. Finished runs never move, and nor does the dog that's in the ring. Only I can reopen them, by taking back a mistaken mark.
 4. A proposed fix separates the two runs, and never gives anyone a new clash or a tighter one.
 5. Every gap that's shorter than the club's minimum is shown, until both runs are finished.
 6. If the program or the laptop stops, I get my order back.
+
+## Other rules
+- A gap runs from the end of one run to the start of the next, and a run takes the time from one dog's start to the next one's. Two runs in the same ring can clash too. A gap of exactly the minimum is enough.
+- A ring opens with its first course walk. A new class costs a course build and a walk, and the build includes setting the jumps. A new height in a class costs a height change.
+- Times are shown rounded down to the minute. A trial is one day, and an estimate past midnight reads as 24:10.
+- Classes, heights and dogs start in the order that they first appear in the entry list. Names of handlers, classes and rings are matched whatever their case and spacing.
+- The entry list is refused if a class has the same dog and handler twice, or the same number twice in one height.
+- A class's name may be used in several rings, as when its heights are shared out. Such a part can't be sent to a ring that has another.
+- Times never follow the clock by themselves, so each ring needs its own mark. There are no planned breaks: after a standstill, mark the current dog again, or the next one as it goes in.
+- Finished runs show no time. For clashes they're counted back from the ring's mark, so after a standstill a gap can look shorter than it was.
+- A move by hand may make a clash, and the screen says so. A fix may not.
+- A fix moves one dog, both dogs, a height or a class, in that order of preference, and never to another ring. Up to five are offered. Some clashes have none, and stay on the list.
+- Undo covers the moves and fixes made since the program started, but not marks or settings. It stops at a move whose runs have started since.
+- Gate lists are saved only on `g`. They have every run, finished or not, and note each short gap at both of its runs.
+- A trial is open in one window at a time, and `--entries` never replaces one.
+- If a save fails, the screen says NOT SAVED and it's tried again every two seconds. If it still fails at the end, the trial is printed and the exit code is 1.
