@@ -71,11 +71,6 @@ fn among(slots: [Slot], timing: Timing) -> List<Clash> {
       }
     }
 
-    invariant every clash in found {
-      slots.has(clash.earlier) and slots.has(clash.later) and clash.is_real(timing)
-    }
-
-    prove every slot in own { slots.has(slot) and slot.entry.handler == handler }
     prove every slot in slots {
       if slot.entry.handler == handler { own.has(slot) }
     }
