@@ -147,6 +147,7 @@ pub fn App.propose_fixes(edit self) {
   clash = found[@selected_clash(found) else return @say("There are no clashes.")]
   proposed = fixes.propose(@trial, clash)
   if proposed.is_empty() {
+    @go_to(cursors.on_dog(clash.later.ring, clash.later.place))
     return @say("No small move fixes that without harming someone. Press n for the next clash.")
   }
 
@@ -176,6 +177,7 @@ pub fn App.mark(edit self, time: TimeOfDay) {
     return @say(refusal_text(refusal))
   }
 
+  @go_to(@cursor)  // The list of clashes has changed, so this dog's is looked for again.
   made = @new_clash_count(before)
   @say("Marked, with {made.with_noun("new clash", "new clashes")}. Press g for fresh gate lists.")
 }

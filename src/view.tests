@@ -294,3 +294,14 @@ test "whatever is pressed, each entry is there once, started runs stay and clash
     expect screen.contains(if count == 0 { "No clashes" } else { " of {count} · minimum" })
   }
 }
+
+test "n goes on from a clash that has no fix, wherever the cursor was" {
+  var desk = Desk.new(["A/S: Anna Bo Cia", "B/S: Anna Bo"])
+  expect desk.press(down + down + up + up + up + "f").contains("No small move fixes that")
+  expect desk.press("n").contains("Clash 2 of 2")
+}
+
+test "a mark that puts its own dog in a clash selects that clash" {
+  var desk = Desk.new(["A/S: Anna", "B/S: Bo Bo, C/S: Anna"])
+  expect desk.press("m0825\r").contains("› gap 1:50   Anna:")
+}
