@@ -4,6 +4,7 @@ import server/scenarios {
   HostProcess, becomes_true, power_loss, read_file, run_command, set_disk_fault, start_command,
   wait, write_file,
 }
+import ./samples { annas_two_dogs }
 
 with scenarios
 
@@ -159,5 +160,53 @@ test "g saves fresh gate lists, or says that it couldn't" {
 
     set_disk_fault(:full)
     press(window, "g", "The gate lists were NOT saved")
+  })
+}
+
+const home = "\x1b[H"
+const down = "\x1b[B"
+const right = "\x1b[C"
+const left = "\x1b[D"
+const annas_clash = "gap 3:50   Anna: Pixel done Ring 1 → Loke 09:04 Ring 2"
+
+test "a finished run's marked time is there when the trial is opened again, and in the gate lists" {
+  on_laptop(() => {
+    write_file("entries.csv", annas_two_dogs)
+    first = start_command("trial --entries entries.csv", has_terminal: true)
+    press(first, "", "Pixel")
+    press(first, "m0900\r{right}{home}m0903\r{left}{home}{down}{down}m0901\r", "▶09:01   2 Kex")
+    first.type_text("q")
+    expect first.wait_for_exit(5s) == 0
+
+    second = start_command("trial", has_terminal: true)
+    press(second, "", annas_clash)
+    press(second, "g", "Saved gate-lists.html")
+    html = read_file("trial/gate-lists.html") else ""
+    expect html.contains("<td>Pixel</td><td>Anna</td><td><div>Loke 09:04 Ring 2, gap 3:50<")
+    expect html.contains("<td>Loke</td><td>Anna</td><td><div>Pixel done Ring 1, gap 3:50<")
+  })
+}
+
+// As the program saved it when a ring had room for just one mark.
+const one_mark_a_ring = [
+  `{"timing":{"minimum_gap":300,"run":50,"height_change":120,"course_build":600,`,
+  `"course_walk":480},"rings":[{"name":"1","opens":28800,"mark":{"place":0,"time":32400},"runs":[`,
+  `{"class":"A1","height":"large","number":"1","handler":"Anna","dog":"Pixel"},`,
+  `{"class":"A1","height":"extra_large","number":"2","handler":"Bo","dog":"Kex"},`,
+  `{"class":"A1","height":"extra_large","number":"3","handler":"Cia","dog":"Ior"}]},`,
+  `{"name":"2","opens":28800,"mark":{"place":0,"time":32580},"runs":[`,
+  `{"class":"H1","height":"large","number":"4","handler":"Dan","dog":"Nova"},`,
+  `{"class":"H1","height":"large","number":"5","handler":"Eva","dog":"Saga"},`,
+  `{"class":"H1","height":"large","number":"6","handler":"Anna","dog":"Loke"}]}]}`,
+].join("")
+
+test "an older trial opens with its marks, and keeps them" {
+  on_laptop(() => {
+    write_file("trial/order.json", one_mark_a_ring)
+    window = start_command("trial", has_terminal: true)
+    press(window, "", "gap 3:50   Anna: Pixel 09:00 Ring 1 → Loke 09:04 Ring 2")
+    expect screen(window).contains("▶09:00   1 Pixel")
+      and screen(window).contains("▶09:03   4 Nova")
+    press(window, "{down}{down}m0901\r", annas_clash)
   })
 }

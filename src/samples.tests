@@ -25,6 +25,17 @@ pub fn trial_of(orders: [Str]) -> Trial {
   trial
 }
 
+// Anna has the first run in one ring, just before a change of height, and the last in the other.
+pub const annas_two_dogs = """
+  ring,class,height,number,handler,dog
+  1,A1,L,1,Anna,Pixel
+  1,A1,XL,2,Bo,Kex
+  1,A1,XL,3,Cia,Ior
+  2,H1,L,4,Dan,Nova
+  2,H1,L,5,Eva,Saga
+  2,H1,L,6,Anna,Loke
+  """
+
 pub fn at(hour: Int, minute: Int, second: Int = 0) -> Int { hour * 3600 + minute * 60 + second }
 
 // Writes each ring as `trial_of` reads it.

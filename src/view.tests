@@ -2,8 +2,9 @@
 import extra/tui { Frame }
 import ./times { Timing }
 import ./entries { Entry }
+import ./entry_list
 import ./trials { Trial }
-import ./samples { Draw, at, drawn_trial, orders, trial_of }
+import ./samples { Draw, annas_two_dogs, at, drawn_trial, orders, trial_of }
 
 const up = "\x1b[A"
 const down = "\x1b[B"
@@ -304,4 +305,76 @@ test "n goes on from a clash that has no fix, wherever the cursor was" {
 test "a mark that puts its own dog in a clash selects that clash" {
   var desk = Desk.new(["A/S: Anna", "B/S: Bo Bo, C/S: Anna"])
   expect desk.press("m0825\r").contains("› gap 1:50   Anna:")
+}
+
+fn Desk.from_list(list: Str) -> Desk {
+  Desk { app: App.new(entry_list.read(list)), session: ui.Session.new((80, 24)) }
+}
+
+fn Desk.go_to_dog(edit self, dog: Str) {
+  slot = timetable.slots(@app.trial).first_where(each => each.entry.dog == dog)
+    else panic("the dog is entered")
+  @app.go_to(cursors.on_dog(slot.ring, slot.place))
+}
+
+// Returns the screen after marks such as "Pixel 0900, Nova 0903".
+fn Desk.mark(edit self, marks: Str) -> Text {
+  for mark in marks.split_text(", ") {
+    (dog, some(digits)) = mark.cut(' ') else panic("a mark has a time")
+    @go_to_dog(dog)
+    expect @press("m{digits}\r").contains("Marked, with")
+  }
+
+  @press("")
+}
+
+fn shows_only(screen: Str, clash: Str) -> Bool {
+  screen.contains("Clash 1 of 1") and screen.contains(clash)
+}
+
+const annas_clash = "gap 3:50   Anna: Pixel done Ring 1 → Loke 09:04 Ring 2"
+
+test "a short gap stays when the next dog goes in early, and when a setting changes" {
+  var desk = Desk.from_list(annas_two_dogs)
+  expect shows_only(desk.mark("Pixel 0900, Nova 0903, Kex 0901"), annas_clash)
+
+  screen = desk.press("s" + down + down + "++" + escape)
+  expect desk.app.trial.timing.height_change == 180 and shows_only(screen, annas_clash)
+}
+
+test "a slow ring makes no clash for a run that's finished" {
+  var desk = Desk.from_list(annas_two_dogs)
+  expect desk.mark("Pixel 0900, Nova 0914, Kex 0915").contains("No clashes")
+}
+
+test "no fix brings a dog too close to its handler's finished run" {
+  var desk = Desk.from_list(annas_two_dogs + "\n3,A2,S,7,Eva,Tuva")
+  expect desk.press("s+" + escape).contains("minimum gap 5:30")
+  expect shows_only(desk.mark("Pixel 0900, Tuva 0900, Kex 0901, Nova 0905"), "gap 5:00   Eva:")
+  expect desk.press("f").contains("No small move fixes that")
+}
+
+test "a run that was never marked counts back from the next mark, but not past the one before" {
+  (ior, gap) = each(("0901", "3:40"), ("0900", "3:50"))
+  var desk = Desk.from_list(annas_two_dogs.replace("Anna,Loke", "Bo,Loke"))
+  expect shows_only(desk.mark("Pixel 0900, Ior {ior}, Nova 0903"), "gap {gap}   Bo: Kex done")
+}
+
+test "marking the current dog again replaces its time" {
+  var desk = Desk.from_list(annas_two_dogs)
+  expect shows_only(desk.mark("Pixel 0850, Pixel 0900, Nova 0903, Kex 0901"), annas_clash)
+}
+
+test "a time is a slip only for as long as a later run has an earlier one" {
+  var desk = Desk.from_list(annas_two_dogs)
+  expect desk.mark("Pixel 0900, Nova 0903, Kex 0801").contains("No clashes")
+  expect shows_only(desk.mark("Kex 0901"), annas_clash)
+}
+
+test "taking back a ring's mark forgets all of its marks" {
+  var desk = Desk.from_list(annas_two_dogs)
+  _ = desk.mark("Pixel 0900, Nova 0903, Kex 0901")
+  _ = desk.press("My")
+  expect desk.mark("Kex 0901").contains("No clashes")
+  expect timetable.slots(desk.app.trial)[0].start == at(8, 58, 10)
 }
