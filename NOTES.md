@@ -1,18 +1,20 @@
 # Notes
 
 ## Open questions
-- **Is a course walk a place where a handler is due?** The spec speaks of separating runs, so only runs clash. A walk takes time in its ring, but a run in another ring during it isn't reported.
-- **What about late entries and withdrawals?** The spec has neither, so the entry list is read once, when the trial is made. A dog that doesn't turn up stays on the list, and the next mark corrects the times.
+None.
 
 ## Rules that always hold
 1. Every entry appears exactly once, whatever I move.
 2. A dog stays with its own class and height, so the jumps are set once for each height in a class.
 3. Finished runs never move, and nor does the dog that's in the ring. Only I can reopen them, by taking back a mistaken mark.
-4. A proposed fix separates the two runs, and never gives anyone a new clash or a tighter one.
-5. Every gap that's shorter than the club's minimum is shown, until both runs are finished.
+4. A proposed fix separates the two runs, and never gives anyone a new clash or a tighter one, going by the times that I marked.
+5. Every gap that's shorter than the club's minimum is shown, until both runs are finished, going by the times that I marked.
 6. If the program or the laptop stops, I get my order back.
+7. Slips aside, a run that I've marked keeps that time once it's finished, through later marks, changes of the settings and closing the trial.
 
 ## Other rules
+- Only runs clash. A course walk takes time in its ring, but a run in another ring during it isn't reported.
+- The entry list is read once, when the trial is made. A dog that doesn't turn up stays on the list, and the next mark corrects the times.
 - A gap runs from the end of one run to the start of the next, and a run takes the time from one dog's start to the next one's. Two runs in the same ring can clash too. A gap of exactly the minimum is enough.
 - A ring opens with its first course walk. A new class costs a course build and a walk, and the build includes setting the jumps. A new height in a class costs a height change.
 - Times are shown rounded down to the minute. A trial is one day, and an estimate past midnight reads as 24:10.
@@ -20,7 +22,8 @@
 - The entry list is refused if a class has the same dog and handler twice, or the same number twice in one height.
 - A class's name may be used in several rings, as when its heights are shared out. Such a part can't be sent to a ring that has another.
 - Times never follow the clock by themselves, so each ring needs its own mark. There are no planned breaks: after a standstill, mark the current dog again, or the next one as it goes in.
-- Finished runs show no time. For clashes they're counted back from the ring's mark, so after a standstill a gap can look shorter than it was.
+- Finished runs read "done" and show no time, even if they were marked.
+- Two marks with the same time are no slip. A typed time is on the minute, but a mark for the present time has its seconds too, so typing 0900 makes a slip of the dog before if that was marked at 09:00:20.
 - A move by hand may make a clash, and the screen says so. A fix may not.
 - A fix moves one dog, both dogs, a height or a class, in that order of preference, and never to another ring. Up to five are offered. Some clashes have none, and stay on the list.
 - Undo covers the moves and fixes made since the program started, but not marks or settings. It stops at a move whose runs have started since.

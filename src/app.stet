@@ -183,7 +183,7 @@ pub fn App.mark(edit self, time: TimeOfDay) {
 }
 
 pub fn App.ask_to_clear_mark(edit self) {
-  if @trial.rings[@cursor.ring].mark is none { return @say("This ring has no mark.") }
+  if @trial.rings[@cursor.ring].current_mark() is none { return @say("This ring has no mark.") }
   @dialog = :clear_mark
 }
 

@@ -83,7 +83,7 @@ fn height_text(ring: Ring, row: Row) -> Text {
 // A run in a clash ends with its shortest gap, so that it stands out without color too.
 fn dog_text(ring: Ring, row: Row, start: Int, gap: Int?, columns: Size) -> Text {
   entry = ring.runs[row.place]
-  pointer = if ring.mark?.place == row.place { "▶" } else { " " }
+  pointer = if ring.current_mark()?.place == row.place { "▶" } else { " " }
   time = if ring.is_finished(row.place) { "done " } else { clock_text(start) }
   flag = if gap is some(short) {
     if short < 0 { " !same" } else { " !{times.length_text(short)}" }
@@ -97,7 +97,7 @@ fn dog_text(ring: Ring, row: Row, start: Int, gap: Int?, columns: Size) -> Text 
 
 // A related run is one that has the same handler as the cursor's.
 fn dog_style(ring: Ring, row: Row, gap: Int?, is_related: Bool) -> Style {
-  is_current = ring.mark?.place == row.place
+  is_current = ring.current_mark()?.place == row.place
   Style {
     color: if gap is not none {
       :red

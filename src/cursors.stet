@@ -27,7 +27,7 @@ pub fn on_dog(ring: Size, place: Size) -> Cursor {
 
 // The dog that's in the ring, or else the first one.
 pub fn on_current_dog(trial: Trial, ring: Size) -> Cursor {
-  on_dog(ring, trial.rings[ring].mark?.place else 0)
+  on_dog(ring, trial.rings[ring].current_mark()?.place else 0)
 }
 
 pub fn first(trial: Trial) -> Cursor {

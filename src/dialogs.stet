@@ -73,7 +73,7 @@ fn describe(trial: Trial, step: Step) -> Text {
 fn confirm_mark(edit app: App, take form: MarkForm) {
   ring = app.trial.rings[app.cursor.ring]
   entry = ring.runs[app.cursor.row.place]
-  finishing = app.cursor.row.place - (ring.mark?.place else 0)
+  finishing = app.cursor.row.place - (ring.current_mark()?.place else 0)
   ui.dialog("mark", "Current dog in {ring.title()}", () => {
     ui.text("{entry.number} {entry.dog} ({entry.handler})", style: Style { bold: true })
     ui.text("This finishes {finishing.with_noun("more run", "more runs")}.")
@@ -102,6 +102,7 @@ fn confirm_mark(edit app: App, take form: MarkForm) {
 fn confirm_clear_mark(edit app: App) {
   ui.dialog("clear", "Take back the mark in {app.trial.rings[app.cursor.ring].title()}?", () => {
     ui.text("None of its runs will count as finished until you mark a dog again.")
+    ui.text("Every time that you marked in this ring is forgotten.")
     if ui.is_pressed(:char('y'), help: "take it back") { app.clear_mark() }
     footer(edit app)
   })

@@ -10,25 +10,34 @@ pub type Ring {
   // When the first course walk begins.
   pub readonly opens: TimeOfDay = 8 * 3600,
   pub readonly runs: List<Entry> = [],
-  pub readonly mark: Mark? = none,
+  // One for each run that was marked, in running order. The last is for the dog that's in the ring.
+  pub readonly marks: List<Mark> = [],
 }
-  claim if @mark is some(mark) { mark.place < @runs.size }
+  claim every mark in @marks { mark.place < @runs.size }
+  claim is_in_running_order(@marks)
   // A class runs without a break, and so does each height within it.
   claim is_grouped(@runs, :class), is_grouped(@runs, :height)
   // The runs that have started keep their places, and stay started.
   claim every method except [clear_mark] { keeps_started(old self, self) }
+  claim every method except [mark_current, clear_mark] { @marks == old @marks }
 
 pub type Refusal = already_started | splits_a_group | class_is_there
 
 pub spec fn keeps_started(before: Ring, after: Ring) -> Bool {
-  if before.mark is some(was) {
-    after.mark is some(now)
+  if before.current_mark() is some(was) {
+    after.current_mark() is some(now)
       and was.place <= now.place
       and after.runs.size > was.place
       and before.runs.size > was.place
       and every place in 0..=was.place { after.runs[place] == before.runs[place] }
   } else {
     true
+  }
+}
+
+pub spec fn is_in_running_order(marks: [Mark]) -> Bool {
+  every later in 0..marks.size {
+    every earlier in 0..later { marks[earlier].place < marks[later].place }
   }
 }
 
@@ -53,7 +62,7 @@ pub fn Ring.title(self) -> Text {
 // Puts the entry last in its height. A new height goes last in its class, and a new class goes last
 // in the ring.
 pub fn Ring.add(edit self, take entry: Entry) {
-  require @mark is none
+  require @marks.is_empty()
   claim is_permutation(@runs, old @runs + [old entry])
 
   neighbor = @runs.find_last_where(run => Grouping.height.joins(run, entry))
@@ -61,30 +70,40 @@ pub fn Ring.add(edit self, take entry: Entry) {
   @runs.insert(if neighbor is some(place) { place + 1 } else { @runs.size }, entry)
 }
 
+pub fn Ring.current_mark(self) -> Mark? { @marks.last() }
+
 // The number of runs that can't move: the finished ones, and the dog that's in the ring.
 pub fn Ring.started_count(self) -> Size {
-  if @mark is some(mark) { mark.place + 1 } else { 0 }
+  if @current_mark() is some(mark) { mark.place + 1 } else { 0 }
 }
 
-pub fn Ring.is_finished(self, place: Int) -> Bool { @mark is some(mark) and place < mark.place }
+pub fn Ring.is_finished(self, place: Int) -> Bool {
+  @current_mark() is some(mark) and place < mark.place
+}
 
 pub fn Ring.open_at(edit self, time: TimeOfDay) { @opens = time }
 
-// The current dog can be marked again, as when the ring has stood still.
+// The current dog can be marked again, as when the ring has stood still. That replaces its time.
 pub fn Ring.mark_current(edit self, mark: Mark) {
   require mark.place < @runs.size
   claim fails == (old self).is_finished(mark.place)
-  claim if succeeds { @mark == mark }
+  claim if fails { self == old self }
+  claim if succeeds { @current_mark() == mark }
+  claim every other: Mark {
+    if other.place != mark.place { @marks.has(other) == (old @marks).has(other) }
+  }
 
   if @is_finished(mark.place) { fail Refusal.already_started }
-  @mark = mark
+  if @current_mark()?.place == mark.place { _ = @marks.pop() }
+  @marks.push(mark)
 }
 
-// Takes back a mark that was made by mistake. This is the only way for a run to become unfinished.
+// Takes back a mark that was made by mistake, and forgets those before it too. This is the only way
+// for a run to become unfinished.
 pub fn Ring.clear_mark(edit self) {
-  claim @runs == old @runs
+  claim @runs == old @runs, @marks.is_empty()
 
-  @mark = none
+  @marks.clear()
 }
 
 // The places from `first` up to, but not including, `end`.
@@ -157,7 +176,7 @@ pub fn Ring.has_class(self, class: Str) -> Bool { @runs.any(run => run.class == 
 pub fn Ring.send_class(edit self, first: Size, edit other: Ring, to: Size) {
   require first < @runs.size, to <= other.runs.size
   claim if fails { self == old self and other == old other }
-  claim keeps_started(old other, other)
+  claim keeps_started(old other, other), other.marks == old other.marks
   claim every entry: Entry {
     @runs.count_of(entry) + other.runs.count_of(entry)
       == (old @runs).count_of(entry) + (old other.runs).count_of(entry)

@@ -1,6 +1,6 @@
 // Estimates when each run starts.
 import ./entries { Entry, Grouping }
-import ./rings { Ring }
+import ./rings { Mark, Ring }
 import ./times { Timing }
 import ./trials { Trial }
 
@@ -11,22 +11,69 @@ fn pause(before: Entry, after: Entry, timing: Timing) -> Int {
   timing.course_build + timing.course_walk
 }
 
-// Returns a start time for each run. Once a dog is marked, the later runs are counted forward from
-// it, and the finished ones back from it, which can take them to before midnight.
+// What the timings allow from the start of the run before this place to the start of this one.
+spec fn interval(ring: Ring, place: Int, timing: Timing) -> Int {
+  timing.run
+    + if ring.runs[place - 1].class != ring.runs[place].class {
+      timing.course_build + timing.course_walk
+    } else if ring.runs[place - 1].height != ring.runs[place].height {
+      timing.height_change
+    } else {
+      0
+    }
+}
+
+// A mark is a slip for as long as a run after it is marked with an earlier time.
+spec fn is_slip(ring: Ring, mark: Mark) -> Bool {
+  any later in ring.marks { later.place > mark.place and later.time < mark.time }
+}
+
+// Returns a start time for each run. A marked run has its own, and the runs to come are counted
+// forward from the current dog. The other finished runs are counted back from the next mark, which
+// can take them to before midnight.
 pub fn starts(ring: Ring, timing: Timing) -> List<Int> {
   claim result.size == ring.runs.size
-  claim if ring.mark is some(mark) { result[mark.place] == mark.time }
-  claim if ring.mark is none and result.size > 0 { result[0] == ring.opens + timing.course_walk }
+  claim if ring.current_mark() is some(mark) { result[mark.place] == mark.time }
+  claim every mark in ring.marks {
+    if not is_slip(ring, mark) { result[mark.place] == mark.time }
+  }
+
+  claim if ring.marks.is_empty() and result.size > 0 {
+    result[0] == ring.opens + timing.course_walk
+  }
+
+  claim every place in max(ring.started_count(), 1)..result.size {
+    result[place] - result[place - 1] == interval(ring, place, timing)
+  }
+
+  // A finished run that has no mark to go by is counted back, unless an earlier mark stops it.
+  claim every place in 1..ring.started_count() {
+    result[place] - result[place - 1] == interval(ring, place, timing) or any mark in ring.marks {
+      not is_slip(ring, mark)
+        and mark.place < place
+        and result[place - 1] == mark.time
+        and (mark.place == place - 1 or result[place] - mark.time < interval(ring, place, timing))
+    }
+  }
+
+  // Whatever was marked, no run seems to start before one that's ahead of it.
+  claim every place in 1..result.size { result[place - 1] <= result[place] }
+
+  planned = planned_starts(ring, timing)
+  marks = trusted_marks(ring)
+  List.filled_by(planned.size, place => start_at(place, planned, marks))
+}
+
+// When each run would start if the ring kept to its timings all day.
+fn planned_starts(ring: Ring, timing: Timing) -> List<Int> {
+  claim result.size == ring.runs.size
+  claim if result.size > 0 { result[0] == ring.opens + timing.course_walk }
   claim every place in 1..result.size {
-    result[place] - result[place - 1]
-      == timing.run
-        + if ring.runs[place - 1].class != ring.runs[place].class {
-          timing.course_build + timing.course_walk
-        } else if ring.runs[place - 1].height != ring.runs[place].height {
-          timing.height_change
-        } else {
-          0
-        }
+    result[place] - result[place - 1] == interval(ring, place, timing)
+  }
+
+  claim every later in 0..result.size {
+    every earlier in 0..later { result[earlier] <= result[later] }
   }
 
   var planned = List<Int>()
@@ -40,8 +87,44 @@ pub fn starts(ring: Ring, timing: Timing) -> List<Int> {
     )
   }
 
-  delay = if ring.mark is some(mark) { mark.time - planned[mark.place] } else { 0 }
-  planned.map(start => start + delay)
+  planned
+}
+
+// Returns the marks that aren't slips, in running order.
+fn trusted_marks(ring: Ring) -> List<Mark> {
+  claim result.last() == ring.current_mark()
+  claim every mark in ring.marks { is_slip(ring, mark) or result.has(mark) }
+  claim every mark in result { ring.marks.has(mark) and not is_slip(ring, mark) }
+  claim every later in 0..result.size {
+    every earlier in 0..later {
+      result[earlier].place < result[later].place and result[earlier].time <= result[later].time
+    }
+  }
+
+  var trusted = List<Mark>()
+  for at, mark in reverse ring.marks {
+    invariant trusted.first() == ring.marks[at..].last()
+    invariant every each in ring.marks[at..] { is_slip(ring, each) or trusted.has(each) }
+    invariant every each in trusted { ring.marks[at..].has(each) and not is_slip(ring, each) }
+    invariant every each in ring.marks[at..] { trusted[trusted.size - 1].time <= each.time }
+    invariant every j in 0..trusted.size {
+      every i in 0..j {
+        trusted[j].place < trusted[i].place and trusted[j].time <= trusted[i].time
+      }
+    }
+
+    if trusted.last() is some(next) and mark.time > next.time { continue }
+    trusted.push(mark)
+  }
+
+  trusted.reversed()
+}
+
+fn start_at(place: Size, planned: [Int], marks: [Mark]) -> Int {
+  next = marks.partition_point(mark => mark.place < place)
+  from = marks.get(next) else marks.last() else return planned[place]
+  counted = from.time + planned[place] - planned[from.place]
+  if next > 0 { max(counted, marks[next - 1].time) } else { counted }
 }
 
 // An entry, with where and when it runs.
@@ -55,7 +138,8 @@ pub fn ring_slots(trial: Trial, index: Size) -> List<Slot> {
       and slot.place == place
       and slot.entry == trial.rings[index].runs[place]
       and slot.start == starts(trial.rings[index], trial.timing)[place]
-      and slot.is_finished == (trial.rings[index].mark is some(mark) and place < mark.place)
+      and slot.is_finished
+        == (trial.rings[index].current_mark() is some(mark) and place < mark.place)
   }
 
   ring = trial.rings[index]

@@ -1,4 +1,3 @@
-import ./rings { Mark }
 import ./samples { at, trial_of }
 
 const order = "A/S: Anna Bo, A/L: Cia, B/L: Dan"
@@ -32,4 +31,29 @@ test "a finished dog is marked again only after the mark is taken back" {
   trial.clear_mark(0)
   trial.mark_current(0, Mark { place: 1, time: at(8, 30) })
   expect starts(trial.rings[0], trial.timing)[1] == at(8, 30)
+}
+
+// Returns the starts of six dogs in one height, after these marks.
+fn starts_after(marks: [(Size, Int)]) -> List<Int> {
+  var trial = trial_of(["A/S: A B C D E F"])
+  for (place, time) in marks {
+    trial.mark_current(0, Mark { place, time }) catch _ { panic("the marks are in order") }
+  }
+
+  starts(trial.rings[0], trial.timing)
+}
+
+test "each unmarked run counts back from its own next mark" {
+  expect starts_after([(1, at(9, 0)), (4, at(9, 30))])
+    == [at(8, 59, 10), at(9, 0), at(9, 28, 20), at(9, 29, 10), at(9, 30), at(9, 30, 50)]
+}
+
+test "two marks with the same time are no slip" {
+  expect starts_after([(0, at(9, 0)), (3, at(9, 0))]).first_items(4) == [at(9, 0); 4]
+}
+
+test "nothing counts back from a slip, or stops at one" {
+  // The second and third marks agree with each other, but not with the last.
+  expect starts_after([(0, at(9, 0)), (2, at(19, 2)), (3, at(19, 3)), (5, at(9, 3))])
+    == [at(9, 0), at(9, 0), at(9, 0, 30), at(9, 1, 20), at(9, 2, 10), at(9, 3)]
 }

@@ -7,7 +7,15 @@ import ./times { TimeOfDay, Timing }
 import ./trials { Trial }
 
 data SavedTrial { timing: Timing, rings: List<SavedRing> }
-data SavedRing { name: Text, opens: TimeOfDay, mark: Mark?, runs: List<Entry> }
+
+data SavedRing {
+  name: Text,
+  opens: TimeOfDay,
+  // The finished runs' marks are apart from the current dog's, since older files have only that.
+  earlier_marks: List<Mark> = [],
+  mark: Mark?,
+  runs: List<Entry>,
+}
 
 SavedTrial is Json { is_saved = true }
 
@@ -19,7 +27,8 @@ fn snapshot(trial: Trial) -> SavedTrial {
     rings: trial.rings.map(ring => SavedRing {
       name: ring.name,
       opens: ring.opens,
-      mark: ring.mark,
+      earlier_marks: ring.marks.filter(mark => ring.is_finished(mark.place)),
+      mark: ring.current_mark(),
       runs: ring.runs,
     }),
   }
@@ -49,12 +58,23 @@ pub fn decode(bytes: [u8]) -> Trial {
       fail Damaged { message: "ring {ring.name} has a split class or height" }
     }
 
+    var marks = copy ring.earlier_marks
     if ring.mark is some(mark) {
+      marks.push(mark)
+    } else if not marks.is_empty() {
+      fail Damaged { message: "ring {ring.name} has finished runs but no current dog" }
+    }
+
+    for mark in marks {
       if mark.place >= ring.runs.size {
         fail Damaged { message: "ring {ring.name} has a mark past its end" }
       }
 
-      trial.mark_current(index, mark) catch _ { panic("a new ring has no finished runs") }
+      if mark.place < trial.rings[index].started_count() {
+        fail Damaged { message: "ring {ring.name} has marks out of order" }
+      }
+
+      trial.mark_current(index, mark) catch _ { panic("that run hasn't started") }
     }
   }
 

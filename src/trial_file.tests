@@ -19,6 +19,15 @@ test "a moved class and an empty ring are kept" {
   expect decode(encode(trial)) == trial
 }
 
+test "every mark is kept, even one that's taken for a slip" {
+  var trial = trial_of(["A/S: Anna Bo Cia Dan"])
+  for (place, time) in [(0, at(9, 0)), (2, at(9, 5)), (3, at(8, 6))] {
+    trial.mark_current(0, Mark { place, time })
+  }
+
+  expect trial.rings[0].marks.size == 3 and decode(encode(trial)) == trial
+}
+
 fn problem_after_edit(from: Str, to: Str) -> Text {
   var trial = trial_of(["A/S: Anna, A/M: Bo, A/L: Cia", "B/S: Dan"])
   trial.mark_current(0, Mark { place: 1, time: at(9, 0) }) catch _ { panic("nothing has run") }
@@ -33,4 +42,16 @@ test "a file that breaks a rule is refused" {
   expect problem_after_edit(`"name":"2"`, `"name":"1"`) == "two rings are named 1"
   expect problem_after_edit(`"run":50`, `"run":-1`).contains("timing.run")
   expect decode(encode(Trial.new())) fails Damaged { .. }
+}
+
+fn problem_with_earlier_mark(place: Size) -> Text {
+  problem_after_edit(`"earlier_marks":[]`, `"earlier_marks":[{"place":` + "{place}" + `,"time":0}]`)
+}
+
+test "an earlier mark has to be for a finished run" {
+  expect problem_with_earlier_mark(each(1, 2)) == "ring 1 has marks out of order"
+  expect problem_with_earlier_mark(3) == "ring 1 has a mark past its end"
+
+  // That suits ring 1, but ring 2 hasn't started.
+  expect problem_with_earlier_mark(0) == "ring 2 has finished runs but no current dog"
 }

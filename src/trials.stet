@@ -13,6 +13,9 @@ pub type Trial { pub readonly timing: Timing = Timing {}, pub readonly rings: Li
     @rings.size >= (old @rings).size
       and every index, ring in old @rings { rings.keeps_started(ring, @rings[index]) }
   }
+  claim every method except [mark_current, clear_mark] {
+    every index, ring in old @rings { @rings[index].marks == ring.marks }
+  }
 
 pub data AlreadyEntered {}
 
@@ -49,9 +52,29 @@ pub fn Trial.set_timing(edit self, timing: Timing) { @timing = timing }
 
 pub fn Trial.open_at(edit self, ring: Size, time: TimeOfDay) { @rings[ring].open_at(time) }
 
-pub fn Trial.mark_current(edit self, ring: Size, mark: Mark) { @rings[ring].mark_current(mark) }
+pub fn Trial.mark_current(edit self, ring: Size, mark: Mark) {
+  claim fails == (old @rings)[ring].is_finished(mark.place)
+  claim if succeeds { @rings[ring].current_mark() == mark }
 
-pub fn Trial.clear_mark(edit self, ring: Size) { @rings[ring].clear_mark() }
+  // Every other run's mark stays as it was, in every ring.
+  claim every index, was in old @rings {
+    every other: Mark {
+      if index != ring or other.place != mark.place {
+        @rings[index].marks.has(other) == was.marks.has(other)
+      }
+    }
+  }
+
+  @rings[ring].mark_current(mark)
+}
+
+pub fn Trial.clear_mark(edit self, ring: Size) {
+  claim every index, was in old @rings {
+    if index == ring { @rings[index].marks.is_empty() } else { @rings[index] == was }
+  }
+
+  @rings[ring].clear_mark()
+}
 
 // Every change of order goes through here, whether it's by hand, a proposed fix or an undo.
 pub fn Trial.apply(edit self, move: Move) {

@@ -177,7 +177,8 @@ test "m marks the current dog at the present time, and the later runs follow" {
 
 test "another time can be typed, and one that isn't a time is refused" {
   var desk = Desk.new(two_rings)
-  expect desk.press("m975\r").contains("not a time yet") and desk.app.trial.rings[0].mark is none
+  expect desk.press("m975\r").contains("not a time yet")
+    and desk.app.trial.rings[0].current_mark() is none
   expect desk.press("\x7f\x7f15\r").contains("▶09:15")
 }
 
