@@ -1,83 +1,9 @@
 // Plays a secretary's day, and compares the program with what her own notes would tell her.
 import ./club_settings { Figure, Setting }
+import ./notebooks { Notebook, Run, pair }
 import ./samples { Draw, Few, at, drawn_trial }
 import ./timetable
 import ./trial_file
-
-// Each dog's marked time, by its name. Nothing here reads the program's marks or its times.
-type Notebook { marked: Map<Text, Int> = Map() }
-
-data Run { entry: Entry, start: Int, is_finished: Bool }
-
-// The marked time of the run at this place, unless it has none or that's a slip.
-fn Notebook.trusted(self, runs: [Entry], place: Size) -> Int? {
-  time = try @marked.get(runs[place].dog)
-  is_slip = runs[place + 1..].any(run => @marked.get(run.dog) is some(later) and later < time)
-  if is_slip { none } else { time }
-}
-
-// How long the timings allow from the start of one run to the start of a later one.
-fn allowed(trial: Trial, runs: [Entry], from: Size, to: Size) -> Int {
-  var total = 0
-  for place in from..to {
-    total += trial.timing.run
-    if runs[place].class != runs[place + 1].class {
-      total += trial.timing.course_build + trial.timing.course_walk
-    } else if runs[place].height != runs[place + 1].height {
-      total += trial.timing.height_change
-    }
-  }
-
-  total
-}
-
-fn Notebook.start(self, trial: Trial, ring: Size, place: Size) -> Int {
-  runs = trial.rings[ring].runs
-  if @trusted(runs, place) is some(time) { return time }
-
-  var before: (Size, Int)? = none
-  for other in 0..runs.size {
-    time = @trusted(runs, other) else continue
-    if other > place {
-      counted_back = time - allowed(trial, runs, place, other)
-      return if before is some((_, floor)) { max(counted_back, floor) } else { counted_back }
-    }
-
-    before = (other, time)
-  }
-
-  (from, time) = before else (0, trial.rings[ring].opens + trial.timing.course_walk)
-  time + allowed(trial, runs, from, place)
-}
-
-fn Notebook.runs(self, trial: Trial) -> List<Run> {
-  var all = List<Run>()
-  for index, ring in trial.rings {
-    for place, entry in ring.runs {
-      is_finished = ring.runs[place + 1..].any(run => @marked.has(run.dog))
-      all.push(Run { entry, start: @start(trial, index, place), is_finished })
-    }
-  }
-
-  all
-}
-
-fn pair(a: Entry, b: Entry) -> Text { [a.dog, b.dog].sorted().join(" ") }
-
-// Each gap that's too short, by its two dogs.
-fn Notebook.short_gaps(self, trial: Trial) -> Map<Text, Int> {
-  var found = Map<Text, Int>()
-  all = @runs(trial)
-  for index, a in all {
-    for b in all[..index] {
-      if a.entry.handler != b.entry.handler or (a.is_finished and b.is_finished) { continue }
-      gap = (a.start - b.start).abs() - trial.timing.run
-      if gap < trial.timing.minimum_gap { found[pair(a.entry, b.entry)] = gap }
-    }
-  }
-
-  found
-}
 
 // Few minutes and a few seconds, so that marks often tie, and slip by a lot or a little.
 type Minute = Int where 0 <= it <= 9

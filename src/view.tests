@@ -1,42 +1,12 @@
-// A Session runs the view with no terminal.
-import extra/tui { Frame }
+import ./desks { Desk, down, escape, left, page_down, right, up }
 import ./times { Timing }
 import ./entries { Entry }
 import ./entry_list
 import ./trials { Trial }
 import ./samples { Draw, annas_two_dogs, at, drawn_trial, orders, trial_of }
 
-const up = "\x1b[A"
-const down = "\x1b[B"
-const right = "\x1b[C"
-const left = "\x1b[D"
-const page_down = "\x1b[6~"
-const escape = "\x1b"
-
 // Anna is due in both rings at 08:08.
 const two_rings: [Str] = ["A/S: Anna Bo Cia, A/L: Dan Eva, B/L: Fia", "C/S: Anna Gun Hans"]
-
-type Desk { app: App, session: ui.Session }
-
-fn Desk.new(rings: [Str], size: (Int, Int) = (80, 24)) -> Desk {
-  Desk { app: App.new(trial_of(rings)), session: ui.Session.new(size) }
-}
-
-fn Desk.render(edit self) -> Frame {
-  @session.render((edit provider) => with ui.View = edit provider { show(edit @app, at(8, 20)) })
-}
-
-// Returns the screen after these keys.
-fn Desk.press(edit self, keys: Str) -> Text {
-  @session.send_keys(keys)
-  @render().text()
-}
-
-// Returns the row that the cursor is on after these keys.
-fn Desk.selected(edit self, keys: Str) -> Text {
-  @session.send_keys(keys)
-  ui.highlighted_text(@render()).words().list().join(" ")
-}
 
 test "the board has each ring's classes, heights and times, and flags a clash at both ends" {
   var desk = Desk.new(two_rings)
