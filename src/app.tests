@@ -50,7 +50,7 @@ fn App.play(edit self, edit notebook: Notebook, event: Event) {
     :mark_next(ring, minute) => @mark_ahead(edit notebook, ring, 1, at(8, minute))
     :take_back(ring) => {
       if ring >= @trial.rings.size { return }
-      for run in @trial.rings[ring].runs { _ = notebook.marked.swap_remove(run.dog) }
+      notebook.forget(@trial.rings[ring].runs)
       @go_to(cursors.on_dog(ring, 0))
       @clear_mark()
     }

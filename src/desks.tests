@@ -2,7 +2,8 @@
 import extra/term_ui as ui
 import extra/tui { Frame }
 import ./app { App }
-import ./samples { at, trial_of }
+import ./notebooks { Notebook }
+import ./samples { at, seeded_trial, trial_of }
 import ./view
 
 pub const up = "\x1b[A"
@@ -10,9 +11,11 @@ pub const down = "\x1b[B"
 pub const right = "\x1b[C"
 pub const left = "\x1b[D"
 pub const page_down = "\x1b[6~"
+pub const home = "\x1b[H"
 pub const escape = "\x1b"
 
-pub data Desk { app: App, session: ui.Session }
+// The notebook has the marks that were made through `act`.
+pub data Desk { app: App, session: ui.Session, notebook: Notebook = Notebook {} }
 
 pub fn Desk.new(rings: [Str], size: (Int, Int) = (80, 24)) -> Desk {
   Desk { app: App.new(trial_of(rings)), session: ui.Session.new(size) }
@@ -34,4 +37,46 @@ pub fn Desk.press(edit self, keys: Str) -> Text {
 pub fn Desk.selected(edit self, keys: Str) -> Text {
   @session.send_keys(keys)
   ui.highlighted_text(@render()).words().list().join(" ")
+}
+
+pub fn Desk.seeded(seed: u64, size: (Int, Int) = (80, 24)) -> Desk {
+  Desk { app: App.new(seeded_trial(seed)), session: ui.Session.new(size) }
+}
+
+// What a generated secretary can do. None of these leaves a dialog open.
+pub table Action | keys: Str       | marks_at: Int? {
+  go_up          | up              | none
+  go_down        | down            | none
+  go_left        | left            | none
+  go_right       | right           | none
+  go_height      | page_down       | none
+  go_class       | "\x1b[5~\x1b[A" | none
+  go_clash       | "n"             | none
+  go_current     | home            | none
+  earlier        | "-"             | none
+  later          | "+"             | none
+  send_left      | "<"             | none
+  send_right     | ">"             | none
+  undo           | "u"             | none
+  fix            | "f\r"           | none
+  mark           | "m\r"           | at(8, 20)
+  mark_early     | "m0000\r"       | 0
+  mark_soon      | "m0803\r"       | at(8, 3)
+  take_back      | "My"            | none
+  lower_gap      | "s-\x1b"        | none
+  slow_down      | "s\x1b[B+\x1b"  | none
+}
+
+// Returns the screen after the action, and keeps the notebook up to date.
+pub fn Desk.act(edit self, action: Action) -> Text {
+  runs = @app.trial.rings[@app.cursor.ring].runs
+  row = @app.cursor.row
+  if action.marks_at is some(time)
+      and row.level is :dog
+      and not @notebook.is_finished(runs, row.place) {
+    @notebook.marked[runs[row.place].dog] = time
+  }
+
+  if action is :take_back { @notebook.forget(runs) }
+  @press(action.keys)
 }

@@ -7,6 +7,14 @@ pub data Notebook { marked: Map<Text, Int> = Map() }
 
 pub data Run { entry: Entry, start: Int, is_finished: Bool }
 
+pub fn Notebook.forget(edit self, runs: [Entry]) {
+  for run in runs { _ = @marked.swap_remove(run.dog) }
+}
+
+pub fn Notebook.is_finished(self, runs: [Entry], place: Size) -> Bool {
+  runs[place + 1..].any(run => @marked.has(run.dog))
+}
+
 // The marked time of the run at this place, unless it has none or that's a slip.
 fn Notebook.trusted(self, runs: [Entry], place: Size) -> Int? {
   time = try @marked.get(runs[place].dog)
@@ -29,7 +37,7 @@ fn allowed(trial: Trial, runs: [Entry], from: Size, to: Size) -> Int {
   total
 }
 
-fn Notebook.start(self, trial: Trial, ring: Size, place: Size) -> Int {
+pub fn Notebook.start(self, trial: Trial, ring: Size, place: Size) -> Int {
   runs = trial.rings[ring].runs
   if @trusted(runs, place) is some(time) { return time }
 
@@ -52,7 +60,7 @@ pub fn Notebook.runs(self, trial: Trial) -> List<Run> {
   var all = List<Run>()
   for index, ring in trial.rings {
     for place, entry in ring.runs {
-      is_finished = ring.runs[place + 1..].any(run => @marked.has(run.dog))
+      is_finished = @is_finished(ring.runs, place)
       all.push(Run { entry, start: @start(trial, index, place), is_finished })
     }
   }

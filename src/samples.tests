@@ -1,4 +1,5 @@
 // Small trials for the other modules' tests.
+import random
 import ./entries { Entry, Height }
 import ./rings { Mark }
 import ./times { Timing }
@@ -59,17 +60,19 @@ pub data Draw { ring: Few, class: Few, is_large: Bool, handler: Handler }
 pub type Few = Int where 0 <= it <= 2
 pub type Handler = Int where 0 <= it <= 5
 
-// A generated trial, with short pauses so that classes interleave, and perhaps a ring under way.
+// The pauses are short, so that classes interleave.
+const short_pauses = Timing {
+  minimum_gap: 60,
+  run: 60,
+  height_change: 30,
+  course_build: 60,
+  course_walk: 30,
+}
+
+// A generated trial, perhaps with a ring under way.
 pub fn drawn_trial(draws: [Draw], marked: u8) -> Trial {
   var trial = Trial.new()
-  trial.set_timing(Timing {
-    minimum_gap: 60,
-    run: 60,
-    height_change: 30,
-    course_build: 60,
-    course_walk: 30,
-  })
-
+  trial.set_timing(short_pauses)
   for number, draw in draws.first_items(30) {
     entry = Entry {
       class: "C{draw.class}",
@@ -88,5 +91,27 @@ pub fn drawn_trial(draws: [Draw], marked: u8) -> Trial {
     }
   }
 
+  trial
+}
+
+// A generated trial with room for every kind of move: up to three classes in a ring, three heights
+// in a class and four dogs in a height. No ring has started.
+pub fn seeded_trial(seed: u64) -> Trial {
+  var rng = random.new(seed), rings = List<Text>()
+  handler_count = 5 + rng.below(12)
+  for ring in 0..2 + rng.below(2) {
+    var groups = List<Text>()
+    for class in 0..1 + rng.below(3) {
+      for height in Height.all[rng.below(3)..].first_items(1 + rng.below(3)) {
+        handlers = List.filled_by(1 + rng.below(4), _ => "H{rng.below(handler_count)}")
+        groups.push("C{2 * ring + class}/{height.short}: {handlers.join(" ")}")
+      }
+    }
+
+    rings.push(groups.join(", "))
+  }
+
+  var trial = trial_of(rings.map(ring => ring[..]))
+  trial.set_timing(Timing { ..short_pauses, minimum_gap: 60 * (1 + rng.below(3)) })
   trial
 }

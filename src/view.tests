@@ -1,4 +1,4 @@
-import ./desks { Desk, down, escape, left, page_down, right, up }
+import ./desks { Action, Desk, down, escape, left, page_down, right, up }
 import ./times { Timing }
 import ./entries { Entry }
 import ./entry_list
@@ -222,26 +222,6 @@ test "a name can't reach the terminal as a command, or push a gap off its row" {
   expect screen.count("!same│") == 2 and not screen.contains("\x1b") and not screen.contains("\x07")
 }
 
-// Everything but M, which is allowed to reopen finished runs.
-table Action | keys: Str {
-  go_up      | up
-  go_down    | down
-  go_left    | left
-  go_right   | right
-  go_height  | page_down
-  go_class   | "\x1b[5~\x1b[A"
-  go_clash   | "n"
-  earlier    | "-"
-  later      | "+"
-  send_left  | "<"
-  send_right | ">"
-  undo       | "u"
-  fix        | "f\r"
-  mark       | "m\r"
-  mark_early | "m0000\r"
-  lower_gap  | "s-\x1b"
-}
-
 fn sorted_dogs(trial: Trial) -> List<Text> {
   trial.rings.flat_map(ring => ring.runs.map(run => "{run.dog} {run.class} {run.height}")).sorted()
 }
@@ -254,7 +234,7 @@ test "whatever is pressed, each entry is there once, started runs stay and clash
   var desk = Desk { app: App.new(drawn_trial(draws, 255)), session: ui.Session.new((80, 16)) }
   for action in actions.first_items(25) {
     before = copy desk.app.trial
-    screen = desk.press(action.keys)
+    screen = desk.act(action)
     after = desk.app.trial
     expect sorted_dogs(after) == sorted_dogs(before)
     for index, ring in before.rings {
