@@ -76,8 +76,13 @@ test "all day, the times, the clashes and the fixes go by what was marked" (
   var app = App.new(drawn_trial(draws, 255)), notebook = Notebook {}
   for event in events {
     app.play(edit notebook, event)
-    runs = timetable.slots(app.trial)
-      .map(slot => Run { entry: slot.entry, start: slot.start, is_finished: slot.is_finished })
+    runs = timetable.slots(app.trial).map(slot => Run {
+      ring: slot.ring,
+      entry: slot.entry,
+      start: slot.start,
+      is_finished: slot.is_finished,
+    })
+
     expect runs == notebook.runs(app.trial)
 
     shown = Map.of(

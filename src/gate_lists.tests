@@ -1,3 +1,4 @@
+import ./desks { Action, Desk }
 import ./entries { Entry }
 import ./rings { Mark }
 import ./samples { Draw, at, drawn_trial, trial_of }
@@ -33,4 +34,51 @@ test "every entry is listed once, in order, and every clash at both its runs" (
   listed = html.split_text("<td>Dog").list()[1..].map(rest => "Dog{rest.cut('<').0}")
   expect listed == trial.rings.flat_map(ring => ring.runs.map(run => run.dog))
   expect html.count("<div>") == 2 * clashes.find(trial).size
+}
+
+// Returns the text between each `open` and the `close` that follows it.
+fn between(html: Str, open: Str, close: Str) -> List<Text> {
+  html.split_text(open).list()[1..].map(rest => "{rest.cut_text(close).0}")
+}
+
+// Returns a line for each run, with the headings that it's under and its notes sorted.
+fn printed_rows(html: Str) -> List<Text> {
+  var rows = List<Text>()
+  for section in between(html, "<section>", "</section>") {
+    title = between(section, "<h1>", "</h1>")[0]
+    for height in between(section, "<h2>", "</table>") {
+      for row in between(height, "<tr class='", "</tr>") {
+        cells = between(row, "<td>", "</td>")[..4].join(" ")
+        notes = between(row, "<div>", "</div>").sorted()
+        rows.push("{title}, {height.cut('<').0}, {row.cut('\'').0}: {cells} {notes}")
+      }
+    }
+  }
+
+  rows
+}
+
+test "whatever was pressed, each run is under its own headings, with its time and its short gaps" (
+  seed: u64,
+  actions: [Action; 20],
+) {
+  var desk = Desk.seeded(seed)
+  for action in actions { _ = desk.act(action) }
+  trial = desk.app.trial
+  squeezes = desk.notebook.squeezes(trial)
+  expected = desk.notebook.runs(trial).map(run => {
+    entry = run.entry
+    headings = "Ring {trial.rings[run.ring].name} · {entry.class}, {entry.height.title}"
+    is_marked = desk.notebook.marked.has(entry.dog)
+    state = if run.is_finished { "done" } else if is_marked { "current" } else { "waiting" }
+    cells = "{run.time_text()} {entry.number} {entry.dog} {entry.handler}"
+    notes = squeezes.filter(each => each.first == run or each.second == run).map(each => {
+      other = if each.first == run { each.second } else { each.first }
+      "{other.describe(trial)}, {each.gap_text()}"
+    })
+
+    "{headings}, {state}: {cells} {notes.sorted()}"
+  })
+
+  expect printed_rows(page(trial, 0).text()) == expected
 }

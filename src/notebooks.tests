@@ -1,11 +1,12 @@
 // A slow model of the day: what the secretary's own notes would tell her.
 import ./entries { Entry }
+import ./times
 import ./trials { Trial }
 
 // Each dog's marked time, by its name. Nothing here reads the program's marks or its times.
 pub data Notebook { marked: Map<Text, Int> = Map() }
 
-pub data Run { entry: Entry, start: Int, is_finished: Bool }
+pub data Run { ring: Size, entry: Entry, start: Int, is_finished: Bool }
 
 pub fn Notebook.forget(edit self, runs: [Entry]) {
   for run in runs { _ = @marked.swap_remove(run.dog) }
@@ -61,7 +62,7 @@ pub fn Notebook.runs(self, trial: Trial) -> List<Run> {
   for index, ring in trial.rings {
     for place, entry in ring.runs {
       is_finished = @is_finished(ring.runs, place)
-      all.push(Run { entry, start: @start(trial, index, place), is_finished })
+      all.push(Run { ring: index, entry, start: @start(trial, index, place), is_finished })
     }
   }
 
@@ -70,17 +71,38 @@ pub fn Notebook.runs(self, trial: Trial) -> List<Run> {
 
 pub fn pair(a: Entry, b: Entry) -> Text { [a.dog, b.dog].sorted().join(" ") }
 
-// Each gap that's too short, by its two dogs.
-pub fn Notebook.short_gaps(self, trial: Trial) -> Map<Text, Int> {
-  var found = Map<Text, Int>()
-  all = @runs(trial)
-  for index, a in all {
-    for b in all[..index] {
-      if a.entry.handler != b.entry.handler or (a.is_finished and b.is_finished) { continue }
-      gap = (a.start - b.start).abs() - trial.timing.run
-      if gap < trial.timing.minimum_gap { found[pair(a.entry, b.entry)] = gap }
+// Two runs of one handler that are too close.
+pub data Squeeze { first: Run, second: Run, gap: Int }
+
+pub fn Notebook.squeezes(self, trial: Trial) -> List<Squeeze> {
+  var found = List<Squeeze>()
+  all = @runs(trial).sorted_by(run => run.start)
+  for index, second in all {
+    for first in all[..index] {
+      if first.entry.handler != second.entry.handler { continue }
+      if first.is_finished and second.is_finished { continue }
+      gap = second.start - first.start - trial.timing.run
+      if gap < trial.timing.minimum_gap { found.push(Squeeze { first, second, gap }) }
     }
   }
 
   found
+}
+
+// Each gap that's too short, by its two dogs.
+pub fn Notebook.short_gaps(self, trial: Trial) -> Map<Text, Int> {
+  Map.of(@squeezes(trial), each => (pair(each.first.entry, each.second.entry), each.gap))
+}
+
+// These say how a run and a gap should read, without calling wording.stet.
+pub fn Run.time_text(self) -> Text {
+  if @is_finished { "done" } else { times.clock_text(@start) }
+}
+
+pub fn Run.describe(self, trial: Trial) -> Text {
+  "{@entry.dog} {@time_text()} Ring {trial.rings[@ring].name}"
+}
+
+pub fn Squeeze.gap_text(self) -> Text {
+  if @gap >= 0 { "gap {@gap / 60}:{(@gap % 60).zero_pad(2)}" } else { "same time" }
 }

@@ -247,6 +247,44 @@ test "whatever is pressed, each entry is there once, started runs stay and clash
   }
 }
 
+// Returns the rows of the list of clashes, with single spaces between their words.
+fn listed_clashes(screen: Str) -> List<Text> {
+  screen.lines()
+    .filter(line => line.contains(" → "))
+    .map(line => line.replace("│", "").words().list().join(" "))
+}
+
+test "whatever was pressed, n goes through every short gap, and the list has no others" (
+  seed: u64,
+  actions: [Action; 12],
+) {
+  var desk = Desk.seeded(seed)
+  for action in actions { _ = desk.act(action) }
+  trial = copy desk.app.trial
+  expected = desk.notebook.squeezes(trial).map(each => {
+    runs = "{each.first.describe(trial)} → {each.second.describe(trial)}"
+    "{each.gap_text()} {each.first.entry.handler}: {runs}"
+  })
+
+  var visited = List<Text>()
+  for _ in expected {
+    rows = listed_clashes(desk.press("n"))
+    expect rows.size == min(expected.size, 4)
+    expect rows.all(row => expected.has(row.trim_prefix("› ")))
+    for row in rows {
+      if row.strip_prefix("› ") is some(selected) { visited.push(selected) }
+    }
+  }
+
+  expect visited.sorted() == expected.sorted()
+}
+
+test "the selected handler's day has the runs that are left, in order of time" {
+  var desk = Desk.new(["A/S: Anna Bo Cia Anna", "B/S: Anna"])
+  _ = desk.press(down + "m\r")
+  expect desk.press(up).contains("\nAnna: Dog5 08:08 Ring 2 · Dog4 08:21 Ring 1\n")
+}
+
 test "n goes on from a clash that has no fix, wherever the cursor was" {
   var desk = Desk.new(["A/S: Anna Bo Cia", "B/S: Anna Bo"])
   expect desk.press(down + down + up + up + up + "f").contains("No small move fixes that")
