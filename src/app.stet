@@ -1,5 +1,5 @@
 // The state of the interface, and what the secretary can do to it. There are no ports here.
-import ./clashes { Clash }
+import ./clashes { Clash, is_same_pair }
 import ./cursors { Cursor, Row, Side }
 import ./entries { Entry }
 import ./fixes { Fix }
@@ -118,16 +118,28 @@ pub fn App.send_class(edit self, side: Side) {
   })
 }
 
+// The clashes whose two runs didn't clash before, however many others have ended.
+spec fn clashes_made(before: Trial, after: Trial) -> Int {
+  clashes.find(after)
+    .count(clash => every was in clashes.find(before) { not is_same_pair(was, clash) })
+}
+
+fn warning_text(made: Size) -> Text {
+  "That made {made.with_noun("new clash", "new clashes")}. Press u to undo it."
+}
+
 fn App.make(edit self, all: [Move], cursor_after: Cursor) {
+  claim if clashes_made(old @trial, @trial) > 0 {
+    @notice == warning_text(clashes_made(old @trial, @trial))
+  }
+
   before = clashes.find(@trial)
   @trial.apply_all(all) catch refusal { return @say(refusal_text(refusal)) }
   @history.push(Undo { moves: all.reversed().map(move => move.opposite()), cursor: @cursor })
   @go_to(cursor_after)
 
   made = @new_clash_count(before)
-  if made > 0 {
-    @say("That made {made.with_noun("new clash", "new clashes")}. Press u to undo it.")
-  }
+  if made > 0 { @say(warning_text(made)) }
 }
 
 fn App.new_clash_count(self, before: [Clash]) -> Size {

@@ -27,6 +27,11 @@ pub spec fn Clash.is_real(self, timing: Timing) -> Bool {
     and @gap == @later.start - (@earlier.start + timing.run)
 }
 
+pub spec fn is_same_pair(a: Clash, b: Clash) -> Bool {
+  (a.earlier.entry == b.earlier.entry and a.later.entry == b.later.entry)
+    or (a.earlier.entry == b.later.entry and a.later.entry == b.earlier.entry)
+}
+
 // Returns every clash, the earliest first.
 pub fn find(trial: Trial) -> List<Clash> {
   claim every a in timetable.slots(trial) {

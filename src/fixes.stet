@@ -1,6 +1,6 @@
 // Proposes small moves that separate a handler's two runs. The search can suggest any move, and
 // `check` decides whether it's safe to offer.
-import ./clashes { Clash }
+import ./clashes { Clash, is_same_pair }
 import ./search { Step }
 import ./timetable { Slot }
 import ./trials { Trial }
@@ -16,11 +16,6 @@ spec fn is_safe_fix(trial: Trial, clash: Clash, steps: [Step]) -> Bool {
     not is_same_pair(left, clash)
       and any was in clashes.find(trial) { is_same_pair(was, left) and was.gap <= left.gap }
   }
-}
-
-spec fn is_same_pair(a: Clash, b: Clash) -> Bool {
-  (a.earlier.entry == b.earlier.entry and a.later.entry == b.later.entry)
-    or (a.earlier.entry == b.later.entry and a.later.entry == b.earlier.entry)
 }
 
 // Returns the safe fixes that disturb the order least.

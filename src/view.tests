@@ -109,6 +109,33 @@ test "a move by hand may make a clash, and it says so" {
   expect desk.press("u").contains("No clashes")
 }
 
+test "a move that ends one clash and makes another says so" {
+  var desk = Desk.new(["A/S: Anna Bo C D E F G Anna", "B/S: H I J K L M N Bo"])
+  expect shows_only(desk.press(""), "gap 4:10   Bo:")
+  screen = desk.press("+")
+  expect shows_only(screen, "gap 4:10   Anna:") and screen.contains("That made 1 new clash.")
+}
+
+test "whatever is pressed, a move or a mark says how many clashes are new" (
+  seed: u64,
+  actions: [Action; 20],
+) {
+  var desk = Desk.seeded(seed)
+  for action in actions {
+    before = copy desk.app.trial
+    had = desk.notebook.short_gaps(before)
+    screen = desk.act(action)
+    count = desk.notebook.short_gaps(desk.app.trial).count((dogs, _) => not had.has(dogs))
+    made = count.with_noun("new clash", "new clashes")
+    if action is :earlier | :later | :send_left | :send_right | :fix {
+      expect screen.contains("That made") == (count > 0)
+      expect count == 0 or screen.contains("That made {made}.")
+    } else if action.marks_at is not none and desk.app.trial != before {
+      expect screen.contains("Marked, with {made}.")
+    }
+  }
+}
+
 const long_rings: [Str] = ["A/S: Anna B C D E F G H, A/L: I", "C/S: Anna J"]
 
 test "f proposes fixes, and nothing changes until one is taken" {
