@@ -18,9 +18,26 @@ spec fn is_safe_fix(trial: Trial, clash: Clash, steps: [Step]) -> Bool {
   }
 }
 
+// The fix's figures are those of the day after its steps: the number of clashes on the list, and
+// the gap between the clash's two runs, which are still in their rings.
+spec fn has_true_figures(trial: Trial, clash: Clash, fix: Fix) -> Bool {
+  after = moved(trial, fix.steps) else return false
+  a = start_in_same_ring(after, clash.earlier) else return false
+  b = start_in_same_ring(after, clash.later) else return false
+  fix.clashes_left == clashes.find(after).size
+    and fix.new_gap == max(a, b) - (min(a, b) + trial.timing.run)
+    and fix.new_gap >= trial.timing.minimum_gap
+}
+
+spec fn start_in_same_ring(after: Trial, was: Slot) -> Int? {
+  ring = try after.rings.get(was.ring)
+  timetable.starts(ring, after.timing).get(try ring.runs.find(was.entry))
+}
+
 // Returns the safe fixes that disturb the order least.
 pub fn propose(trial: Trial, clash: Clash) -> List<Fix> {
   claim every fix in result { is_safe_fix(trial, clash, fix.steps) }
+  claim every fix in result { has_true_figures(trial, clash, fix) }
 
   before = clashes.find(trial)
   var found = List<Fix>()
@@ -35,6 +52,7 @@ pub fn propose(trial: Trial, clash: Clash) -> List<Fix> {
 fn check(trial: Trial, before: [Clash], clash: Clash, steps: [Step]) -> Fix? {
   proved require before == clashes.find(trial)
   claim if result is some(fix) { is_safe_fix(trial, clash, fix.steps) }
+  claim if result is some(fix) { has_true_figures(trial, clash, fix) }
 
   after = try moved(trial, steps)
   new_gap = (start_of(after, clash.later) - start_of(after, clash.earlier)).abs() - trial.timing.run
