@@ -1,3 +1,5 @@
+import ./all_fixes { Kind, Outcome, runs_of, safe_fixes }
+import ./desks { Action, Desk }
 import ./entries { Grouping }
 import ./rings { Mark, Span }
 import ./samples { Draw, at, drawn_trial, orders, trial_of }
@@ -39,6 +41,16 @@ test "a height or a class moves when no dog can" {
     ["A/L: Bo, A/S: Anna, B/S: Cia", "C/S: Anna"],
     ["B/S: Cia, A/S: Anna, A/L: Bo", "C/S: Anna"],
   ]
+}
+
+test "a height or a class goes past several others, if one isn't enough" {
+  var heights = brisk_trial(["A/S: Anna, A/M: Bo, A/L: Cia", "B/S: Anna"])
+  heights.set_timing(Timing { minimum_gap: 200 })
+  expect outcomes(heights, "Anna") == [["A/M: Bo, A/L: Cia, A/S: Anna", "B/S: Anna"]]
+
+  var classes = brisk_trial(["A/S: Anna, B/S: Bo, C/S: Cia", "D/S: Anna"])
+  classes.set_timing(Timing { minimum_gap: 20 * 60 })
+  expect outcomes(classes, "Anna") == [["B/S: Bo, C/S: Cia, A/S: Anna", "D/S: Anna"]]
 }
 
 test "both dogs move when neither can go far enough" {
@@ -128,5 +140,35 @@ test "the search finds just the moves of a dog that the check accepts" (
         expect searched.has(move) == (check(trial, before, clash, [step]) is not none)
       }
     }
+  }
+}
+
+fn outcome_of(trial: Trial, steps: [Step]) -> Outcome {
+  kind: Kind = match steps[0].level {
+    :dog => :one_dog
+    :height => :height
+    :class => :class
+  }
+
+  Outcome { kind, rings: runs_of(moved(trial, steps) else panic("it's allowed")) }
+}
+
+fn as_texts(all: [Outcome]) -> List<Text> {
+  all
+    .map(outcome => "{outcome.kind} {outcome.rings.map(runs => runs.map(run => run.number))}")
+    .sorted()
+}
+
+test "every safe move of a dog, a height or a class is found" (seed: u64, actions: [Action; 6]) {
+  var desk = Desk.seeded(seed)
+  for action in actions { _ = desk.act(action) }
+  trial = desk.app.trial
+  before = clashes.find(trial)
+  for clash in before.last_items(3) {
+    found = search.plans(trial, clash)
+      .filter(steps => steps.size == 1 and check(trial, before, clash, steps) is not none)
+      .map(steps => outcome_of(trial, steps))
+    safe = safe_fixes(desk.notebook, trial, clash.earlier.entry, clash.later.entry)
+    expect as_texts(found) == as_texts(safe)
   }
 }

@@ -1,0 +1,95 @@
+// A slow model of the search. It tries every small move on plain lists, and asks the notebook which
+// are safe, so it shares nothing with moves.stet, search.stet or fixes.stet.
+import ./entries { Entry }
+import ./notebooks { Notebook, pair }
+import ./trials { Trial }
+
+// In order of preference.
+pub type Kind = one_dog | height | class
+
+// Each ring's runs after a move.
+pub data Outcome { kind: Kind, rings: List<List<Entry>> }
+
+pub fn runs_of(trial: Trial) -> List<List<Entry>> { trial.rings.map(ring => ring.runs) }
+
+fn height_key(run: Entry) -> Text { "{run.class} {run.height}" }
+
+// Every order in which the block that has the entry is somewhere else.
+fn slides(runs: [Entry], entry: Entry, key: fn(Entry) -> Text) -> List<List<Entry>> {
+  var blocks = runs.chunks_by(key).map(block => copy block), found = List<List<Entry>>()
+  from = blocks.find_where(block => block.has(entry)) else panic("the entry is in the ring")
+  own = blocks.remove(from)
+  for to in 0..=blocks.size {
+    if to != from {
+      found.push(blocks[..to].join([]) + own + blocks[to..].join([]))
+    }
+  }
+
+  found
+}
+
+// Changing places with a neighbor is a slide already.
+fn exchanges(runs: [Entry], entry: Entry) -> List<List<Entry>> {
+  from = runs.find(entry) else panic("the entry is in the ring")
+  var found = List<List<Entry>>()
+  for to in 0..runs.size {
+    var order = copy runs
+    order.swap(from, to)
+    if (to - from).abs() > 1 { found.push(order) }
+  }
+
+  found
+}
+
+// The orders that a move of this kind can give the entry's ring.
+fn orders_after(notebook: Notebook, runs: [Entry], entry: Entry, kind: Kind) -> List<List<Entry>> {
+  orders = match kind {
+    :one_dog => (slides(runs, entry, run => run.dog) + exchanges(runs, entry)).filter(
+      order => order.map(height_key) == runs.map(height_key)
+    )
+    :height => slides(runs, entry, height_key)
+      .filter(order => order.map(run => run.class) == runs.map(run => run.class))
+    :class => slides(runs, entry, run => run.class)
+  }
+
+  started = (runs.find_last_where(run => notebook.marked.has(run.dog)) else -1) + 1
+  orders.filter(order => order[..started] == runs[..started])
+}
+
+// The short gaps if the rings had these runs. The notebook needs no marks from the trial.
+fn gaps_with(notebook: Notebook, trial: Trial, rings: [List<Entry>]) -> Map<Text, Int> {
+  var changed = Trial.new()
+  changed.set_timing(trial.timing)
+  for index, ring in trial.rings {
+    changed.open_at(changed.find_or_add_ring(ring.name), ring.opens)
+    for entry in rings[index] {
+      changed.enter(ring.name, entry) catch _ { panic("they differ") }
+    }
+  }
+
+  notebook.short_gaps(changed)
+}
+
+fn single_moves(notebook: Notebook, trial: Trial, entry: Entry, kind: Kind) -> List<Outcome> {
+  ring = trial.rings.find_where(each => each.runs.has(entry)) else panic("it's entered")
+  orders_after(notebook, trial.rings[ring].runs, entry, kind).map(order => {
+    var rings = runs_of(trial)
+    rings[ring] = order
+    Outcome { kind, rings }
+  })
+}
+
+// Returns every small move that separates the two runs, and gives nobody a new or tighter clash.
+pub fn safe_fixes(notebook: Notebook, trial: Trial, first: Entry, second: Entry) -> List<Outcome> {
+  var tried = List<Outcome>()
+  for kind in Kind.all {
+    for entry in [first, second] { tried.append(single_moves(notebook, trial, entry, kind)) }
+  }
+
+  before = notebook.short_gaps(trial)
+  tried.filter(outcome => {
+    after = gaps_with(notebook, trial, outcome.rings)
+    not after.has(pair(first, second))
+      and after.all((dogs, gap) => before.get(dogs) is some(was) and was <= gap)
+  })
+}
