@@ -26,6 +26,7 @@ None.
 - Two marks with the same time are no slip. A typed time is on the minute, but a mark for the present time has its seconds too, so typing 0900 makes a slip of the dog before if that was marked at 09:00:20.
 - A move by hand may make a clash, and the screen says so. A fix may not.
 - A fix moves one dog, both dogs, a height or a class, in that order of preference, and never to another ring. Up to five are offered. Some clashes have none, and stay on the list.
+- A fix moves only the clash's own dogs, or their heights or classes. Both dogs move only if neither move is far enough alone, and they pass each other only if they're in different rings.
 - Undo covers the moves and fixes made since the program started, but not marks or settings. It stops at a move whose runs have started since.
 - Gate lists are saved only on `g`. They have every run, finished or not, and note each short gap at both of its runs.
 - A trial is open in one window at a time, and `--entries` never replaces one.

@@ -5,7 +5,7 @@ import ./notebooks { Notebook, pair }
 import ./trials { Trial }
 
 // In order of preference.
-pub type Kind = one_dog | height | class
+pub type Kind = one_dog | both_dogs | height | class
 
 // Each ring's runs after a move.
 pub data Outcome { kind: Kind, rings: List<List<Entry>> }
@@ -44,7 +44,7 @@ fn exchanges(runs: [Entry], entry: Entry) -> List<List<Entry>> {
 // The orders that a move of this kind can give the entry's ring.
 fn orders_after(notebook: Notebook, runs: [Entry], entry: Entry, kind: Kind) -> List<List<Entry>> {
   orders = match kind {
-    :one_dog => (slides(runs, entry, run => run.dog) + exchanges(runs, entry)).filter(
+    :one_dog | :both_dogs => (slides(runs, entry, run => run.dog) + exchanges(runs, entry)).filter(
       order => order.map(height_key) == runs.map(height_key)
     )
     :height => slides(runs, entry, height_key)
@@ -79,10 +79,46 @@ fn single_moves(notebook: Notebook, trial: Trial, entry: Entry, kind: Kind) -> L
   })
 }
 
+// Each dog makes a move that's too small by itself. In one ring, `first` stays ahead of `second`.
+fn double_moves(notebook: Notebook, trial: Trial, first: Entry, second: Entry) -> List<Outcome> {
+  [of_first, of_second] = [first, second].map(entry => {
+    single_moves(notebook, trial, entry, :both_dogs)
+      .filter(outcome => gaps_with(notebook, trial, outcome.rings).has(pair(first, second)))
+  }) else panic("there are two")
+
+  var found = List<Outcome>()
+  for a in of_first {
+    for b in of_second {
+      rings = combined(runs_of(trial), a.rings, b.rings) else continue
+      if not rings.any(runs => runs.find(second) is some(place) and runs[place..].has(first)) {
+        found.push(Outcome { kind: :both_dogs, rings })
+      }
+    }
+  }
+
+  found
+}
+
+// Makes both changes to the rings, unless they change the same place.
+fn combined(
+  take rings: List<List<Entry>>,
+  a: [List<Entry>],
+  b: [List<Entry>],
+) -> List<List<Entry>>? {
+  for ring, edit runs in rings {
+    for place, edit run in runs {
+      if a[ring][place] != run and b[ring][place] != run { return none }
+      run = if a[ring][place] != run { a[ring][place] } else { b[ring][place] }
+    }
+  }
+
+  rings
+}
+
 // Returns every small move that separates the two runs, and gives nobody a new or tighter clash.
 pub fn safe_fixes(notebook: Notebook, trial: Trial, first: Entry, second: Entry) -> List<Outcome> {
-  var tried = List<Outcome>()
-  for kind in Kind.all {
+  var tried = double_moves(notebook, trial, first, second)
+  for kind in [Kind.one_dog, :height, :class] {
     for entry in [first, second] { tried.append(single_moves(notebook, trial, entry, kind)) }
   }
 

@@ -58,6 +58,11 @@ test "both dogs move when neither can go far enough" {
     == [["A/S: Anna Bo", "B/S: Cia Dan Anna"]]
 }
 
+test "both dogs move whichever ring comes first, even if they have to pass each other" {
+  expect outcomes(brisk_trial(["A/S: Cia Anna Dan", "B/S: Bo Anna"]), "Anna")
+    == [["A/S: Cia Dan Anna", "B/S: Anna Bo"]]
+}
+
 test "when one of the runs has started, only the other moves" {
   var trial = brisk_trial(["A/S: Anna Bo Cia", "B/S: Anna Dan Eva"])
   trial.mark_current(0, Mark { place: 0, time: at(8, 8) })
@@ -145,7 +150,7 @@ test "the search finds just the moves of a dog that the check accepts" (
 
 fn outcome_of(trial: Trial, steps: [Step]) -> Outcome {
   kind: Kind = match steps[0].level {
-    :dog => :one_dog
+    :dog => if steps.size == 1 { :one_dog } else { :both_dogs }
     :height => :height
     :class => :class
   }
@@ -159,14 +164,17 @@ fn as_texts(all: [Outcome]) -> List<Text> {
     .sorted()
 }
 
-test "every safe move of a dog, a height or a class is found" (seed: u64, actions: [Action; 6]) {
+test "every safe move of one dog, both dogs, a height or a class is found" (
+  seed: u64,
+  actions: [Action; 6],
+) {
   var desk = Desk.seeded(seed)
   for action in actions { _ = desk.act(action) }
   trial = desk.app.trial
   before = clashes.find(trial)
   for clash in before.last_items(3) {
     found = search.plans(trial, clash)
-      .filter(steps => steps.size == 1 and check(trial, before, clash, steps) is not none)
+      .filter(steps => check(trial, before, clash, steps) is not none)
       .map(steps => outcome_of(trial, steps))
     safe = safe_fixes(desk.notebook, trial, clash.earlier.entry, clash.later.entry)
     expect as_texts(found) == as_texts(safe)

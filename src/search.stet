@@ -9,6 +9,8 @@ import ./trials { Trial }
 // number of places that all the dogs move, added up.
 pub data Step { move: Move, level: Level, from: Slot, to: Size, disturbance: Int }
 
+fn Step.is_delay(self) -> Bool { @to > @from.place }
+
 // Checking a move means working out the whole day again, which is too slow to do for every place in
 // a large height. But moving a dog leaves each place's time as it was, so this can judge it alone.
 type Day {
@@ -26,9 +28,13 @@ fn Day.new(trial: Trial) -> Day {
   }
 }
 
-fn Day.start_after(self, step: Step, slot: Slot) -> Int {
-  if slot.ring != step.from.ring { return slot.start }
-  @by_ring[slot.ring][place_after(step, slot.place)].start
+fn Day.start_after(self, plan: [Step], slot: Slot) -> Int {
+  var place = slot.place
+  for step in plan {
+    if step.from.ring == slot.ring { place = place_after(step, place) }
+  }
+
+  @by_ring[slot.ring][place].start
 }
 
 fn place_after(step: Step, place: Size) -> Size {
@@ -47,47 +53,53 @@ fn place_after(step: Step, place: Size) -> Size {
   }
 }
 
-fn Day.is_harmless(self, step: Step) -> Bool {
-  affected =
-    @by_ring[step.from.ring][min(step.from.place, step.to)..max(step.from.place, step.to) + 1]
-  affected.all(slot => {
-    own = @by_handler.get(slot.entry.handler) else panic("every run has a handler")
-    own.all(other => {
-      distance = (@start_after(step, slot) - @start_after(step, other)).abs()
-      distance >= min(@enough, (slot.start - other.start).abs())
+fn Day.is_harmless(self, plan: [Step]) -> Bool {
+  plan.all(step => {
+    affected =
+      @by_ring[step.from.ring][min(step.from.place, step.to)..max(step.from.place, step.to) + 1]
+    affected.all(slot => {
+      own = @by_handler.get(slot.entry.handler) else panic("every run has a handler")
+      own.all(other => {
+        distance = (@start_after(plan, slot) - @start_after(plan, other)).abs()
+        distance >= min(@enough, (slot.start - other.start).abs())
+      })
     })
   })
 }
 
-fn Day.separates(self, step: Step, clash: Clash) -> Bool {
-  (@start_after(step, clash.later) - @start_after(step, clash.earlier)).abs() >= @enough
+fn Day.separates(self, plan: [Step], clash: Clash) -> Bool {
+  (@start_after(plan, clash.later) - @start_after(plan, clash.earlier)).abs() >= @enough
 }
 
 // Returns plans of one or two steps. First come moves of one dog, then of both, then of a height,
 // and last of a class.
 pub fn plans(trial: Trial, clash: Clash) -> List<List<Step>> {
   day = Day.new(trial)
-  dogs = steps_of_either(trial, clash, :dog).filter(step => day.is_harmless(step))
-  one_dog = dogs.filter(step => day.separates(step, clash))
-  both_dogs = day.pairs(dogs.filter(step => not day.separates(step, clash)), clash)
+  dogs = steps_of_either(trial, clash, :dog)
+  one_dog = dogs.filter(step => day.separates([step], clash) and day.is_harmless([step]))
+  both_dogs = day.pairs(dogs.filter(step => not day.separates([step], clash)), clash)
   groups = steps_of_either(trial, clash, :height) + steps_of_either(trial, clash, :class)
   one_dog.map(step => List.filled(1, step)) + both_dogs + groups.map(step => List.filled(1, step))
 }
 
 // In short heights, neither dog may have room to go far enough. Then one goes earlier and the other
-// later. As they move apart, neither step changes the places that the other one names.
+// later. In one ring they only move apart, so that neither step changes the places that the other
+// one names. In two rings they may pass each other. The steps are judged together, since the first
+// alone can make a gap shorter.
 fn Day.pairs(self, too_small: [Step], clash: Clash) -> List<List<Step>> {
+  of_later = too_small.filter(step => step.from == clash.later)
   var found = List<List<Step>>()
-  for forward in too_small.filter(
-    step => step.from == clash.earlier and step.to < step.from.place
-  ) {
-    for back in too_small.filter(step => step.from == clash.later and step.to > step.from.place) {
-      distance = @start_after(back, clash.later) - @start_after(forward, clash.earlier)
-      if distance >= @enough { found.push([forward, back]) }
+  for first in too_small.filter(step => step.from == clash.earlier) {
+    if first.is_delay() and clash.earlier.ring == clash.later.ring { continue }
+    for second in of_later {
+      if first.is_delay() == second.is_delay() { continue }
+      pair: List<Step> = [first, second]
+      if @separates(pair, clash) and @is_harmless(pair) { found.push(pair) }
     }
   }
 
-  found.sorted_by(pair => pair.sum(step => step.disturbance))
+  // Of two that disturb as much, the one that keeps the handler's runs in their order comes first.
+  found.sorted_by(pair => (pair.sum(step => step.disturbance), pair[0].is_delay()))
 }
 
 // The smallest comes first. Of two that disturb as much, that's the one that delays its run, since
@@ -98,7 +110,7 @@ fn steps_of_either(trial: Trial, clash: Clash, level: Level) -> List<Step> {
     for direction in Direction.all { all.append(steps(trial, slot, level, direction)) }
   }
 
-  all.sorted_by(step => (step.disturbance, step.to < step.from.place))
+  all.sorted_by(step => (step.disturbance, not step.is_delay()))
 }
 
 // Every way to move the dog, its height or its class in one direction, among what hasn't started.
