@@ -180,3 +180,29 @@ test "every safe move of one dog, both dogs, a height or a class is found" (
     expect as_texts(found) == as_texts(safe)
   }
 }
+
+// The kind of move, and then the number of places that all the dogs move.
+fn size_of(trial: Trial, outcome: Outcome) -> (Int, Int) {
+  var places = 0
+  for index, ring in trial.rings {
+    for from, run in ring.runs {
+      to = outcome.rings[index].find(run) else panic("a fix keeps each run in its ring")
+      places += (to - from).abs()
+    }
+  }
+
+  (Int(outcome.kind), places)
+}
+
+test "the five smallest safe fixes are offered, in order" (seed: u64, actions: [Action; 6]) {
+  var desk = Desk.seeded(seed)
+  for action in actions { _ = desk.act(action) }
+  trial = desk.app.trial
+  for clash in clashes.find(trial).first_items(3) {
+    offered = propose(trial, clash).map(fix => outcome_of(trial, fix.steps))
+    safe = safe_fixes(desk.notebook, trial, clash.earlier.entry, clash.later.entry)
+    expect offered.all(outcome => safe.has(outcome))
+    expect offered.map(outcome => size_of(trial, outcome))
+      == safe.map(outcome => size_of(trial, outcome)).sorted().first_items(5)
+  }
+}
