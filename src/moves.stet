@@ -1,5 +1,5 @@
 // The ways to change an order, as values that can be proposed, applied and undone.
-import ./entries { Grouping }
+import ./entries { Entry, Grouping }
 import ./rings { Ring, Span }
 
 pub type Move =
@@ -15,6 +15,34 @@ pub table Level | grouping: Grouping? | inside: Grouping? {
 }
 
 pub type Direction = earlier | later
+
+// What a move does to the rings' runs, if it's allowed.
+pub spec fn reordered(orders: [[Entry]], move: Move) -> [[Entry]] {
+  match move {
+    :swap(ring, first, middle, end) => {
+      runs = orders.get(ring) else return orders
+      if not first <= middle <= end <= runs.size { return orders }
+      orders.with_item_at(
+        ring,
+        runs[..first] + runs[middle..end] + runs[first..middle] + runs[end..],
+      )
+    }
+    :exchange(ring, a, b) => {
+      runs = orders.get(ring) else return orders
+      if max(a, b) >= runs.size { return orders }
+      orders.with_item_at(ring, runs.with_item_at(a, runs[b]).with_item_at(b, runs[a]))
+    }
+    :send_class(ring, first, to_ring, to) => {
+      runs = orders.get(ring) else return orders
+      other = orders.get(to_ring) else return orders
+      if first >= runs.size or to > other.size { return orders }
+      end = rings.class_end(runs, first)
+      orders
+        .with_item_at(ring, runs[..first] + runs[end..])
+        .with_item_at(to_ring, other[..to] + runs[first..end] + other[to..])
+    }
+  }
+}
 
 pub fn Move.opposite(self) -> Move {
   match self {

@@ -52,6 +52,14 @@ spec fn is_grouped(runs: [Entry], grouping: Grouping) -> Bool {
   }
 }
 
+// The place after the last run of the class that's at `first`.
+pub spec fn class_end(runs: [Entry], first: Int) -> Int {
+  require 0 <= first < runs.size
+  claim first < result <= runs.size
+
+  first + (runs[first..].find_where(run => run.class != runs[first].class) else runs.size - first)
+}
+
 pub fn Ring.new(name: Str) -> Ring { Ring { name } }
 
 // The entry list may call a ring "1" or "Ring 1".
@@ -141,6 +149,8 @@ pub fn Ring.swap(edit self, first: Size, middle: Size, end: Size) {
   }
 
   claim is_permutation(@runs, old @runs)
+  claim succeeds == (old self).allows_swap(first, middle, end)
+  claim if succeeds { @allows_swap(first, first + end - middle, end) }  // They can trade back.
 
   if first < @started_count() { fail Refusal.already_started }
   if not (@can_swap(first, middle, end, :class) and @can_swap(first, middle, end, :height)) {
@@ -148,6 +158,12 @@ pub fn Ring.swap(edit self, first: Size, middle: Size, end: Size) {
   }
 
   @runs[first..end].rotate_left(middle - first)
+}
+
+pub spec fn Ring.allows_swap(self, first: Int, middle: Int, end: Int) -> Bool {
+  @started_count() <= first < middle < end <= @runs.size
+    and @can_swap(first, middle, end, :class)
+    and @can_swap(first, middle, end, :height)
 }
 
 // A swap leaves the groups whole if it stays inside one, or if it only moves whole ones.
@@ -162,7 +178,10 @@ fn Ring.can_swap(self, first: Size, middle: Size, end: Size, grouping: Grouping)
 pub fn Ring.exchange(edit self, a: Size, b: Size) {
   require a < @runs.size, b < @runs.size
   claim if fails { self == old self }
-  claim if succeeds { @runs[a] == old @runs[b] and @runs[b] == old @runs[a] }
+  claim if succeeds {
+    @runs == (old @runs).with_item_at(a, old @runs[b]).with_item_at(b, old @runs[a])
+  }
+
   claim is_permutation(@runs, old @runs)
 
   if min(a, b) < @started_count() { fail Refusal.already_started }
@@ -172,11 +191,28 @@ pub fn Ring.exchange(edit self, a: Size, b: Size) {
 
 pub fn Ring.has_class(self, class: Str) -> Bool { @runs.any(run => run.class == class) }
 
+pub spec fn Ring.allows_sending(self, first: Int, other: Ring, to: Int) -> Bool {
+  @started_count() <= first < @runs.size
+    and other.started_count() <= to <= other.runs.size
+    and @is_edge(first, :class)
+    and other.is_edge(to, :class)
+    and every run in other.runs { run.class != @runs[first].class }
+}
+
 // Moves the whole class that begins at `first` to the place `to` in another ring.
 pub fn Ring.send_class(edit self, first: Size, edit other: Ring, to: Size) {
   require first < @runs.size, to <= other.runs.size
   claim if fails { self == old self and other == old other }
+  claim succeeds == (old self).allows_sending(first, old other, to)
+  claim if succeeds { other.allows_sending(to, self, first) }  // It can be sent back.
   claim keeps_started(old other, other), other.marks == old other.marks
+  claim if succeeds {
+    end = class_end(old @runs, first)
+    @runs == (old @runs)[..first] + (old @runs)[end..]
+      and other.runs == (old other.runs)[..to] + (old @runs)[first..end] + (old other.runs)[to..]
+      and class_end(other.runs, to) == to + end - first
+  }
+
   claim every entry: Entry {
     @runs.count_of(entry) + other.runs.count_of(entry)
       == (old @runs).count_of(entry) + (old other.runs).count_of(entry)

@@ -1,6 +1,6 @@
 // A day's rings.
 import ./entries { Entry }
-import ./moves { Move }
+import ./moves { Move, reordered }
 import ./rings { Mark, Ring }
 import ./times { TimeOfDay, Timing }
 
@@ -16,6 +16,10 @@ pub type Trial { pub readonly timing: Timing = Timing {}, pub readonly rings: Li
   claim every method except [mark_current, clear_mark] {
     every index, ring in old @rings { @rings[index].marks == ring.marks }
   }
+  // A mark or a setting moves nothing.
+  claim every method except [enter, find_or_add_ring, apply, apply_all] {
+    @orders() == (old self).orders()
+  }
 
 pub data AlreadyEntered {}
 
@@ -23,6 +27,9 @@ pub data AlreadyEntered {}
 pub spec fn Trial.times_listed(self, entry: Entry) -> Int {
   @rings.sum(ring => ring.runs.count_of(entry))
 }
+
+// Each ring's runs.
+pub spec fn Trial.orders(self) -> [[Entry]] { @rings.map(ring => ring.runs[..]) }
 
 pub fn Trial.new() -> Trial { Trial {} }
 
@@ -79,6 +86,8 @@ pub fn Trial.clear_mark(edit self, ring: Size) {
 // Every change of order goes through here, whether it's by hand, a proposed fix or an undo.
 pub fn Trial.apply(edit self, move: Move) {
   claim if fails { self == old self }
+  claim if succeeds { @orders() == reordered((old self).orders(), move) }
+  claim if succeeds { reordered(@orders(), move.opposite()) == (old self).orders() }
 
   match move {
     :swap(ring, first, middle, end) => @rings[ring].swap(first, middle, end)
@@ -89,6 +98,17 @@ pub fn Trial.apply(edit self, move: Move) {
       (edit from, edit other) => { from.send_class(first, edit other, to) },
     )
   }
+}
+
+// Straight after a move, its opposite is never refused, and gives back the same trial. This is here
+// to be proved, as a claim can't make a move itself.
+pub fn is_undone_by_opposite(trial: Trial, move: Move) -> Bool {
+  claim result
+
+  var changed = copy trial
+  changed.apply(move) catch _ { return true }
+  changed.apply(move.opposite()) catch _ { return false }
+  changed == trial
 }
 
 // Makes all of the moves, or none.
