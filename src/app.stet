@@ -3,7 +3,7 @@ import ./clashes { Clash, is_same_pair }
 import ./cursors { Cursor, Row, Side }
 import ./entries { Entry }
 import ./fixes { Fix }
-import ./moves { Direction, Level, Move }
+import ./moves { Direction, Level, Move, replayed }
 import ./rings { Mark, Refusal }
 import ./times { TimeOfDay }
 import ./trials { Trial }
@@ -129,13 +129,20 @@ fn warning_text(made: Size) -> Text {
 }
 
 fn App.make(edit self, all: [Move], cursor_after: Cursor) {
+  // Either nothing moves, or these moves are made and the history gains the way back.
+  claim (@trial == old @trial and @history == old @history)
+    or (@trial.orders() == replayed((old @trial).orders(), all)
+      and @history.last() is some(undo)
+      and @history == old @history + [undo]
+      and replayed(@trial.orders(), undo.moves) == (old @trial).orders())
+
   claim if clashes_made(old @trial, @trial) > 0 {
     @notice == warning_text(clashes_made(old @trial, @trial))
   }
 
   before = clashes.find(@trial)
-  @trial.apply_all(all) catch refusal { return @say(refusal_text(refusal)) }
-  @history.push(Undo { moves: all.reversed().map(move => move.opposite()), cursor: @cursor })
+  back = @trial.apply_all(all) catch refusal { return @say(refusal_text(refusal)) }
+  @history.push(Undo { moves: back, cursor: @cursor })
   @go_to(cursor_after)
 
   made = @new_clash_count(before)
@@ -147,8 +154,17 @@ fn App.new_clash_count(self, before: [Clash]) -> Size {
 }
 
 pub fn App.undo(edit self) {
+  // Either nothing moves, or the latest way back is taken and leaves the history.
+  claim (@trial == old @trial and @history == old @history)
+    or ((old @history).last() is some(undo)
+      and old @history == @history + [undo]
+      and @trial.orders() == replayed((old @trial).orders(), undo.moves))
+
   last = @history.last() else return @say("There's no move to undo.")
-  @trial.apply_all(last.moves) catch refusal { return @say("Can't undo. {refusal_text(refusal)}") }
+  _ = @trial.apply_all(last.moves) catch refusal {
+    return @say("Can't undo. {refusal_text(refusal)}")
+  }
+
   @go_to(last.cursor)
   _ = @history.pop()
   @say("Undone.")

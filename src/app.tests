@@ -33,7 +33,7 @@ fn App.take_checked_fix(edit self, notebook: Notebook, clash: Clash) {
   offered = fixes.propose(@trial, clash)
   for fix in offered {
     var fixed = copy @trial
-    fixed.apply_all(fix.steps.map(step => step.move)) catch _ { panic("it's allowed") }
+    _ = fixed.apply_all(fix.steps.map(step => step.move)) catch _ { panic("it's allowed") }
     after = notebook.short_gaps(fixed)
     expect not after.has(pair(clash.earlier.entry, clash.later.entry))
     expect after.all((dogs, gap) => before.get(dogs) is some(was) and was <= gap)

@@ -68,7 +68,7 @@ fn check(trial: Trial, before: [Clash], clash: Clash, steps: [Step]) -> Fix? {
 }
 
 fn moved(take trial: Trial, steps: [Step]) -> Trial? {
-  trial.apply_all(steps.map(step => step.move)) catch _ { return none }
+  _ = trial.apply_all(steps.map(step => step.move)) catch _ { return none }
   trial
 }
 

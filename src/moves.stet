@@ -44,6 +44,12 @@ pub spec fn reordered(orders: [[Entry]], move: Move) -> [[Entry]] {
   }
 }
 
+// The same, for several moves in turn.
+pub spec fn replayed(orders: [[Entry]], all: [Move]) -> [[Entry]] {
+  move = all.first() else return orders
+  replayed(reordered(orders, move), all[1..])
+}
+
 pub fn Move.opposite(self) -> Move {
   match self {
     :swap(ring, first, middle, end) => :swap(ring, first, first + end - middle, end)

@@ -1,6 +1,6 @@
 // A day's rings.
 import ./entries { Entry }
-import ./moves { Move, reordered }
+import ./moves { Move, reordered, replayed }
 import ./rings { Mark, Ring }
 import ./times { TimeOfDay, Timing }
 
@@ -111,11 +111,21 @@ pub fn is_undone_by_opposite(trial: Trial, move: Move) -> Bool {
   changed == trial
 }
 
-// Makes all of the moves, or none.
-pub fn Trial.apply_all(edit self, all: [Move]) {
+// Makes all of the moves, or none. Returns the moves that undo them.
+pub fn Trial.apply_all(edit self, all: [Move]) -> List<Move> {
   claim if fails { self == old self }
+  claim if succeeds { @orders() == replayed((old self).orders(), all) }
+  claim if succeeds { replayed(@orders(), result) == (old self).orders() }
 
-  var changed = self
-  for move in all { changed.apply(move) }
+  var changed = self, back = List<Move>()
+  for at, move in all {
+    invariant replayed(changed.orders(), all[at..]) == replayed(@orders(), all)
+    invariant replayed(changed.orders(), back) == @orders()
+
+    changed.apply(move)
+    back.insert(0, move.opposite())
+  }
+
   self = changed
+  back
 }

@@ -1,3 +1,4 @@
+import ./all_fixes { runs_of }
 import ./desks { Action, Desk, down, escape, left, page_down, right, up }
 import ./times { Timing }
 import ./entries { Entry }
@@ -271,6 +272,34 @@ test "whatever is pressed, each entry is there once, started runs stay and clash
 
     count = clashes.find(after).size
     expect screen.contains(if count == 0 { "No clashes" } else { " of {count} · minimum" })
+  }
+}
+
+// True if these orders have every run that has started where it is now.
+fn keeps_started(trial: Trial, rings: [List<Entry>]) -> Bool {
+  every index, ring in trial.rings {
+    rings[index].first_items(ring.started_count()) == ring.runs[..ring.started_count()]
+  }
+}
+
+test "u goes back through every order, whatever came between, until a run has started" (
+  seed: u64,
+  actions: [Action; 30],
+) {
+  var desk = Desk.seeded(seed), earlier = List<List<List<Entry>>>()
+  for action in actions[..] + [Action.undo; 10] {
+    before = runs_of(desk.app.trial)
+    screen = desk.act(action)
+    after = runs_of(desk.app.trial)
+    if action is :earlier | :later | :send_left | :send_right | :fix {
+      if after != before { earlier.push(before) }
+    } else if action is :undo
+        and earlier.last() is some(last)
+        and keeps_started(desk.app.trial, last) {
+      expect screen.contains("Undone.") and earlier.pop() == after
+    } else {
+      expect after == before and not screen.contains("Undone.")
+    }
   }
 }
 
