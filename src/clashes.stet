@@ -32,6 +32,13 @@ pub spec fn is_same_pair(a: Clash, b: Clash) -> Bool {
     or (a.earlier.entry == b.later.entry and a.later.entry == b.earlier.entry)
 }
 
+// No two runs are listed twice, either way around.
+pub spec fn has_no_repeats(all: [Clash]) -> Bool {
+  every later in 0..all.size {
+    every earlier in 0..later { not all[earlier].is_of(all[later].earlier, all[later].later) }
+  }
+}
+
 // Returns every clash, the earliest first.
 pub fn find(trial: Trial) -> List<Clash> {
   claim every a in timetable.slots(trial) {
@@ -48,11 +55,15 @@ pub fn find(trial: Trial) -> List<Clash> {
       and clash.is_real(trial.timing)
   }
 
+  claim has_no_repeats(result)
+
   among(timetable.slots(trial), trial.timing)
     .sorted_by(clash => (clash.earlier.start, clash.earlier.ring, clash.later.start))
 }
 
 fn among(slots: [Slot], timing: Timing) -> List<Clash> {
+  proved require slots.all_distinct(slot => (slot.ring, slot.place))
+  claim has_no_repeats(result)
   claim every a in slots {
     every b in slots {
       if are_too_close(a, b, timing) {
@@ -68,6 +79,12 @@ fn among(slots: [Slot], timing: Timing) -> List<Clash> {
   by_handler = slots.group_by(slot => slot.entry.handler)
   var found = List<Clash>()
   for handler, own in by_handler {
+    invariant has_no_repeats(found)
+    invariant every clash in found {
+      not _rest.has(clash.earlier.entry.handler)
+        and clash.later.entry.handler == clash.earlier.entry.handler
+    }
+
     invariant every a in slots {
       every b in slots {
         if not _rest.has(a.entry.handler) and are_too_close(a, b, timing) {
@@ -91,6 +108,8 @@ fn of_one_handler(own: [Slot], timing: Timing) -> List<Clash> {
     every b in own { a.entry.handler == b.entry.handler }
   }
 
+  proved require own.all_distinct(slot => (slot.ring, slot.place))
+  claim has_no_repeats(result)
   claim every a in own {
     every b in own {
       if are_too_close(a, b, timing) {
@@ -103,7 +122,44 @@ fn of_one_handler(own: [Slot], timing: Timing) -> List<Clash> {
     own.has(clash.earlier) and own.has(clash.later) and clash.is_real(timing)
   }
 
-  own.flat_map(a => own.filter_map(b => clash_between(a, b, timing)))
+  var found = List<Clash>()
+  for i, a in own {
+    invariant has_no_repeats(found)
+    invariant every clash in found {
+      own[..i].has(clash.earlier)
+        and own.has(clash.later)
+        and clash_between(clash.earlier, clash.later, timing) == clash
+    }
+
+    invariant every x in own[..i] {
+      every y in own {
+        if clash_between(x, y, timing) is some(clash) { found.has(clash) }
+      }
+    }
+
+    for j, b in own {
+      invariant has_no_repeats(found)
+      invariant every clash in found {
+        (own[..i].has(clash.earlier) or (clash.earlier == a and own[..j].has(clash.later)))
+          and own.has(clash.later)
+          and clash_between(clash.earlier, clash.later, timing) == clash
+      }
+
+      invariant every x in own[..i] {
+        every y in own {
+          if clash_between(x, y, timing) is some(clash) { found.has(clash) }
+        }
+      }
+
+      invariant every y in own[..j] {
+        if clash_between(a, y, timing) is some(clash) { found.has(clash) }
+      }
+
+      if clash_between(a, b, timing) is some(clash) { found.push(clash) }
+    }
+  }
+
+  found
 }
 
 // Takes two runs of one handler. Of the two orders that they can come in, only one gives a clash.

@@ -163,7 +163,15 @@ pub fn slots(trial: Trial) -> List<Slot> {
     slot.ring < trial.rings.size and ring_slots(trial, slot.ring).has(slot)
   }
 
+  claim result.all_distinct(slot => (slot.ring, slot.place))
+
   var all = List<Slot>()
-  for ring in 0..trial.rings.size { all.append(ring_slots(trial, ring)) }
+  for ring in 0..trial.rings.size {
+    invariant every slot in all { slot.ring < ring }
+    invariant all.all_distinct(slot => (slot.ring, slot.place))
+
+    all.append(ring_slots(trial, ring))
+  }
+
   all
 }

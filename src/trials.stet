@@ -5,6 +5,7 @@ import ./rings { Mark, Ring }
 import ./times { TimeOfDay, Timing }
 
 pub type Trial { pub readonly timing: Timing = Timing {}, pub readonly rings: List<Ring> = [] }
+  claim every entry: Entry { @times_listed(entry) <= 1 }
   // Nothing but entering a dog changes how often any entry appears.
   claim every method except [enter] {
     every entry: Entry { @times_listed(entry) == (old self).times_listed(entry) }
