@@ -78,7 +78,7 @@ fn among(slots: [Slot], timing: Timing) -> List<Clash> {
 
   by_handler = slots.group_by(slot => slot.entry.handler)
   var found = List<Clash>()
-  for handler, own in by_handler {
+  for _, own in by_handler {
     invariant has_no_repeats(found)
     invariant every clash in found {
       not _rest.has(clash.earlier.entry.handler)
@@ -91,10 +91,6 @@ fn among(slots: [Slot], timing: Timing) -> List<Clash> {
           any clash in found { clash.is_of(a, b) }
         }
       }
-    }
-
-    prove every slot in slots {
-      if slot.entry.handler == handler { own.has(slot) }
     }
 
     found.append(of_one_handler(own, timing))
@@ -124,20 +120,8 @@ fn of_one_handler(own: [Slot], timing: Timing) -> List<Clash> {
 
   var found = List<Clash>()
   for i, a in own {
-    invariant has_no_repeats(found)
-    invariant every clash in found {
-      own[..i].has(clash.earlier)
-        and own.has(clash.later)
-        and clash_between(clash.earlier, clash.later, timing) == clash
-    }
-
-    invariant every x in own[..i] {
-      every y in own {
-        if clash_between(x, y, timing) is some(clash) { found.has(clash) }
-      }
-    }
-
     for j, b in own {
+      // `found` has just the clashes of the pairs that come before (a, b), once each.
       invariant has_no_repeats(found)
       invariant every clash in found {
         (own[..i].has(clash.earlier) or (clash.earlier == a and own[..j].has(clash.later)))

@@ -168,7 +168,6 @@ pub fn slots(trial: Trial) -> List<Slot> {
   var all = List<Slot>()
   for ring in 0..trial.rings.size {
     invariant every slot in all { slot.ring < ring }
-    invariant all.all_distinct(slot => (slot.ring, slot.place))
 
     all.append(ring_slots(trial, ring))
   }

@@ -121,6 +121,8 @@ pub fn Trial.apply_all(edit self, all: [Move]) -> List<Move> {
   var changed = self, back = List<Move>()
   for at, move in all {
     invariant replayed(changed.orders(), all[at..]) == replayed(@orders(), all)
+
+    // `back` undoes the moves so far, the latest first.
     invariant replayed(changed.orders(), back) == @orders()
 
     changed.apply(move)
