@@ -27,6 +27,9 @@ Options is cli.Cli { folder as "FOLDER", entries as "--entries FILE" }
 const time_to_stop = 5s
 const time_between_tries = 2s
 
+// A file is only ever written whole, so a stop can't leave half a trial.
+claim never uses files except [files.read, io.lock, io.make_folders, io.save, io.save_new]
+
 // `saved` is the trial that the folder holds.
 type State { app: App, saved: Trial }
 

@@ -1,10 +1,12 @@
 // These tests run the real main on a simulated machine, so waiting takes no time.
+import sim
 import extra/tui
 import server/scenarios {
   HostProcess, becomes_true, power_loss, read_file, run_command, set_disk_fault, start_command,
   wait, write_file,
 }
-import ./samples { annas_two_dogs }
+import ./rings { Mark }
+import ./samples { annas_two_dogs, at }
 
 with scenarios
 
@@ -124,6 +126,48 @@ test "a mark that has been shown outlasts a power cut" {
   })
 }
 
+test "every kind of change that has been shown outlasts a power cut" {
+  (keys, shown) = each(
+    ("+", "│ 08:08   2 Rex"),
+    ("{up}{up}>", "Ring 1 · empty"),
+    ("s+", "minimum gap 5:30"),
+    ("s{down.repeat(6)}+", "08:13   1 Zack"),
+  )
+
+  on_laptop(() => {
+    window = open_new_trial()
+    window.type_text(keys)
+    press(window, "\x1b", shown)
+    power_loss()
+    press(start_command("trial", has_terminal: true), "", shown)
+  })
+}
+
+fn saved_trial() -> Trial {
+  trial_file.decode(read_file("trial/order.json") else "") catch _ {
+    panic("order.json is damaged")
+  }
+}
+
+test "whatever fails during a save, the trial opens with that change or without it" {
+  on_laptop(() => {
+    window = open_new_trial()
+    before = saved_trial()
+    var after = copy before
+    after.mark_current(0, Mark { place: 0, time: at(9, 15) })
+
+    simulate(() => {
+      window.type_text("m0915\r")
+      wait(1s)
+    })
+
+    is_promised = screen(window).contains("▶09:15") and not screen(window).contains("NOT SAVED")
+    power_loss()
+    expect saved_trial() == after or (saved_trial() == before and not is_promised)
+    press(start_command("trial", has_terminal: true), "", "1 Tuva")
+  })
+}
+
 test "a second window can't open the trial until the first has gone" {
   on_laptop(() => {
     first = open_new_trial()
@@ -133,6 +177,27 @@ test "a second window can't open the trial until the first has gone" {
     first.signal(:kill)
     wait(1s)
     press(start_command("trial", has_terminal: true), "", "▶09:15   1 Tuva")
+  })
+}
+
+test "of two windows that are started at once, just one has the trial" {
+  on_laptop(() => {
+    write_file("entries.csv", entries)
+    entries_option = each(" --entries entries.csv", "")
+    if entries_option.is_empty() {
+      open_new_trial().signal(:kill)
+      wait(1s)
+    }
+
+    sim.set_max_delay(10ms)  // By default, a start can be held up for seconds.
+    windows = simulate(only: [], () => {
+      started = List.filled_by(2, _ => start_command("trial{entries_option}", has_terminal: true))
+      wait(2s)
+      started
+    })
+
+    expect windows.count(window => window.exit_code() == 1) == 1
+    expect windows.count(window => screen(window).contains("08:08   1 Tuva")) == 1
   })
 }
 
@@ -164,6 +229,7 @@ test "g saves fresh gate lists, or says that it couldn't" {
 }
 
 const home = "\x1b[H"
+const up = "\x1b[A"
 const down = "\x1b[B"
 const right = "\x1b[C"
 const left = "\x1b[D"

@@ -1,3 +1,4 @@
+import ./desks { Action, Desk }
 import ./samples { Draw, at, drawn_trial, trial_of }
 
 test "a trial reads back as it was saved" (
@@ -11,6 +12,19 @@ test "a trial reads back as it was saved" (
   trial.set_timing(timing)
   trial.open_at(0, opens)
   expect decode(encode(trial)) == trial
+}
+
+test "whatever is pressed, the trial reads back as it was saved" (
+  seed: u64,
+  openings: [TimeOfDay; 3],
+  actions: [Action; 20],
+) {
+  var desk = Desk.seeded(seed)
+  for ring in 0..desk.app.trial.rings.size { desk.app.trial.open_at(ring, openings[ring]) }
+  for action in actions {
+    _ = desk.act(action)
+    expect decode(encode(desk.app.trial)) == desk.app.trial
+  }
 }
 
 test "a moved class and an empty ring are kept" {
