@@ -1,3 +1,5 @@
+import ./samples { Few }
+
 const header = "ring,class,height,number,handler,dog\n"
 
 fn dogs(trial: Trial) -> List<Text> {
@@ -50,6 +52,51 @@ test "a mistake is reported with its line" {
   expect problem("ring,class,height,number,handler\n1,A,S,1,Bo") == "it has no dog column"
   expect problem(header + "1,A,S").contains("line 2")
   expect problem(header) == "it has no entries"
+}
+
+// Each height as a list may spell it, and each handler in ways that have to match.
+const height_names: [(Str, Str)] = [
+  ("xs", "X-Small"),
+  ("S", "small"),
+  ("M", "Medium"),
+  ("l", "LARGE"),
+  ("XL", "x-large"),
+]
+
+const handler_names: [[Str; 3]] = [
+  ["Åsa Berg", "ÅSA BERG", " åsa  berg "],
+  ["Åsa Berg (Lund)", "åsa berg (lund)", "Åsa\u{a0}Berg (Lund)"],
+  ["Asa Berg", "asa berg", "ASA Berg"],
+]
+
+data Line { ring: Few, class: Few, height: Height, handler: Few, spelling: Few, has_note: Bool }
+
+test "every row becomes one entry, in its own ring, class and height" (lines: [Line; 12]) {
+  var text = "ring,class,height,number,handler,dog,note\n"
+  for number, line in lines {
+    (short, long) = height_names[Int(line.height)]
+    height = if line.spelling == 0 { short } else { long }
+    handler = handler_names[line.handler][line.spelling]
+    note = if line.has_note { "in season" } else { "" }
+    text.add("{line.ring},C{line.class},{height},{number},{handler},Dog{number},{note}\n")
+  }
+
+  trial = read(text)
+  expect trial.rings.sum(ring => ring.runs.size) == lines.size
+  for number, line in lines {
+    first = lines.first_where(each => each.handler == line.handler) else panic("this one has")
+    handler =
+      handler_names[line.handler][first.spelling].replace("\u{a0}", " ").words().list().join(" ")
+    entry = Entry {
+      class: "C{line.class}",
+      height: line.height,
+      number: "{number}",
+      handler,
+      dog: "Dog{number}",
+    }
+
+    expect trial.rings.any(ring => ring.name == "{line.ring}" and ring.runs.has(entry))
+  }
 }
 
 test "any bytes are read or refused" (bytes: List<u8>) { _ = problem(concat([header, bytes])) }
