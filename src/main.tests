@@ -126,6 +126,17 @@ test "a mark that has been shown outlasts a power cut" {
   })
 }
 
+test "a mark for the present time goes by the laptop's own time zone, when m is pressed" {
+  // The simulated clock starts just after 09:00 UTC.
+  scenarios.run(main, autostart: false, settings: ["TZ=CET-1"], () => {
+    window = open_new_trial()
+    wait(5m)
+    press(window, "m", "Went in at 10:05.")
+    wait(2m)
+    press(window, "\r", "▶10:05   1 Tuva")
+  })
+}
+
 test "every kind of change that has been shown outlasts a power cut" {
   (keys, shown) = each(
     ("+", "│ 08:08   2 Rex"),

@@ -104,6 +104,19 @@ test "a class goes to the next ring that can take it" {
   expect orders(desk.app.trial) == ["A/S: Anna", "A/L: Bo", "B/S: Cia"]
 }
 
+test "a class skips a ring that has its name on the way left too" {
+  var desk = Desk.new(["B/S: Cia", "A/L: Bo", "A/S: Anna"])
+  _ = desk.press(right + right + up + up + "<")
+  expect orders(desk.app.trial) == ["B/S: Cia, A/S: Anna", "A/L: Bo", ""]
+}
+
+test "a run in a clash is red, even while it's in the ring" {
+  var desk = Desk.new(two_rings)
+  _ = desk.press("m0808\r")
+  flagged = desk.render().runs().flat_map(row => row.filter(run => run.text.contains("!same")))
+  expect flagged.size == 2 and flagged.all(run => run.style.color == :red)
+}
+
 test "a move by hand may make a clash, and it says so" {
   var desk = Desk.new(["A/S: Anna B C D E F G Anna"])
   expect desk.press("+").contains("That made 1 new clash.")
