@@ -32,15 +32,26 @@ A run that you've marked keeps that time once it's finished, and clashes, fixes 
 For as long as a marked time is later than that of a marked run after it in its ring, it's taken for a slip, and its run counts as never marked.
 
 ## What's proved
-- An entry is added just once, and no move loses, repeats or alters one.
+- No entry is ever listed twice, and no move loses or alters one.
 - In each ring, a class runs without a break, and so does each height within it.
 - Finished runs and the current dog keep their places, through every move, fix and undo, unless the ring's mark is taken back.
+- A move reorders just the runs that it names, and a mark or a setting reorders none.
+- Straight after a move, its opposite is allowed, and gives back the same trial. Each move or fix saves a way back to the order before it, and undo takes the latest of those or changes nothing. That undo is refused only when a run has started since, and that other keys leave the saved ways alone, is only tested.
 - Marking a dog leaves every other run's mark as it was. No move, fix, undo or setting changes a mark, and taking one back forgets that ring's marks and no others.
 - A marked run starts at its marked time, unless that's a slip. The other finished runs are counted back as described above, and the runs to come follow from the timings and the current dog, or else the ring's opening. No run starts before one that's ahead of it in its ring.
-- The list of clashes has every two runs of one handler that are closer than the minimum by those times, unless both are finished. It has nothing else, and its gaps are right.
+- The list of clashes has every two runs of one handler that are closer than the minimum by those times, unless both are finished. It has nothing else and nothing twice, and its gaps are right.
+- A move that makes clashes sets a warning with the number that are new, however many others it ends.
+- The gap that a fix states, and the number of clashes that it says it leaves, are those after its moves.
+- The program writes a file only by saving the whole of it.
+
+These stop short of the screen, the paper and the disk. That a key asks for the right move, and that what's drawn, printed and saved is what was worked out, is only tested.
 
 ## What's checked as it runs
 Each fix is tried on a copy of the trial before it's offered. It's proved that one that passes separates the two runs, and gives nobody a new clash or a tighter one.
 
 ## What's only tested
-That the search finds fixes, and small ones first. Reading the entry list, and matching handlers' names. The screen, including that it shows the list of clashes, and that each key makes the move that it should. The gate lists. Saving and loading, including that the marks come back, that older trials open, and after a power cut or a full disk. Generated days of marks, moves and fixes are compared with a slow model. test/largest.py runs a trial of 4,000 runs, where a proposal takes about a tenth of a second.
+- **The search.** On generated trials, it finds every safe move of one dog, both dogs, a height or a class that a slow model finds, and the five smallest are offered, in order. NOTES.md says which moves count.
+- **The screen and the gate lists.** Under generated keys, each row of the board with its time and its shortest gap, the list of clashes, the warnings, the dialog of fixes and the gate lists are compared with a slow model of the day. So are the times and the clashes, through generated days of marks, moves and fixes. Examples cover what each key does.
+- **Saving and loading.** Every trial that generated keys reach reads back the same, and older trials open. A change that's shown as saved outlasts a power cut, and a kill, a power cut or a failing disk during a save leaves the trial with that change or without it. Of two windows, just one gets the trial.
+- **The entry list.** Each row becomes one entry, and handlers' names are matched.
+- **Size.** test/largest.py runs a trial of 4,000 runs, where a proposal takes about a tenth of a second.
