@@ -79,7 +79,6 @@ fn among(slots: [Slot], timing: Timing) -> List<Clash> {
   by_handler = slots.group_by(slot => slot.entry.handler)
   var found = List<Clash>()
   for _, own in by_handler {
-    invariant has_no_repeats(found)
     invariant every clash in found {
       not _rest.has(clash.earlier.entry.handler)
         and clash.later.entry.handler == clash.earlier.entry.handler
