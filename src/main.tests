@@ -2,11 +2,11 @@
 import sim
 import extra/tui
 import server/scenarios {
-  HostProcess, becomes_true, power_loss, read_file, run_command, set_disk_fault, start_command,
-  wait, write_file,
+  HostProcess, becomes_true, power_loss, read_file, remove_file, run_command, set_disk_fault,
+  start_command, wait, write_file,
 }
 import ./rings { Mark }
-import ./samples { annas_two_dogs, at }
+import ./samples { annas_two_dogs, at, trial_of }
 
 with scenarios
 
@@ -209,6 +209,28 @@ test "of two windows that are started at once, just one has the trial" {
 
     expect windows.count(window => window.exit_code() == 1) == 1
     expect windows.count(window => screen(window).contains("08:08   1 Tuva")) == 1
+  })
+}
+
+// A trial that has none of the dogs in `entries`.
+fn other_trial() -> Text { trial_file.encode(trial_of(["A/S: Anna Cia"])) }
+
+test "a window that was left open doesn't overwrite a trial that has taken its place" {
+  on_laptop(() => {
+    window = open_new_trial()
+    write_file("trial/order.json", other_trial())
+    press(window, "m0915\r", "▶09:15")
+    expect read_file("trial/order.json") == other_trial()
+    expect screen(window).contains("NOT SAVED")
+  })
+}
+
+test "--entries starts no trial under a window that's still open" {
+  on_laptop(() => {
+    _ = open_new_trial()
+    remove_file("trial/order.json")
+    expect refusal("trial --entries entries.csv").contains("already open in another window")
+    expect read_file("trial/order.json") is none
   })
 }
 
