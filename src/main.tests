@@ -7,6 +7,7 @@ import server/scenarios {
 }
 import ./rings { Mark }
 import ./samples { annas_two_dogs, at, trial_of }
+import ./times { Timing }
 
 with scenarios
 
@@ -231,6 +232,59 @@ test "--entries starts no trial under a window that's still open" {
     remove_file("trial/order.json")
     expect refusal("trial --entries entries.csv").contains("already open in another window")
     expect read_file("trial/order.json") is none
+  })
+}
+
+// What can happen while a window is open. Someone else makes the changes to order.json.
+type Happening = mark | setting | gate_lists | replace | damage | remove | fill_disk | free_disk
+
+test "whatever happens to order.json, a window only replaces its own, and says if it hasn't saved" (
+  happenings: [Happening; 8],
+) {
+  on_laptop(() => {
+    window = open_new_trial()
+    var shown = saved_trial(), foreign: Text? = none, is_full = false
+    for minute, happening in happenings {
+      before = copy shown
+      gate_lists = read_file("trial/gate-lists.html")
+      match happening {
+        :mark => {
+          window.type_text("m091{minute}\r")
+          shown.mark_current(0, Mark { place: 0, time: at(9, 10 + minute) })
+        }
+        :setting => {
+          window.type_text("s+\x1b")
+          shown.set_timing(Timing { minimum_gap: shown.timing.minimum_gap + 30 })
+        }
+        :gate_lists => window.type_text("g")
+        :replace | :damage => {
+          text = if happening is :replace { other_trial() } else { "shopping list" }
+          write_file("trial/order.json", text)
+          foreign = text
+        }
+        :remove => {
+          remove_file("trial/order.json")
+          foreign = none
+        }
+        :fill_disk | :free_disk => {
+          is_full = happening is :fill_disk
+          set_disk_fault(if is_full { :full } else { :ok }, optional: true)
+        }
+      }
+
+      wait(3s)
+      if foreign is some(text) {
+        expect read_file("trial/order.json") == text
+        expect read_file("trial/gate-lists.html") == gate_lists
+      }
+
+      is_warned = screen(window).contains("NOT SAVED")
+      can_save = foreign is none and not is_full
+      if can_save { expect not is_warned }
+      if shown != before {
+        expect if can_save { saved_trial() == shown } else { is_warned }
+      }
+    }
   })
 }
 
