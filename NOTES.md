@@ -30,4 +30,5 @@ None.
 - Undo covers the moves and fixes made since the program started, but not marks or settings. It stops at a move whose runs have started since.
 - Gate lists are saved only on `g`. They have every run, finished or not, and note each short gap at both of its runs.
 - A trial is open in one window at a time, and `--entries` never replaces one.
+- If something else replaces order.json while a window is open, as when the trial is started afresh or a backup is put back, that window can't save its changes or its gate lists until the file is put back or removed.
 - If a save fails, the screen says NOT SAVED and it's tried again every two seconds. If it still fails at the end, the trial is printed and the exit code is 1.

@@ -9,7 +9,7 @@ import terminal
 import zone { Zone }
 import extra/term_ui as ui
 import ./app { App }
-import ./folders { Failure }
+import ./folders { Failure, Folder }
 import ./times { TimeOfDay }
 import ./trial_file
 import ./trials { Trial }
@@ -31,7 +31,7 @@ const time_between_tries = 2s
 claim never uses files except [files.read, io.lock, io.make_folders, io.save, io.save_new]
 
 // `saved` is the trial that the folder holds.
-type State { app: App, saved: Trial }
+type State { app: App, folder: Folder, saved: Trial }
 
 fn time_of_day(local_zone: Zone) -> TimeOfDay {
   local_zone.to_local(Clock.now()).time.ms_since_midnight() / 1000
@@ -39,24 +39,24 @@ fn time_of_day(local_zone: Zone) -> TimeOfDay {
 
 // A change is saved before it's drawn. The dogs won't wait for a full disk, so after a failure the
 // work goes on, and the save is tried again.
-fn autosave(folder: Path, edit state: State) {
+fn autosave(edit state: State) {
   if state.app.save_error is none {
     if state.app.trial == state.saved { return }
   } else if not ui.every("save again", time_between_tries) {
     return
   }
 
-  save(folder, edit state) catch e { state.app.save_error = "{e}" }
+  save(edit state) catch e { state.app.save_error = "{e}" }
 }
 
-fn save(folder: Path, edit state: State) {
-  folders.save(folder, state.app.trial)
+fn save(edit state: State) {
+  state.folder.save(state.app.trial)
   state.saved = state.app.trial
   state.app.save_error = none
 }
 
-fn save_gate_lists(folder: Path, edit app: App, now: TimeOfDay) {
-  folders.save_gate_lists(folder, app.trial, now) catch e {
+fn save_gate_lists(folder: Folder, edit app: App, now: TimeOfDay) {
+  folder.save_gate_lists(app.trial, now) catch e {
     return app.say("The gate lists were NOT saved: {e}")
   }
 
@@ -64,17 +64,17 @@ fn save_gate_lists(folder: Path, edit app: App, now: TimeOfDay) {
 }
 
 // Takes over the terminal, runs the view until it ends, and then puts the terminal back.
-fn run_on_screen(folder: Path, edit state: State, local_zone: Zone) -> ui.Ending {
+fn run_on_screen(edit state: State, local_zone: Zone) -> ui.Ending {
   options = ui.Options { uses_mouse: false, uses_alt: false }
   (ending, received) = terminal.full_screen(time_to_stop, screen => with ScreenIo = screen.io() {
     ui.run(edit state, options, (edit draft, edit provider) => with ui.View = edit provider {
       now = time_of_day(local_zone)
       view.show(edit draft.app, now)
       if replace(edit draft.app.wants_gate_lists, false) {
-        save_gate_lists(folder, edit draft.app, now)
+        save_gate_lists(draft.folder, edit draft.app, now)
       }
 
-      autosave(folder, edit draft)
+      autosave(edit draft)
     })
   }) catch e {
     fail Failure { message: "can't use the terminal: {e}" }
@@ -87,16 +87,18 @@ fn run_on_screen(folder: Path, edit state: State, local_zone: Zone) -> ui.Ending
 
 fn run(options: Options) -> ui.Ending {
   local_zone = zone.local(system.time_zone()) catch e { fail Failure { message: "{e}" } }
-  folder = options.folder.path()
-  if options.entries is some(entries) { folders.create(folder, entries.path()) }
+  path = options.folder.path()
+  _lock = match options.entries {
+    some(entries) => folders.create(path, entries.path())
+    none => folders.lock(path)
+  }
 
-  _lock = folders.lock(folder)
-  saved = folders.load(folder)
-  var state = State { app: App.new(saved), saved }
-  ending = run_on_screen(folder, edit state, local_zone)
+  (folder, saved) = folders.load(path)
+  var state = State { app: App.new(saved), folder, saved }
+  ending = run_on_screen(edit state, local_zone)
 
   if state.app.trial != state.saved or state.app.save_error is not none {
-    save(folder, edit state) catch e {
+    save(edit state) catch e {
       Console.print(trial_file.encode(state.app.trial))
       fail Failure { message: "can't save order.json, so it's printed above: {e}" }
     }

@@ -222,7 +222,11 @@ test "a window that was left open doesn't overwrite a trial that has taken its p
     write_file("trial/order.json", other_trial())
     press(window, "m0915\r", "▶09:15")
     expect read_file("trial/order.json") == other_trial()
-    expect screen(window).contains("NOT SAVED")
+    expect screen(window).contains("NOT SAVED: something else has replaced order.json")
+
+    window.type_text("q")
+    expect window.wait_for_exit(5s) == 1 and read_file("trial/order.json") == other_trial()
+    expect window.terminal_output().contains(`"mark":{"place":0,"time":33300}`)
   })
 }
 
@@ -297,6 +301,34 @@ test "a failed save is made good once the disk has room" {
     expect becomes_true(5s, () => not screen(window).contains("NOT SAVED"))
     power_loss()
     press(start_command("trial", has_terminal: true), "", "▶09:15   1 Tuva")
+  })
+}
+
+test "a save that failed halfway isn't taken for someone else's" {
+  on_laptop(() => {
+    window = open_new_trial()
+    set_disk_fault(:error_after(each(0, 1)))
+    press(window, "m0915\r", "NOT SAVED")
+    press(window, "m0916\r", "▶09:16")
+    wait(3s)
+    set_disk_fault(:ok)
+    press(window, "m0917\r", "▶09:17")
+    expect becomes_true(5s, () => not screen(window).contains("NOT SAVED"))
+    expect saved_trial().rings[0].marks == [Mark { place: 0, time: at(9, 17) }]
+  })
+}
+
+test "a trial that was away for a while, as on a USB stick, is saved once it's back" {
+  on_laptop(() => {
+    window = open_new_trial()
+    saved = read_file("trial/order.json") else panic("the trial was made")
+    remove_file("trial/order.json")
+    set_disk_fault(:full)
+    press(window, "m0915\r", "NOT SAVED")
+    set_disk_fault(:ok)
+    write_file("trial/order.json", saved)
+    expect becomes_true(5s, () => not screen(window).contains("NOT SAVED"))
+    expect saved_trial().rings[0].marks == [Mark { place: 0, time: at(9, 15) }]
   })
 }
 
