@@ -1,3 +1,4 @@
+import ./clashes
 import ./samples { Few }
 
 const header = "ring,class,height,number,handler,dog\n"
@@ -37,6 +38,20 @@ test "case and spacing don't make a second handler, class or ring" {
   trial = read(header + "Röd,Hopp 1,S,1,Åsa Berg,Tuva\nRÖD,hopp  1,S,2, åsa\u{a0}BERG ,Ior")
   expect dogs(trial) == ["Röd: Tuva Ior"]
   expect trial.rings[0].runs.all(run => run.handler == "Åsa Berg" and run.class == "Hopp 1")
+}
+
+test "a missing space or an invisible character doesn't hide a handler's clash" {
+  again = each("Anna Berg(Lund)", "Anna Berg (Lund)\u{200b}")
+  expect clashes.find(read(header + "1,A,S,1,Anna Berg (Lund),Tuva\n2,B,S,1,{again},Rex")).size == 1
+}
+
+test "1 and Ring 1 are the same ring" {
+  expect dogs(read(header + "1,A,S,1,Anna,Tuva\nRing 1,B,S,1,Bo,Rex")) == ["1: Tuva Rex"]
+}
+
+test "a dog can't be entered twice by writing its name in another case" {
+  expect problem(header + "1,A,S,1,Bo,Tuva\n1,A,S,2,Bo,TUVA")
+    == "line 3: that dog or number is already in the class"
 }
 
 test "a dog or a number can't be entered twice, even in another ring" {
