@@ -1,3 +1,5 @@
+import random
+import unicode
 import ./clashes
 import ./samples { Few }
 
@@ -112,6 +114,46 @@ test "every row becomes one entry, in its own ring, class and height" (lines: [L
 
     expect trial.rings.any(ring => ring.name == "{line.ring}" and ring.runs.has(entry))
   }
+}
+
+// Writes the name as someone else might: in any case, with any spaces and invisible characters, and
+// with an accent as a character of its own.
+fn respelled(name: Str, edit rng: random.Rng) -> Text {
+  fillers: [Str] = ["", "", "", " ", "\u{a0}", "\u{ad}", "\u{200b}", "\u{200e}", "\u{feff}"]
+  var written = ""
+  for char in name.replace(" ", "").chars {
+    letter = if rng.below(2) == 0 { unicode.upper("{char}") } else { unicode.lower("{char}") }
+    written.add(if rng.below(2) == 0 { unicode.nfd(letter) } else { letter })
+    written.add(fillers[rng.below(fillers.size)])
+  }
+
+  written
+}
+
+test "rows share a ring, a class, a handler or a dog just when it's the same, however it's written" (
+  rows: [[Few; 4]; 2],
+  seed: u64,
+) {
+  var rng = random.new(seed), text = "number,height,ring,class,handler,dog"
+  for number, row in rows {
+    names = [
+      ["", "Ring "][rng.below(2)] + ["1", "11", "Röd"][row[0]],
+      ["Hopp 1", "Hopp 1 B", "Hopp 2"][row[1]],
+      handler_names[row[2]][0],
+      ["Lilla My", "Lilla Mö", "Lilla Mo"][row[3]],
+    ]
+    text.add("\n{number},S,{names.map(name => respelled(name, edit rng)).join(",")}")
+  }
+
+  if rows[0][1..] == rows[1][1..] {
+    expect problem(text) == "line 3: that dog or number is already in the class"
+    return
+  }
+
+  trial = read(text)
+  [a, b] = trial.rings.flat_map(ring => ring.runs) else panic("there are two rows")
+  expect [trial.rings.size == 1, a.class == b.class, a.handler == b.handler]
+    == [rows[0][0] == rows[1][0], rows[0][1] == rows[1][1], rows[0][2] == rows[1][2]]
 }
 
 test "any bytes are read or refused" (bytes: List<u8>) { _ = problem(concat([header, bytes])) }
