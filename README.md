@@ -53,5 +53,5 @@ Each fix is tried on a copy of the trial before it's offered. It's proved that o
 - **The search.** On generated trials, it finds every safe move of one dog, both dogs, a height or a class that a slow model finds, and the five smallest are offered, in order. NOTES.md says which moves count.
 - **The screen and the gate lists.** Under generated keys, each row of the board with its time and its shortest gap, the list of clashes, the warnings, the dialog of fixes and the gate lists are compared with a slow model of the day. So are the times and the clashes, through generated days of marks, moves and fixes. Examples cover what each key does.
 - **Saving and loading.** Every trial that generated keys reach reads back the same, and older trials open. A change that's shown as saved outlasts a power cut, and a kill, a power cut or a failing disk during a save leaves the trial with that change or without it. Of two windows, just one gets the trial, and a window doesn't overwrite an order.json that isn't its own.
-- **The entry list.** Each row becomes one entry, and handlers' names are matched.
+- **The entry list.** Each row becomes one entry, and a name is matched whatever its case and spacing.
 - **Size.** test/largest.py runs a trial of 4,000 runs, where a proposal takes about a tenth of a second.

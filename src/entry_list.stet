@@ -16,13 +16,21 @@ table Column | swedish: Str {
   dog        | "hund"
 }
 
-// The first spelling of each name, by a key that ignores case. If "anna berg" and "Anna Berg" were
-// two handlers, their clash would be missed.
+// The first spelling of each name, by its key. If "anna berg" and "Anna Berg" were two handlers,
+// their clash would be missed.
 type Spellings { first: Map<Text, Text> = Map() }
 
-fn Spellings.settle(edit self, name: Str) -> Text {
-  @first.get_or_insert(unicode.name_key(name), name)
+fn Spellings.settle(edit self, name: Str) -> Text { @settle_by(key_of(name), name) }
+
+fn Spellings.settle_by(edit self, key: Str, name: Str) -> Text { @first.get_or_insert(key, name) }
+
+// Ignores case, spaces, and the invisible characters that come with a pasted name.
+fn key_of(name: Str) -> Text {
+  visible = unicode.split_where(name, char => char.is_space() or unicode.is_default_ignorable(char))
+  unicode.name_key(visible.join(""))
 }
+
+expect key_of(" Åsa\u{200b} BERG") == "åsaberg"
 
 pub fn read(bytes: [u8]) -> Trial {
   trial = read_rows(decode(bytes)) catch csv.ParseError(e) { fail Invalid { message: "{e}" } }
@@ -42,19 +50,23 @@ fn read_rows(text: Str) -> Trial {
   var reader = csv.named_reader(text, csv.guess_separator(text))
   reader.rename_columns(column_name)
 
-  var trial = Trial.new(), rings = Spellings {}, classes = Spellings {}, handlers = Spellings {}
+  var trial = Trial.new(), rings = Spellings {}, classes = Spellings {}
+  var handlers = Spellings {}, dogs_by_handler = Map<Text, Spellings>()
   while reader.next() {
     if reader.row.all(value => value.is_blank()) { continue }
+    handler = handlers.settle(cell(reader, :handler))
     entry = Entry {
       class: classes.settle(cell(reader, :class)),
       height: read_height(cell(reader, :height))
         else fail Invalid { message: "line {reader.line}: the height isn't XS, S, M, L or XL" },
       number: cell(reader, :number),
-      handler: handlers.settle(cell(reader, :handler)),
-      dog: cell(reader, :dog),
+      handler,
+      dog: dogs_by_handler.get_or_insert(handler, Spellings {}).settle(cell(reader, :dog)),
     }
 
-    trial.enter(rings.settle(cell(reader, :ring)), entry) catch _ {
+    // "1" and "Ring 1" are shown alike, so they're one ring.
+    ring = cell(reader, :ring)
+    trial.enter(rings.settle_by(key_of(ring).trim_prefix("ring"), ring), entry) catch _ {
       fail Invalid { message: "line {reader.line}: that dog or number is already in the class" }
     }
   }
