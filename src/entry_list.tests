@@ -36,6 +36,11 @@ test "Latin-1 is read, and other old encodings are refused" {
   expect problem(concat([header, "1,A,S,1,", [0x81], "sa,Tuva"])) == "save it as CSV UTF-8"
 }
 
+test "a list that's partly UTF-8 and partly Latin-1 is refused" {
+  mixed = concat([header, "1,A,S,1,Björn,Tuva\n2,B,S,1,Bj", [0xf6], "rn,Rex"])
+  expect problem(mixed) == "it's only partly UTF-8, so some names would be garbled"
+}
+
 test "case and spacing don't make a second handler, class or ring" {
   trial = read(header + "Röd,Hopp 1,S,1,Åsa Berg,Tuva\nRÖD,hopp  1,S,2, åsa\u{a0}BERG ,Ior")
   expect dogs(trial) == ["Röd: Tuva Ior"]
