@@ -161,4 +161,32 @@ test "rows share a ring, a class, a handler or a dog just when it's the same, ho
     == [rows[0][0] == rows[1][0], rows[0][1] == rows[1][1], rows[0][2] == rows[1][2]]
 }
 
+// Latin-1 has all of these letters, and two of the names end as a UTF-8 character could.
+const accented_names: [Str] = [
+  "Åsa",
+  "Björn",
+  "Linnéa",
+  "Søren",
+  "Müller",
+  "ÅSA I MALMÖ\u{a0}",
+  "«RENÉ»",
+]
+
+test "no name is garbled, and a list in one encoding is read" (rows: [(u8, Bool); 3]) {
+  var bytes = concat([header]), names = List<Text>()
+  for number, (choice, is_latin1) in rows {
+    name = accented_names[choice % accented_names.size]
+    row = "1,A,S,{number},{name},Dog{number}\n"
+    bytes.append(if is_latin1 { row.char_list().map(char => u8(Int(char))) } else { concat([row]) })
+    names.push(unicode.trim(name))
+  }
+
+  trial = read(bytes) catch _ {
+    expect rows.any(row => row.1 != rows[0].1)
+    return
+  }
+
+  expect trial.rings[0].runs.map(run => run.handler) == names
+}
+
 test "any bytes are read or refused" (bytes: List<u8>) { _ = problem(concat([header, bytes])) }
