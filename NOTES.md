@@ -19,6 +19,7 @@ None.
 - A ring opens with its first course walk. A new class costs a course build and a walk, and the build includes setting the jumps. A new height in a class costs a height change.
 - Times are shown rounded down to the minute. A trial is one day, and an estimate past midnight reads as 24:10.
 - Classes, heights and dogs start in the order that they first appear in the entry list. Names of handlers, classes, rings and one handler's dogs are matched whatever their case, spaces and invisible characters, and shown as they were first written. "1" and "Ring 1" are the same ring.
+- The entry list may be in UTF-8 or Latin-1, but not in a mix of the two.
 - The entry list is refused if a class has the same dog and handler twice, or the same number twice in one height.
 - A class's name may be used in several rings, as when its heights are shared out. Such a part can't be sent to a ring that has another.
 - Times never follow the clock by themselves, so each ring needs its own mark. There are no planned breaks: after a standstill, mark the current dog again, or the next one as it goes in.

@@ -43,7 +43,16 @@ pub fn read(bytes: [u8]) -> Trial {
 fn decode(bytes: [u8]) -> Text {
   if bytes.utf8() is some(text) { return text }
   if bytes.any(byte => byte is 0 | 0x80..=0x9f) { fail Invalid { message: "save it as CSV UTF-8" } }
+  if any at in 1..bytes.size { is_utf8_of_latin1(bytes[at - 1], bytes[at]) } {
+    fail Invalid { message: "it's only partly UTF-8, so some names would be garbled" }
+  }
+
   Text.from_latin1(bytes)
+}
+
+// UTF-8 writes each of Latin-1's accented letters with two bytes. Read as Latin-1, ö would be Ã¶.
+fn is_utf8_of_latin1(first: u8, second: u8) -> Bool {
+  first is 0xc2 | 0xc3 and second is 0x80..=0xbf
 }
 
 fn read_rows(text: Str) -> Trial {
