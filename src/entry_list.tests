@@ -31,6 +31,11 @@ test "a Swedish export is read, with its semicolons, extra columns and empty row
     == [Entry { class: "Hopp 1", height: :extra_small, number: "7", handler: "Åsa", dog: "Tuva" }]
 }
 
+test "other columns are ignored, even if two have the same heading" {
+  text = "Ring;Klass;Storlek;Startnummer;Förare;Klubb;Hund;Klubb\n1;A;S;1;Bo;Lund;Tuva;Ystad"
+  expect problem(text) == "none" and dogs(read(text)) == ["1: Tuva"]
+}
+
 test "Latin-1 is read, and other old encodings are refused" {
   expect read(concat([header, "1,A,S,1,", [0xc5], "sa,Tuva"])).rings[0].runs[0].handler == "Åsa"
   expect problem(concat([header, "1,A,S,1,", [0x81], "sa,Tuva"])) == "save it as CSV UTF-8"
