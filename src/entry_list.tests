@@ -194,4 +194,27 @@ test "no name is garbled, and a list in one encoding is read" (rows: [(u8, Bool)
   expect trial.rings[0].runs.map(run => run.handler) == names
 }
 
+type OtherHeading = Int where 0 <= it <= 4
+
+test "other columns change nothing, wherever they are" (others: [(u8, OtherHeading); 4]) {
+  var columns: List<(Text, Text)> = [
+    ("ring", "1"),
+    ("class", "A"),
+    ("height", "S"),
+    ("number", "7"),
+    ("handler", "Bo"),
+    ("dog", "Tuva"),
+  ]
+
+  for (place, heading) in others {
+    columns.insert(
+      place % (columns.size + 1),
+      (["", "Klubb", "KLUBB", "ID", "Hundras"][heading], "x"),
+    )
+  }
+
+  text = "{columns.map(column => column.0).join(",")}\n{columns.map(column => column.1).join(",")}"
+  expect problem(text) == "none" and read(text) == read(header + "1,A,S,7,Bo,Tuva")
+}
+
 test "any bytes are read or refused" (bytes: List<u8>) { _ = problem(concat([header, bytes])) }
