@@ -56,25 +56,34 @@ fn is_utf8_of_latin1(first: u8, second: u8) -> Bool {
 }
 
 fn read_rows(text: Str) -> Trial {
-  var reader = csv.named_reader(text, csv.guess_separator(text))
-  reader.rename_columns(column_name)
+  // A named reader would refuse any heading that's repeated, even over columns that aren't used.
+  var reader = csv.reader(text, csv.guess_separator(text))
+  if not reader.next() { return Trial.new() }
+  columns = reader.row.map(column_headed)
+  if Column.all.first_where(column => columns.count(each => each == column) > 1) is some(column) {
+    fail Invalid { message: "it has more than one {column.name} column" }
+  }
 
   var trial = Trial.new(), rings = Spellings {}, classes = Spellings {}
   var handlers = Spellings {}, dogs_by_handler = Map<Text, Spellings>()
   while reader.next() {
     if reader.row.all(value => value.is_blank()) { continue }
-    handler = handlers.settle(cell(reader, :handler))
+    if reader.row.size != columns.size {
+      fail Invalid { message: "line {reader.line}: it doesn't have one cell for each heading" }
+    }
+
+    handler = handlers.settle(cell(reader, columns, :handler))
     entry = Entry {
-      class: classes.settle(cell(reader, :class)),
-      height: read_height(cell(reader, :height))
+      class: classes.settle(cell(reader, columns, :class)),
+      height: read_height(cell(reader, columns, :height))
         else fail Invalid { message: "line {reader.line}: the height isn't XS, S, M, L or XL" },
-      number: cell(reader, :number),
+      number: cell(reader, columns, :number),
       handler,
-      dog: dogs_by_handler.get_or_insert(handler, Spellings {}).settle(cell(reader, :dog)),
+      dog: dogs_by_handler.get_or_insert(handler, Spellings {}).settle(cell(reader, columns, :dog)),
     }
 
     // "1" and "Ring 1" are shown alike, so they're one ring.
-    ring = cell(reader, :ring)
+    ring = cell(reader, columns, :ring)
     trial.enter(rings.settle_by(key_of(ring).trim_prefix("ring"), ring), entry) catch _ {
       fail Invalid { message: "line {reader.line}: that dog or number is already in the class" }
     }
@@ -83,18 +92,15 @@ fn read_rows(text: Str) -> Trial {
   trial
 }
 
-fn column_name(heading: Str) -> Text {
+fn column_headed(heading: Str) -> Column? {
   key = unicode.name_key(heading)
-  if Column.all.first_where(column => column.swedish == key) is some(column) {
-    column.name
-  } else {
-    key
-  }
+  Column.all.first_where(column => column.name == key or column.swedish == key)
 }
 
 // Returns the cell with single spaces between its words.
-fn cell(reader: csv.Reader, column: Column) -> Text {
-  value = reader.get(column.name) else fail Invalid { message: "it has no {column.name} column" }
+fn cell(reader: csv.Reader, columns: [Column?], column: Column) -> Text {
+  place = columns.find(column) else fail Invalid { message: "it has no {column.name} column" }
+  value = reader.row[place]
   words = unicode.split_where(value, char => char.is_space()).filter(word => not word.is_empty())
   if words.is_empty() {
     fail Invalid { message: "line {reader.line}: the {column.name} is missing" }

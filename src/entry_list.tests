@@ -78,7 +78,10 @@ test "a mistake is reported with its line" {
   expect problem(header + "1,A,S,1, ,Tuva") == "line 2: the handler is missing"
   expect problem("ring,class,height,number,handler\n1,A,S,1,Bo") == "it has no dog column"
   expect problem(header + "1,A,S").contains("line 2")
-  expect problem(header) == "it has no entries"
+  expect problem(header + "1,A,S,1,Berg, Bo,Tuva")
+    == "line 2: it doesn't have one cell for each heading"
+  expect problem("klass,{header}B,1,A,S,1,Bo,Tuva") == "it has more than one class column"
+  expect problem(each(header, "")) == "it has no entries"
 }
 
 // Each height as a list may spell it, and each handler in ways that have to match.
