@@ -53,6 +53,13 @@ test "a height or a class goes past several others, if one isn't enough" {
   expect outcomes(classes, "Anna") == [["B/S: Bo, C/S: Cia, A/S: Anna", "D/S: Anna"]]
 }
 
+test "two neighboring heights that trade places are one fix, though each has a run of the clash" {
+  var trial = brisk_trial(["A/S: Bo Anna, A/L: Anna Cia"])
+  trial.set_timing(Timing { minimum_gap: 200 })
+  expect outcomes(trial, "Anna")
+    == [["A/S: Anna Bo, A/L: Cia Anna"], ["A/L: Anna Cia, A/S: Bo Anna"]]
+}
+
 test "both dogs move when neither can go far enough" {
   expect outcomes(brisk_trial(["A/S: Bo Anna", "B/S: Cia Anna Dan"]), "Anna")
     == [["A/S: Anna Bo", "B/S: Cia Dan Anna"]]
