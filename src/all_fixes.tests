@@ -116,10 +116,15 @@ fn combined(
 }
 
 // Returns every small move that separates the two runs, and gives nobody a new or tighter clash.
+// Two moves that give the same order count as one.
 pub fn safe_fixes(notebook: Notebook, trial: Trial, first: Entry, second: Entry) -> List<Outcome> {
   var tried = double_moves(notebook, trial, first, second)
   for kind in [Kind.one_dog, :height, :class] {
-    for entry in [first, second] { tried.append(single_moves(notebook, trial, entry, kind)) }
+    for entry in [first, second] {
+      for outcome in single_moves(notebook, trial, entry, kind) {
+        if not tried.any(other => other.rings == outcome.rings) { tried.push(outcome) }
+      }
+    }
   }
 
   before = notebook.short_gaps(trial)
