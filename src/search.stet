@@ -78,7 +78,13 @@ pub fn plans(trial: Trial, clash: Clash) -> List<List<Step>> {
   dogs = steps_of_either(trial, clash, :dog)
   one_dog = dogs.filter(step => day.separates([step], clash) and day.is_harmless([step]))
   both_dogs = day.pairs(dogs.filter(step => not day.separates([step], clash)), clash)
-  groups = steps_of_either(trial, clash, :height) + steps_of_either(trial, clash, :class)
+
+  // If the runs are in neighboring heights or classes, their swap is found from both sides.
+  var groups = List<Step>()
+  for step in steps_of_either(trial, clash, :height) + steps_of_either(trial, clash, :class) {
+    if not groups.any(other => other.move == step.move) { groups.push(step) }
+  }
+
   one_dog.map(step => List.filled(1, step)) + both_dogs + groups.map(step => List.filled(1, step))
 }
 
