@@ -86,7 +86,7 @@ test "a move is there when the trial is opened again, and a new trial doesn't re
     window.type_text("+q")
     expect window.wait_for_exit(5s) == 0
     expect refusal("trial --entries entries.csv").contains("there's a trial there already")
-    press(start_command("trial", has_terminal: true), "", "│ 08:08   2 Rex")
+    press(start_command("trial", has_terminal: true), "", "gap 0:00")
     expect (read_file("trial/order.json") else "").contains(`"dog":"Rex"},{"class"`)
   })
 }
@@ -140,7 +140,7 @@ test "a mark for the present time goes by the laptop's own time zone, when m is 
 
 test "every kind of change that has been shown outlasts a power cut" {
   (keys, shown) = each(
-    ("+", "│ 08:08   2 Rex"),
+    ("+", "gap 0:00"),
     ("{up}{up}>", "Ring 1 · empty"),
     ("s+", "minimum gap 5:30"),
     ("s{down.repeat(6)}+", "08:13   1 Zack"),
