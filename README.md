@@ -35,7 +35,7 @@ For as long as a marked time is later than that of a marked run after it in its 
 - No entry is ever listed twice, and no move loses or alters one.
 - In each ring, a class runs without a break, and so does each height within it.
 - Finished runs and the current dog keep their places, through every move, fix and undo, unless the ring's mark is taken back.
-- A move reorders just the runs that it names, and a mark or a setting reorders none.
+- A move reorders just the runs that it names, and a mark or a setting reorders none. No move, fix, undo or mark changes a setting.
 - Straight after a move, its opposite is allowed, and gives back the same trial. Each move or fix saves a way back to the order before it, and undo takes the latest of those or changes nothing. That undo is refused only when a run has started since, and that other keys leave the saved ways alone, is only tested.
 - Marking a dog leaves every other run's mark as it was. No move, fix, undo or setting changes a mark, and taking one back forgets that ring's marks and no others.
 - A marked run starts at its marked time, unless that's a slip. The other finished runs are counted back as described above, and the runs to come follow from the timings and the current dog, or else the ring's opening. No run starts before one that's ahead of it in its ring.

@@ -1,6 +1,7 @@
 // Proposes small moves that separate a handler's two runs. The search can suggest any move, and
 // `check` decides whether it's safe to offer.
 import ./clashes { Clash, is_same_pair }
+import ./moves { replayed }
 import ./search { Step }
 import ./timetable { Slot }
 import ./trials { Trial }
@@ -67,7 +68,16 @@ fn check(trial: Trial, before: [Clash], clash: Clash, steps: [Step]) -> Fix? {
   Fix { steps, new_gap, clashes_left: remaining.size }
 }
 
+// The claims above share this with the code, so it has claims of its own.
 fn moved(take trial: Trial, steps: [Step]) -> Trial? {
+  claim if result is some(after) {
+    after.orders() == replayed((old trial).orders(), steps.map(step => step.move))
+      and after.timing == (old trial).timing
+      and every index, ring in (old trial).rings {
+        after.rings[index].marks == ring.marks and after.rings[index].opens == ring.opens
+      }
+  }
+
   _ = trial.apply_all(steps.map(step => step.move)) catch _ { return none }
   trial
 }

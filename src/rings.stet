@@ -20,6 +20,7 @@ pub type Ring {
   // The runs that have started keep their places, and stay started.
   claim every method except [clear_mark] { keeps_started(old self, self) }
   claim every method except [mark_current, clear_mark] { @marks == old @marks }
+  claim every method except [open_at] { @opens == old @opens }
 
 pub type Refusal = already_started | splits_a_group | class_is_there
 
@@ -205,7 +206,9 @@ pub fn Ring.send_class(edit self, first: Size, edit other: Ring, to: Size) {
   claim if fails { self == old self and other == old other }
   claim succeeds == (old self).allows_sending(first, old other, to)
   claim if succeeds { other.allows_sending(to, self, first) }  // It can be sent back.
-  claim keeps_started(old other, other), other.marks == old other.marks
+  claim keeps_started(old other, other),
+    other.marks == old other.marks,
+    other.opens == old other.opens
   claim if succeeds {
     end = class_end(old @runs, first)
     @runs == (old @runs)[..first] + (old @runs)[end..]

@@ -17,6 +17,11 @@ pub type Trial { pub readonly timing: Timing = Timing {}, pub readonly rings: Li
   claim every method except [mark_current, clear_mark] {
     every index, ring in old @rings { @rings[index].marks == ring.marks }
   }
+  // No move or mark changes a setting, so a fix can't end a clash by lowering the minimum.
+  claim every method except [set_timing] { @timing == old @timing }
+  claim every method except [open_at] {
+    every index, ring in old @rings { @rings[index].opens == ring.opens }
+  }
   // A mark or a setting moves nothing.
   claim every method except [enter, find_or_add_ring, apply, apply_all] {
     @orders() == (old self).orders()
