@@ -1,7 +1,10 @@
 # Notes
 
 ## Open questions
-None.
+- **Should the screen warn of a slip?** It says nothing now, and a slip can hide a short gap. Mark Pixel at 0900, Kex at 0801 by mistake and Ior at 0902, and Pixel's time is disregarded until `M` clears the whole ring, since Kex is finished and can't be marked again. Typing 0900 after a mark at 09:00:20 makes a slip too, though both read 09:00. The dialog could ask first, and times in the same minute could count as equal.
+- **Should a ring be able to stand still without a dog being marked?** There are no breaks, so for lunch or a late course build you mark the last dog again. That replaces the time that it really ran, so its handler can get a clash that isn't there, or lose one that is. "This ring goes on at HH:MM" would keep that time. It could also finish a ring's last dog, which now stays current, with any clash that it has.
+- **Can a trial go on past midnight?** Estimates can, but a mark at 00:00 counts as the morning of the same day. That makes slips of the ring's other marks, and hides its clashes with rings that read 24:00. Marks could count from the rings' opening instead.
+- **Are "Anna-Karin Ek" and "Anna Karin Ek" one handler?** They're two now, so their clash isn't found. Punctuation could be ignored as spaces are, or the program could list names that are nearly the same.
 
 ## Rules that always hold
 1. Every entry appears exactly once, whatever I move.

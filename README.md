@@ -29,7 +29,7 @@ A run that you've marked keeps that time once it's finished, and clashes, fixes 
 
 **A finished run that you never marked can only be guessed at,** so its gaps can look shorter or longer than they were. It's counted back, by the timings, from the first marked run after it in its ring, but never to before the last marked run before it.
 
-For as long as a marked time is later than that of a marked run after it in its ring, it's taken for a slip, and its run counts as never marked.
+For as long as a marked time is later than that of a marked run after it in its ring, it's taken for a slip, and its run counts as never marked. The screen doesn't say so, and a short gap can then be hidden. So if you mistype a time, mark that dog again before you mark the next.
 
 ## What's proved
 - No entry is ever listed twice, and no move loses or alters one.
@@ -40,11 +40,11 @@ For as long as a marked time is later than that of a marked run after it in its 
 - Marking a dog leaves every other run's mark as it was. No move, fix, undo or setting changes a mark, and taking one back forgets that ring's marks and no others.
 - A marked run starts at its marked time, unless that's a slip. The other finished runs are counted back as described above, and the runs to come follow from the timings and the current dog, or else the ring's opening. No run starts before one that's ahead of it in its ring.
 - The list of clashes has every two runs of one handler that are closer than the minimum by those times, unless both are finished. It has nothing else and nothing twice, and its gaps are right.
-- A move that makes clashes sets a warning with the number that are new, however many others it ends.
+- A move by hand that makes clashes sets a warning with the number that are new, however many others it ends. An undo sets none, though any clash that it makes is listed.
 - The gap that a fix states, and the number of clashes that it says it leaves, are those after its moves.
 - The program writes a file only by saving the whole of it.
 
-These stop short of the screen, the paper and the disk. That a key asks for the right move, and that what's drawn, printed and saved is what was worked out, is only tested.
+These stop short of the screen, the paper and the disk. That a key asks for the right move, that an allowed move isn't refused, and that what's drawn, printed and saved is what was worked out, is only tested.
 
 ## What's checked as it runs
 Each fix is tried on a copy of the trial before it's offered. It's proved that one that passes separates the two runs, and gives nobody a new clash or a tighter one.
