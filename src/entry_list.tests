@@ -57,6 +57,11 @@ test "a missing space or an invisible character doesn't hide a handler's clash" 
   expect clashes.find(read(header + "1,A,S,1,Anna Berg (Lund),Tuva\n2,B,S,1,{again},Rex")).size == 1
 }
 
+test "a hyphen still tells two classes apart" {
+  trial = read(header + "1,A1-2,S,1,Anna,Tuva\n1,A12,S,2,Bo,Rex")
+  expect trial.rings[0].runs.map(run => run.class) == ["A1-2", "A12"]
+}
+
 test "1 and Ring 1 are the same ring" {
   expect dogs(read(header + "1,A,S,1,Anna,Tuva\nRing 1,B,S,1,Bo,Rex")) == ["1: Tuva Rex"]
 }
