@@ -174,6 +174,31 @@ test "rows share a ring, a class, a handler or a dog just when it's the same, ho
     == [rows[0][0] == rows[1][0], rows[0][1] == rows[1][1], rows[0][2] == rows[1][2]]
 }
 
+// Hyphens, dashes, full stops and apostrophes, as keyboards and word processors write them.
+const ignored_in_handlers = "-‐‑‒–—―−－.．'’‘ʼ＇´`"
+const other_signs = ",/&()_+:\"2x"
+
+test "a sign in a name makes it another name, unless it's one that handlers' names ignore" (
+  place: u8,
+  seed: u64,
+) {
+  var rng = random.new(seed)
+  names: [Str] = ["Röd", "Hopp 1", "Åsa Berg", "Lilla My"]
+  for sign in (ignored_in_handlers + other_signs).chars {
+    cells = names.map(name => {
+      var letters = name.char_list().map(char => respelled("{char}", edit rng))
+      letters.insert(place % (letters.size + 1), "{sign}")
+      "\"{letters.join("").replace("\"", "\"\"")}\""
+    })
+
+    first = "number,height,ring,class,handler,dog\n1,S,{names.join(",")}"
+    trial = read("{first}\n2,S,{cells.join(",")}")
+    [a, b] = trial.rings.flat_map(ring => ring.runs) else panic("there are two rows")
+    expect (b.handler == "Åsa Berg") == ignored_in_handlers.contains("{sign}")
+    expect trial.rings.size == 2 and a.class != b.class and a.dog != b.dog
+  }
+}
+
 // Latin-1 has all of these letters, and two of the names end as a UTF-8 character could.
 const accented_names: [Str] = [
   "Åsa",
