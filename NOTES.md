@@ -4,7 +4,7 @@
 - **Should the screen warn of a slip?** It says nothing now, and a slip can hide a short gap. Mark Pixel at 0900, Kex at 0801 by mistake and Ior at 0902, and Pixel's time is disregarded until `M` clears the whole ring, since Kex is finished and can't be marked again. Typing 0900 after a mark at 09:00:20 makes a slip too, though both read 09:00. The dialog could ask first, and times in the same minute could count as equal.
 - **Should a ring be able to stand still without a dog being marked?** There are no breaks, so for lunch or a late course build you mark the last dog again. That replaces the time that it really ran, so its handler can get a clash that isn't there, or lose one that is. "This ring goes on at HH:MM" would keep that time. It could also finish a ring's last dog, which now stays current, with any clash that it has.
 - **Can a trial go on past midnight?** Estimates can, but a mark at 00:00 counts as the morning of the same day. That makes slips of the ring's other marks, and hides its clashes with rings that read 24:00. Marks could count from the rings' opening instead.
-- **Are "Anna-Karin Ek" and "Anna Karin Ek" one handler?** They're two now, so their clash isn't found. Punctuation could be ignored as spaces are, or the program could list names that are nearly the same.
+- **Should a trial that's already saved match its handlers' names afresh?** Names are matched once, when the entry list is read, and a saved trial keeps the names that it has. So one that has both "Anna-Karin Ek" and "Anna Karin Ek" still has two handlers, and their clash isn't found until the trial is started afresh. Opening it could join them, but that would change its names.
 
 ## Rules that always hold
 1. Every entry appears exactly once, whatever I move.
@@ -22,6 +22,7 @@
 - A ring opens with its first course walk. A new class costs a course build and a walk, and the build includes setting the jumps. A new height in a class costs a height change.
 - Times are shown rounded down to the minute. A trial is one day, and an estimate past midnight reads as 24:10.
 - Classes, heights and dogs start in the order that they first appear in the entry list. Names of handlers, classes, rings and one handler's dogs are matched whatever their case, spaces and invisible characters, and shown as they were first written. "1" and "Ring 1" are the same ring.
+- In a handler's name, ´ and \` count as apostrophes, and a minus sign as a dash.
 - The entry list may be in UTF-8 or Latin-1, but not in a mix of the two.
 - The entry list is refused if a class has the same dog and handler twice, or the same number twice in one height.
 - A class's name may be used in several rings, as when its heights are shared out. Such a part can't be sent to a ring that has another.

@@ -6,7 +6,7 @@ A full-screen terminal program for a trial's secretary. It shows the rings side 
     tmp/main tmp/saturday --entries demo/entries.csv   # starts a trial in the folder tmp/saturday
     tmp/main tmp/saturday                              # opens it again
 
-The entry list is a CSV file with a row for each run. Its columns are `ring`, `class`, `height`, `number`, `handler` and `dog`, or in Swedish `ring`, `klass`, `storlek`, `startnummer`, `förare` and `hund`. The heights are XS, S, M, L and XL, or X-Small to X-Large. Commas or semicolons will do, and other columns are ignored. A handler is known by name, so tell two namesakes apart, as in "Anna Berg (Lund)".
+The entry list is a CSV file with a row for each run. Its columns are `ring`, `class`, `height`, `number`, `handler` and `dog`, or in Swedish `ring`, `klass`, `storlek`, `startnummer`, `förare` and `hund`. The heights are XS, S, M, L and XL, or X-Small to X-Large. Commas or semicolons will do, and other columns are ignored. A handler is known by name, so tell two namesakes apart, as in "Anna Berg (Lund)". When the list is read, case, spaces, hyphens, dashes, full stops and apostrophes count for nothing in a handler's name. **Any other difference in spelling makes two handlers,** so a clash between "Anna-Karin Ek" and "Anna-Carin Ek" isn't found.
 
 | Key | What it does |
 |-|-|
@@ -53,5 +53,5 @@ Each fix is tried on a copy of the trial before it's offered. It's proved that o
 - **The search.** On generated trials, it finds every safe move of one dog, both dogs, a height or a class that a slow model finds, and the five smallest are offered, in order. NOTES.md says which moves count.
 - **The screen and the gate lists.** Under generated keys, each row of the board with its time and its shortest gap, the list of clashes, the warnings, the dialog of fixes and the gate lists are compared with a slow model of the day. So are the times and the clashes, through generated days of marks, moves and fixes. Examples cover what each key does.
 - **Saving and loading.** Every trial that generated keys reach reads back the same, and older trials open. A change that's shown as saved outlasts a power cut, and a kill, a power cut or a failing disk during a save leaves the trial with that change or without it. Of two windows, just one gets the trial, and a window doesn't overwrite an order.json that isn't its own.
-- **The entry list.** Each row becomes one entry, and a name is matched whatever its case and spacing.
+- **The entry list.** Each row becomes one entry, and a name is matched whatever its case and spacing, and a handler's whatever its hyphens, dashes, full stops and apostrophes.
 - **Size.** test/largest.py runs a trial of 4,000 runs, where a proposal takes about a tenth of a second.

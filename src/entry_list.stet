@@ -32,6 +32,21 @@ fn key_of(name: Str) -> Text {
 
 expect key_of(" Åsa\u{200b} BERG") == "åsaberg"
 
+// People type ´ and ` for an apostrophe, and Unicode doesn't count the minus sign among its dashes.
+const stops_and_apostrophes = ".．'’‘ʼ＇´`"
+const minus_sign = '\u{2212}'
+
+// Also ignores hyphens, dashes, full stops and apostrophes. Other names need them, as "A1-2" does.
+fn handler_key(name: Str) -> Text {
+  parts = unicode.split_where(name, char => {
+    unicode.category(char) is :dash_punctuation
+      or char == minus_sign
+      or stops_and_apostrophes.contains("{char}")
+  })
+
+  key_of(parts.join(""))
+}
+
 pub fn read(bytes: [u8]) -> Trial {
   trial = read_rows(decode(bytes)) catch csv.ParseError(e) { fail Invalid { message: "{e}" } }
   if trial.rings.is_empty() { fail Invalid { message: "it has no entries" } }
@@ -72,7 +87,8 @@ fn read_rows(text: Str) -> Trial {
       fail Invalid { message: "line {reader.line}: it doesn't have one cell for each heading" }
     }
 
-    handler = handlers.settle(cell(reader, columns, :handler))
+    written = cell(reader, columns, :handler)
+    handler = handlers.settle_by(handler_key(written), written)
     entry = Entry {
       class: classes.settle(cell(reader, columns, :class)),
       height: read_height(cell(reader, columns, :height))

@@ -42,6 +42,11 @@ test "every mark is kept, even one that's taken for a slip" {
   expect trial.rings[0].marks.size == 3 and decode(encode(trial)) == trial
 }
 
+test "a saved trial keeps its names, even two that an entry list would take for one" {
+  saved = encode(trial_of(["A/S: Anna-Karin AnnaKarin"])).replace("Dog2", "Dog1")
+  expect decode(saved).rings[0].runs.map(run => run.handler) == ["Anna-Karin", "AnnaKarin"]
+}
+
 fn problem_after_edit(from: Str, to: Str) -> Text {
   var trial = trial_of(["A/S: Anna, A/M: Bo, A/L: Cia", "B/S: Dan"])
   trial.mark_current(0, Mark { place: 1, time: at(9, 0) }) catch _ { panic("nothing has run") }
