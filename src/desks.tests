@@ -2,8 +2,12 @@
 import extra/term_ui as ui
 import extra/tui { Frame }
 import ./app { App }
+import ./cursors
+import ./entry_list
 import ./notebooks { Notebook }
 import ./samples { at, seeded_trial, trial_of }
+import ./times { TimeOfDay }
+import ./timetable
 import ./view
 
 pub const up = "\x1b[A"
@@ -15,16 +19,19 @@ pub const home = "\x1b[H"
 pub const escape = "\x1b"
 
 // The notebook has the marks that were made through `act`.
-pub data Desk { app: App, session: ui.Session, notebook: Notebook = Notebook {} }
+pub data Desk {
+  app: App,
+  session: ui.Session,
+  notebook: Notebook = Notebook {},
+  clock: TimeOfDay = at(8, 20),
+}
 
 pub fn Desk.new(rings: [Str], size: (Int, Int) = (80, 24)) -> Desk {
   Desk { app: App.new(trial_of(rings)), session: ui.Session.new(size) }
 }
 
 pub fn Desk.render(edit self) -> Frame {
-  @session.render((edit provider) => with ui.View = edit provider {
-    view.show(edit @app, at(8, 20))
-  })
+  @session.render((edit provider) => with ui.View = edit provider { view.show(edit @app, @clock) })
 }
 
 // Returns the screen after these keys.
@@ -42,6 +49,33 @@ pub fn Desk.selected(edit self, keys: Str) -> Text {
 pub fn Desk.seeded(seed: u64, size: (Int, Int) = (80, 24)) -> Desk {
   Desk { app: App.new(seeded_trial(seed)), session: ui.Session.new(size) }
 }
+
+pub fn Desk.from_list(list: Str) -> Desk {
+  Desk { app: App.new(entry_list.read(list)), session: ui.Session.new((80, 24)) }
+}
+
+pub fn Desk.go_to_dog(edit self, dog: Str) {
+  slot = timetable.slots(@app.trial).first_where(each => each.entry.dog == dog)
+    else panic("the dog is entered")
+  @app.go_to(cursors.on_dog(slot.ring, slot.place))
+}
+
+// Returns the screen after marks such as "Pixel 0900, Nova 0903".
+pub fn Desk.mark(edit self, marks: Str) -> Text {
+  for mark in marks.split_text(", ") {
+    (dog, some(digits)) = mark.cut(' ') else panic("a mark has a time")
+    @go_to_dog(dog)
+    expect @press("m{digits}\r").contains("Marked, with")
+  }
+
+  @press("")
+}
+
+pub fn shows_only(screen: Str, clash: Str) -> Bool {
+  screen.contains("Clash 1 of 1") and screen.contains(clash)
+}
+
+pub const annas_clash = "gap 3:50   Anna: Pixel done Ring 1 → Loke 09:04 Ring 2"
 
 // What a generated secretary can do. None of these leaves a dialog open.
 pub table Action | keys: Str       | marks_at: Int? {

@@ -1,8 +1,7 @@
 import ./all_fixes { runs_of }
-import ./desks { Action, Desk, down, escape, left, page_down, right, up }
+import ./desks { Action, Desk, annas_clash, down, escape, left, page_down, right, shows_only, up }
 import ./times { Timing }
 import ./entries { Entry }
-import ./entry_list
 import ./trials { Trial }
 import ./samples { Draw, annas_two_dogs, at, drawn_trial, orders, trial_of }
 
@@ -364,33 +363,6 @@ test "a mark that puts its own dog in a clash selects that clash" {
   var desk = Desk.new(["A/S: Anna", "B/S: Bo Bo, C/S: Anna"])
   expect desk.press("m0825\r").contains("› gap 1:50   Anna:")
 }
-
-fn Desk.from_list(list: Str) -> Desk {
-  Desk { app: App.new(entry_list.read(list)), session: ui.Session.new((80, 24)) }
-}
-
-fn Desk.go_to_dog(edit self, dog: Str) {
-  slot = timetable.slots(@app.trial).first_where(each => each.entry.dog == dog)
-    else panic("the dog is entered")
-  @app.go_to(cursors.on_dog(slot.ring, slot.place))
-}
-
-// Returns the screen after marks such as "Pixel 0900, Nova 0903".
-fn Desk.mark(edit self, marks: Str) -> Text {
-  for mark in marks.split_text(", ") {
-    (dog, some(digits)) = mark.cut(' ') else panic("a mark has a time")
-    @go_to_dog(dog)
-    expect @press("m{digits}\r").contains("Marked, with")
-  }
-
-  @press("")
-}
-
-fn shows_only(screen: Str, clash: Str) -> Bool {
-  screen.contains("Clash 1 of 1") and screen.contains(clash)
-}
-
-const annas_clash = "gap 3:50   Anna: Pixel done Ring 1 → Loke 09:04 Ring 2"
 
 test "a short gap stays when the next dog goes in early, and when a setting changes" {
   var desk = Desk.from_list(annas_two_dogs)
