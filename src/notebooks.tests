@@ -23,6 +23,15 @@ fn Notebook.trusted(self, runs: [Entry], place: Size) -> Int? {
   if is_slip { none } else { time }
 }
 
+// The time that a mark for this place takes when its minute is typed.
+pub fn Notebook.typed(self, runs: [Entry], place: Size, minute: Size) -> Int {
+  for time in reverse minute..minute + 60 {
+    if runs[..place].any(run => @marked.get(run.dog) == time) { return time }
+  }
+
+  minute
+}
+
 // How long the timings allow from the start of one run to the start of a later one.
 fn allowed(trial: Trial, runs: [Entry], from: Size, to: Size) -> Int {
   var total = 0
