@@ -1,7 +1,7 @@
 # Notes
 
 ## Open questions
-- **Should the screen warn of a slip?** It says nothing now, and a slip can hide a short gap. Mark Pixel at 0900, Kex at 0801 by mistake and Ior at 0902, and Pixel's time is disregarded until `M` clears the whole ring, since Kex is finished and can't be marked again. Typing 0900 after a mark at 09:00:20 makes a slip too, though both read 09:00. The dialog could ask first, and times in the same minute could count as equal.
+- **Should the screen warn of a slip?** It says nothing now, and a slip can hide a short gap. Mark Pixel at 0900, Kex at 0801 by mistake and Ior at 0902, and Pixel's time is disregarded until `M` clears the whole ring, since Kex is finished and can't be marked again. The dialog could ask first.
 - **Should a ring be able to stand still without a dog being marked?** There are no breaks, so for lunch or a late course build you mark the last dog again. That replaces the time that it really ran, so its handler can get a clash that isn't there, or lose one that is. "This ring goes on at HH:MM" would keep that time. It could also finish a ring's last dog, which now stays current, with any clash that it has.
 - **Can a trial go on past midnight?** Estimates can, but a mark at 00:00 counts as the morning of the same day. That makes slips of the ring's other marks, and hides its clashes with rings that read 24:00. Marks could count from the rings' opening instead.
 - **Should a trial that's already saved match its handlers' names afresh?** Names are matched once, when the entry list is read, and a saved trial keeps the names that it has. So one that has both "Anna-Karin Ek" and "Anna Karin Ek" still has two handlers, and their clash isn't found until the trial is started afresh. Opening it could join them, but that would change its names.
@@ -28,7 +28,7 @@
 - A class's name may be used in several rings, as when its heights are shared out. Such a part can't be sent to a ring that has another.
 - Times never follow the clock by themselves, so each ring needs its own mark. There are no planned breaks: after a standstill, mark the current dog again, or the next one as it goes in.
 - Finished runs read "done" and show no time, even if they were marked.
-- Two marks with the same time are no slip. A typed time is on the minute, but a mark for the present time has its seconds too, so typing 0900 makes a slip of the dog before if that was marked at 09:00:20.
+- Two marks with the same time are no slip. A mark for the present time has its seconds, and never takes another run's.
 - A move by hand may make a clash, and the screen says so. A fix may not.
 - A fix moves one dog, both dogs, a height or a class, in that order of preference, and never to another ring. Up to five are offered. Some clashes have none, and stay on the list.
 - A fix moves only the clash's own dogs, or their heights or classes. Both dogs move only if neither move is far enough alone, and they pass each other only if they're in different rings.

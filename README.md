@@ -25,7 +25,7 @@ The entry list is a CSV file with a row for each run. Its columns are `ring`, `c
 Begin with `s`, since the timings start as guesses. Every change is saved as it's made, in order.json in the trial's folder.
 
 ## Marks
-A run that you've marked keeps that time once it's finished, and clashes, fixes and gate lists all go by it. Marking the current dog again replaces its time.
+A run that you've marked keeps that time once it's finished, and clashes, fixes and gate lists all go by it. Marking the current dog again replaces its time. A time that you type is on the minute, unless earlier runs in the ring are marked within that minute. Then it takes the latest of their times, seconds and all.
 
 **A finished run that you never marked can only be guessed at,** so its gaps can look shorter or longer than they were. It's counted back, by the timings, from the first marked run after it in its ring, but never to before the last marked run before it.
 

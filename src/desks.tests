@@ -108,7 +108,11 @@ pub fn Desk.act(edit self, action: Action) -> Text {
   if action.marks_at is some(time)
       and row.level is :dog
       and not @notebook.is_finished(runs, row.place) {
-    @notebook.marked[runs[row.place].dog] = if action is :mark { time } else { @notebook.typed(runs, row.place, time) }
+    @notebook.marked[runs[row.place].dog] = if action is :mark {
+      time
+    } else {
+      @notebook.typed(runs, row.place, time)
+    }
   }
 
   if action is :take_back { @notebook.forget(runs) }

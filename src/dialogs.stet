@@ -72,8 +72,9 @@ fn describe(trial: Trial, step: Step) -> Text {
 
 fn confirm_mark(edit app: App, take form: MarkForm) {
   ring = app.trial.rings[app.cursor.ring]
-  entry = ring.runs[app.cursor.row.place]
-  finishing = app.cursor.row.place - (ring.current_mark()?.place else 0)
+  place = app.cursor.row.place
+  entry = ring.runs[place]
+  finishing = place - (ring.current_mark()?.place else 0)
   ui.dialog("mark", "Current dog in {ring.title()}", () => {
     ui.text("{entry.number} {entry.dog} ({entry.handler})", style: Style { bold: true })
     ui.text("This finishes {finishing.with_noun("more run", "more runs")}.")
@@ -94,7 +95,10 @@ fn confirm_mark(edit app: App, take form: MarkForm) {
       app.dialog = :mark(form)
     }
 
-    if ui.is_pressed(:enter, help: "mark") and form.time() is some(time) { app.mark(time) }
+    if ui.is_pressed(:enter, help: "mark") and form.time() is some(time) {
+      app.mark(if form.digits.is_empty() { time } else { ring.typed_time(place, time) })
+    }
+
     footer(edit app)
   })
 }

@@ -92,6 +92,19 @@ pub fn Ring.is_finished(self, place: Int) -> Bool {
 
 pub fn Ring.open_at(edit self, time: TimeOfDay) { @opens = time }
 
+// A typed time has no seconds, so it would seem to come before a mark that the clock gave in the
+// same minute. It takes the latest time that a run before this place has in that minute.
+pub fn Ring.typed_time(self, place: Size, minute: TimeOfDay) -> TimeOfDay {
+  claim result / 60 == minute / 60
+  claim result == minute or any mark in @marks { mark.place < place and mark.time == result }
+  claim every mark in @marks {
+    if mark.place < place and mark.time / 60 <= minute / 60 { mark.time <= result }
+  }
+
+  alike = @marks.filter(mark => mark.place < place and mark.time / 60 == minute / 60)
+  alike.max_by(mark => mark.time)?.time else minute
+}
+
 // The current dog can be marked again, as when the ring has stood still. That replaces its time.
 pub fn Ring.mark_current(edit self, mark: Mark) {
   require mark.place < @runs.size
