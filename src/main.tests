@@ -395,3 +395,21 @@ test "an older trial opens with its marks, and keeps them" {
     press(window, "{down}{down}m0901\r", annas_clash)
   })
 }
+
+test "a trial that was saved with a slip opens with no question, and the slip can be mended" {
+  // As the program saved Pixel 0900, Nova 0903 and Kex 0801, before it asked about slips.
+  saved = one_mark_a_ring
+    .replace(
+      `"mark":{"place":0,"time":32400}`,
+      `"earlier_marks":[{"place":0,"time":32400}],"mark":{"place":1,"time":28860}`,
+    )
+    .replace(`"mark":{"place":0`, `"earlier_marks":[],"mark":{"place":0`)
+
+  on_laptop(() => {
+    write_file("trial/order.json", saved)
+    window = start_command("trial", has_terminal: true)
+    press(window, "", "▶08:01   2 Kex")
+    expect screen(window).contains("No clashes") and not screen(window).contains("sets aside")
+    press(window, "m0901\r", annas_clash)
+  })
+}

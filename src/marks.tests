@@ -1,5 +1,5 @@
 // What pressing m does with a time, given the times that are marked already.
-import ./desks { Desk, shows_only }
+import ./desks { Desk, annas_clash, escape, shows_only }
 import ./samples { Few, annas_two_dogs, at }
 
 fn Desk.mark_by_clock(edit self, dog: Str, time: Int) {
@@ -16,6 +16,51 @@ test "a typed minute doesn't throw away a time that the clock gave in that minut
   screen = desk.mark("Nova 0903, Kex 0900")
   expect shows_only(screen, "gap 3:30   Anna:") and screen.contains("09:01   3 Ior")
   expect desk.marked_times() == [at(9, 0, 20), at(9, 0, 20)]
+}
+
+// Returns the screen after m, the digits and Enter.
+fn Desk.type_mark(edit self, dog: Str, digits: Str) -> Text {
+  @go_to_dog(dog)
+  @press("m{digits}\r")
+}
+
+fn asks_about(screen: Str, count: Str, last: Str) -> Bool {
+  screen.contains("That sets aside {count} that") and screen.contains("The last is {last}.")
+}
+
+test "a mark that would make a slip is made only by y" {
+  var desk = Desk.from_list(annas_two_dogs)
+  _ = desk.mark("Pixel 0900, Nova 0903")
+  before = copy desk.app.trial
+  question = desk.type_mark("Kex", "0801")
+  expect asks_about(question, "1 time", "Pixel's 09:00") and desk.press("\r") == question
+
+  screen = desk.press(escape)
+  expect desk.app.trial == before
+  expect screen.contains("▶09:00   1 Pixel") and shows_only(screen, annas_clash)
+
+  _ = desk.type_mark("Kex", "0801")
+  expect desk.press("y").contains("No clashes")
+  expect desk.mark("Kex 0802").contains("No clashes")  // Pixel's time is a slip already.
+  expect shows_only(desk.mark("Kex 0901"), annas_clash)
+}
+
+test "the question counts the times, and names the last of their dogs" {
+  var desk = Desk.from_list(annas_two_dogs)
+  _ = desk.mark("Pixel 0900, Kex 0901")
+  expect asks_about(desk.type_mark("Ior", "0802"), "2 times", "Kex's 09:01")
+}
+
+test "the current dog's own time is replaced by an earlier one with no question" {
+  var desk = Desk.from_list(annas_two_dogs)
+  expect desk.mark("Pixel 0900, Pixel 0850").contains("▶08:50   1 Pixel")
+}
+
+test "a mark after midnight counts as that morning, so it's asked about" {
+  var desk = Desk.from_list(annas_two_dogs)
+  _ = desk.mark("Pixel 2358")
+  desk.clock = at(0, 0, 10)
+  expect asks_about(desk.type_mark("Kex", each("0000", "")), "1 time", "Pixel's 23:58")
 }
 
 // Few minutes and few seconds, so that marks often share a minute, tie and slip.
