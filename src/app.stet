@@ -6,6 +6,7 @@ import ./fixes { Fix }
 import ./moves { Direction, Level, Move, replayed }
 import ./rings { Mark, Refusal }
 import ./times { TimeOfDay }
+import ./timetable
 import ./trials { Trial }
 
 pub data App {
@@ -199,6 +200,8 @@ pub fn App.ask_to_mark(edit self, now: TimeOfDay) {
 }
 
 pub fn App.mark(edit self, time: TimeOfDay) {
+  claim timetable.has_no_new_slip(old @trial, @trial)
+
   before = clashes.find(@trial)
   @dialog = none
   @trial.mark_current(@cursor.ring, Mark { place: @cursor.row.place, time }) catch refusal {

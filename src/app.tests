@@ -2,7 +2,6 @@
 import ./club_settings { Figure, Setting }
 import ./notebooks { Notebook, Run, pair }
 import ./samples { Draw, Few, at, drawn_trial }
-import ./timetable
 import ./trial_file
 
 // Few minutes and a few seconds, so that marks often tie, and slip by a lot or a little.

@@ -1,6 +1,7 @@
 // What pressing m does with a time, given the times that are marked already.
 import ./desks { Desk, annas_clash, escape, shows_only }
 import ./samples { Few, annas_two_dogs, at }
+import ./times
 
 fn Desk.mark_by_clock(edit self, dog: Str, time: Int) {
   @clock = time
@@ -64,16 +65,15 @@ test "a mark after midnight counts as that morning, so it's asked about" {
 }
 
 // Few minutes and few seconds, so that marks often share a minute, tie and slip.
-data Attempt { ahead: Few, minute: Few, second: Few, is_typed: Bool }
+data Attempt { ahead: Few, minute: Few, second: Few, is_typed: Bool, backs_out: Bool }
 
-test "a typed mark takes the latest time that an earlier run has in its minute" (
+test "whatever is marked, it gets the right time, and no time becomes a slip without a yes" (
   attempts: [Attempt; 10],
 ) {
   var desk = Desk.new(["A/S: {"Bo ".repeat(21)}"]), place = 0
   runs = copy desk.app.trial.rings[0].runs
   for attempt in attempts {
     place += attempt.ahead
-    desk.go_to_dog(runs[place].dog)
     desk.clock = at(9, attempt.minute, [0, 20, 59][attempt.second])
     (digits, time) = if attempt.is_typed {
       ("090{attempt.minute}", desk.notebook.typed(runs, place, at(9, attempt.minute)))
@@ -81,7 +81,24 @@ test "a typed mark takes the latest time that an earlier run has in its minute" 
       ("", desk.clock)
     }
 
-    expect desk.press("m{digits}\r").contains("Marked, with")
+    before = copy desk.app.trial
+    var screen = desk.type_mark(runs[place].dog, digits)
+    lost = desk.notebook.set_aside(runs, place, time)
+    if lost.last() is some(last) {
+      was = desk.notebook.marked.get(last.dog) else panic("it's marked")
+      named = "{last.dog}'s {times.clock_text(was)}"
+      expect asks_about(screen, lost.size.with_noun("time", "times"), named)
+      expect desk.press("\r1nmY ") == screen and desk.app.trial == before
+      if attempt.backs_out {
+        _ = desk.press(escape)
+        expect desk.app.trial == before and desk.app.dialog is none
+        continue
+      }
+
+      screen = desk.press("y")
+    }
+
+    expect screen.contains("Marked, with")
     desk.notebook.marked[runs[place].dog] = time
     expect desk.marked_times() == desk.notebook.marked.values()
   }

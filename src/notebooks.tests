@@ -23,6 +23,17 @@ fn Notebook.trusted(self, runs: [Entry], place: Size) -> Int? {
   if is_slip { none } else { time }
 }
 
+// The runs whose marked times count now, and wouldn't after this mark.
+pub fn Notebook.set_aside(self, runs: [Entry], place: Size, time: Int) -> List<Entry> {
+  var after = copy self, found = List<Entry>()
+  after.marked[runs[place].dog] = time
+  for other, run in runs {
+    if @trusted(runs, other) is not none and after.trusted(runs, other) is none { found.push(run) }
+  }
+
+  found
+}
+
 // The time that a mark for this place takes when its minute is typed.
 pub fn Notebook.typed(self, runs: [Entry], place: Size, minute: Size) -> Int {
   for time in reverse minute..minute + 60 {

@@ -28,6 +28,15 @@ spec fn is_slip(ring: Ring, mark: Mark) -> Bool {
   any later in ring.marks { later.place > mark.place and later.time < mark.time }
 }
 
+// Every slip after a change was one before it, in every ring.
+pub spec fn has_no_new_slip(before: Trial, after: Trial) -> Bool {
+  after.rings.size == before.rings.size and every index, ring in after.rings {
+    every mark in ring.marks {
+      if is_slip(ring, mark) { is_slip(before.rings[index], mark) }
+    }
+  }
+}
+
 // Returns a start time for each run. A marked run has its own, and the runs to come are counted
 // forward from the current dog. The other finished runs are counted back from the next mark, which
 // can take them to before midnight.
