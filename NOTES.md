@@ -1,9 +1,7 @@
 # Notes
 
 ## Open questions
-- **Should the screen warn of a slip?** It says nothing now, and a slip can hide a short gap. Mark Pixel at 0900, Kex at 0801 by mistake and Ior at 0902, and Pixel's time is disregarded until `M` clears the whole ring, since Kex is finished and can't be marked again. The dialog could ask first.
 - **Should a ring be able to stand still without a dog being marked?** There are no breaks, so for lunch or a late course build you mark the last dog again. That replaces the time that it really ran, so its handler can get a clash that isn't there, or lose one that is. "This ring goes on at HH:MM" would keep that time. It could also finish a ring's last dog, which now stays current, with any clash that it has.
-- **Can a trial go on past midnight?** Estimates can, but a mark at 00:00 counts as the morning of the same day. That makes slips of the ring's other marks, and hides its clashes with rings that read 24:00. Marks could count from the rings' opening instead.
 - **Should a trial that's already saved match its handlers' names afresh?** Names are matched once, when the entry list is read, and a saved trial keeps the names that it has. So one that has both "Anna-Karin Ek" and "Anna Karin Ek" still has two handlers, and their clash isn't found until the trial is started afresh. Opening it could join them, but that would change its names.
 
 ## Rules that always hold
@@ -14,6 +12,7 @@
 5. Every gap that's shorter than the club's minimum is shown, until both runs are finished, going by the times that I marked.
 6. If the program or the laptop stops, I get my order back.
 7. Slips aside, a run that I've marked keeps that time once it's finished, through later marks, changes of the settings and closing the trial.
+8. No time that I marked becomes a slip unless I've said yes.
 
 ## Other rules
 - Only runs clash. A course walk takes time in its ring, but a run in another ring during it isn't reported.

@@ -29,7 +29,9 @@ A run that you've marked keeps that time once it's finished, and clashes, fixes 
 
 **A finished run that you never marked can only be guessed at,** so its gaps can look shorter or longer than they were. It's counted back, by the timings, from the first marked run after it in its ring, but never to before the last marked run before it.
 
-For as long as a marked time is later than that of a marked run after it in its ring, it's taken for a slip, and its run counts as never marked. The screen doesn't say so, and a short gap can then be hidden. So if you mistype a time, mark that dog again before you mark the next.
+For as long as a marked time is later than that of a marked run after it in its ring, it's taken for a slip, and its run counts as never marked. That can hide a short gap, so a mark that would make a new slip asks first. Only `y` makes the mark, and Escape changes nothing. If you said yes by mistake, mark that dog again before it's finished.
+
+**A trial is one day.** A mark after midnight counts as that morning, so it gets the same question, and its ring's clashes with rings that read 24:00 aren't found.
 
 ## What's proved
 - No entry is ever listed twice, and no move loses or alters one.
@@ -38,6 +40,7 @@ For as long as a marked time is later than that of a marked run after it in its 
 - A move reorders just the runs that it names, and a mark or a setting reorders none. No move, fix, undo or mark changes a setting.
 - Straight after a move, its opposite is allowed, and gives back the same trial. Each move or fix saves a way back to the order before it, and undo takes the latest of those or changes nothing. That undo is refused only when a run has started since, and that other keys leave the saved ways alone, is only tested.
 - Marking a dog leaves every other run's mark as it was. No move, fix, undo or setting changes a mark, and taking one back forgets that ring's marks and no others.
+- No time becomes a slip unless `y` is pressed. The times that a mark would set aside are worked out exactly. That the question shows them, and that a mark that needs none is made at once, is only tested.
 - A marked run starts at its marked time, unless that's a slip. The other finished runs are counted back as described above, and the runs to come follow from the timings and the current dog, or else the ring's opening. No run starts before one that's ahead of it in its ring.
 - The list of clashes has every two runs of one handler that are closer than the minimum by those times, unless both are finished. It has nothing else and nothing twice, and its gaps are right.
 - A move by hand that makes clashes sets a warning with the number that are new, however many others it ends. An undo sets none, though any clash that it makes is listed.

@@ -24,7 +24,13 @@ pub data App {
   save_error: Text? = none,
 }
 
-pub type Dialog = fixes(FixChoice) | mark(MarkForm) | clear_mark | settings(selected: Size) | help
+pub type Dialog =
+  | fixes(FixChoice)
+  | mark(MarkForm)
+  | slips(SlipQuestion)
+  | clear_mark
+  | settings(selected: Size)
+  | help
 
 // The order can't change while the dialog is open, so these stay safe.
 pub data FixChoice { clash: Clash, fixes: List<Fix> } where not fixes.is_empty()
@@ -35,6 +41,9 @@ pub data MarkForm { opened: TimeOfDay, digits: Text = "" }
 pub fn MarkForm.time(self) -> TimeOfDay? {
   if @digits.is_empty() { @opened } else { times.from_digits(@digits) }
 }
+
+// A mark for this time would make slips of those in `set_aside`.
+pub data SlipQuestion { time: TimeOfDay, set_aside: List<Mark> } where not set_aside.is_empty()
 
 // An undo is a move like any other, so it can't disturb a run that has started since.
 pub data Undo { moves: List<Move>, cursor: Cursor }
@@ -184,6 +193,8 @@ pub fn App.propose_fixes(edit self) {
 }
 
 pub fn App.accept(edit self, fix: Fix) {
+  claim @trial.marks() == (old @trial).marks()
+
   last = fix.steps.last() else panic("a fix has a step")
   @dialog = none
   @say("Fixed for {last.from.entry.handler}.")
@@ -199,9 +210,17 @@ pub fn App.ask_to_mark(edit self, now: TimeOfDay) {
   @dialog = :mark(MarkForm { opened: now })
 }
 
+// Marks the dog under the cursor, or asks first if that would make a slip.
 pub fn App.mark(edit self, time: TimeOfDay) {
   claim timetable.has_no_new_slip(old @trial, @trial)
 
+  mark = Mark { place: @cursor.row.place, time }
+  set_aside = timetable.set_aside_by(@trial.rings[@cursor.ring], mark)
+  if set_aside.is_empty() { return @mark_without_asking(time) }
+  @dialog = :slips(SlipQuestion { time, set_aside })
+}
+
+pub fn App.mark_without_asking(edit self, time: TimeOfDay) {
   before = clashes.find(@trial)
   @dialog = none
   @trial.mark_current(@cursor.ring, Mark { place: @cursor.row.place, time }) catch refusal {

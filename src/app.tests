@@ -21,9 +21,12 @@ fn App.mark_ahead(edit self, edit notebook: Notebook, ring: Size, ahead: Size, t
   runs = @trial.rings.get(ring)?.runs else return
   place = (runs.find_last_where(run => notebook.marked.has(run.dog)) else 0) + ahead
   dog = runs.get(place)?.dog else return
+  makes_slips = not notebook.set_aside(runs, place, time).is_empty()
   notebook.marked[dog] = time
   @go_to(cursors.on_dog(ring, place))
   @mark(time)
+  expect (@dialog is some(:slips(_))) == makes_slips
+  if makes_slips { @mark_without_asking(time) }
 }
 
 // Checks every fix that's offered for the clash, and takes the first.

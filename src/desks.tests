@@ -101,20 +101,19 @@ pub table Action | keys: Str       | marks_at: Int? {
   slow_down      | "s\x1b[B+\x1b"  | none
 }
 
-// Returns the screen after the action, and keeps the notebook up to date.
+// Returns the screen after the action, and keeps the notebook up to date. She says yes to a slip.
 pub fn Desk.act(edit self, action: Action) -> Text {
   runs = @app.trial.rings[@app.cursor.ring].runs
   row = @app.cursor.row
-  if action.marks_at is some(time)
+  var answer = ""
+  if action.marks_at is some(given)
       and row.level is :dog
       and not @notebook.is_finished(runs, row.place) {
-    @notebook.marked[runs[row.place].dog] = if action is :mark {
-      time
-    } else {
-      @notebook.typed(runs, row.place, time)
-    }
+    time = if action is :mark { given } else { @notebook.typed(runs, row.place, given) }
+    if not @notebook.set_aside(runs, row.place, time).is_empty() { answer = "y" }
+    @notebook.marked[runs[row.place].dog] = time
   }
 
   if action is :take_back { @notebook.forget(runs) }
-  @press(action.keys)
+  @press(action.keys + answer)
 }

@@ -1,7 +1,7 @@
 // The boxes that open over the board. Each takes every key until it's closed.
 import extra/term_ui as ui
 import extra/tui { Style }
-import ./app { App, FixChoice, MarkForm }
+import ./app { App, FixChoice, MarkForm, SlipQuestion }
 import ./clashes
 import ./club_settings
 import ./search { Step }
@@ -15,6 +15,7 @@ pub fn show(edit app: App) {
   match app.dialog else return {
     :fixes(choice) => choose_fix(edit app, choice)
     :mark(form) => confirm_mark(edit app, form)
+    :slips(question) => confirm_slips(edit app, question)
     :clear_mark => confirm_clear_mark(edit app)
     :settings(selected) => adjust_settings(edit app, selected)
     :help => list_keys(edit app)
@@ -29,10 +30,14 @@ fn footer(edit app: App) {
 }
 
 fn choose_fix(edit app: App, choice: FixChoice) {
+  claim app.trial.marks() == (old app.trial).marks()
+
   ui.dialog("fixes", "Proposed fixes", width: width, () => {
     ui.text(wording.both_runs(app.trial, choice.clash), style: Style { color: :red })
     ui.label(" ")
     for index, fix in choice.fixes {
+      invariant app.trial.marks() == (old app.trial).marks()
+
       for number, step in fix.steps {
         lead = if number == 0 { "{index + 1}  " } else { "   and " }
         ui.text("{lead}{describe(app.trial, step)}", style: Style { bold: index == 0 })
@@ -99,6 +104,22 @@ fn confirm_mark(edit app: App, take form: MarkForm) {
       app.mark(if form.digits.is_empty() { time } else { ring.typed_time(place, time) })
     }
 
+    footer(edit app)
+  })
+}
+
+// Enter is no answer, since it's easily pressed twice.
+fn confirm_slips(edit app: App, question: SlipQuestion) {
+  runs = app.trial.rings[app.cursor.ring].runs
+  count = question.set_aside.size
+  last = question.set_aside[count - 1]
+  title = "Mark {runs[app.cursor.row.place].dog} at {times.clock_text(question.time)}?"
+  ui.dialog("slips", title, () => {
+    ui.text(
+      "That sets aside {count.with_noun("time", "times")} that you marked, which can hide a short gap."
+    )
+    ui.text("The last is {runs[last.place].dog}'s {times.clock_text(last.time)}.")
+    if ui.is_pressed(:char('y'), help: "mark it anyway") { app.mark_without_asking(question.time) }
     footer(edit app)
   })
 }

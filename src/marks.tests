@@ -38,7 +38,7 @@ test "a mark that would make a slip is made only by y" {
 
   screen = desk.press(escape)
   expect desk.app.trial == before
-  expect screen.contains("▶09:00   1 Pixel") and shows_only(screen, annas_clash)
+  expect screen.contains("▶09:00   1 Pixel") and shows_only(screen, "gap 3:50   Anna: Pixel 09:00")
 
   _ = desk.type_mark("Kex", "0801")
   expect desk.press("y").contains("No clashes")

@@ -129,6 +129,21 @@ fn trusted_marks(ring: Ring) -> List<Mark> {
   trusted.reversed()
 }
 
+// Returns the marks that this one would turn into slips, in running order.
+pub fn set_aside_by(ring: Ring, new: Mark) -> List<Mark> {
+  claim every mark: Mark {
+    result.has(mark)
+      == (ring.marks.has(mark)
+        and not is_slip(ring, mark)
+        and mark.place < new.place
+        and mark.time > new.time)
+  }
+
+  claim rings.is_in_running_order(result)
+
+  trusted_marks(ring).filter(mark => mark.place < new.place and mark.time > new.time)
+}
+
 fn start_at(place: Size, planned: [Int], marks: [Mark]) -> Int {
   next = marks.partition_point(mark => mark.place < place)
   from = marks.get(next) else marks.last() else return planned[place]

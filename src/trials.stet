@@ -37,6 +37,9 @@ pub spec fn Trial.times_listed(self, entry: Entry) -> Int {
 // Each ring's runs.
 pub spec fn Trial.orders(self) -> [[Entry]] { @rings.map(ring => ring.runs[..]) }
 
+// Each ring's marks.
+pub spec fn Trial.marks(self) -> [[Mark]] { @rings.map(ring => ring.marks[..]) }
+
 pub fn Trial.new() -> Trial { Trial {} }
 
 // Adds the entry to the ring with this name, which is added if it's new. That ring can't have

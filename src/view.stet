@@ -15,6 +15,10 @@ const key_hints = "? help  -/+ move  u undo  n clash  f fix  m mark  g gate list
 
 // This runs again after every key, so the state changes only inside a handler.
 pub fn show(edit app: App, now: TimeOfDay) {
+  // No time becomes a slip without a yes.
+  claim timetable.has_no_new_slip(old app.trial, app.trial)
+    or ui.is_pressed(:char('y'), _, _) returned true
+
   found = clashes.find(app.trial)
   if app.save_error is some(reason) {
     ui.label("NOT SAVED: {reason}", style: Style { color: :red, reverse: true })
@@ -60,6 +64,8 @@ fn status_line(app: App) {
 
 // Returns false if the key means nothing.
 fn press(edit app: App, key: Key, now: TimeOfDay) -> Bool {
+  claim app.trial.marks() == (old app.trial).marks()
+
   app.notice.clear()
   match key {
     :up => app.go_to(app.cursor.step(app.trial, :earlier, _ => true))

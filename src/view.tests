@@ -397,7 +397,9 @@ test "marking the current dog again replaces its time" {
 
 test "a time is a slip only for as long as a later run has an earlier one" {
   var desk = Desk.from_list(annas_two_dogs)
-  expect desk.mark("Pixel 0900, Nova 0903, Kex 0801").contains("No clashes")
+  _ = desk.mark("Pixel 0900, Nova 0903")
+  desk.go_to_dog("Kex")
+  expect desk.press("m0801\ry").contains("No clashes")
   expect shows_only(desk.mark("Kex 0901"), annas_clash)
 }
 
