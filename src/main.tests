@@ -372,6 +372,30 @@ test "a finished run's marked time is there when the trial is opened again, and 
   })
 }
 
+test "a wait is there after quitting or a power cut, and in the gate lists" {
+  on_laptop(() => {
+    write_file("entries.csv", annas_two_dogs)
+    first = start_command("trial --entries entries.csv", has_terminal: true)
+    press(first, "", "Pixel")
+    press(first, "m0900\r{right}{home}m0903\r{left}w0930\r", "waits until 09:30")
+    if each(true, false) {
+      first.type_text("q")
+      expect first.wait_for_exit(5s) == 0
+    } else {
+      power_loss()
+    }
+
+    second = start_command("trial", has_terminal: true)
+    press(second, "", annas_clash)
+    expect screen(second).contains("Ring 1 · waits until 09:30")
+    press(second, "g", "Saved gate-lists.html")
+    html = read_file("trial/gate-lists.html") else ""
+    expect html.contains("<td>done</td><td>1</td>") and html.contains("<td>09:30</td><td>2</td>")
+    expect html.contains("<td>Pixel</td><td>Anna</td><td><div>Loke 09:04 Ring 2, gap 3:50<")
+    expect html.contains("<td>Loke</td><td>Anna</td><td><div>Pixel done Ring 1, gap 3:50<")
+  })
+}
+
 // As the program saved it when a ring had room for just one mark.
 const one_mark_a_ring = [
   `{"timing":{"minimum_gap":300,"run":50,"height_change":120,"course_build":600,`,
