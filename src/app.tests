@@ -22,7 +22,7 @@ fn App.mark_ahead(edit self, edit notebook: Notebook, ring: Size, ahead: Size, t
   place = (runs.find_last_where(run => notebook.marked.has(run.dog)) else 0) + ahead
   dog = runs.get(place)?.dog else return
   makes_slips = not notebook.set_aside(runs, place, time).is_empty()
-  notebook.marked[dog] = time
+  notebook.mark(ring, dog, time)
   @go_to(cursors.on_dog(ring, place))
   @mark(time)
   expect (@dialog is some(:slips(_))) == makes_slips
@@ -52,7 +52,7 @@ fn App.play(edit self, edit notebook: Notebook, event: Event) {
     :mark_next(ring, minute) => @mark_ahead(edit notebook, ring, 1, at(8, minute))
     :take_back(ring) => {
       if ring >= @trial.rings.size { return }
-      notebook.forget(@trial.rings[ring].runs)
+      notebook.forget(ring, @trial.rings[ring].runs)
       @go_to(cursors.on_dog(ring, 0))
       @clear_mark()
     }

@@ -78,32 +78,35 @@ pub fn shows_only(screen: Str, clash: Str) -> Bool {
 pub const annas_clash = "gap 3:50   Anna: Pixel done Ring 1 → Loke 09:04 Ring 2"
 
 // What a generated secretary can do. None of these leaves a dialog open.
-pub table Action | keys: Str       | marks_at: Int? {
-  go_up          | up              | none
-  go_down        | down            | none
-  go_left        | left            | none
-  go_right       | right           | none
-  go_height      | page_down       | none
-  go_class       | "\x1b[5~\x1b[A" | none
-  go_clash       | "n"             | none
-  go_current     | home            | none
-  earlier        | "-"             | none
-  later          | "+"             | none
-  send_left      | "<"             | none
-  send_right     | ">"             | none
-  undo           | "u"             | none
-  fix            | "f\r"           | none
-  mark           | "m\r"           | at(8, 20)
-  mark_early     | "m0000\r"       | 0
-  mark_soon      | "m0803\r"       | at(8, 3)
-  take_back      | "My"            | none
-  lower_gap      | "s-\x1b"        | none
-  slow_down      | "s\x1b[B+\x1b"  | none
+pub table Action | keys: Str       | marks_at: Int? | waits_until: Int? {
+  go_up          | up              | none           | none
+  go_down        | down            | none           | none
+  go_left        | left            | none           | none
+  go_right       | right           | none           | none
+  go_height      | page_down       | none           | none
+  go_class       | "\x1b[5~\x1b[A" | none           | none
+  go_clash       | "n"             | none           | none
+  go_current     | home            | none           | none
+  earlier        | "-"             | none           | none
+  later          | "+"             | none           | none
+  send_left      | "<"             | none           | none
+  send_right     | ">"             | none           | none
+  undo           | "u"             | none           | none
+  fix            | "f\r"           | none           | none
+  mark           | "m\r"           | at(8, 20)      | none
+  mark_early     | "m0000\r"       | 0              | none
+  mark_soon      | "m0803\r"       | at(8, 3)       | none
+  wait_soon      | "w0806\r"       | none           | at(8, 6)
+  wait_long      | "w0825\r"       | none           | at(8, 25)
+  take_back      | "My"            | none           | none
+  lower_gap      | "s-\x1b"        | none           | none
+  slow_down      | "s\x1b[B+\x1b"  | none           | none
 }
 
 // Returns the screen after the action, and keeps the notebook up to date. She says yes to a slip.
 pub fn Desk.act(edit self, action: Action) -> Text {
-  runs = @app.trial.rings[@app.cursor.ring].runs
+  ring = @app.cursor.ring
+  runs = @app.trial.rings[ring].runs
   row = @app.cursor.row
   var answer = ""
   if action.marks_at is some(given)
@@ -111,9 +114,10 @@ pub fn Desk.act(edit self, action: Action) -> Text {
       and not @notebook.is_finished(runs, row.place) {
     time = if action is :mark { given } else { @notebook.typed(runs, row.place, given) }
     if not @notebook.set_aside(runs, row.place, time).is_empty() { answer = "y" }
-    @notebook.marked[runs[row.place].dog] = time
+    @notebook.mark(ring, runs[row.place].dog, time)
   }
 
-  if action is :take_back { @notebook.forget(runs) }
+  if action.waits_until is some(time) { @notebook.wait(ring, runs, time) }
+  if action is :take_back { @notebook.forget(ring, runs) }
   @press(action.keys + answer)
 }

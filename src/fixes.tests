@@ -171,12 +171,7 @@ fn as_texts(all: [Outcome]) -> List<Text> {
     .sorted()
 }
 
-test "every safe move of one dog, both dogs, a height or a class is found" (
-  seed: u64,
-  actions: [Action; 6],
-) {
-  var desk = Desk.seeded(seed)
-  for action in actions { _ = desk.act(action) }
+fn expect_just_the_safe_moves(desk: Desk) {
   trial = desk.app.trial
   before = clashes.find(trial)
   for clash in before.last_items(3) {
@@ -186,6 +181,24 @@ test "every safe move of one dog, both dogs, a height or a class is found" (
     safe = safe_fixes(desk.notebook, trial, clash.earlier.entry, clash.later.entry)
     expect as_texts(found) == as_texts(safe)
   }
+}
+
+test "every safe move of one dog, both dogs, a height or a class is found" (
+  seed: u64,
+  actions: [Action; 6],
+) {
+  var desk = Desk.seeded(seed)
+  for action in actions { _ = desk.act(action) }
+  expect_just_the_safe_moves(desk)
+}
+
+test "while a ring waits, every safe move is found, and no other" (
+  seed: u64,
+  actions: [Action; 6],
+) {
+  var desk = Desk.seeded(seed)
+  for action in actions[..] + [Action.go_current, :mark_soon, :wait_soon] { _ = desk.act(action) }
+  expect_just_the_safe_moves(desk)
 }
 
 // The kind of move, and then the number of places that all the dogs move.

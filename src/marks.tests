@@ -99,7 +99,7 @@ test "whatever is marked, it gets the right time, and no time becomes a slip wit
     }
 
     expect screen.contains("Marked, with")
-    desk.notebook.marked[runs[place].dog] = time
+    desk.notebook.mark(0, runs[place].dog, time)
     expect desk.marked_times() == desk.notebook.marked.values()
   }
 }

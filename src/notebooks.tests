@@ -3,17 +3,39 @@ import ./entries { Entry }
 import ./times
 import ./trials { Trial }
 
-// Each dog's marked time, by its name. Nothing here reads the program's marks or its times.
-pub data Notebook { marked: Map<Text, Int> = Map() }
+// Nothing here reads the program's marks, its waits or its times.
+pub data Notebook {
+  // Each dog's marked time, by its name.
+  marked: Map<Text, Int> = Map(),
+  // The dogs that were in the ring when it stopped.
+  seen_out: Set<Text> = Set(),
+  // The time that each ring waits until, by its position.
+  waits: Map<Size, Int> = Map(),
+}
 
 pub data Run { ring: Size, entry: Entry, start: Int, is_finished: Bool }
 
-pub fn Notebook.forget(edit self, runs: [Entry]) {
-  for run in runs { _ = @marked.swap_remove(run.dog) }
+pub fn Notebook.mark(edit self, ring: Size, dog: Str, time: Int) {
+  @marked[dog] = time
+  _ = @waits.swap_remove(ring)
+}
+
+pub fn Notebook.wait(edit self, ring: Size, runs: [Entry], time: Int) {
+  place = runs.find_last_where(run => @marked.has(run.dog)) else return
+  @seen_out.add(runs[place].dog)
+  if place < runs.size - 1 { @waits[ring] = time }
+}
+
+pub fn Notebook.forget(edit self, ring: Size, runs: [Entry]) {
+  _ = @waits.swap_remove(ring)
+  for run in runs {
+    _ = @marked.swap_remove(run.dog)
+    _ = @seen_out.swap_remove(run.dog)
+  }
 }
 
 pub fn Notebook.is_finished(self, runs: [Entry], place: Size) -> Bool {
-  runs[place + 1..].any(run => @marked.has(run.dog))
+  @seen_out.has(runs[place].dog) or runs[place + 1..].any(run => @marked.has(run.dog))
 }
 
 // The marked time of the run at this place, unless it has none or that's a slip.
@@ -74,7 +96,9 @@ pub fn Notebook.start(self, trial: Trial, ring: Size, place: Size) -> Int {
   }
 
   (from, time) = before else (0, trial.rings[ring].opens + trial.timing.course_walk)
-  time + allowed(trial, runs, from, place)
+  by_timings = time + allowed(trial, runs, from, place)
+  until = @waits.get(ring) else return by_timings
+  max(by_timings, until + allowed(trial, runs, from + 1, place))
 }
 
 pub fn Notebook.runs(self, trial: Trial) -> List<Run> {

@@ -129,7 +129,7 @@ test "a move that ends one clash and makes another says so" {
   expect shows_only(screen, "gap 4:10   Anna:") and screen.contains("That made 1 new clash.")
 }
 
-test "whatever is pressed, a move or a mark says how many clashes are new" (
+test "whatever is pressed, a move, a mark or a wait says how many clashes are new" (
   seed: u64,
   actions: [Action; 20],
 ) {
@@ -145,6 +145,8 @@ test "whatever is pressed, a move or a mark says how many clashes are new" (
       expect count == 0 or screen.contains("That made {made}.")
     } else if action.marks_at is not none and desk.app.trial != before {
       expect screen.contains("Marked, with {made}.")
+    } else if action.waits_until is not none and desk.app.trial != before {
+      expect screen.contains(", with {made}.")
     }
   }
 }

@@ -1,6 +1,7 @@
 // What pressing w does.
-import ./desks { Desk, annas_clash, escape, home, shows_only, up }
+import ./desks { Action, Desk, annas_clash, escape, home, shows_only, up }
 import ./samples { annas_two_dogs, at }
+import ./times
 import ./timetable
 
 // Returns the screen after w, the digits and Enter in ring 1.
@@ -94,4 +95,24 @@ test "a finished ring's last dog stays finished when a class is sent there" {
   screen = desk.press(up + up + "<")
   expect screen.contains(" done    1 Dog1") and not screen.contains("waits")
   expect desk.start_of("Dog2") == at(9, 18, 50)
+}
+
+test "whatever is pressed after a wait, the headings and every run's time go by the notes" (
+  seed: u64,
+  actions: [Action; 15],
+) {
+  var desk = Desk.seeded(seed, (114, 24))
+  for action in [Action.mark_soon, :wait_soon][..] + actions {
+    headings = desk.act(action).cut('\n').0.split_text("╮").map(heading => "{heading}")
+    trial = desk.app.trial
+    expect timetable.slots(trial).map(slot => (slot.start, slot.is_finished))
+      == desk.notebook.runs(trial).map(run => (run.start, run.is_finished))
+
+    for ring in 0..trial.rings.size {
+      expect match desk.notebook.waits.get(ring) {
+        some(time) => headings[ring].contains("waits until {times.clock_text(time)}")
+        none => not headings[ring].contains("waits")
+      }
+    }
+  }
 }
