@@ -13,6 +13,7 @@
 6. If the program or the laptop stops, I get my order back.
 7. Slips aside, a run that I've marked keeps that time once it's finished, through later marks, changes of the settings and closing the trial.
 8. No time that I marked becomes a slip unless I've said yes.
+9. A wait moves no run, and never changes the time of one that has started. Rules 4 and 5 hold while a ring waits.
 
 ## Other rules
 - Only runs clash. A course walk takes time in its ring, but a run in another ring during it isn't reported.
@@ -25,7 +26,12 @@
 - The entry list may be in UTF-8 or Latin-1, but not in a mix of the two.
 - The entry list is refused if a class has the same dog and handler twice, or the same number twice in one height.
 - A class's name may be used in several rings, as when its heights are shared out. Such a part can't be sent to a ring that has another.
-- Times never follow the clock by themselves, so each ring needs its own mark. There are no planned breaks: after a standstill, mark the current dog again, or the next one as it goes in.
+- Times never follow the clock by themselves, so each ring needs its own mark, and a wait stays after its time has passed. A break can't be planned ahead.
+- `w` and Enter, with no time typed, waits until the present time. Once a ring has no runs left, `w` changes nothing.
+- A dog that `w` has finished can't be marked again, unless `M` takes back the ring's marks.
+- A wait stays with its ring even if every run to come is sent away, and holds for a class that's sent there. If `w` took no time, such a class follows by the timings.
+- A waiting ring's heading has the time that was typed, even if the timings start it later. It has the ring's end too, if there's room.
+- In a ring with no current dog, Home goes to the next run, or to the last if none is left.
 - Finished runs read "done" and show no time, even if they were marked.
 - Two marks with the same time are no slip. A mark for the present time has its seconds, and never takes another run's.
 - A move by hand may make a clash, and the screen says so. A fix may not.

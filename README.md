@@ -17,7 +17,8 @@ The entry list is a CSV file with a row for each run. Its columns are `ring`, `c
 | `n` `p` | Go to the next or previous clash |
 | `f` | Propose fixes for the selected clash. Enter takes the first |
 | `m` | Mark the dog that's in the ring, which finishes the runs before it and updates the times |
-| `M` | Take back a ring's mark, if it was a mistake. This forgets all of that ring's marks |
+| `w` | Make the ring wait until a time, which finishes the current dog. Also finishes a ring's last dog |
+| `M` | Take back a ring's mark, if it was a mistake. This forgets all of that ring's marks, and its wait |
 | `g` | Save gate-lists.html in the trial's folder, to print from a browser |
 | `s` | Set the club's minimum gap, the timings and when each ring opens |
 | `?` `q` | List the keys, and quit |
@@ -31,17 +32,24 @@ A run that you've marked keeps that time once it's finished, and clashes, fixes 
 
 For as long as a marked time is later than that of a marked run after it in its ring, it's taken for a slip, and its run counts as never marked. That can hide a short gap, so a mark that would make a new slip asks first. Only `y` makes the mark, and Escape changes nothing. If you said yes by mistake, mark that dog again before it's finished.
 
-**A trial is one day.** A mark after midnight counts as that morning, so it gets the same question, and its ring's clashes with rings that read 24:00 aren't found.
+**A trial is one day.** A mark after midnight counts as that morning, so it gets the same question, and its ring's clashes with rings that read 24:00 aren't found. A wait until after midnight counts as that morning too, so it delays nothing.
+
+## Standstills
+When a ring stands still, press `w`, type the time that it goes on as HHMM, and press Enter. The current dog is finished and keeps its marked time. The next run starts at the time that you typed, or when the timings would have it if that's later, and the rest follow. The runs to come can still be moved, and the time stays with the ring.
+
+A second `w` replaces the time, the ring's next mark ends the wait, and `u` leaves it alone. If no run is to come, `w` and Enter just finish the current dog. A ring with no mark can't wait, so set its opening time instead.
 
 ## What's proved
 - No entry is ever listed twice, and no move loses or alters one.
 - In each ring, a class runs without a break, and so does each height within it.
 - Finished runs and the current dog keep their places, through every move, fix and undo, unless the ring's mark is taken back.
-- A move reorders just the runs that it names, and a mark or a setting reorders none. No move, fix, undo or mark changes a setting.
+- A move reorders just the runs that it names, and a mark, a wait or a setting reorders none. No move, fix, undo, mark or wait changes a setting.
 - Straight after a move, its opposite is allowed, and gives back the same trial. Each move or fix saves a way back to the order before it, and undo takes the latest of those or changes nothing. That undo is refused only when a run has started since, and that other keys leave the saved ways alone, is only tested.
-- Marking a dog leaves every other run's mark as it was. No move, fix, undo or setting changes a mark, and taking one back forgets that ring's marks and no others.
+- Marking a dog leaves every other run's mark as it was. No move, fix, undo, wait or setting changes a mark, and taking one back forgets that ring's marks and no others.
+- The time that's worked out for a typed mark is within the typed minute, and no earlier than any earlier run's mark in that minute.
 - No time becomes a slip unless `y` is pressed. The times that a mark would set aside are worked out exactly. That the question shows them, and that a mark that needs none is made at once, is only tested.
-- A marked run starts at its marked time, unless that's a slip. The other finished runs are counted back as described above, and the runs to come follow from the timings and the current dog, or else the ring's opening. No run starts before one that's ahead of it in its ring.
+- A marked run starts at its marked time, unless that's a slip. The other finished runs are counted back as described above, and the runs to come follow from the timings and the ring's last mark, or else its opening. In a ring that waits, the next run starts at the wait's time if that's later. No run starts before one that's ahead of it in its ring.
+- A wait finishes the current dog, and changes the time of no run that has started. A mark ends its own ring's wait, and no move, fix, undo or setting changes one.
 - The list of clashes has every two runs of one handler that are closer than the minimum by those times, unless both are finished. It has nothing else and nothing twice, and its gaps are right.
 - A move by hand that makes clashes sets a warning with the number that are new, however many others it ends. An undo sets none, though any clash that it makes is listed.
 - The gap that a fix states, and the number of clashes that it says it leaves, are those after its moves.
@@ -54,7 +62,7 @@ Each fix is tried on a copy of the trial before it's offered. It's proved that o
 
 ## What's only tested
 - **The search.** On generated trials, it finds every safe move of one dog, both dogs, a height or a class that a slow model finds, and the five smallest are offered, in order. NOTES.md says which moves count.
-- **The screen and the gate lists.** Under generated keys, each row of the board with its time and its shortest gap, the list of clashes, the warnings, the dialog of fixes and the gate lists are compared with a slow model of the day. So are the times and the clashes, through generated days of marks, moves and fixes. Examples cover what each key does.
+- **The screen and the gate lists.** Under generated keys, each row of the board with its time and its shortest gap, the list of clashes, the warnings, the dialog of fixes and the gate lists are compared with a slow model of the day. So are the times and the clashes, through generated days of marks, waits, moves and fixes. Examples cover what each key does.
 - **Saving and loading.** Every trial that generated keys reach reads back the same, and older trials open. A change that's shown as saved outlasts a power cut, and a kill, a power cut or a failing disk during a save leaves the trial with that change or without it. Of two windows, just one gets the trial, and a window doesn't overwrite an order.json that isn't its own.
 - **The entry list.** Each row becomes one entry, and a name is matched whatever its case and spacing, and a handler's whatever its hyphens, dashes, full stops and apostrophes.
 - **Size.** test/largest.py runs a trial of 4,000 runs, where a proposal takes about a tenth of a second.

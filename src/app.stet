@@ -4,7 +4,7 @@ import ./cursors { Cursor, Row, Side }
 import ./entries { Entry }
 import ./fixes { Fix }
 import ./moves { Direction, Level, Move, replayed }
-import ./rings { Mark, Refusal }
+import ./rings { Mark, Refusal, Wait }
 import ./times { TimeOfDay }
 import ./timetable
 import ./trials { Trial }
@@ -26,8 +26,10 @@ pub data App {
 
 pub type Dialog =
   | fixes(FixChoice)
-  | mark(MarkForm)
+  | mark(TimeForm)
   | slips(SlipQuestion)
+  | wait(TimeForm)
+  | finish
   | clear_mark
   | settings(selected: Size)
   | help
@@ -35,10 +37,10 @@ pub type Dialog =
 // The order can't change while the dialog is open, so these stay safe.
 pub data FixChoice { clash: Clash, fixes: List<Fix> } where not fixes.is_empty()
 
-// The mark is for the time that the dialog opened, unless another is typed.
-pub data MarkForm { opened: TimeOfDay, digits: Text = "" }
+// A mark or a wait is for the time that the dialog opened, unless another is typed.
+pub data TimeForm { opened: TimeOfDay, digits: Text = "" }
 
-pub fn MarkForm.time(self) -> TimeOfDay? {
+pub fn TimeForm.time(self) -> TimeOfDay? {
   if @digits.is_empty() { @opened } else { times.from_digits(@digits) }
 }
 
@@ -207,7 +209,7 @@ pub fn App.ask_to_mark(edit self, now: TimeOfDay) {
     return @say("That run is finished. If the ring's mark is a mistake, press M.")
   }
 
-  @dialog = :mark(MarkForm { opened: now })
+  @dialog = :mark(TimeForm { opened: now })
 }
 
 // Marks the dog under the cursor, or asks first if that would make a slip.
@@ -227,13 +229,39 @@ pub fn App.mark_without_asking(edit self, time: TimeOfDay) {
     return @say(refusal_text(refusal))
   }
 
+  @report_new_times("Marked", before)
+}
+
+fn App.report_new_times(edit self, cause: Str, before: [Clash]) {
   @go_to(@cursor)  // The list of clashes has changed, so this dog's is looked for again.
   made = @new_clash_count(before)
-  @say("Marked, with {made.with_noun("new clash", "new clashes")}. Press g for fresh gate lists.")
+  @say("{cause}, with {made.with_noun("new clash", "new clashes")}. Press g for fresh gate lists.")
+}
+
+pub fn App.ask_to_wait(edit self, now: TimeOfDay) {
+  ring = @trial.rings[@cursor.ring]
+  if ring.marks.is_empty() {
+    return @say("This ring hasn't started. Mark a dog with m, or set its opening time with s.")
+  }
+
+  if ring.finished_count() == ring.runs.size { return @say("This ring has no runs left.") }
+  @dialog = if ring.started_count() < ring.runs.size {
+    :wait(TimeForm { opened: now })
+  } else {
+    :finish
+  }
+}
+
+// With no time, this just finishes the current dog.
+pub fn App.wait(edit self, until: TimeOfDay?) {
+  before = clashes.find(@trial)
+  @dialog = none
+  @trial.start_wait(@cursor.ring, Wait { until })
+  @report_new_times(if until is none { "Finished" } else { "Waiting" }, before)
 }
 
 pub fn App.ask_to_clear_mark(edit self) {
-  if @trial.rings[@cursor.ring].current_mark() is none { return @say("This ring has no mark.") }
+  if @trial.rings[@cursor.ring].last_mark() is none { return @say("This ring has no mark.") }
   @dialog = :clear_mark
 }
 

@@ -10,6 +10,7 @@ type Minute = Int where 0 <= it <= 9
 type Event =
   | mark(ring: Few, ahead: Few, minute: Minute, second: Few)
   | mark_next(ring: Few, minute: Minute)
+  | wait(ring: Few, minute: Minute)
   | take_back(ring: Few)
   | adjust(Figure, steps: Few)
   | delay_last_but_one(ring: Few)
@@ -21,6 +22,7 @@ fn App.mark_ahead(edit self, edit notebook: Notebook, ring: Size, ahead: Size, t
   runs = @trial.rings.get(ring)?.runs else return
   place = (runs.find_last_where(run => notebook.marked.has(run.dog)) else 0) + ahead
   dog = runs.get(place)?.dog else return
+  if notebook.is_finished(runs, place) { return }
   makes_slips = not notebook.set_aside(runs, place, time).is_empty()
   notebook.mark(ring, dog, time)
   @go_to(cursors.on_dog(ring, place))
@@ -50,6 +52,13 @@ fn App.play(edit self, edit notebook: Notebook, event: Event) {
       @mark_ahead(edit notebook, ring, ahead, at(8, minute, second))
     }
     :mark_next(ring, minute) => @mark_ahead(edit notebook, ring, 1, at(8, minute))
+    :wait(ring, minute) => {
+      runs = @trial.rings.get(ring)?.runs else return
+      place = runs.find_last_where(run => notebook.marked.has(run.dog)) else return
+      notebook.wait(ring, runs, at(8, minute))
+      @go_to(cursors.on_dog(ring, 0))
+      @wait(if place < runs.size - 1 { at(8, minute) } else { none })
+    }
     :take_back(ring) => {
       if ring >= @trial.rings.size { return }
       notebook.forget(ring, @trial.rings[ring].runs)

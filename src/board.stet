@@ -11,6 +11,9 @@ import ./trials { Trial }
 
 const min_ring_width = 38
 
+// A corner and a space, on each side of a panel's title.
+const title_margins = 4
+
 pub fn show(trial: Trial, found: [Clash], cursor: Cursor) {
   ui.with_size((columns, _) => {
     count = (columns / min_ring_width).clamp(1, trial.rings.size)
@@ -21,7 +24,9 @@ pub fn show(trial: Trial, found: [Clash], cursor: Cursor) {
         left = if ring == first and ring > 0 { "‹ " } else { "" }
         right = if ring == first + count - 1 and ring < trial.rings.size - 1 { " ›" } else { "" }
         border = if ring == cursor.ring { Style { color: :cyan } } else { Style { dim: true } }
-        ui.panel("{left}{title(trial, ring)}{right}", width: :fill, border_style: border, () => {
+        room = columns / count - title_margins - tui.display_width(left + right)
+        heading = "{left}{title(trial, ring, room)}{right}"
+        ui.panel(heading, width: :fill, border_style: border, () => {
           ui.canvas((edit frame) => draw_ring(edit frame, trial, ring, found, cursor))
         })
       },
@@ -29,10 +34,18 @@ pub fn show(trial: Trial, found: [Clash], cursor: Cursor) {
   })
 }
 
-fn title(trial: Trial, index: Size) -> Text {
+// A ring that waits says when it ends only if there's room for both.
+fn title(trial: Trial, index: Size, room: Int) -> Text {
   ring = trial.rings[index]
-  last = timetable.starts(ring, trial.timing).last() else return "{ring.title()} · empty"
-  "{ring.title()} · ends {clock_text(last + trial.timing.run)}"
+  ending = match timetable.starts(ring, trial.timing).last() {
+    some(last) => "ends {clock_text(last + trial.timing.run)}"
+    none => "empty"
+  }
+
+  until = ring.wait?.until else return "{ring.title()} · {ending}"
+  waiting = "{ring.title()} · waits until {clock_text(until)}"
+  both = "{waiting} · {ending}"
+  if tui.display_width(both) <= room { both } else { waiting }
 }
 
 fn draw_ring(edit frame: Frame, trial: Trial, index: Size, found: [Clash], cursor: Cursor) {
@@ -83,7 +96,7 @@ fn height_text(ring: Ring, row: Row) -> Text {
 // A run in a clash ends with its shortest gap, so that it stands out without color too.
 fn dog_text(ring: Ring, row: Row, start: Int, gap: Int?, columns: Size) -> Text {
   entry = ring.runs[row.place]
-  pointer = if ring.current_mark()?.place == row.place { "▶" } else { " " }
+  pointer = if ring.is_current(row.place) { "▶" } else { " " }
   time = if ring.is_finished(row.place) { "done " } else { clock_text(start) }
   flag = if gap is some(short) {
     if short < 0 { " !same" } else { " !{times.length_text(short)}" }
@@ -97,7 +110,7 @@ fn dog_text(ring: Ring, row: Row, start: Int, gap: Int?, columns: Size) -> Text 
 
 // A related run is one that has the same handler as the cursor's.
 fn dog_style(ring: Ring, row: Row, gap: Int?, is_related: Bool) -> Style {
-  is_current = ring.current_mark()?.place == row.place
+  is_current = ring.is_current(row.place)
   Style {
     color: if gap is not none {
       :red

@@ -25,9 +25,9 @@ pub fn on_dog(ring: Size, place: Size) -> Cursor {
   Cursor { ring, row: Row { place, level: :dog } }
 }
 
-// The dog that's in the ring, or else the first one.
+// The dog that's in the ring, or else the next to run, or else the last.
 pub fn on_current_dog(trial: Trial, ring: Size) -> Cursor {
-  on_dog(ring, trial.rings[ring].current_mark()?.place else 0)
+  on_dog(ring, min(trial.rings[ring].finished_count(), trial.rings[ring].runs.size - 1))
 }
 
 pub fn first(trial: Trial) -> Cursor {

@@ -1,9 +1,10 @@
 // The boxes that open over the board. Each takes every key until it's closed.
 import extra/term_ui as ui
 import extra/tui { Style }
-import ./app { App, FixChoice, MarkForm, SlipQuestion }
+import ./app { App, FixChoice, TimeForm, SlipQuestion }
 import ./clashes
 import ./club_settings
+import ./rings { Ring }
 import ./search { Step }
 import ./times
 import ./trials { Trial }
@@ -16,6 +17,8 @@ pub fn show(edit app: App) {
     :fixes(choice) => choose_fix(edit app, choice)
     :mark(form) => confirm_mark(edit app, form)
     :slips(question) => confirm_slips(edit app, question)
+    :wait(form) => confirm_wait(edit app, form)
+    :finish => confirm_finish(edit app)
     :clear_mark => confirm_clear_mark(edit app)
     :settings(selected) => adjust_settings(edit app, selected)
     :help => list_keys(edit app)
@@ -75,11 +78,22 @@ fn describe(trial: Trial, step: Step) -> Text {
   "{ring.title()}: run {what} {count.with_noun("place", "places")} {way}"
 }
 
-fn confirm_mark(edit app: App, take form: MarkForm) {
+// Returns true if a key changed the form.
+fn read_digits(edit form: TimeForm) -> Bool {
+  had = form.digits.size
+  for digit in "0123456789".chars {
+    if ui.is_pressed(:char(digit)) and form.digits.size < 4 { form.digits.push_char(digit) }
+  }
+
+  if ui.is_pressed(:backspace) { _ = form.digits.pop() }
+  form.digits.size != had
+}
+
+fn confirm_mark(edit app: App, take form: TimeForm) {
   ring = app.trial.rings[app.cursor.ring]
   place = app.cursor.row.place
   entry = ring.runs[place]
-  finishing = place - (ring.current_mark()?.place else 0)
+  finishing = place - ring.finished_count()
   ui.dialog("mark", "Current dog in {ring.title()}", () => {
     ui.text("{entry.number} {entry.dog} ({entry.handler})", style: Style { bold: true })
     ui.text("This finishes {finishing.with_noun("more run", "more runs")}.")
@@ -88,18 +102,7 @@ fn confirm_mark(edit app: App, take form: MarkForm) {
       none => "Went in at {form.digits}_ (not a time yet)"
     })
 
-    for digit in "0123456789".chars {
-      if ui.is_pressed(:char(digit)) and form.digits.size < 4 {
-        form.digits.push_char(digit)
-        app.dialog = :mark(form)
-      }
-    }
-
-    if ui.is_pressed(:backspace) {
-      _ = form.digits.pop()
-      app.dialog = :mark(form)
-    }
-
+    if read_digits(edit form) { app.dialog = :mark(form) }
     if ui.is_pressed(:enter, help: "mark") and form.time() is some(time) {
       app.mark(if form.digits.is_empty() { time } else { ring.typed_time(place, time) })
     }
@@ -122,6 +125,36 @@ fn confirm_slips(edit app: App, question: SlipQuestion) {
     if ui.is_pressed(:char('y'), help: "mark it anyway") { app.mark_without_asking(question.time) }
     footer(edit app)
   })
+}
+
+fn confirm_wait(edit app: App, take form: TimeForm) {
+  ring = app.trial.rings[app.cursor.ring]
+  ui.dialog("wait", "Standstill in {ring.title()}", () => {
+    say_who_finishes(ring)
+    ui.label(match form.time() {
+      some(time) => "Goes on at {times.clock_text(time)}. For another time, type HHMM."
+      none => "Goes on at {form.digits}_ (not a time yet)"
+    })
+
+    if read_digits(edit form) { app.dialog = :wait(form) }
+    if ui.is_pressed(:enter, help: "wait") and form.time() is some(time) { app.wait(time) }
+    footer(edit app)
+  })
+}
+
+fn confirm_finish(edit app: App) {
+  ring = app.trial.rings[app.cursor.ring]
+  ui.dialog("finish", "Last dog in {ring.title()}", () => {
+    say_who_finishes(ring)
+    if ui.is_pressed(:enter, help: "finish") { app.wait(none) }
+    footer(edit app)
+  })
+}
+
+fn say_who_finishes(ring: Ring) {
+  if ring.wait is not none { return }
+  entry = ring.runs[ring.finished_count()]
+  ui.text("This finishes {entry.number} {entry.dog} ({entry.handler}).")
 }
 
 fn confirm_clear_mark(edit app: App) {
@@ -164,6 +197,7 @@ const keys: [(Str, Str)] = [
   ("n p", "Go to the next or previous clash"),
   ("f", "Propose fixes for the selected clash"),
   ("m", "Mark the dog as the current one, which updates the times"),
+  ("w", "Finish the current dog, and make the ring wait until a time"),
   ("M", "Take back this ring's mark, if it was a mistake"),
   ("g", "Save fresh gate lists"),
   ("s", "Set the minimum gap, the timings and when the rings open"),

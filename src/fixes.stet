@@ -74,7 +74,9 @@ fn moved(take trial: Trial, steps: [Step]) -> Trial? {
     after.orders() == replayed((old trial).orders(), steps.map(step => step.move))
       and after.timing == (old trial).timing
       and every index, ring in (old trial).rings {
-        after.rings[index].marks == ring.marks and after.rings[index].opens == ring.opens
+        after.rings[index].marks == ring.marks
+          and after.rings[index].wait == ring.wait
+          and after.rings[index].opens == ring.opens
       }
   }
 

@@ -53,7 +53,7 @@ fn height_table(trial: Trial, found: [Clash], height: [Slot]) -> Html {
 
 fn row(trial: Trial, found: [Clash], slot: Slot) -> Html {
   entry = slot.entry
-  is_current = trial.rings[slot.ring].current_mark()?.place == slot.place
+  is_current = trial.rings[slot.ring].is_current(slot.place)
   state = if slot.is_finished { "done" } else if is_current { "current" } else { "waiting" }
   notes = found.filter(clash => clash.involves(entry)).map(clash => note(trial, clash, slot))
   "<tr class='{state}'><td>{wording.time(slot)}</td><td>{entry.number}</td><td>{entry.dog}</td><td>{entry.handler}</td><td>{notes}</td></tr>\n"

@@ -5,29 +5,38 @@ import ./times { TimeOfDay }
 // The dog at this place went in at this time, and the runs before it are finished.
 pub data Mark { place: Size, time: TimeOfDay }
 
+// A standstill after the ring's last mark, whose dog is finished. It has no time if no run was to
+// come.
+pub data Wait { until: TimeOfDay? }
+
 pub type Ring {
   pub readonly name: Text,
   // When the first course walk begins.
   pub readonly opens: TimeOfDay = 8 * 3600,
   pub readonly runs: List<Entry> = [],
-  // One for each run that was marked, in running order. The last is for the dog that's in the ring.
+  // One for each run that was marked, in running order. The last is for the dog that's in the ring,
+  // unless the ring waits.
   pub readonly marks: List<Mark> = [],
+  pub readonly wait: Wait? = none,
 }
   claim every mark in @marks { mark.place < @runs.size }
   claim is_in_running_order(@marks)
+  claim if @marks.is_empty() { @wait is none }
   // A class runs without a break, and so does each height within it.
   claim is_grouped(@runs, :class), is_grouped(@runs, :height)
-  // The runs that have started keep their places, and stay started.
+  // The runs that have started keep their places, and stay started or finished.
   claim every method except [clear_mark] { keeps_started(old self, self) }
   claim every method except [mark_current, clear_mark] { @marks == old @marks }
+  claim every method except [start_wait, mark_current, clear_mark] { @wait == old @wait }
   claim every method except [open_at] { @opens == old @opens }
 
 pub type Refusal = already_started | splits_a_group | class_is_there
 
 pub spec fn keeps_started(before: Ring, after: Ring) -> Bool {
-  if before.current_mark() is some(was) {
-    after.current_mark() is some(now)
+  if before.last_mark() is some(was) {
+    after.last_mark() is some(now)
       and was.place <= now.place
+      and before.finished_count() <= after.finished_count()
       and after.runs.size > was.place
       and before.runs.size > was.place
       and every place in 0..=was.place { after.runs[place] == before.runs[place] }
@@ -79,16 +88,20 @@ pub fn Ring.add(edit self, take entry: Entry) {
   @runs.insert(if neighbor is some(place) { place + 1 } else { @runs.size }, entry)
 }
 
-pub fn Ring.current_mark(self) -> Mark? { @marks.last() }
+pub fn Ring.last_mark(self) -> Mark? { @marks.last() }
 
 // The number of runs that can't move: the finished ones, and the dog that's in the ring.
 pub fn Ring.started_count(self) -> Size {
-  if @current_mark() is some(mark) { mark.place + 1 } else { 0 }
+  if @last_mark() is some(mark) { mark.place + 1 } else { 0 }
 }
 
-pub fn Ring.is_finished(self, place: Int) -> Bool {
-  @current_mark() is some(mark) and place < mark.place
+pub fn Ring.finished_count(self) -> Size {
+  if @wait is none { @last_mark()?.place else 0 } else { @started_count() }
 }
+
+pub fn Ring.is_finished(self, place: Size) -> Bool { place < @finished_count() }
+
+pub fn Ring.is_current(self, place: Size) -> Bool { @finished_count() <= place < @started_count() }
 
 pub fn Ring.open_at(edit self, time: TimeOfDay) { @opens = time }
 
@@ -105,27 +118,36 @@ pub fn Ring.typed_time(self, place: Size, minute: TimeOfDay) -> TimeOfDay {
   alike.max_by(mark => mark.time)?.time else minute
 }
 
-// The current dog can be marked again, as when the ring has stood still. That replaces its time.
+// The current dog can be marked again, which replaces its time. Any mark ends a wait.
 pub fn Ring.mark_current(edit self, mark: Mark) {
   require mark.place < @runs.size
   claim fails == (old self).is_finished(mark.place)
   claim if fails { self == old self }
-  claim if succeeds { @current_mark() == mark }
+  claim if succeeds { @last_mark() == mark and @wait is none }
   claim every other: Mark {
     if other.place != mark.place { @marks.has(other) == (old @marks).has(other) }
   }
 
   if @is_finished(mark.place) { fail Refusal.already_started }
-  if @current_mark()?.place == mark.place { _ = @marks.pop() }
+  if @last_mark()?.place == mark.place { _ = @marks.pop() }
   @marks.push(mark)
+  @wait = none
 }
 
-// Takes back a mark that was made by mistake, and forgets those before it too. This is the only way
-// for a run to become unfinished.
+// Finishes the current dog. If the ring waits already, this replaces that wait.
+pub fn Ring.start_wait(edit self, wait: Wait) {
+  require not @marks.is_empty()
+
+  @wait = wait
+}
+
+// Takes back a mark that was made by mistake, and forgets those before it and any wait. This is the
+// only way for a run to become unfinished.
 pub fn Ring.clear_mark(edit self) {
   claim @runs == old @runs, @marks.is_empty()
 
   @marks.clear()
+  @wait = none
 }
 
 // The places from `first` up to, but not including, `end`.
@@ -221,6 +243,7 @@ pub fn Ring.send_class(edit self, first: Size, edit other: Ring, to: Size) {
   claim if succeeds { other.allows_sending(to, self, first) }  // It can be sent back.
   claim keeps_started(old other, other),
     other.marks == old other.marks,
+    other.wait == old other.wait,
     other.opens == old other.opens
   claim if succeeds {
     end = class_end(old @runs, first)

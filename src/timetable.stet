@@ -38,11 +38,11 @@ pub spec fn has_no_new_slip(before: Trial, after: Trial) -> Bool {
 }
 
 // Returns a start time for each run. A marked run has its own, and the runs to come are counted
-// forward from the current dog. The other finished runs are counted back from the next mark, which
-// can take them to before midnight.
+// forward from the last mark, or from the end of a wait if that's later. The other finished runs
+// are counted back from the next mark, which can take them to before midnight.
 pub fn starts(ring: Ring, timing: Timing) -> List<Int> {
   claim result.size == ring.runs.size
-  claim if ring.current_mark() is some(mark) { result[mark.place] == mark.time }
+  claim if ring.last_mark() is some(mark) { result[mark.place] == mark.time }
   claim every mark in ring.marks {
     if not is_slip(ring, mark) { result[mark.place] == mark.time }
   }
@@ -52,7 +52,12 @@ pub fn starts(ring: Ring, timing: Timing) -> List<Int> {
   }
 
   claim every place in max(ring.started_count(), 1)..result.size {
-    result[place] - result[place - 1] == interval(ring, place, timing)
+    by_timings = result[place - 1] + interval(ring, place, timing)
+    if place == ring.started_count() and ring.wait?.until is some(until) {
+      result[place] == max(by_timings, until)
+    } else {
+      result[place] == by_timings
+    }
   }
 
   // A finished run that has no mark to go by is counted back, unless an earlier mark stops it.
@@ -70,7 +75,21 @@ pub fn starts(ring: Ring, timing: Timing) -> List<Int> {
 
   planned = planned_starts(ring, timing)
   marks = trusted_marks(ring)
-  List.filled_by(planned.size, place => start_at(place, planned, marks))
+  next = ring.started_count()
+  List.filled_by(planned.size, place => {
+    start = start_at(place, planned, marks)
+    if place >= next and ring.wait?.until is some(until) {
+      max(start, until + planned[place] - planned[next])
+    } else {
+      start
+    }
+  })
+}
+
+// Whether a ring waits, and for how long, changes the time of no run that has started.
+pub proof fn a_wait_keeps_started_times(a: Ring, b: Ring, timing: Timing) {
+  require a.runs == b.runs, a.marks == b.marks, a.opens == b.opens
+  claim every place in 0..a.started_count() { starts(a, timing)[place] == starts(b, timing)[place] }
 }
 
 // When each run would start if the ring kept to its timings all day.
@@ -101,7 +120,7 @@ fn planned_starts(ring: Ring, timing: Timing) -> List<Int> {
 
 // Returns the marks that aren't slips, in running order.
 fn trusted_marks(ring: Ring) -> List<Mark> {
-  claim result.last() == ring.current_mark()
+  claim result.last() == ring.last_mark()
   claim every mark in ring.marks { is_slip(ring, mark) or result.has(mark) }
   claim every mark in result { ring.marks.has(mark) and not is_slip(ring, mark) }
   claim every later in 0..result.size {
@@ -163,7 +182,8 @@ pub fn ring_slots(trial: Trial, index: Size) -> List<Slot> {
       and slot.entry == trial.rings[index].runs[place]
       and slot.start == starts(trial.rings[index], trial.timing)[place]
       and slot.is_finished
-        == (trial.rings[index].current_mark() is some(mark) and place < mark.place)
+        == (trial.rings[index].last_mark() is some(mark)
+          and (place < mark.place or (place == mark.place and trial.rings[index].wait is not none)))
   }
 
   ring = trial.rings[index]

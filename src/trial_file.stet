@@ -2,7 +2,7 @@
 // someone has edited can't break their rules.
 import json { Json }
 import ./entries { Entry }
-import ./rings { Mark }
+import ./rings { Mark, Wait }
 import ./times { TimeOfDay, Timing }
 import ./trials { Trial }
 
@@ -11,9 +11,10 @@ data SavedTrial { timing: Timing, rings: List<SavedRing> }
 data SavedRing {
   name: Text,
   opens: TimeOfDay,
-  // The finished runs' marks are apart from the current dog's, since older files have only that.
+  // The last mark is apart from the others, since older files have only that.
   earlier_marks: List<Mark> = [],
   mark: Mark?,
+  wait: Wait?,
   runs: List<Entry>,
 }
 
@@ -27,8 +28,9 @@ fn snapshot(trial: Trial) -> SavedTrial {
     rings: trial.rings.map(ring => SavedRing {
       name: ring.name,
       opens: ring.opens,
-      earlier_marks: ring.marks.filter(mark => ring.is_finished(mark.place)),
-      mark: ring.current_mark(),
+      earlier_marks: ring.marks.filter(mark => mark != ring.last_mark()),
+      mark: ring.last_mark(),
+      wait: ring.wait,
       runs: ring.runs,
     }),
   }
@@ -75,6 +77,14 @@ pub fn decode(bytes: [u8]) -> Trial {
       }
 
       trial.mark_current(index, mark) catch _ { panic("that run hasn't started") }
+    }
+
+    if ring.wait is some(wait) {
+      if marks.is_empty() {
+        fail Damaged { message: "ring {ring.name} waits but has no mark" }
+      }
+
+      trial.start_wait(index, wait)
     }
   }
 

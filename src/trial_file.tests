@@ -59,6 +59,7 @@ test "a file that breaks a rule is refused" {
   expect problem_after_edit(`"Bo","dog":"Dog2"`, `"Anna","dog":"Dog1"`) == `"Dog1" is in A twice`
   expect problem_after_edit(`"place":1`, `"place":3`) == "ring 1 has a mark past its end"
   expect problem_after_edit(`"name":"2"`, `"name":"1"`) == "two rings are named 1"
+  expect problem_after_edit(`"runs"`, `"wait":{"until":0},"runs"`) == "ring 2 waits but has no mark"
   expect problem_after_edit(`"run":50`, `"run":-1`).contains("timing.run")
   expect decode(encode(Trial.new())) fails Damaged { .. }
 }

@@ -1,7 +1,7 @@
 // A day's rings.
 import ./entries { Entry }
 import ./moves { Move, reordered, replayed }
-import ./rings { Mark, Ring }
+import ./rings { Mark, Ring, Wait }
 import ./times { TimeOfDay, Timing }
 
 pub type Trial { pub readonly timing: Timing = Timing {}, pub readonly rings: List<Ring> = [] }
@@ -17,12 +17,15 @@ pub type Trial { pub readonly timing: Timing = Timing {}, pub readonly rings: Li
   claim every method except [mark_current, clear_mark] {
     every index, ring in old @rings { @rings[index].marks == ring.marks }
   }
+  claim every method except [start_wait, mark_current, clear_mark] {
+    every index, ring in old @rings { @rings[index].wait == ring.wait }
+  }
   // No move or mark changes a setting, so a fix can't end a clash by lowering the minimum.
   claim every method except [set_timing] { @timing == old @timing }
   claim every method except [open_at] {
     every index, ring in old @rings { @rings[index].opens == ring.opens }
   }
-  // A mark or a setting moves nothing.
+  // A mark, a wait or a setting moves nothing.
   claim every method except [enter, find_or_add_ring, apply, apply_all] {
     @orders() == (old self).orders()
   }
@@ -70,7 +73,11 @@ pub fn Trial.open_at(edit self, ring: Size, time: TimeOfDay) { @rings[ring].open
 
 pub fn Trial.mark_current(edit self, ring: Size, mark: Mark) {
   claim fails == (old @rings)[ring].is_finished(mark.place)
-  claim if succeeds { @rings[ring].current_mark() == mark }
+  claim if succeeds {
+    @rings[ring].last_mark() == mark and @rings[ring].wait is none
+  }
+
+  claim every index, was in old @rings { index == ring or @rings[index] == was }
 
   // Every other run's mark stays as it was, in every ring.
   claim every index, was in old @rings {
@@ -82,6 +89,14 @@ pub fn Trial.mark_current(edit self, ring: Size, mark: Mark) {
   }
 
   @rings[ring].mark_current(mark)
+}
+
+pub fn Trial.start_wait(edit self, ring: Size, wait: Wait) {
+  claim every index, was in old @rings {
+    if index == ring { @rings[index].wait == wait } else { @rings[index] == was }
+  }
+
+  @rings[ring].start_wait(wait)
 }
 
 pub fn Trial.clear_mark(edit self, ring: Size) {

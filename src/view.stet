@@ -84,6 +84,7 @@ fn press(edit app: App, key: Key, now: TimeOfDay) -> Bool {
     :char('p') => app.visit_clash(:earlier)
     :char('f') => app.propose_fixes()
     :char('m') => app.ask_to_mark(now)
+    :char('w') => app.ask_to_wait(now)
     :char('M') => app.ask_to_clear_mark()
     :char('s') => app.dialog = :settings(0)
     :char('g') => app.wants_gate_lists = true

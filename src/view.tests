@@ -190,7 +190,7 @@ test "m marks the current dog at the present time, and the later runs follow" {
 test "another time can be typed, and one that isn't a time is refused" {
   var desk = Desk.new(two_rings)
   expect desk.press("m975\r").contains("not a time yet")
-    and desk.app.trial.rings[0].current_mark() is none
+    and desk.app.trial.rings[0].last_mark() is none
   expect desk.press("\x7f\x7f15\r").contains("▶09:15")
 }
 
@@ -233,6 +233,7 @@ test "? lists the keys" {
   var desk = Desk.new(two_rings)
   expect desk.press("").contains("q quit")
   expect desk.press("?").contains("Undo the last move")
+  expect desk.press("").contains("w          Finish the current dog, and make the ring wait")
   expect not desk.press(escape).contains("Undo the last move")
 }
 

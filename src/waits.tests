@@ -97,6 +97,12 @@ test "a finished ring's last dog stays finished when a class is sent there" {
   expect desk.start_of("Dog2") == at(9, 18, 50)
 }
 
+test "a waiting ring's heading has its end too, if there's room" {
+  (columns, heading) = each((38, "waits until 09:30 ›"), (50, "waits until 09:30 · ends 09:30 ›"))
+  var desk = Desk.new(["A/S: Anna Bo", "B/S: Cia"], (columns, 24))
+  expect desk.press("m0900\rw0930\r").contains(heading)
+}
+
 test "whatever is pressed after a wait, the headings and every run's time go by the notes" (
   seed: u64,
   actions: [Action; 15],
