@@ -28,6 +28,9 @@ timed("start", "", "Clash 1 of")
 timed("100 rows down, and a mark", "\x1b[B" * 100 + "m0930\r", "Marked, with")
 next_dogs = "".join(f"\x1b[Bm09{minute}\r" for minute in range(31, 41))
 timed("10 more marks in that height", next_dogs, "▶09:40")
+timed("a mark that would set 11 times aside", "\x1b[Bm0841\r", "sets aside 11 times")
+timed("that mark, and the right one", "ym0941\r", "▶09:41")
+timed("a wait", "w0950\r", "waits until 09:50")
 marked = saved_rings()[0]
 started = marked["runs"][: marked["mark"]["place"] + 1]
 
@@ -38,7 +41,8 @@ program.quit()
 rings = saved_rings()
 assert rings[0]["runs"] != marked["runs"] and rings[0]["runs"][: len(started)] == started
 kept = [mark["time"] for mark in rings[0]["earlier_marks"] + [rings[0]["mark"]]]
-assert kept == [9 * 3600 + minute * 60 for minute in range(30, 41)]
+assert kept == [9 * 3600 + minute * 60 for minute in range(30, 42)]
+assert rings[0]["wait"] == {"until": 9 * 3600 + 50 * 60}
 
 with open("entries.csv", encoding="utf-8") as file:
     entered = collections.Counter((row["class"], row["number"]) for row in csv.DictReader(file))
