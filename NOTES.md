@@ -28,7 +28,6 @@
 - A class's name may be used in several rings, as when its heights are shared out. Such a part can't be sent to a ring that has another.
 - Times never follow the clock by themselves, so each ring needs its own mark, and a wait stays after its time has passed. A break can't be planned ahead.
 - `w` and Enter, with no time typed, waits until the present time. Once a ring has no runs left, `w` changes nothing.
-- A dog that `w` has finished can't be marked again, unless `M` takes back the ring's marks.
 - A wait stays with its ring even if every run to come is sent away, and holds for a class that's sent there. If `w` took no time, such a class follows by the timings.
 - A waiting ring's heading has the time that was typed, even if the timings start it later. It has the ring's end too, if there's room.
 - In a ring with no current dog, Home goes to the next run, or to the last if none is left.

@@ -37,7 +37,7 @@ For as long as a marked time is later than that of a marked run after it in its 
 ## Standstills
 When a ring stands still, press `w`, type the time that it goes on as HHMM, and press Enter. The current dog is finished and keeps its marked time. The next run starts at the time that you typed, or when the timings would have it if that's later, and the rest follow. The runs to come can still be moved, and the time stays with the ring.
 
-A second `w` replaces the time, the ring's next mark ends the wait, and `u` leaves it alone. If no run is to come, `w` and Enter just finish the current dog. A ring with no mark can't wait, so set its opening time instead.
+A second `w` replaces the time, the ring's next mark ends the wait, and `u` leaves it alone. If no run is to come, `w` and Enter just finish the current dog. Check a dog's time before `w` finishes it, since only `M` can mend it afterwards. A ring with no mark can't wait, so set its opening time instead.
 
 ## What's proved
 - No entry is ever listed twice, and no move loses or alters one.

@@ -190,7 +190,7 @@ const keys: [(Str, Str)] = [
   ("↑ ↓", "Go to a dog, or to the heading of a height or a class"),
   ("PgUp PgDn", "Go to the previous or next height"),
   ("← →", "Go to another ring, at the same time of day"),
-  ("Home", "Go to the dog that's in the ring"),
+  ("Home", "Go to the dog that's in the ring, or else the next to run"),
   ("- +", "Run the dog, the height or the class earlier or later"),
   ("< >", "Send the class to the end of another ring"),
   ("u", "Undo the last move"),
