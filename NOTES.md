@@ -1,7 +1,6 @@
 # Notes
 
 ## Open questions
-- **Should a ring be able to stand still without a dog being marked?** There are no breaks, so for lunch or a late course build you mark the last dog again. That replaces the time that it really ran, so its handler can get a clash that isn't there, or lose one that is. "This ring goes on at HH:MM" would keep that time. It could also finish a ring's last dog, which now stays current, with any clash that it has.
 - **Should a trial that's already saved match its handlers' names afresh?** Names are matched once, when the entry list is read, and a saved trial keeps the names that it has. So one that has both "Anna-Karin Ek" and "Anna Karin Ek" still has two handlers, and their clash isn't found until the trial is started afresh. Opening it could join them, but that would change its names.
 
 ## Rules that always hold
