@@ -54,6 +54,8 @@ table refusal_text(refusal: Refusal) -> Str {
   :already_started => "Runs that have started stay where they are."
   :splits_a_group  => "That would split a class or a height."
   :class_is_there  => "That ring already has a class of this name."
+  :withdrawn       => "That run is withdrawn. Press x to put it back."
+  :already_entered => "That dog or number is already in the class."
 }
 
 table no_neighbor_text(level: Level) -> Str {

@@ -39,10 +39,10 @@ pub spec fn has_no_repeats(all: [Clash]) -> Bool {
   }
 }
 
-// Returns every clash, the earliest first.
+// Returns every clash, the earliest first. A withdrawn run is in none.
 pub fn find(trial: Trial) -> List<Clash> {
-  claim every a in timetable.slots(trial) {
-    every b in timetable.slots(trial) {
+  claim every a in timetable.running_slots(trial) {
+    every b in timetable.running_slots(trial) {
       if are_too_close(a, b, trial.timing) {
         any clash in result { clash.is_of(a, b) }
       }
@@ -50,14 +50,14 @@ pub fn find(trial: Trial) -> List<Clash> {
   }
 
   claim every clash in result {
-    timetable.slots(trial).has(clash.earlier)
-      and timetable.slots(trial).has(clash.later)
+    timetable.running_slots(trial).has(clash.earlier)
+      and timetable.running_slots(trial).has(clash.later)
       and clash.is_real(trial.timing)
   }
 
   claim has_no_repeats(result)
 
-  among(timetable.slots(trial), trial.timing)
+  among(timetable.running_slots(trial), trial.timing)
     .sorted_by(clash => (clash.earlier.start, clash.earlier.ring, clash.later.start))
 }
 

@@ -10,7 +10,29 @@ pub table Height | short: Str | title: Str {
 }
 
 // Two entries have the same handler exactly when the names are equal.
-pub data Entry { class: Text, height: Height, number: Text, handler: Text, dog: Text }
+pub data Entry {
+  class: Text,
+  height: Height,
+  number: Text,
+  // A withdrawn run keeps its place in the order, but takes no time.
+  is_withdrawn: Bool = false,
+  handler: Text,
+  dog: Text,
+}
+
+// What can change in an entry. Its class, its height and its number never do.
+pub data Details { is_withdrawn: Bool, handler: Text, dog: Text }
+
+pub fn Entry.details(self) -> Details {
+  Details { is_withdrawn: @is_withdrawn, handler: @handler, dog: @dog }
+}
+
+pub fn Entry.amended(self, details: Details) -> Entry {
+  claim result.class == @class, result.height == @height, result.number == @number
+  claim result.details() == details
+
+  Entry { ..self, is_withdrawn: details.is_withdrawn, handler: details.handler, dog: details.dog }
+}
 
 // The two kinds of group that run without a break: a whole class, and one height in a class.
 pub type Grouping = class | height

@@ -1,5 +1,5 @@
 // One ring's running order. Only this module can change an order, so its rules hold everywhere.
-import ./entries { Entry, Grouping }
+import ./entries { Details, Entry, Grouping }
 import ./times { TimeOfDay }
 
 // The dog at this place went in at this time, and the runs before it are finished.
@@ -19,7 +19,9 @@ pub type Ring {
   pub readonly marks: List<Mark> = [],
   pub readonly wait: Wait? = none,
 }
-  claim every mark in @marks { mark.place < @runs.size }
+  claim every mark in @marks {
+    mark.place < @runs.size and not @runs[mark.place].is_withdrawn
+  }
   claim is_in_running_order(@marks)
   claim if @marks.is_empty() { @wait is none }
   // A class runs without a break, and so does each height within it.
@@ -30,7 +32,7 @@ pub type Ring {
   claim every method except [start_wait, mark_current, clear_mark] { @wait == old @wait }
   claim every method except [open_at] { @opens == old @opens }
 
-pub type Refusal = already_started | splits_a_group | class_is_there
+pub type Refusal = already_started | splits_a_group | class_is_there | withdrawn | already_entered
 
 pub spec fn keeps_started(before: Ring, after: Ring) -> Bool {
   if before.last_mark() is some(was) {
@@ -88,6 +90,19 @@ pub fn Ring.add(edit self, take entry: Entry) {
   @runs.insert(if neighbor is some(place) { place + 1 } else { @runs.size }, entry)
 }
 
+// Changes the run at this place, unless it or a later one has started.
+pub fn Ring.amend(edit self, place: Size, details: Details) {
+  require place < @runs.size
+  claim fails == (place < (old self).started_count())
+  claim if fails { self == old self }
+  claim if succeeds {
+    @runs == (old @runs).with_item_at(place, (old @runs)[place].amended(details))
+  }
+
+  if place < @started_count() { fail Refusal.already_started }
+  @runs[place] = @runs[place].amended(details)
+}
+
 pub fn Ring.last_mark(self) -> Mark? { @marks.last() }
 
 // The number of runs that can't move: the finished ones, and the dog that's in the ring.
@@ -102,6 +117,15 @@ pub fn Ring.finished_count(self) -> Size {
 pub fn Ring.is_finished(self, place: Size) -> Bool { place < @finished_count() }
 
 pub fn Ring.is_current(self, place: Size) -> Bool { @finished_count() <= place < @started_count() }
+
+// The first place from this one on whose run isn't withdrawn.
+pub fn Ring.next_running(self, from: Size) -> Size? {
+  require from <= @runs.size
+  claim if result is some(next) { from <= next < @runs.size and not @runs[next].is_withdrawn }
+  claim every place in from..(result else @runs.size) { @runs[place].is_withdrawn }
+
+  from + try @runs[from..].find_where(run => not run.is_withdrawn)
+}
 
 pub fn Ring.open_at(edit self, time: TimeOfDay) { @opens = time }
 
@@ -121,13 +145,14 @@ pub fn Ring.typed_time(self, place: Size, minute: TimeOfDay) -> TimeOfDay {
 // The current dog can be marked again, which replaces its time. Any mark ends a wait.
 pub fn Ring.mark_current(edit self, mark: Mark) {
   require mark.place < @runs.size
-  claim fails == (old self).is_finished(mark.place)
+  claim fails == ((old self).is_finished(mark.place) or (old @runs)[mark.place].is_withdrawn)
   claim if fails { self == old self }
   claim if succeeds { @last_mark() == mark and @wait is none }
   claim every other: Mark {
     if other.place != mark.place { @marks.has(other) == (old @marks).has(other) }
   }
 
+  if @runs[mark.place].is_withdrawn { fail Refusal.withdrawn }
   if @is_finished(mark.place) { fail Refusal.already_started }
   if @last_mark()?.place == mark.place { _ = @marks.pop() }
   @marks.push(mark)

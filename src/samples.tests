@@ -1,13 +1,13 @@
 // Small trials for the other modules' tests.
 import random
-import ./entries { Entry, Height }
+import ./entries { Details, Entry, Height }
 import ./rings { Mark }
 import ./times { Timing }
-import ./trials { Trial }
+import ./trials { Amendment, Trial }
 
 // Each text is a ring, such as "A/S: Anna Bo, A/L: Cia, B/S: Anna", which has the classes A and B.
 // The rings are named 1, 2 and so on. Every entry has its own number, and its own dog named after
-// it.
+// it. A handler in brackets, as in "(Bo)", has a withdrawn run.
 pub fn trial_of(orders: [Str]) -> Trial {
   var trial = Trial.new(), number = 0
   for index, order in orders {
@@ -15,9 +15,17 @@ pub fn trial_of(orders: [Str]) -> Trial {
       (heading, some(handlers)) = group.cut(':') else panic("a group has a heading")
       (class, some(short)) = heading.cut('/') else panic("a heading has a height")
       height = Height.all.first_where(each => each.short == short) else panic("that's no height")
-      for handler in handlers.words() {
+      for word in handlers.words() {
         number += 1
-        entry = Entry { class, height, number: "{number}", handler, dog: "Dog{number}" }
+        entry = Entry {
+          class,
+          height,
+          number: "{number}",
+          is_withdrawn: word.starts_with("("),
+          handler: word.trim_prefix("(").trim_suffix(")"),
+          dog: "Dog{number}",
+        }
+
         trial.enter("{index + 1}", entry) catch _ { panic("the entries differ") }
       }
     }
@@ -48,11 +56,16 @@ pub fn orders(trial: Trial) -> List<Text> {
         order.add("{if place > 0 { ", " } else { "" }}{run.class}/{run.height.short}:")
       }
 
-      order.add(" {run.handler}")
+      order.add(if run.is_withdrawn { " ({run.handler})" } else { " {run.handler}" })
     }
 
     order
   })
+}
+
+pub fn withdrawal(trial: Trial, ring: Size, place: Size) -> Amendment {
+  details = Details { ..trial.rings[ring].runs[place].details(), is_withdrawn: true }
+  Amendment { ring, place, details }
 }
 
 // A generated entry. There are few handlers, so that they often clash.

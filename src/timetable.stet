@@ -11,16 +11,24 @@ fn pause(before: Entry, after: Entry, timing: Timing) -> Int {
   timing.course_build + timing.course_walk
 }
 
-// What the timings allow from the start of the run before this place to the start of this one.
-spec fn interval(ring: Ring, place: Int, timing: Timing) -> Int {
+// What the timings allow from the start of one run to the start of the next.
+spec fn start_to_start(before: Entry, after: Entry, timing: Timing) -> Int {
   timing.run
-    + if ring.runs[place - 1].class != ring.runs[place].class {
+    + if before.class != after.class {
       timing.course_build + timing.course_walk
-    } else if ring.runs[place - 1].height != ring.runs[place].height {
+    } else if before.height != after.height {
       timing.height_change
     } else {
       0
     }
+}
+
+// The same, from the place before this one to this one. A withdrawn run shares its time with the
+// next run that isn't withdrawn.
+spec fn interval(ring: Ring, place: Int, timing: Timing) -> Int {
+  if ring.runs[place - 1].is_withdrawn { return 0 }
+  next = ring.next_running(place) else return 0
+  start_to_start(ring.runs[place - 1], ring.runs[next], timing)
 }
 
 // A mark is a slip for as long as a run after it is marked with an earlier time.
@@ -39,7 +47,8 @@ pub spec fn has_no_new_slip(before: Trial, after: Trial) -> Bool {
 
 // Returns a start time for each run. A marked run has its own, and the runs to come are counted
 // forward from the last mark, or from the end of a wait if that's later. The other finished runs
-// are counted back from the next mark, which can take them to before midnight.
+// are counted back from the next mark, which can take them to before midnight. A withdrawn run's
+// time is never shown, and only says where in the day its row is.
 pub fn starts(ring: Ring, timing: Timing) -> List<Int> {
   claim result.size == ring.runs.size
   claim if ring.last_mark() is some(mark) { result[mark.place] == mark.time }
@@ -105,12 +114,14 @@ fn planned_starts(ring: Ring, timing: Timing) -> List<Int> {
   }
 
   var planned = List<Int>()
-  for place, run in ring.runs {
+  for place in 0..ring.runs.size {
     planned.push(
       if place == 0 {
         ring.opens + timing.course_walk
+      } else if not ring.runs[place - 1].is_withdrawn and ring.next_running(place) is some(next) {
+        planned[place - 1] + timing.run + pause(ring.runs[place - 1], ring.runs[next], timing)
       } else {
-        planned[place - 1] + timing.run + pause(ring.runs[place - 1], run, timing)
+        planned[place - 1]
       }
     )
   }
@@ -216,5 +227,16 @@ pub fn slots(trial: Trial) -> List<Slot> {
     all.append(ring_slots(trial, ring))
   }
 
+  all
+}
+
+// The same, without the withdrawn runs.
+pub fn running_slots(trial: Trial) -> List<Slot> {
+  claim every slot in slots(trial) { slot.entry.is_withdrawn or result.has(slot) }
+  claim every slot in result { slots(trial).has(slot) and not slot.entry.is_withdrawn }
+  claim result.all_distinct(slot => (slot.ring, slot.place))
+
+  var all = slots(trial)
+  all.retain(slot => not slot.entry.is_withdrawn)
   all
 }

@@ -1,4 +1,6 @@
-import ./samples { at, trial_of }
+import ./clashes
+import ./rings { Wait }
+import ./samples { Few, at, orders, seeded_trial, trial_of, withdrawal }
 
 const order = "A/S: Anna Bo, A/L: Cia, B/L: Dan"
 
@@ -56,4 +58,59 @@ test "nothing counts back from a slip, or stops at one" {
   // The second and third marks agree with each other, but not with the last.
   expect starts_after([(0, at(9, 0)), (2, at(19, 2)), (3, at(19, 3)), (5, at(9, 3))])
     == [at(9, 0), at(9, 0), at(9, 0, 30), at(9, 1, 20), at(9, 2, 10), at(9, 3)]
+}
+
+fn running_starts(trial: Trial) -> List<Int> { running_slots(trial).map(slot => slot.start) }
+
+test "a withdrawn run takes no time, and nor does a height or a class with nobody left" {
+  trial = trial_of(["A/S: (X), B/S: (X) Anna (X) Bo, B/M: (X), C/M: (X), D/L: (X) Cia (X)"])
+  expect running_starts(trial) == [at(8, 8), at(8, 8, 50), at(8, 27, 40)]
+}
+
+test "a withdrawn run isn't marked, and a run isn't withdrawn once its turn has come" {
+  var trial = trial_of(["A/S: Anna (Bo) Cia Dan"])
+  expect trial.mark_current(0, Mark { place: 1, time: at(9, 0) }) fails :withdrawn
+  trial.mark_current(0, Mark { place: 2, time: at(9, 0) })
+  expect trial.amend(withdrawal(trial, 0, each(0, 2))) fails :already_started
+  trial.amend(withdrawal(trial, 0, 3))
+  expect orders(trial) == ["A/S: Anna (Bo) Cia (Dan)"]
+}
+
+// The times and the clashes after these marks, which only count the runs that aren't withdrawn.
+fn day_after(take trial: Trial, marks: [(Few, Few)], wait: Few?) -> Text {
+  runs = ring_slots(trial, 0).filter(slot => not slot.entry.is_withdrawn)
+  var reached = 0
+  for (ahead, minute) in marks {
+    reached += ahead
+    place = runs.get(reached)?.place else break
+    trial.mark_current(0, Mark { place, time: at(8, 2 * minute) }) catch _ { panic("it's next") }
+  }
+
+  if wait is some(minute) and not trial.rings[0].marks.is_empty() {
+    trial.start_wait(0, Wait { until: at(8, 4 * minute) })
+  }
+
+  found = clashes.find(trial).map(each => (each.earlier.entry.dog, each.later.entry.dog, each.gap))
+  "{running_starts(trial)} {found}"
+}
+
+test "the times and the clashes are those of a trial that never had the withdrawn runs" (
+  seed: u64,
+  withdrawn: [Bool; 13],
+  marks: List<(Few, Few)>,
+  wait: Few?,
+) {
+  var trial = seeded_trial(seed), without = Trial.new()
+  without.set_timing(trial.timing)
+  for at, slot in slots(trial) {
+    name = copy trial.rings[slot.ring].name
+    _ = without.find_or_add_ring(name)
+    if withdrawn[at % withdrawn.size] {
+      trial.amend(withdrawal(trial, slot.ring, slot.place))
+    } else {
+      without.enter(name, slot.entry)
+    }
+  }
+
+  expect day_after(trial, marks, wait) == day_after(without, marks, wait)
 }

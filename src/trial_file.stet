@@ -76,6 +76,10 @@ pub fn decode(bytes: [u8]) -> Trial {
         fail Damaged { message: "ring {ring.name} has marks out of order" }
       }
 
+      if ring.runs[mark.place].is_withdrawn {
+        fail Damaged { message: "ring {ring.name} has a mark for a withdrawn run" }
+      }
+
       trial.mark_current(index, mark) catch _ { panic("that run hasn't started") }
     }
 

@@ -33,6 +33,12 @@ test "a moved class and an empty ring are kept" {
   expect decode(encode(trial)) == trial
 }
 
+test "a withdrawn run is kept, even after its turn has passed" {
+  var trial = trial_of(["A/S: (Anna) Bo (Cia)"])
+  trial.mark_current(0, Mark { place: 1, time: at(9, 0) })
+  expect decode(encode(trial)) == trial
+}
+
 test "every mark is kept, even one that's taken for a slip" {
   var trial = trial_of(["A/S: Anna Bo Cia Dan"])
   for (place, time) in [(0, at(9, 0)), (2, at(9, 5)), (3, at(8, 6))] {
@@ -58,6 +64,7 @@ test "a file that breaks a rule is refused" {
   expect problem_after_edit(`"large"`, `"small"`) == "ring 1 has a split class or height"
   expect problem_after_edit(`"Bo","dog":"Dog2"`, `"Anna","dog":"Dog1"`) == `"Dog1" is in A twice`
   expect problem_after_edit(`"place":1`, `"place":3`) == "ring 1 has a mark past its end"
+  expect problem_after_edit("false", "true") == "ring 1 has a mark for a withdrawn run"
   expect problem_after_edit(`"name":"2"`, `"name":"1"`) == "two rings are named 1"
   expect problem_after_edit(`"runs"`, `"wait":{"until":0},"runs"`) == "ring 2 waits but has no mark"
   expect problem_after_edit(`"run":50`, `"run":-1`).contains("timing.run")

@@ -1,13 +1,13 @@
 // A day's rings.
-import ./entries { Entry }
+import ./entries { Details, Entry }
 import ./moves { Move, reordered, replayed }
-import ./rings { Mark, Ring, Wait }
+import ./rings { Mark, Refusal, Ring, Wait }
 import ./times { TimeOfDay, Timing }
 
 pub type Trial { pub readonly timing: Timing = Timing {}, pub readonly rings: List<Ring> = [] }
   claim every entry: Entry { @times_listed(entry) <= 1 }
-  // Nothing but entering a dog changes how often any entry appears.
-  claim every method except [enter] {
+  // Nothing but entering or amending a run changes how often any entry appears.
+  claim every method except [enter, amend] {
     every entry: Entry { @times_listed(entry) == (old self).times_listed(entry) }
   }
   claim every method except [clear_mark] {
@@ -26,11 +26,12 @@ pub type Trial { pub readonly timing: Timing = Timing {}, pub readonly rings: Li
     every index, ring in old @rings { @rings[index].opens == ring.opens }
   }
   // A mark, a wait or a setting moves nothing.
-  claim every method except [enter, find_or_add_ring, apply, apply_all] {
+  claim every method except [enter, amend, find_or_add_ring, apply, apply_all] {
     @orders() == (old self).orders()
   }
 
-pub data AlreadyEntered {}
+// New details for the run at this place.
+pub data Amendment { ring: Size, place: Size, details: Details }
 
 // How often the entry appears, in all the rings together.
 pub spec fn Trial.times_listed(self, entry: Entry) -> Int {
@@ -56,9 +57,24 @@ pub fn Trial.enter(edit self, ring_name: Str, entry: Entry) {
     }
   }
 
-  if @rings.any(ring => ring.runs.any(run => run.repeats(entry))) { fail AlreadyEntered {} }
+  if @rings.any(ring => ring.runs.any(run => run.repeats(entry))) { fail Refusal.already_entered }
   index = @find_or_add_ring(ring_name)
   @rings[index].add(entry)
+}
+
+// Withdraws a run, puts it back or gives it another handler.
+pub fn Trial.amend(edit self, amendment: Amendment) {
+  claim if fails { self == old self }
+
+  entry = @rings[amendment.ring].runs[amendment.place].amended(amendment.details)
+  for index, ring in @rings {
+    for place, run in ring.runs {
+      is_itself = index == amendment.ring and place == amendment.place
+      if run.repeats(entry) and not is_itself { fail Refusal.already_entered }
+    }
+  }
+
+  @rings[amendment.ring].amend(amendment.place, amendment.details)
 }
 
 pub fn Trial.find_or_add_ring(edit self, name: Str) -> Size {
@@ -72,7 +88,9 @@ pub fn Trial.set_timing(edit self, timing: Timing) { @timing = timing }
 pub fn Trial.open_at(edit self, ring: Size, time: TimeOfDay) { @rings[ring].open_at(time) }
 
 pub fn Trial.mark_current(edit self, ring: Size, mark: Mark) {
-  claim fails == (old @rings)[ring].is_finished(mark.place)
+  claim fails
+    == ((old @rings)[ring].is_finished(mark.place)
+      or (old @rings)[ring].runs[mark.place].is_withdrawn)
   claim if succeeds {
     @rings[ring].last_mark() == mark and @rings[ring].wait is none
   }
