@@ -77,6 +77,18 @@ test "when one of the runs has started, only the other moves" {
     == [["A/S: Anna Bo Cia", "B/S: Dan Eva Anna"], ["A/S: Anna Bo Cia", "B/S: Eva Dan Anna"]]
 }
 
+test "a fix goes past withdrawn runs, which add nothing to the gap, and never swaps with one" {
+  expect outcomes(brisk_trial(["A/S: Anna (X) Anna (Y) Bo (Z)"]), "Anna")
+    == [["A/S: Anna (X) (Y) Bo Anna (Z)"], ["A/S: (X) Anna (Y) Bo Anna (Z)"]]
+}
+
+test "two heights that trade places are one fix, even with an empty one between them" {
+  var trial = brisk_trial(["A/S: Bo Anna, A/M: (X), A/L: Anna Cia"])
+  trial.set_timing(Timing { minimum_gap: 200 })
+  expect outcomes(trial, "Anna")
+    == [["A/S: Anna Bo, A/M: (X), A/L: Cia Anna"], ["A/M: (X), A/L: Anna Cia, A/S: Bo Anna"]]
+}
+
 test "some clashes have no fix" {
   expect outcomes(brisk_trial(["A/S: Anna", "B/S: Anna"]), "Anna") == []
 }

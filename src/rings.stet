@@ -178,6 +178,11 @@ pub fn Ring.clear_mark(edit self) {
 // The places from `first` up to, but not including, `end`.
 pub data Span { first: Size, end: Size } where first < end
 
+// How many of the runs from `first` up to `end` aren't withdrawn.
+pub fn Ring.running_count(self, first: Size, end: Size) -> Size {
+  @runs[first..end].count(run => not run.is_withdrawn)
+}
+
 // Returns the places of the whole class or height that this run is in.
 pub fn Ring.group_at(self, place: Size, grouping: Grouping) -> Span {
   require place < @runs.size

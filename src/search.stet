@@ -1,20 +1,25 @@
 // Looks for moves that might fix a clash. A mistake here can only lose a fix, since fixes.stet
 // checks each one before it's offered.
 import ./clashes { Clash }
+import ./entries { Entry }
 import ./moves { Direction, Level, Move }
 import ./timetable { Slot }
 import ./trials { Trial }
 
 // A move, and the place that it takes one of the clash's runs to. Its disturbance is half the
-// number of places that all the dogs move, added up.
+// number of places that all the dogs move, added up, as if the withdrawn runs weren't there.
 pub data Step { move: Move, level: Level, from: Slot, to: Size, disturbance: Int }
 
 fn Step.is_delay(self) -> Bool { @to > @from.place }
 
 // Checking a move means working out the whole day again, which is too slow to do for every place in
-// a large height. But moving a dog leaves each place's time as it was, so this can judge it alone.
+// a large height. But moving a dog leaves each turn's time as it was, so this can judge it alone. A
+// run's turn is its position among the ring's runs that aren't withdrawn.
 type Day {
+  // Each ring's runs, by their turns.
   by_ring: List<List<Slot>>,
+  // For each ring, the number of turns before each place, and before its end.
+  turns: List<List<Size>>,
   by_handler: Map<Text, List<Slot>>,
   // How far apart a handler's runs have to start.
   enough: Int,
@@ -22,41 +27,55 @@ type Day {
 
 fn Day.new(trial: Trial) -> Day {
   Day {
-    by_ring: List.filled_by(trial.rings.size, ring => timetable.ring_slots(trial, ring)),
-    by_handler: timetable.slots(trial).group_by(slot => slot.entry.handler),
+    by_ring: List.filled_by(trial.rings.size, ring => {
+      timetable.ring_slots(trial, ring).filter(slot => not slot.entry.is_withdrawn)
+    }),
+    turns: trial.rings.map(ring => turns_before(ring.runs)),
+    by_handler: timetable.running_slots(trial).group_by(slot => slot.entry.handler),
     enough: trial.timing.run + trial.timing.minimum_gap,
   }
 }
 
-fn Day.start_after(self, plan: [Step], slot: Slot) -> Int {
-  var place = slot.place
-  for step in plan {
-    if step.from.ring == slot.ring { place = place_after(step, place) }
-  }
-
-  @by_ring[slot.ring][place].start
+fn turns_before(runs: [Entry]) -> List<Size> {
+  var turns: List<Size> = [0]
+  for place, run in runs { turns.push(turns[place] + Int(not run.is_withdrawn)) }
+  turns
 }
 
-fn place_after(step: Step, place: Size) -> Size {
-  from = step.from.place
-  if place == from { return step.to }
-  if step.move is :exchange(..) {
-    return if place == step.to { from } else { place }
+// The turn that the step takes its run from, and the one that it takes it to.
+fn Day.turns_of(self, step: Step) -> (Size, Size) {
+  (@turns[step.from.ring][step.from.place], @turns[step.from.ring][step.to])
+}
+
+fn Day.start_after(self, plan: [Step], slot: Slot) -> Int {
+  var turn = @turns[slot.ring][slot.place]
+  for step in plan {
+    if step.from.ring == slot.ring { turn = @turn_after(step, turn) }
   }
 
-  if from < place <= step.to {
-    place - 1
-  } else if step.to <= place < from {
-    place + 1
-  } else {
-    place
+  @by_ring[slot.ring][turn].start
+}
+
+fn Day.turn_after(self, step: Step, turn: Size) -> Size {
+  (from, to) = @turns_of(step)
+  if turn == from { return to }
+  if step.move is :exchange(..) {
+    return if turn == to { from } else { turn }
   }
+
+  if from < turn <= to { turn - 1 } else if to <= turn < from { turn + 1 } else { turn }
+}
+
+// Two swaps have the same effect if they differ only in where withdrawn runs end up.
+fn Day.effect(self, move: Move) -> Move {
+  :swap(ring, first, middle, end) = move else return move
+  :swap(ring, @turns[ring][first], @turns[ring][middle], @turns[ring][end])
 }
 
 fn Day.is_harmless(self, plan: [Step]) -> Bool {
   plan.all(step => {
-    affected =
-      @by_ring[step.from.ring][min(step.from.place, step.to)..max(step.from.place, step.to) + 1]
+    (from, to) = @turns_of(step)
+    affected = @by_ring[step.from.ring][min(from, to)..max(from, to) + 1]
     affected.all(slot => {
       own = @by_handler.get(slot.entry.handler) else panic("every run has a handler")
       own.all(other => {
@@ -82,7 +101,9 @@ pub fn plans(trial: Trial, clash: Clash) -> List<List<Step>> {
   // If the runs are in neighboring heights or classes, their swap is found from both sides.
   var groups = List<Step>()
   for step in steps_of_either(trial, clash, :height) + steps_of_either(trial, clash, :class) {
-    if not groups.any(other => other.move == step.move) { groups.push(step) }
+    if not groups.any(other => day.effect(other.move) == day.effect(step.move)) {
+      groups.push(step)
+    }
   }
 
   one_dog.map(step => List.filled(1, step)) + both_dogs + groups.map(step => List.filled(1, step))
@@ -125,21 +146,26 @@ fn steps(trial: Trial, from: Slot, level: Level, direction: Direction) -> List<S
   span = moves.span_at(ring, from.place, level)
   if span.first < ring.started_count() { return [] }
 
-  var found = List<Step>(), passed = span, distance = 0
+  size = ring.running_count(span.first, span.end)
+  var found = List<Step>(), passed = span, distance = 0, dogs_passed = 0
   while moves.neighbor(ring, passed, level, direction) is some(next)
       and next.first >= ring.started_count() {
     passed = next
     distance += next.end - next.first
+    dogs = ring.running_count(next.first, next.end)
+    if dogs == 0 { continue }  // Stopping just past withdrawn runs would change no time.
+
+    dogs_passed += dogs
     to = match direction {
       :earlier => from.place - distance
       :later => from.place + distance
     }
 
-    disturbance = distance * (span.end - span.first)
+    disturbance = dogs_passed * size
     found.push(Step { move: moves.past(from.ring, span, next), level, from, to, disturbance })
 
     // An exchange often works where a slide doesn't, since the dogs between keep their times.
-    if level is :dog and distance > 1 {
+    if level is :dog and dogs_passed > 1 {
       found.push(Step { move: :exchange(from.ring, from.place, to), level, from, to, disturbance })
     }
   }
