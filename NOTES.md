@@ -31,7 +31,7 @@
 - `w` and Enter, with no time typed, waits until the present time. Once a ring has no runs left, `w` changes nothing.
 - A wait stays with its ring even if every run to come is sent away or withdrawn, and holds for a run that's sent there, added or put back. If `w` took no time, such a run follows by the timings.
 - A waiting ring's heading has the time that was typed, even if the timings start it later. It has the ring's end too, if there's room.
-- In a ring with no current dog, Home goes to the next run, or to the last if none is left. It passes over withdrawn runs, unless the ring has no others.
+- In a ring with no current dog, Home goes to the next run, or to the last if none is left. It passes over withdrawn runs, and goes to the first if the ring has no others.
 - A ring whose runs are all withdrawn is headed "empty".
 - Finished runs read "done" and show no time, even if they were marked.
 - Two marks with the same time are no slip. A mark for the present time has its seconds, and never takes another run's.

@@ -54,7 +54,7 @@ table refusal_text(refusal: Refusal) -> Str {
   :already_started => "Runs that have started stay where they are."
   :splits_a_group  => "That would split a class or a height."
   :class_is_there  => "That ring already has a class of this name."
-  :withdrawn       => "That run is withdrawn. Press x to put it back."
+  :withdrawn       => "That run is withdrawn, so it can't be marked."
   :already_entered => "That dog or number is already in the class."
 }
 
@@ -206,7 +206,8 @@ pub fn App.accept(edit self, fix: Fix) {
 }
 
 pub fn App.ask_to_mark(edit self, now: TimeOfDay) {
-  if @cursor.row.level is not :dog { return @say("Go to the dog that's in the ring first.") }
+  entry = @selected_entry() else return @say("Go to the dog that's in the ring first.")
+  if entry.is_withdrawn { return @say(refusal_text(:withdrawn)) }
   if @trial.rings[@cursor.ring].is_finished(@cursor.row.place) {
     return @say("That run is finished. If the ring's mark is a mistake, press M.")
   }
@@ -246,8 +247,8 @@ pub fn App.ask_to_wait(edit self, now: TimeOfDay) {
     return @say("This ring hasn't started. Mark a dog with m, or set its opening time with s.")
   }
 
-  if ring.finished_count() == ring.runs.size { return @say("This ring has no runs left.") }
-  @dialog = if ring.started_count() < ring.runs.size {
+  if ring.next_running(ring.finished_count()) is none { return @say("This ring has no runs left.") }
+  @dialog = if ring.next_running(ring.started_count()) is not none {
     :wait(TimeForm { opened: now })
   } else {
     :finish

@@ -37,8 +37,8 @@ pub fn show(trial: Trial, found: [Clash], cursor: Cursor) {
 // A ring that waits says when it ends only if there's room for both.
 fn title(trial: Trial, index: Size, room: Int) -> Text {
   ring = trial.rings[index]
-  ending = match timetable.starts(ring, trial.timing).last() {
-    some(last) => "ends {clock_text(last + trial.timing.run)}"
+  ending = match ring.last_running() {
+    some(last) => "ends {clock_text(timetable.starts(ring, trial.timing)[last] + trial.timing.run)}"
     none => "empty"
   }
 
@@ -85,19 +85,27 @@ fn draw_ring(edit frame: Frame, trial: Trial, index: Size, found: [Clash], curso
 
 fn class_text(ring: Ring, row: Row, walk: Int) -> Text {
   class = ring.runs[row.place].class
-  if row.place < ring.started_count() { class } else { "{class} · walk {clock_text(walk)}" }
+  if ring.has_walk_to_come(row.place) { "{class} · walk {clock_text(walk)}" } else { class }
 }
 
 fn height_text(ring: Ring, row: Row) -> Text {
   span = moves.span_at(ring, row.place, :height)
-  " {ring.runs[row.place].height.title} · {(span.end - span.first).with_noun("dog", "dogs")}"
+  count = ring.running_count(span.first, span.end)
+  " {ring.runs[row.place].height.title} · {count.with_noun("dog", "dogs")}"
 }
 
 // A run in a clash ends with its shortest gap, so that it stands out without color too.
 fn dog_text(ring: Ring, row: Row, start: Int, gap: Int?, columns: Size) -> Text {
   entry = ring.runs[row.place]
   pointer = if ring.is_current(row.place) { "▶" } else { " " }
-  time = if ring.is_finished(row.place) { "done " } else { clock_text(start) }
+  time = if entry.is_withdrawn {
+    "out  "
+  } else if ring.is_finished(row.place) {
+    "done "
+  } else {
+    clock_text(start)
+  }
+
   flag = if gap is some(short) {
     if short < 0 { " !same" } else { " !{times.length_text(short)}" }
   } else {
@@ -122,7 +130,7 @@ fn dog_style(ring: Ring, row: Row, gap: Int?, is_related: Bool) -> Style {
       :usual
     },
     bold: is_related or is_current,
-    dim: ring.is_finished(row.place),
+    dim: ring.is_finished(row.place) or ring.runs[row.place].is_withdrawn,
   }
 }
 

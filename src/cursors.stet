@@ -25,9 +25,11 @@ pub fn on_dog(ring: Size, place: Size) -> Cursor {
   Cursor { ring, row: Row { place, level: :dog } }
 }
 
-// The dog that's in the ring, or else the next to run, or else the last.
-pub fn on_current_dog(trial: Trial, ring: Size) -> Cursor {
-  on_dog(ring, min(trial.rings[ring].finished_count(), trial.rings[ring].runs.size - 1))
+// The dog that's in the ring, or else the next to run, or else the last. It's a withdrawn one only
+// if the ring has no other.
+pub fn on_current_dog(trial: Trial, index: Size) -> Cursor {
+  ring = trial.rings[index]
+  on_dog(index, ring.next_running(ring.finished_count()) else ring.last_running() else 0)
 }
 
 pub fn first(trial: Trial) -> Cursor {

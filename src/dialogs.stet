@@ -93,7 +93,7 @@ fn confirm_mark(edit app: App, take form: TimeForm) {
   ring = app.trial.rings[app.cursor.ring]
   place = app.cursor.row.place
   entry = ring.runs[place]
-  finishing = place - ring.finished_count()
+  finishing = ring.running_count(ring.finished_count(), place)
   ui.dialog("mark", "Current dog in {ring.title()}", () => {
     ui.text("{entry.number} {entry.dog} ({entry.handler})", style: Style { bold: true })
     ui.text("This finishes {finishing.with_noun("more run", "more runs")}.")

@@ -24,10 +24,10 @@ pub fn page(trial: Trial, now: TimeOfDay) -> Html {
 fn sheet(trial: Trial, found: [Clash], class: [Slot], now: TimeOfDay) -> Html {
   first = class[0]
   ring = trial.rings[first.ring]
-  walk = if first.place < ring.started_count() {
-    ""
-  } else {
+  walk = if ring.has_walk_to_come(first.place) {
     "Course walk at {clock_text(first.start - trial.timing.course_walk)}. "
+  } else {
+    ""
   }
 
   tables =
@@ -54,7 +54,16 @@ fn height_table(trial: Trial, found: [Clash], height: [Slot]) -> Html {
 fn row(trial: Trial, found: [Clash], slot: Slot) -> Html {
   entry = slot.entry
   is_current = trial.rings[slot.ring].is_current(slot.place)
-  state = if slot.is_finished { "done" } else if is_current { "current" } else { "waiting" }
+  state = if entry.is_withdrawn {
+    "out"
+  } else if slot.is_finished {
+    "done"
+  } else if is_current {
+    "current"
+  } else {
+    "waiting"
+  }
+
   notes = found.filter(clash => clash.involves(entry)).map(clash => note(trial, clash, slot))
   "<tr class='{state}'><td>{wording.time(slot)}</td><td>{entry.number}</td><td>{entry.dog}</td><td>{entry.handler}</td><td>{notes}</td></tr>\n"
 }

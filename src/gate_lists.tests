@@ -19,6 +19,15 @@ test "each class has a sheet, with its walk, its times and its short gaps" {
   }
 }
 
+test "a withdrawn run reads out, and a class with nobody left has no walk" {
+  var trial = trial_of(["A/S: (Bo) Anna, B/S: (Cia), C/S: (Anna) Dan"])
+  trial.mark_current(0, Mark { place: 1, time: at(8, 10) })
+  html = page(trial, at(8, 11)).text()
+  expect html.count("<td>out</td>") == 3 and not html.contains("<div>")
+  expect html.contains("<h1>Ring 1 · B</h1>\n<p>The times are estimates")
+  expect html.contains("<h1>Ring 1 · C</h1>\n<p>Course walk at 08:20.")
+}
+
 test "a name isn't taken for markup" {
   var trial = Trial.new()
   trial.enter("1", Entry { class: "A", height: :small, number: "1", handler: "B&B", dog: "<b>" })

@@ -10,6 +10,6 @@
   th:nth-child(3) { width: 7em; }
   th:nth-child(4) { width: 11em; }
   td:last-child { font-size: 9pt; font-weight: bold; }
-  .done { color: #777; }
+  .done, .out { color: #777; }
   .current { outline: 2px solid; }
 </style>

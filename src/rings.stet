@@ -127,6 +127,8 @@ pub fn Ring.next_running(self, from: Size) -> Size? {
   from + try @runs[from..].find_where(run => not run.is_withdrawn)
 }
 
+pub fn Ring.last_running(self) -> Size? { @runs.find_last_where(run => not run.is_withdrawn) }
+
 pub fn Ring.open_at(edit self, time: TimeOfDay) { @opens = time }
 
 // A typed time has no seconds, so it would seem to come before a mark that the clock gave in the
@@ -194,6 +196,12 @@ pub fn Ring.group_at(self, place: Size, grouping: Grouping) -> Span {
   while not @is_edge(first, grouping) { first -= 1 }
   while not @is_edge(end, grouping) { end += 1 }
   Span { first, end }
+}
+
+// True if the class that's at this place hasn't started, and has anybody left.
+pub fn Ring.has_walk_to_come(self, place: Size) -> Bool {
+  class = @group_at(place, :class)
+  class.first >= @started_count() and @running_count(class.first, class.end) > 0
 }
 
 // True if no group has runs on both sides of the line just before this place.

@@ -54,7 +54,7 @@ fn clash_list(app: App, found: [Clash]) {
 fn status_line(app: App) {
   if not app.notice.is_empty() { return ui.label(app.notice, style: Style { color: :yellow }) }
   entry = app.selected_entry() else return ui.label(" ")
-  runs = timetable.slots(app.trial)
+  runs = timetable.running_slots(app.trial)
     .filter(slot => slot.entry.handler == entry.handler and not slot.is_finished)
     .sorted_by(slot => slot.start)
     .map(slot => wording.run(app.trial, slot))

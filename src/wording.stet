@@ -5,6 +5,7 @@ import ./timetable { Slot }
 import ./trials { Trial }
 
 pub fn time(slot: Slot) -> Text {
+  if slot.entry.is_withdrawn { return "out" }
   if slot.is_finished { "done" } else { times.clock_text(slot.start) }
 }
 
