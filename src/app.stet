@@ -1,13 +1,13 @@
 // The state of the interface, and what the secretary can do to it. There are no ports here.
 import ./clashes { Clash, is_same_pair }
 import ./cursors { Cursor, Row, Side }
-import ./entries { Entry }
+import ./entries { Details, Entry }
 import ./fixes { Fix }
 import ./moves { Direction, Level, Move, replayed }
 import ./rings { Mark, Refusal, Wait }
 import ./times { TimeOfDay }
 import ./timetable
-import ./trials { Trial }
+import ./trials { Amendment, Trial, all_amended }
 
 pub data App {
   trial: Trial,
@@ -47,8 +47,18 @@ pub fn TimeForm.time(self) -> TimeOfDay? {
 // A mark for this time would make slips of those in `set_aside`.
 pub data SlipQuestion { time: TimeOfDay, set_aside: List<Mark> } where not set_aside.is_empty()
 
-// An undo is a move like any other, so it can't disturb a run that has started since.
-pub data Undo { moves: List<Move>, cursor: Cursor }
+// An undo is a change like any other, so it can't disturb a run that has started since.
+pub data Undo { way: WayBack, cursor: Cursor }
+
+pub type WayBack = moves(List<Move>) | amendments(List<Amendment>)
+
+// The rings' runs once the way back is taken.
+spec fn undone(orders: [[Entry]], way: WayBack) -> [[Entry]] {
+  match way {
+    :moves(all) => replayed(orders, all)
+    :amendments(all) => all_amended(orders, all)
+  }
+}
 
 table refusal_text(refusal: Refusal) -> Str {
   :already_started => "Runs that have started stay where they are."
@@ -56,6 +66,11 @@ table refusal_text(refusal: Refusal) -> Str {
   :class_is_there  => "That ring already has a class of this name."
   :withdrawn       => "That run is withdrawn, so it can't be marked."
   :already_entered => "That dog or number is already in the class."
+}
+
+fn change_refusal_text(refusal: Refusal) -> Str {
+  if refusal is :already_started { return "That run, or a later one in its ring, has started." }
+  refusal_text(refusal)
 }
 
 table no_neighbor_text(level: Level) -> Str {
@@ -142,13 +157,17 @@ fn warning_text(made: Size) -> Text {
   "That made {made.with_noun("new clash", "new clashes")}. Press u to undo it."
 }
 
+// The history has gained a way back to the runs as they were.
+spec fn has_way_back(before: App, after: App) -> Bool {
+  after.history.last() is some(undo)
+    and after.history == before.history + [undo]
+    and undone(after.trial.orders(), undo.way) == before.trial.orders()
+}
+
 fn App.make(edit self, all: [Move], cursor_after: Cursor) {
   // Either nothing moves, or these moves are made and the history gains the way back.
   claim (@trial == old @trial and @history == old @history)
-    or (@trial.orders() == replayed((old @trial).orders(), all)
-      and @history.last() is some(undo)
-      and @history == old @history + [undo]
-      and replayed(@trial.orders(), undo.moves) == (old @trial).orders())
+    or (@trial.orders() == replayed((old @trial).orders(), all) and has_way_back(old self, self))
 
   claim if clashes_made(old @trial, @trial) > 0 {
     @notice == warning_text(clashes_made(old @trial, @trial))
@@ -156,7 +175,12 @@ fn App.make(edit self, all: [Move], cursor_after: Cursor) {
 
   before = clashes.find(@trial)
   back = @trial.apply_all(all) catch refusal { return @say(refusal_text(refusal)) }
-  @history.push(Undo { moves: back, cursor: @cursor })
+  @record(:moves(back), cursor_after, before)
+}
+
+// Follows each change that can be undone.
+fn App.record(edit self, take way: WayBack, cursor_after: Cursor, before: [Clash]) {
+  @history.push(Undo { way, cursor: @cursor })
   @go_to(cursor_after)
 
   made = @new_clash_count(before)
@@ -172,11 +196,16 @@ pub fn App.undo(edit self) {
   claim (@trial == old @trial and @history == old @history)
     or ((old @history).last() is some(undo)
       and old @history == @history + [undo]
-      and @trial.orders() == replayed((old @trial).orders(), undo.moves))
+      and @trial.orders() == undone((old @trial).orders(), undo.way))
 
   last = @history.last() else return @say("There's no move to undo.")
-  _ = @trial.apply_all(last.moves) catch refusal {
-    return @say("Can't undo. {refusal_text(refusal)}")
+  match last.way {
+    :moves(all) => _ = @trial.apply_all(all) catch refusal {
+      return @say("Can't undo. {refusal_text(refusal)}")
+    }
+    :amendments(all) => _ = @trial.amend_all(all) catch refusal {
+      return @say("Can't undo. {change_refusal_text(refusal)}")
+    }
   }
 
   @go_to(last.cursor)
@@ -272,4 +301,42 @@ pub fn App.clear_mark(edit self) {
   @dialog = none
   @trial.clear_mark(@cursor.ring)
   @say("The mark is gone. If the ring has started, mark the right dog now.")
+}
+
+// Returns the run under the cursor, or else says why it can't be changed.
+fn App.run_to_change(edit self) -> Entry? {
+  if @cursor.row.level is not :dog {
+    @say("Go to a dog first.")
+  } else if @cursor.row.place < @trial.rings[@cursor.ring].started_count() {
+    @say(change_refusal_text(:already_started))
+  } else {
+    return @selected_entry()
+  }
+
+  none
+}
+
+// Withdraws the run under the cursor, or puts it back.
+pub fn App.toggle_withdrawal(edit self) {
+  entry = @run_to_change() else return
+  details = Details { ..entry.details(), is_withdrawn: not entry.is_withdrawn }
+  @say(if entry.is_withdrawn { "{entry.dog} is back." } else { "{entry.dog} is withdrawn." })
+  @amend([Amendment { ring: @cursor.ring, place: @cursor.row.place, details }]) catch refusal {
+    @say(change_refusal_text(refusal))
+  }
+}
+
+fn App.amend(edit self, all: [Amendment]) {
+  claim if fails { self == old self }
+  claim if succeeds {
+    @trial.orders() == all_amended((old @trial).orders(), all) and has_way_back(old self, self)
+  }
+
+  claim if clashes_made(old @trial, @trial) > 0 {
+    @notice == warning_text(clashes_made(old @trial, @trial))
+  }
+
+  before = clashes.find(@trial)
+  back = @trial.amend_all(all)
+  @record(:amendments(back), @cursor, before)
 }

@@ -193,7 +193,8 @@ const keys: [(Str, Str)] = [
   ("Home", "Go to the dog that's in the ring, or else the next to run"),
   ("- +", "Run the dog, the height or the class earlier or later"),
   ("< >", "Send the class to the end of another ring"),
-  ("u", "Undo the last move"),
+  ("x", "Withdraw the run, or put it back"),
+  ("u", "Undo the last move, fix or change to the entries"),
   ("n p", "Go to the next or previous clash"),
   ("f", "Propose fixes for the selected clash"),
   ("m", "Mark the dog as the current one, which updates the times"),

@@ -72,7 +72,7 @@ test "a withdrawn run isn't marked, and a run isn't withdrawn once its turn has 
   expect trial.mark_current(0, Mark { place: 1, time: at(9, 0) }) fails :withdrawn
   trial.mark_current(0, Mark { place: 2, time: at(9, 0) })
   expect trial.amend(withdrawal(trial, 0, each(0, 2))) fails :already_started
-  trial.amend(withdrawal(trial, 0, 3))
+  _ = trial.amend(withdrawal(trial, 0, 3))
   expect orders(trial) == ["A/S: Anna (Bo) Cia (Dan)"]
 }
 
@@ -106,7 +106,7 @@ test "the times and the clashes are those of a trial that never had the withdraw
     name = copy trial.rings[slot.ring].name
     _ = without.find_or_add_ring(name)
     if withdrawn[at % withdrawn.size] {
-      trial.amend(withdrawal(trial, slot.ring, slot.place))
+      _ = trial.amend(withdrawal(trial, slot.ring, slot.place))
     } else {
       without.enter(name, slot.entry)
     }

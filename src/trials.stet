@@ -7,7 +7,7 @@ import ./times { TimeOfDay, Timing }
 pub type Trial { pub readonly timing: Timing = Timing {}, pub readonly rings: List<Ring> = [] }
   claim every entry: Entry { @times_listed(entry) <= 1 }
   // Nothing but entering or amending a run changes how often any entry appears.
-  claim every method except [enter, amend] {
+  claim every method except [enter, amend, amend_all] {
     every entry: Entry { @times_listed(entry) == (old self).times_listed(entry) }
   }
   claim every method except [clear_mark] {
@@ -26,12 +26,28 @@ pub type Trial { pub readonly timing: Timing = Timing {}, pub readonly rings: Li
     every index, ring in old @rings { @rings[index].opens == ring.opens }
   }
   // A mark, a wait or a setting moves nothing.
-  claim every method except [enter, amend, find_or_add_ring, apply, apply_all] {
+  claim every method except [enter, amend, amend_all, find_or_add_ring, apply, apply_all] {
     @orders() == (old self).orders()
   }
 
 // New details for the run at this place.
 pub data Amendment { ring: Size, place: Size, details: Details }
+
+// What an amendment does to the rings' runs, if it's allowed.
+pub spec fn amended(orders: [[Entry]], amendment: Amendment) -> [[Entry]] {
+  runs = orders.get(amendment.ring) else return orders
+  run = runs.get(amendment.place) else return orders
+  orders.with_item_at(
+    amendment.ring,
+    runs.with_item_at(amendment.place, run.amended(amendment.details)),
+  )
+}
+
+// The same, for several amendments in turn.
+pub spec fn all_amended(orders: [[Entry]], all: [Amendment]) -> [[Entry]] {
+  amendment = all.first() else return orders
+  all_amended(amended(orders, amendment), all[1..])
+}
 
 // How often the entry appears, in all the rings together.
 pub spec fn Trial.times_listed(self, entry: Entry) -> Int {
@@ -62,11 +78,14 @@ pub fn Trial.enter(edit self, ring_name: Str, entry: Entry) {
   @rings[index].add(entry)
 }
 
-// Withdraws a run, puts it back or gives it another handler.
-pub fn Trial.amend(edit self, amendment: Amendment) {
+// Withdraws a run, puts it back or gives it another handler. Returns the amendment that undoes it.
+pub fn Trial.amend(edit self, amendment: Amendment) -> Amendment {
   claim if fails { self == old self }
+  claim if succeeds { @orders() == amended((old self).orders(), amendment) }
+  claim if succeeds { amended(@orders(), result) == (old self).orders() }
 
-  entry = @rings[amendment.ring].runs[amendment.place].amended(amendment.details)
+  was = @rings[amendment.ring].runs[amendment.place]
+  entry = was.amended(amendment.details)
   for index, ring in @rings {
     for place, run in ring.runs {
       is_itself = index == amendment.ring and place == amendment.place
@@ -75,6 +94,25 @@ pub fn Trial.amend(edit self, amendment: Amendment) {
   }
 
   @rings[amendment.ring].amend(amendment.place, amendment.details)
+  Amendment { ..amendment, details: was.details() }
+}
+
+// Makes all of the amendments, or none. Returns those that undo them.
+pub fn Trial.amend_all(edit self, all: [Amendment]) -> List<Amendment> {
+  claim if fails { self == old self }
+  claim if succeeds { @orders() == all_amended((old self).orders(), all) }
+  claim if succeeds { all_amended(@orders(), result) == (old self).orders() }
+
+  var changed = self, back = List<Amendment>()
+  for at, amendment in all {
+    invariant all_amended(changed.orders(), all[at..]) == all_amended(@orders(), all)
+    invariant all_amended(changed.orders(), back) == @orders()
+
+    back.insert(0, changed.amend(amendment))
+  }
+
+  self = changed
+  back
 }
 
 pub fn Trial.find_or_add_ring(edit self, name: Str) -> Size {

@@ -79,6 +79,7 @@ fn press(edit app: App, key: Key, now: TimeOfDay) -> Bool {
     :char('+') => app.shift(:later)
     :char('<') => app.send_class(:left)
     :char('>') => app.send_class(:right)
+    :char('x') => app.toggle_withdrawal()
     :char('u') => app.undo()
     :char('n') => app.visit_clash(:later)
     :char('p') => app.visit_clash(:earlier)

@@ -1,4 +1,4 @@
-// What the screen and the keys make of a withdrawn run.
+// What pressing x does, and what the screen and the other keys make of a withdrawn run.
 import ./desks { Desk, down, home, right, up }
 import ./samples { orders }
 
@@ -37,4 +37,32 @@ test "for Home and w, a withdrawn run isn't a run to come" {
   expect desk.selected("\r" + home) == "done 4 Dog4 Dan"
   expect desk.press("w").contains("This ring has no runs left.")
   expect desk.selected(right + down + home) == "out 6 Dog6 Fia"
+}
+
+test "x withdraws a run or puts it back, and u undoes each in turn with the moves" {
+  var desk = Desk.new(["A/S: Anna Bo Cia"])
+  expect desk.press(up + "x").contains("Go to a dog first.")
+  expect desk.selected(down + "x+") == "out 1 Dog1 Anna"
+  expect desk.selected("x") == "08:08 1 Dog1 Anna"
+  for order in ["A/S: Bo (Anna) Cia", "A/S: (Anna) Bo Cia", "A/S: Anna Bo Cia"] {
+    expect desk.press("u").contains("Undone.") and orders(desk.app.trial) == [order]
+  }
+
+  expect desk.press("?").contains("x          Withdraw the run, or put it back")
+}
+
+test "a withdrawal may make a clash, and it says so" {
+  var desk = Desk.new(["A/S: Anna B C D E F G Anna"])
+  expect desk.press(down + "x").contains("That made 1 new clash.")
+  expect desk.press("x").contains("No clashes")
+}
+
+test "neither x nor u changes a run whose turn has come" {
+  var desk = Desk.new(["A/S: Anna Bo Cia"])
+  _ = desk.press(down + "x" + down + "m0900\r")
+  for keys in ["u", "x", up + "x", up + "x"] {
+    expect desk.press(keys).contains("That run, or a later one in its ring, has started.")
+  }
+
+  expect orders(desk.app.trial) == ["A/S: Anna (Bo) Cia"]
 }
