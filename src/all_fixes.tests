@@ -1,16 +1,16 @@
 // A slow model of the search. It tries every small move on plain lists, and asks the notebook which
 // are safe, so it shares nothing with moves.stet, search.stet or fixes.stet.
 import ./entries { Entry }
-import ./notebooks { Notebook, pair }
+import ./notebooks { Notebook, pair, running }
 import ./trials { Trial }
 
 // In order of preference.
 pub type Kind = one_dog | both_dogs | height | class
 
-// Each ring's runs after a move.
+// Each ring's runs after a move, without the withdrawn ones.
 pub data Outcome { kind: Kind, rings: List<List<Entry>> }
 
-pub fn runs_of(trial: Trial) -> List<List<Entry>> { trial.rings.map(ring => ring.runs) }
+pub fn running_of(trial: Trial) -> List<List<Entry>> { trial.rings.map(ring => running(ring.runs)) }
 
 fn height_key(run: Entry) -> Text { "{run.class} {run.height}" }
 
@@ -72,8 +72,8 @@ fn gaps_with(notebook: Notebook, trial: Trial, rings: [List<Entry>]) -> Map<Text
 
 fn single_moves(notebook: Notebook, trial: Trial, entry: Entry, kind: Kind) -> List<Outcome> {
   ring = trial.rings.find_where(each => each.runs.has(entry)) else panic("it's entered")
-  orders_after(notebook, trial.rings[ring].runs, entry, kind).map(order => {
-    var rings = runs_of(trial)
+  orders_after(notebook, running(trial.rings[ring].runs), entry, kind).map(order => {
+    var rings = running_of(trial)
     rings[ring] = order
     Outcome { kind, rings }
   })
@@ -89,7 +89,7 @@ fn double_moves(notebook: Notebook, trial: Trial, first: Entry, second: Entry) -
   var found = List<Outcome>()
   for a in of_first {
     for b in of_second {
-      rings = combined(runs_of(trial), a.rings, b.rings) else continue
+      rings = combined(running_of(trial), a.rings, b.rings) else continue
       if not rings.any(runs => runs.find(second) is some(place) and runs[place..].has(first)) {
         found.push(Outcome { kind: :both_dogs, rings })
       }

@@ -1,5 +1,5 @@
 import ./desks { Action, Desk, down }
-import ./notebooks { Notebook }
+import ./notebooks { Notebook, running }
 
 // Returns the rows of each ring that's on the screen, with single spaces between their words.
 fn shown_rows(screen: Str) -> List<List<Text>> {
@@ -20,28 +20,30 @@ fn Notebook.rows(self, trial: Trial, ring: Size, gaps: Map<Text, Int>) -> List<T
   runs = trial.rings[ring].runs
   var rows = List<Text>()
   for place, run in runs {
-    start = @start(trial, ring, place)
     is_finished = @is_finished(runs, place)
     is_current = @marked.has(run.dog) and not is_finished
     if runs.find_where(other => other.class == run.class) == place {
+      first = running(runs).first_where(other => other.class == run.class)
       rows.push(
-        if is_finished or is_current {
-          run.class
+        if first is some(dog) and not runs[place..].any(other => @marked.has(other.dog)) {
+          "{run.class} · walk {clock_text(@start(trial, ring, dog) - trial.timing.course_walk)}"
         } else {
-          "{run.class} · walk {clock_text(start - trial.timing.course_walk)}"
+          run.class
         }
       )
     }
 
     height = runs.filter(other => other.class == run.class and other.height == run.height)
     if height[0] == run {
-      rows.push("{run.height.title} · {height.size.with_noun("dog", "dogs")}")
+      rows.push("{run.height.title} · {running(height).size.with_noun("dog", "dogs")}")
     }
 
-    time = if is_finished {
+    time = if run.is_withdrawn {
+      "out"
+    } else if is_finished {
       "done"
     } else {
-      "{if is_current { "▶" } else { "" }}{clock_text(start)}"
+      "{if is_current { "▶" } else { "" }}{clock_text(@start(trial, ring, run))}"
     }
 
     own_gaps = gaps.filter_map((dogs, gap) => if dogs.words().has(run.dog) { gap } else { none })

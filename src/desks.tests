@@ -91,6 +91,8 @@ pub table Action | keys: Str       | marks_at: Int? | waits_until: Int? {
   later          | "+"             | none           | none
   send_left      | "<"             | none           | none
   send_right     | ">"             | none           | none
+  withdraw       | "x"             | none           | none
+  withdraw_next  | "\x1b[Bx"       | none           | none
   undo           | "u"             | none           | none
   fix            | "f\r"           | none           | none
   mark           | "m\r"           | at(8, 20)      | none
@@ -103,6 +105,11 @@ pub table Action | keys: Str       | marks_at: Int? | waits_until: Int? {
   slow_down      | "s\x1b[B+\x1b"  | none           | none
 }
 
+// True if u is meant to take the action back, once it has changed anything.
+pub fn Action.can_be_undone(self) -> Bool {
+  self is :earlier | :later | :send_left | :send_right | :fix | :withdraw | :withdraw_next
+}
+
 // Returns the screen after the action, and keeps the notebook up to date. She says yes to a slip.
 pub fn Desk.act(edit self, action: Action) -> Text {
   ring = @app.cursor.ring
@@ -111,6 +118,7 @@ pub fn Desk.act(edit self, action: Action) -> Text {
   var answer = ""
   if action.marks_at is some(given)
       and row.level is :dog
+      and not runs[row.place].is_withdrawn
       and not @notebook.is_finished(runs, row.place) {
     time = if action is :mark { given } else { @notebook.typed(runs, row.place, given) }
     if not @notebook.set_aside(runs, row.place, time).is_empty() { answer = "y" }

@@ -1,8 +1,8 @@
-import ./all_fixes { Kind, Outcome, runs_of, safe_fixes }
+import ./all_fixes { Kind, Outcome, running_of, safe_fixes }
 import ./desks { Action, Desk }
 import ./entries { Grouping }
 import ./rings { Mark, Span }
-import ./samples { Draw, at, drawn_trial, orders, trial_of }
+import ./samples { Draw, Few, at, drawn_trial, orders, trial_of, withdrawal }
 import ./times { Timing }
 import ./moves
 
@@ -174,7 +174,7 @@ fn outcome_of(trial: Trial, steps: [Step]) -> Outcome {
     :class => :class
   }
 
-  Outcome { kind, rings: runs_of(moved(trial, steps) else panic("it's allowed")) }
+  Outcome { kind, rings: running_of(moved(trial, steps) else panic("it's allowed")) }
 }
 
 fn as_texts(all: [Outcome]) -> List<Text> {
@@ -216,8 +216,8 @@ test "while a ring waits, every safe move is found, and no other" (
 // The kind of move, and then the number of places that all the dogs move.
 fn size_of(trial: Trial, outcome: Outcome) -> (Int, Int) {
   var places = 0
-  for index, ring in trial.rings {
-    for from, run in ring.runs {
+  for index, runs in running_of(trial) {
+    for from, run in runs {
       to = outcome.rings[index].find(run) else panic("a fix keeps each run in its ring")
       places += (to - from).abs()
     }
@@ -229,9 +229,37 @@ fn size_of(trial: Trial, outcome: Outcome) -> (Int, Int) {
 test "the five smallest safe fixes are offered, in order" (seed: u64, actions: [Action; 6]) {
   var desk = Desk.seeded(seed)
   for action in actions { _ = desk.act(action) }
+  expect_the_smallest_fixes(desk)
+}
+
+test "the fixes are those of a trial that never had the withdrawn runs, and none names one" (
+  seed: u64,
+  withdrawn: [Few; 13],
+  actions: [Action; 3],
+) {
+  var desk = Desk.seeded(seed)
+  for number, slot in timetable.slots(desk.app.trial) {
+    if withdrawn[number % withdrawn.size] == 0 {
+      _ = desk.app.trial.amend(withdrawal(desk.app.trial, slot.ring, slot.place))
+    }
+  }
+
+  for action in actions { _ = desk.act(action) }
+  expect_just_the_safe_moves(desk)
+  expect_the_smallest_fixes(desk)
+}
+
+fn expect_the_smallest_fixes(desk: Desk) {
   trial = desk.app.trial
   for clash in clashes.find(trial).first_items(3) {
-    offered = propose(trial, clash).map(fix => outcome_of(trial, fix.steps))
+    proposed = propose(trial, clash)
+    for step in proposed.flat_map(fix => fix.steps) {
+      partner = trial.rings[step.from.ring].runs[step.to]
+      expect not step.from.entry.is_withdrawn
+      expect not (step.move is :exchange(..) and partner.is_withdrawn)
+    }
+
+    offered = proposed.map(fix => outcome_of(trial, fix.steps))
     safe = safe_fixes(desk.notebook, trial, clash.earlier.entry, clash.later.entry)
     expect offered.all(outcome => safe.has(outcome))
     expect offered.map(outcome => size_of(trial, outcome))

@@ -75,9 +75,11 @@ test "whatever was pressed, each run is under its own headings, with its time an
   for action in actions { _ = desk.act(action) }
   trial = desk.app.trial
   squeezes = desk.notebook.squeezes(trial)
-  expected = desk.notebook.runs(trial).map(run => {
-    entry = run.entry
-    headings = "Ring {trial.rings[run.ring].name} · {entry.class}, {entry.height.title}"
+  runs = desk.notebook.runs(trial)
+  expected = trial.rings.flat_map(ring => ring.runs.map(entry => {
+    headings = "Ring {ring.name} · {entry.class}, {entry.height.title}"
+    run = runs.first_where(each => each.entry == entry)
+      else return "{headings}, out: out {entry.number} {entry.dog} {entry.handler} []"
     is_marked = desk.notebook.marked.has(entry.dog)
     state = if run.is_finished { "done" } else if is_marked { "current" } else { "waiting" }
     cells = "{run.time_text()} {entry.number} {entry.dog} {entry.handler}"
@@ -87,7 +89,7 @@ test "whatever was pressed, each run is under its own headings, with its time an
     })
 
     "{headings}, {state}: {cells} {notes.sorted()}"
-  })
+  }))
 
   expect printed_rows(page(trial, 0).text()) == expected
 }

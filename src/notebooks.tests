@@ -15,6 +15,9 @@ pub data Notebook {
 
 pub data Run { ring: Size, entry: Entry, start: Int, is_finished: Bool }
 
+// The times go by a list that never had the withdrawn runs.
+pub fn running(runs: [Entry]) -> List<Entry> { runs.filter(run => not run.is_withdrawn) }
+
 pub fn Notebook.mark(edit self, ring: Size, dog: Str, time: Int) {
   @marked[dog] = time
   _ = @waits.swap_remove(ring)
@@ -23,7 +26,7 @@ pub fn Notebook.mark(edit self, ring: Size, dog: Str, time: Int) {
 pub fn Notebook.wait(edit self, ring: Size, runs: [Entry], time: Int) {
   place = runs.find_last_where(run => @marked.has(run.dog)) else return
   @seen_out.add(runs[place].dog)
-  if place < runs.size - 1 { @waits[ring] = time }
+  if not running(runs[place + 1..]).is_empty() { @waits[ring] = time }
 }
 
 pub fn Notebook.forget(edit self, ring: Size, runs: [Entry]) {
@@ -80,8 +83,13 @@ fn allowed(trial: Trial, runs: [Entry], from: Size, to: Size) -> Int {
   total
 }
 
-pub fn Notebook.start(self, trial: Trial, ring: Size, place: Size) -> Int {
-  runs = trial.rings[ring].runs
+pub fn Notebook.start(self, trial: Trial, ring: Size, entry: Entry) -> Int {
+  runs = running(trial.rings[ring].runs)
+  place = runs.find(entry) else panic("a withdrawn run has no time")
+  @start_among(trial, ring, runs, place)
+}
+
+fn Notebook.start_among(self, trial: Trial, ring: Size, runs: [Entry], place: Size) -> Int {
   if @trusted(runs, place) is some(time) { return time }
 
   var before: (Size, Int)? = none
@@ -104,9 +112,15 @@ pub fn Notebook.start(self, trial: Trial, ring: Size, place: Size) -> Int {
 pub fn Notebook.runs(self, trial: Trial) -> List<Run> {
   var all = List<Run>()
   for index, ring in trial.rings {
-    for place, entry in ring.runs {
-      is_finished = @is_finished(ring.runs, place)
-      all.push(Run { ring: index, entry, start: @start(trial, index, place), is_finished })
+    runs = running(ring.runs)
+    for place, entry in runs {
+      is_finished = @is_finished(runs, place)
+      all.push(Run {
+        ring: index,
+        entry,
+        start: @start_among(trial, index, runs, place),
+        is_finished,
+      })
     }
   }
 

@@ -63,6 +63,8 @@ pub fn orders(trial: Trial) -> List<Text> {
   })
 }
 
+pub fn runs_of(trial: Trial) -> List<List<Entry>> { trial.rings.map(ring => ring.runs) }
+
 pub fn withdrawal(trial: Trial, ring: Size, place: Size) -> Amendment {
   details = Details { ..trial.rings[ring].runs[place].details(), is_withdrawn: true }
   Amendment { ring, place, details }

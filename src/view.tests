@@ -1,9 +1,8 @@
-import ./all_fixes { runs_of }
 import ./desks { Action, Desk, annas_clash, down, escape, left, page_down, right, shows_only, up }
 import ./times { Timing }
 import ./entries { Entry }
 import ./trials { Trial }
-import ./samples { Draw, annas_two_dogs, at, drawn_trial, orders, trial_of }
+import ./samples { Draw, annas_two_dogs, at, drawn_trial, orders, runs_of, trial_of }
 
 // Anna is due in both rings at 08:08.
 const two_rings: [Str] = ["A/S: Anna Bo Cia, A/L: Dan Eva, B/L: Fia", "C/S: Anna Gun Hans"]
@@ -129,7 +128,7 @@ test "a move that ends one clash and makes another says so" {
   expect shows_only(screen, "gap 4:10   Anna:") and screen.contains("That made 1 new clash.")
 }
 
-test "whatever is pressed, a move, a mark or a wait says how many clashes are new" (
+test "whatever is pressed, a move, a change of entry, a mark or a wait says how many clashes are new" (
   seed: u64,
   actions: [Action; 20],
 ) {
@@ -140,7 +139,7 @@ test "whatever is pressed, a move, a mark or a wait says how many clashes are ne
     screen = desk.act(action)
     count = desk.notebook.short_gaps(desk.app.trial).count((dogs, _) => not had.has(dogs))
     made = count.with_noun("new clash", "new clashes")
-    if action is :earlier | :later | :send_left | :send_right | :fix {
+    if action.can_be_undone() {
       expect screen.contains("That made") == (count > 0)
       expect count == 0 or screen.contains("That made {made}.")
     } else if action.marks_at is not none and desk.app.trial != before {
@@ -306,7 +305,7 @@ test "u goes back through every order, whatever came between, until a run has st
     before = runs_of(desk.app.trial)
     screen = desk.act(action)
     after = runs_of(desk.app.trial)
-    if action is :earlier | :later | :send_left | :send_right | :fix {
+    if action.can_be_undone() {
       if after != before { earlier.push(before) }
     } else if action is :undo
         and earlier.last() is some(last)

@@ -111,7 +111,7 @@ test "whatever is pressed after a wait, the headings and every run's time go by 
   for action in [Action.mark_soon, :wait_soon][..] + actions {
     headings = desk.act(action).cut('\n').0.split_text("╮").map(heading => "{heading}")
     trial = desk.app.trial
-    expect timetable.slots(trial).map(slot => (slot.start, slot.is_finished))
+    expect timetable.running_slots(trial).map(slot => (slot.start, slot.is_finished))
       == desk.notebook.runs(trial).map(run => (run.start, run.is_finished))
 
     for ring in 0..trial.rings.size {
