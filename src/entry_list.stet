@@ -1,7 +1,8 @@
 // Reads the entry list, as a spreadsheet exports it.
 import csv
 import unicode
-import ./entries { Entry, Height }
+import ./entries { Entry }
+import ./names { handler_key, key_of, read_height }
 import ./trials { Trial }
 
 pub data Invalid { message: LogLine }
@@ -23,29 +24,6 @@ type Spellings { first: Map<Text, Text> = Map() }
 fn Spellings.settle(edit self, name: Str) -> Text { @settle_by(key_of(name), name) }
 
 fn Spellings.settle_by(edit self, key: Str, name: Str) -> Text { @first.get_or_insert(key, name) }
-
-// Ignores case, spaces, and the invisible characters that come with a pasted name.
-fn key_of(name: Str) -> Text {
-  visible = unicode.split_where(name, char => char.is_space() or unicode.is_default_ignorable(char))
-  unicode.name_key(visible.join(""))
-}
-
-expect key_of(" Åsa\u{200b} BERG") == "åsaberg"
-
-// People type ´ and ` for an apostrophe, and Unicode doesn't count the minus sign among its dashes.
-const stops_and_apostrophes = ".．'’‘ʼ＇´`"
-const minus_sign = '\u{2212}'
-
-// Also ignores hyphens, dashes, full stops and apostrophes. Other names need them, as "A1-2" does.
-fn handler_key(name: Str) -> Text {
-  parts = unicode.split_where(name, char => {
-    unicode.category(char) is :dash_punctuation
-      or char == minus_sign
-      or stops_and_apostrophes.contains("{char}")
-  })
-
-  key_of(parts.join(""))
-}
 
 pub fn read(bytes: [u8]) -> Trial {
   trial = read_rows(decode(bytes)) catch csv.ParseError(e) { fail Invalid { message: "{e}" } }
@@ -116,21 +94,6 @@ fn column_headed(heading: Str) -> Column? {
 // Returns the cell with single spaces between its words.
 fn cell(reader: csv.Reader, columns: [Column?], column: Column) -> Text {
   place = columns.find(column) else fail Invalid { message: "it has no {column.name} column" }
-  value = reader.row[place]
-  words = unicode.split_where(value, char => char.is_space()).filter(word => not word.is_empty())
-  if words.is_empty() {
-    fail Invalid { message: "line {reader.line}: the {column.name} is missing" }
-  }
-
-  words.join(" ")
-}
-
-fn read_height(text: Str) -> Height? {
-  for height in Height.all {
-    if text.equals_no_case_ascii(height.short) or text.equals_no_case_ascii(height.title) {
-      return height
-    }
-  }
-
-  none
+  names.tidied(reader.row[place])
+    else fail Invalid { message: "line {reader.line}: the {column.name} is missing" }
 }

@@ -1,6 +1,7 @@
 import random
 import unicode
 import ./clashes
+import ./entries { Height }
 import ./samples { Few }
 
 const header = "ring,class,height,number,handler,dog\n"
