@@ -2,6 +2,7 @@
 import ./clashes { Clash, is_same_pair }
 import ./cursors { Cursor, Row, Side }
 import ./entries { Details, Entry }
+import ./entry_changes
 import ./fixes { Fix }
 import ./moves { Direction, Level, Move, replayed }
 import ./rings { Mark, Refusal, Wait }
@@ -31,6 +32,7 @@ pub type Dialog =
   | wait(TimeForm)
   | finish
   | clear_mark
+  | which_runs(RunsQuestion)
   | settings(selected: Size)
   | help
 
@@ -46,6 +48,9 @@ pub fn TimeForm.time(self) -> TimeOfDay? {
 
 // A mark for this time would make slips of those in `set_aside`.
 pub data SlipQuestion { time: TimeOfDay, set_aside: List<Mark> } where not set_aside.is_empty()
+
+// The first amendment is for the cursor's run, and the rest are for that dog's other runs.
+pub data RunsQuestion { all: List<Amendment> } where not all.is_empty()
 
 // An undo is a change like any other, so it can't disturb a run that has started since.
 pub data Undo { way: WayBack, cursor: Cursor }
@@ -319,11 +324,25 @@ fn App.run_to_change(edit self) -> Entry? {
 // Withdraws the run under the cursor, or puts it back.
 pub fn App.toggle_withdrawal(edit self) {
   entry = @run_to_change() else return
-  details = Details { ..entry.details(), is_withdrawn: not entry.is_withdrawn }
-  @say(if entry.is_withdrawn { "{entry.dog} is back." } else { "{entry.dog} is withdrawn." })
-  @amend([Amendment { ring: @cursor.ring, place: @cursor.row.place, details }]) catch refusal {
-    @say(change_refusal_text(refusal))
+  if entry.is_withdrawn {
+    details = Details { ..entry.details(), is_withdrawn: false }
+    @say("{entry.dog} is back.")
+    return @amend([
+      Amendment { ring: @cursor.ring, place: @cursor.row.place, details },
+    ]) catch refusal {
+      @say(change_refusal_text(refusal))
+    }
   }
+
+  question = RunsQuestion { all: entry_changes.withdrawals(@trial, @cursor) }
+  if question.all.size == 1 { @answer(question, 1) } else { @dialog = :which_runs(question) }
+}
+
+// Makes the first `count` of the question's amendments.
+pub fn App.answer(edit self, question: RunsQuestion, count: Size) {
+  @dialog = none
+  @say("{question.all[0].details.dog} is withdrawn from {count.with_noun("run", "runs")}.")
+  @amend(question.all[..count]) catch refusal { @say(change_refusal_text(refusal)) }
 }
 
 fn App.amend(edit self, all: [Amendment]) {

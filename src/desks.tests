@@ -36,13 +36,13 @@ pub fn Desk.render(edit self) -> Frame {
 
 // Returns the screen after these keys.
 pub fn Desk.press(edit self, keys: Str) -> Text {
-  @session.send_keys(keys)
+  @session.send_keys(keys, uses_alt: false)
   @render().text()
 }
 
 // Returns the row that the cursor is on after these keys.
 pub fn Desk.selected(edit self, keys: Str) -> Text {
-  @session.send_keys(keys)
+  @session.send_keys(keys, uses_alt: false)
   ui.highlighted_text(@render()).words().list().join(" ")
 }
 
@@ -54,10 +54,24 @@ pub fn Desk.from_list(list: Str) -> Desk {
   Desk { app: App.new(entry_list.read(list)), session: ui.Session.new((80, 24)) }
 }
 
+// Goes to the dog's first run, or to one such as "Kex in H2".
 pub fn Desk.go_to_dog(edit self, dog: Str) {
-  slot = timetable.slots(@app.trial).first_where(each => each.entry.dog == dog)
+  slot = timetable.slots(@app.trial)
+      .first_where(each => each.entry.dog == dog or "{each.entry.dog} in {each.entry.class}" == dog)
     else panic("the dog is entered")
   @app.go_to(cursors.on_dog(slot.ring, slot.place))
+}
+
+// Returns the screen after going to the dog and pressing these keys.
+pub fn Desk.press_on(edit self, dog: Str, keys: Str) -> Text {
+  @go_to_dog(dog)
+  @press(keys)
+}
+
+// Returns the dog's row on the board.
+pub fn Desk.row_of(edit self, dog: Str) -> Text {
+  @go_to_dog(dog)
+  @selected("")
 }
 
 // Returns the screen after marks such as "Pixel 0900, Nova 0903".

@@ -1,7 +1,7 @@
 // The boxes that open over the board. Each takes every key until it's closed.
 import extra/term_ui as ui
 import extra/tui { Style }
-import ./app { App, FixChoice, TimeForm, SlipQuestion }
+import ./app { App, FixChoice, RunsQuestion, SlipQuestion, TimeForm }
 import ./clashes
 import ./club_settings
 import ./rings { Ring }
@@ -20,6 +20,7 @@ pub fn show(edit app: App) {
     :wait(form) => confirm_wait(edit app, form)
     :finish => confirm_finish(edit app)
     :clear_mark => confirm_clear_mark(edit app)
+    :which_runs(question) => choose_runs(edit app, question)
     :settings(selected) => adjust_settings(edit app, selected)
     :help => list_keys(edit app)
   }
@@ -162,6 +163,17 @@ fn confirm_clear_mark(edit app: App) {
     ui.text("None of its runs will count as finished until you mark a dog again.")
     ui.text("Every time that you marked in this ring is forgotten.")
     if ui.is_pressed(:char('y'), help: "take it back") { app.clear_mark() }
+    footer(edit app)
+  })
+}
+
+fn choose_runs(edit app: App, question: RunsQuestion) {
+  entry = app.trial.rings[app.cursor.ring].runs[app.cursor.row.place]
+  others = (question.all.size - 1).with_noun("other run", "other runs")
+  ui.dialog("runs", "Withdraw {entry.dog} from {entry.class}?", () => {
+    ui.text("{entry.dog} has {others} to come with {entry.handler}.")
+    if ui.is_pressed(:char('1'), help: "this run") { app.answer(question, 1) }
+    if ui.is_pressed(:char('a'), help: "all of them") { app.answer(question, question.all.size) }
     footer(edit app)
   })
 }

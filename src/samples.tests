@@ -45,6 +45,20 @@ pub const annas_two_dogs = """
   2,H1,L,6,Anna,Loke
   """
 
+// It has no clashes. Kex runs twice, and Åsa Ek has two dogs.
+pub const nine_runs = """
+  ring,class,height,number,handler,dog
+  1,A1,S,1,Anna,Pixel
+  1,A1,M,2,Bo,Kex
+  1,A1,L,3,Cia,Ior
+  1,A1,L,4,Åsa Ek,Tuva
+  1,A2,L,5,Dan,Nova
+  2,H1,L,6,Åsa Ek,Loke
+  2,H1,L,7,Eva,Saga
+  2,H2,M,2,Bo,Kex
+  2,H2,M,8,Fia,Zack
+  """
+
 pub fn at(hour: Int, minute: Int, second: Int = 0) -> Int { hour * 3600 + minute * 60 + second }
 
 // Writes each ring as `trial_of` reads it.

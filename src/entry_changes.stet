@@ -1,0 +1,34 @@
+// Works out what a change to the entries would be. Trial decides whether it's allowed.
+import ./cursors { Cursor }
+import ./entries { Details, Entry }
+import ./names { key_of }
+import ./trials { Amendment, Trial }
+
+// Returns the change to the cursor's run, and then the same change to each other run of that dog
+// and handler that isn't withdrawn and hasn't started.
+fn for_each_run(trial: Trial, cursor: Cursor, change: fn(Entry) -> Details) -> List<Amendment> {
+  own = trial.rings[cursor.ring].runs[cursor.row.place]
+  var all: List<Amendment> = [
+    Amendment { ring: cursor.ring, place: cursor.row.place, details: change(own) },
+  ]
+
+  for index, ring in trial.rings {
+    for place in ring.started_count()..ring.runs.size {
+      run = ring.runs[place]
+      if run != own and not run.is_withdrawn and is_of_dog(run, own.handler, own.dog) {
+        all.push(Amendment { ring: index, place, details: change(run) })
+      }
+    }
+  }
+
+  all
+}
+
+// An older trial may spell one dog in several ways.
+fn is_of_dog(run: Entry, handler: Str, dog: Str) -> Bool {
+  run.handler == handler and key_of(run.dog) == key_of(dog)
+}
+
+pub fn withdrawals(trial: Trial, cursor: Cursor) -> List<Amendment> {
+  for_each_run(trial, cursor, run => Details { ..run.details(), is_withdrawn: true })
+}
