@@ -5,6 +5,7 @@ import ./entries { Details, Entry }
 import ./entry_changes
 import ./fixes { Fix }
 import ./moves { Direction, Level, Move, replayed }
+import ./names
 import ./rings { Mark, Refusal, Wait }
 import ./times { TimeOfDay }
 import ./timetable
@@ -17,6 +18,8 @@ pub data App {
   clash: Size = 0,
   // What the last key did, or why it did nothing.
   notice: Text = "",
+  // A handler that the last key brought into the trial.
+  new_handler: Text? = none,
   history: List<Undo> = [],
   dialog: Dialog? = none,
   // The caller saves them, since it has the files.
@@ -32,6 +35,7 @@ pub type Dialog =
   | wait(TimeForm)
   | finish
   | clear_mark
+  | handler(HandlerForm)
   | which_runs(RunsQuestion)
   | settings(selected: Size)
   | help
@@ -49,8 +53,12 @@ pub fn TimeForm.time(self) -> TimeOfDay? {
 // A mark for this time would make slips of those in `set_aside`.
 pub data SlipQuestion { time: TimeOfDay, set_aside: List<Mark> } where not set_aside.is_empty()
 
-// The first amendment is for the cursor's run, and the rest are for that dog's other runs.
-pub data RunsQuestion { all: List<Amendment> } where not all.is_empty()
+// `problem` says why the last Enter was refused.
+pub data HandlerForm { name: Text = "", problem: Text = "" }
+
+// The first amendment is for the cursor's run, and the rest are for that dog's other runs. A change
+// of handler has the name as it was typed, and a withdrawal has none.
+pub data RunsQuestion { all: List<Amendment>, typed: Text? = none } where not all.is_empty()
 
 // An undo is a change like any other, so it can't disturb a run that has started since.
 pub data Undo { way: WayBack, cursor: Cursor }
@@ -65,15 +73,18 @@ spec fn undone(orders: [[Entry]], way: WayBack) -> [[Entry]] {
   }
 }
 
-table refusal_text(refusal: Refusal) -> Str {
-  :already_started => "Runs that have started stay where they are."
-  :splits_a_group  => "That would split a class or a height."
-  :class_is_there  => "That ring already has a class of this name."
-  :withdrawn       => "That run is withdrawn, so it can't be marked."
-  :already_entered => "That dog or number is already in the class."
+fn refusal_text(refusal: Refusal) -> Text {
+  match refusal {
+    :already_started => "Runs that have started stay where they are."
+    :splits_a_group => "That would split a class or a height."
+    :class_is_there => "That ring already has a class of this name."
+    :withdrawn => "That run is withdrawn, so it can't be marked."
+    :dog_is_there(run) => "{run.handler} already has {run.dog} in {run.class}."
+    :number_is_there(run) => "{run.dog} already has number {run.number} in {run.height.title}."
+  }
 }
 
-fn change_refusal_text(refusal: Refusal) -> Str {
+fn change_refusal_text(refusal: Refusal) -> Text {
   if refusal is :already_started { return "That run, or a later one in its ring, has started." }
   refusal_text(refusal)
 }
@@ -326,26 +337,63 @@ pub fn App.toggle_withdrawal(edit self) {
   entry = @run_to_change() else return
   if entry.is_withdrawn {
     details = Details { ..entry.details(), is_withdrawn: false }
-    @say("{entry.dog} is back.")
-    return @amend([
-      Amendment { ring: @cursor.ring, place: @cursor.row.place, details },
-    ]) catch refusal {
-      @say(change_refusal_text(refusal))
-    }
+    amendment = Amendment { ring: @cursor.ring, place: @cursor.row.place, details }
+    @amend([amendment], "{entry.dog} is back.") catch refusal { @say(change_refusal_text(refusal)) }
+    return
   }
 
-  question = RunsQuestion { all: entry_changes.withdrawals(@trial, @cursor) }
-  if question.all.size == 1 { @answer(question, 1) } else { @dialog = :which_runs(question) }
+  @ask_which_runs(RunsQuestion { all: entry_changes.withdrawals(@trial, @cursor) })
+}
+
+pub fn App.ask_for_handler(edit self) {
+  if @run_to_change() is not none { @dialog = :handler(HandlerForm {}) }
+}
+
+// Gives the run under the cursor to the handler whose name was typed.
+pub fn App.change_handler(edit self, typed: Str) {
+  name = names.tidied(typed) else return @refuse_handler(typed, "The handler is missing.")
+  handler = entry_changes.known_handler(@trial, name) else name
+  if @selected_entry()?.handler == handler {
+    return @refuse_handler(typed, "{handler} has this run already.")
+  }
+
+  @ask_which_runs(RunsQuestion { all: entry_changes.handovers(@trial, @cursor, handler), typed })
+}
+
+fn App.refuse_handler(edit self, name: Str, problem: Str) {
+  @dialog = :handler(HandlerForm { name, problem })
+}
+
+// There's nothing to ask if the dog has no other run, or if either answer would be refused.
+fn App.ask_which_runs(edit self, question: RunsQuestion) {
+  if question.all.size > 1 and @trial.allows(question.all[0]) {
+    @dialog = :which_runs(question)
+  } else {
+    @answer(question, 1)
+  }
 }
 
 // Makes the first `count` of the question's amendments.
 pub fn App.answer(edit self, question: RunsQuestion, count: Size) {
+  Details { handler, dog, .. } = question.all[0].details
+  is_new = entry_changes.known_handler(@trial, handler) is none
+  runs = count.with_noun("run", "runs")
+  notice = if question.typed is none {
+    "{dog} is withdrawn from {runs}."
+  } else {
+    "{handler} has {dog} for {runs}."
+  }
+
   @dialog = none
-  @say("{question.all[0].details.dog} is withdrawn from {count.with_noun("run", "runs")}.")
-  @amend(question.all[..count]) catch refusal { @say(change_refusal_text(refusal)) }
+  @amend(question.all[..count], notice) catch refusal {
+    typed = question.typed else return @say(change_refusal_text(refusal))
+    return @refuse_handler(typed, change_refusal_text(refusal))
+  }
+
+  if is_new { @new_handler = handler }
 }
 
-fn App.amend(edit self, all: [Amendment]) {
+fn App.amend(edit self, all: [Amendment], notice: Str) {
   claim if fails { self == old self }
   claim if succeeds {
     @trial.orders() == all_amended((old @trial).orders(), all) and has_way_back(old self, self)
@@ -357,5 +405,6 @@ fn App.amend(edit self, all: [Amendment]) {
 
   before = clashes.find(@trial)
   back = @trial.amend_all(all)
+  @say(notice)
   @record(:amendments(back), @cursor, before)
 }

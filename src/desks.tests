@@ -107,6 +107,7 @@ pub table Action | keys: Str       | marks_at: Int? | waits_until: Int? {
   send_right     | ">"             | none           | none
   withdraw       | "x"             | none           | none
   withdraw_next  | "\x1b[Bx"       | none           | none
+  hand_over      | "h"             | none           | none
   undo           | "u"             | none           | none
   fix            | "f\r"           | none           | none
   mark           | "m\r"           | at(8, 20)      | none
@@ -122,6 +123,7 @@ pub table Action | keys: Str       | marks_at: Int? | waits_until: Int? {
 // True if u is meant to take the action back, once it has changed anything.
 pub fn Action.can_be_undone(self) -> Bool {
   self is :earlier | :later | :send_left | :send_right | :fix | :withdraw | :withdraw_next
+    | :hand_over
 }
 
 // Returns the screen after the action, and keeps the notebook up to date. She says yes to a slip.
@@ -141,5 +143,12 @@ pub fn Desk.act(edit self, action: Action) -> Text {
 
   if action.waits_until is some(time) { @notebook.wait(ring, runs, time) }
   if action is :take_back { @notebook.forget(ring, runs) }
-  @press(action.keys + answer)
+  screen = @press(action.keys + answer)
+  if @app.dialog is some(:handler(_)) { @fill_in("h1") } else { screen }
+}
+
+// She gives up on a form that's refused.
+fn Desk.fill_in(edit self, keys: Str) -> Text {
+  screen = @press(keys + "\r")
+  if @app.dialog is none { screen } else { @press(escape) }
 }

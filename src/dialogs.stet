@@ -1,7 +1,7 @@
 // The boxes that open over the board. Each takes every key until it's closed.
 import extra/term_ui as ui
 import extra/tui { Style }
-import ./app { App, FixChoice, RunsQuestion, SlipQuestion, TimeForm }
+import ./app { App, FixChoice, HandlerForm, RunsQuestion, SlipQuestion, TimeForm }
 import ./clashes
 import ./club_settings
 import ./rings { Ring }
@@ -20,6 +20,7 @@ pub fn show(edit app: App) {
     :wait(form) => confirm_wait(edit app, form)
     :finish => confirm_finish(edit app)
     :clear_mark => confirm_clear_mark(edit app)
+    :handler(form) => type_handler(edit app, form)
     :which_runs(question) => choose_runs(edit app, question)
     :settings(selected) => adjust_settings(edit app, selected)
     :help => list_keys(edit app)
@@ -167,10 +168,43 @@ fn confirm_clear_mark(edit app: App) {
   })
 }
 
+// Returns true when Enter is pressed in the field.
+fn field(title: Str, edit value: Text) -> Bool {
+  var is_entered = false
+  ui.row(() => {
+    ui.label(title, width: :fixed(9))
+    is_entered = ui.text_input(title, edit value)
+  })
+
+  is_entered
+}
+
+fn say_problem(problem: Str) {
+  if not problem.is_empty() { ui.text(problem, style: Style { color: :red }) }
+}
+
+fn type_handler(edit app: App, take form: HandlerForm) {
+  entry = app.trial.rings[app.cursor.ring].runs[app.cursor.row.place]
+  ui.dialog("handler", "Another handler", () => {
+    ui.text("{entry.number} {entry.dog} ({entry.handler})", style: Style { bold: true })
+    is_entered = field("Handler", edit form.name)
+    ui.label("Type the name, and press Enter.", style: Style { dim: true })
+    say_problem(form.problem)
+    if is_entered { app.change_handler(form.name) } else { app.dialog = :handler(form) }
+    footer(edit app)
+  })
+}
+
 fn choose_runs(edit app: App, question: RunsQuestion) {
   entry = app.trial.rings[app.cursor.ring].runs[app.cursor.row.place]
   others = (question.all.size - 1).with_noun("other run", "other runs")
-  ui.dialog("runs", "Withdraw {entry.dog} from {entry.class}?", () => {
+  title = if question.typed is none {
+    "Withdraw {entry.dog} from {entry.class}?"
+  } else {
+    "Give {entry.dog} in {entry.class} to {question.all[0].details.handler}?"
+  }
+
+  ui.dialog("runs", title, () => {
     ui.text("{entry.dog} has {others} to come with {entry.handler}.")
     if ui.is_pressed(:char('1'), help: "this run") { app.answer(question, 1) }
     if ui.is_pressed(:char('a'), help: "all of them") { app.answer(question, question.all.size) }
@@ -206,6 +240,7 @@ const keys: [(Str, Str)] = [
   ("- +", "Run the dog, the height or the class earlier or later"),
   ("< >", "Send the class to the end of another ring"),
   ("x", "Withdraw the run, or put it back"),
+  ("h", "Give the run another handler"),
   ("u", "Undo the last move, fix or change to the entries"),
   ("n p", "Go to the next or previous clash"),
   ("f", "Propose fixes for the selected clash"),

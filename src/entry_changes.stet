@@ -1,7 +1,7 @@
 // Works out what a change to the entries would be. Trial decides whether it's allowed.
 import ./cursors { Cursor }
 import ./entries { Details, Entry }
-import ./names { key_of }
+import ./names { handler_key, key_of }
 import ./trials { Amendment, Trial }
 
 // Returns the change to the cursor's run, and then the same change to each other run of that dog
@@ -31,4 +31,29 @@ fn is_of_dog(run: Entry, handler: Str, dog: Str) -> Bool {
 
 pub fn withdrawals(trial: Trial, cursor: Cursor) -> List<Amendment> {
   for_each_run(trial, cursor, run => Details { ..run.details(), is_withdrawn: true })
+}
+
+// The handler is spelled as `known_handler` has it, or is new.
+pub fn handovers(trial: Trial, cursor: Cursor, handler: Str) -> List<Amendment> {
+  for_each_run(trial, cursor, run => Details {
+    ..run.details(),
+    handler,
+    dog: dog_spelling(trial, handler, run.class, run.dog),
+  })
+}
+
+// Returns the name as the trial has it, unless it's new. Only an older trial can have several that
+// match, and then the one that's spelled just so wins.
+pub fn known_handler(trial: Trial, name: Str) -> Text? {
+  key = handler_key(name)
+  all = trial.rings.flat_map(ring => ring.runs.map(run => run.handler))
+  if all.has(name) { return name }
+  all.first_where(handler => handler_key(handler) == key)
+}
+
+// Returns the name as the trial has it for this handler's dog, or else as it is. The class's own
+// spelling comes first, so that a second run there is refused.
+fn dog_spelling(trial: Trial, handler: Str, class: Str, dog: Str) -> Text {
+  runs = trial.rings.flat_map(ring => ring.runs.filter(run => is_of_dog(run, handler, dog)))
+  (runs.first_where(run => run.class == class) else runs.first())?.dog else dog
 }

@@ -32,7 +32,14 @@ pub type Ring {
   claim every method except [start_wait, mark_current, clear_mark] { @wait == old @wait }
   claim every method except [open_at] { @opens == old @opens }
 
-pub type Refusal = already_started | splits_a_group | class_is_there | withdrawn | already_entered
+pub type Refusal =
+  | already_started
+  | splits_a_group
+  | class_is_there
+  | withdrawn
+  // These hold the entry that's there already.
+  | dog_is_there(Entry)
+  | number_is_there(Entry)
 
 pub spec fn keeps_started(before: Ring, after: Ring) -> Bool {
   if before.last_mark() is some(was) {

@@ -73,9 +73,20 @@ pub fn Trial.enter(edit self, ring_name: Str, entry: Entry) {
     }
   }
 
-  if @rings.any(ring => ring.runs.any(run => run.repeats(entry))) { fail Refusal.already_entered }
+  for ring in @rings {
+    for run in ring.runs { refuse_repeat(run, entry) }
+  }
+
   index = @find_or_add_ring(ring_name)
   @rings[index].add(entry)
+}
+
+fn refuse_repeat(run: Entry, new: Entry) {
+  claim fails == run.repeats(new)
+
+  if not run.repeats(new) { return }
+  if run.dog == new.dog and run.handler == new.handler { fail Refusal.dog_is_there(run) }
+  fail Refusal.number_is_there(run)
 }
 
 // Withdraws a run, puts it back or gives it another handler. Returns the amendment that undoes it.
@@ -88,13 +99,18 @@ pub fn Trial.amend(edit self, amendment: Amendment) -> Amendment {
   entry = was.amended(amendment.details)
   for index, ring in @rings {
     for place, run in ring.runs {
-      is_itself = index == amendment.ring and place == amendment.place
-      if run.repeats(entry) and not is_itself { fail Refusal.already_entered }
+      if index != amendment.ring or place != amendment.place { refuse_repeat(run, entry) }
     }
   }
 
   @rings[amendment.ring].amend(amendment.place, amendment.details)
   Amendment { ..amendment, details: was.details() }
+}
+
+pub fn Trial.allows(self, amendment: Amendment) -> Bool {
+  var tried = copy self
+  _ = tried.amend(amendment) catch _ { return false }
+  true
 }
 
 // Makes all of the amendments, or none. Returns those that undo them.

@@ -27,7 +27,7 @@ pub fn show(edit app: App, now: TimeOfDay) {
   board.show(app.trial, found, app.cursor)
   clash_list(app, found)
   status_line(app)
-  ui.label(key_hints, style: Style { dim: true })
+  bottom_line(app)
 
   ui.on_event(event => event is :key(key, :plain) and press(edit app, key, now))
   dialogs.show(edit app)
@@ -62,11 +62,20 @@ fn status_line(app: App) {
   ui.label("{entry.handler}: {left}", style: Style { color: :cyan })
 }
 
+// A new handler takes the place of the hints, so that no other notice can hide a typing slip.
+fn bottom_line(app: App) {
+  name = app.new_handler else return ui.label(key_hints, style: Style { dim: true })
+  ui.label("{name} is new to the trial. If that's a typing slip, press u.", style: Style {
+    color: :yellow,
+  })
+}
+
 // Returns false if the key means nothing.
 fn press(edit app: App, key: Key, now: TimeOfDay) -> Bool {
   claim app.trial.marks() == (old app.trial).marks()
 
   app.notice.clear()
+  app.new_handler = none
   match key {
     :up => app.go_to(app.cursor.step(app.trial, :earlier, _ => true))
     :down => app.go_to(app.cursor.step(app.trial, :later, _ => true))
@@ -80,6 +89,7 @@ fn press(edit app: App, key: Key, now: TimeOfDay) -> Bool {
     :char('<') => app.send_class(:left)
     :char('>') => app.send_class(:right)
     :char('x') => app.toggle_withdrawal()
+    :char('h') => app.ask_for_handler()
     :char('u') => app.undo()
     :char('n') => app.visit_clash(:later)
     :char('p') => app.visit_clash(:earlier)
