@@ -2,14 +2,13 @@
 import ./clashes { Clash, is_same_pair }
 import ./cursors { Cursor, Row, Side }
 import ./entries { Details, Entry }
-import ./entry_changes
+import ./entry_changes { Typed }
 import ./fixes { Fix }
 import ./moves { Direction, Level, Move, replayed }
-import ./names
 import ./rings { Mark, Refusal, Wait }
 import ./times { TimeOfDay }
 import ./timetable
-import ./trials { Amendment, Trial, all_amended }
+import ./trials { Amendment, Trial, all_amended, removed }
 
 pub data App {
   trial: Trial,
@@ -36,6 +35,7 @@ pub type Dialog =
   | finish
   | clear_mark
   | handler(HandlerForm)
+  | late_entry(EntryForm)
   | which_runs(RunsQuestion)
   | settings(selected: Size)
   | help
@@ -55,6 +55,7 @@ pub data SlipQuestion { time: TimeOfDay, set_aside: List<Mark> } where not set_a
 
 // `problem` says why the last Enter was refused.
 pub data HandlerForm { name: Text = "", problem: Text = "" }
+pub data EntryForm { typed: Typed, problem: Text = "" }
 
 // The first amendment is for the cursor's run, and the rest are for that dog's other runs. A change
 // of handler has the name as it was typed, and a withdrawal has none.
@@ -63,13 +64,17 @@ pub data RunsQuestion { all: List<Amendment>, typed: Text? = none } where not al
 // An undo is a change like any other, so it can't disturb a run that has started since.
 pub data Undo { way: WayBack, cursor: Cursor }
 
-pub type WayBack = moves(List<Move>) | amendments(List<Amendment>)
+pub type WayBack =
+  | moves(List<Move>)
+  | amendments(List<Amendment>)
+  | removal(ring: Size, place: Size)
 
 // The rings' runs once the way back is taken.
 spec fn undone(orders: [[Entry]], way: WayBack) -> [[Entry]] {
   match way {
     :moves(all) => replayed(orders, all)
     :amendments(all) => all_amended(orders, all)
+    :removal(ring, place) => removed(orders, ring, place)
   }
 }
 
@@ -222,6 +227,9 @@ pub fn App.undo(edit self) {
     :amendments(all) => _ = @trial.amend_all(all) catch refusal {
       return @say("Can't undo. {change_refusal_text(refusal)}")
     }
+    :removal(ring, place) => @trial.remove(ring, place) catch refusal {
+      return @say("Can't undo. {change_refusal_text(refusal)}")
+    }
   }
 
   @go_to(last.cursor)
@@ -351,8 +359,10 @@ pub fn App.ask_for_handler(edit self) {
 
 // Gives the run under the cursor to the handler whose name was typed.
 pub fn App.change_handler(edit self, typed: Str) {
-  name = names.tidied(typed) else return @refuse_handler(typed, "The handler is missing.")
-  handler = entry_changes.known_handler(@trial, name) else name
+  handler = entry_changes.read_handler(@trial, typed) catch mistake {
+    return @refuse_handler(typed, mistake.message)
+  }
+
   if @selected_entry()?.handler == handler {
     return @refuse_handler(typed, "{handler} has this run already.")
   }
@@ -407,4 +417,48 @@ fn App.amend(edit self, all: [Amendment], notice: Str) {
   back = @trial.amend_all(all)
   @say(notice)
   @record(:amendments(back), @cursor, before)
+}
+
+pub fn App.ask_for_late_entry(edit self) {
+  height = @trial.rings[@cursor.ring].runs[@cursor.row.place].height
+  @dialog = :late_entry(EntryForm { typed: Typed { height: height.short } })
+}
+
+// Adds the entry to the cursor's class, in the cursor's ring.
+pub fn App.add_late_entry(edit self, typed: Typed) {
+  class = @trial.rings[@cursor.ring].runs[@cursor.row.place].class
+  entry = entry_changes.late_entry(@trial, class, typed) catch mistake {
+    @dialog = :late_entry(EntryForm { typed, problem: mistake.message })
+    return
+  }
+
+  is_new = entry_changes.known_handler(@trial, entry.handler) is none
+  @dialog = none
+  @enter(entry) catch refusal {
+    problem = if refusal is :already_started {
+      "It would go before a run that has started."
+    } else {
+      refusal_text(refusal)
+    }
+
+    @dialog = :late_entry(EntryForm { typed, problem })
+    return
+  }
+
+  if is_new { @new_handler = entry.handler }
+}
+
+fn App.enter(edit self, entry: Entry) {
+  claim if fails { self == old self }
+  claim if succeeds { has_way_back(old self, self) }
+  claim if clashes_made(old @trial, @trial) > 0 {
+    @notice == warning_text(clashes_made(old @trial, @trial))
+  }
+
+  before = clashes.find(@trial)
+  ring = @cursor.ring
+  @trial.enter(@trial.rings[ring].name, entry)
+  place = @trial.rings[ring].runs.find(entry) else panic("no two rings have one name")
+  @say("{entry.dog} is entered.")
+  @record(:removal(ring, place), cursors.on_dog(ring, place), before)
 }

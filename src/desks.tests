@@ -24,6 +24,8 @@ pub data Desk {
   session: ui.Session,
   notebook: Notebook = Notebook {},
   clock: TimeOfDay = at(8, 20),
+  // The number of the last late entry that `act` tried.
+  late_number: Int = 100,
 }
 
 pub fn Desk.new(rings: [Str], size: (Int, Int) = (80, 24)) -> Desk {
@@ -68,6 +70,11 @@ pub fn Desk.press_on(edit self, dog: Str, keys: Str) -> Text {
   @press(keys)
 }
 
+// Returns the screen after a late entry in this dog's class, such as "S,9,Gun,Bus".
+pub fn Desk.add_beside(edit self, dog: Str, fields: Str) -> Text {
+  @press_on(dog, "a\x7f\x7f{fields.replace(",", "\t")}\r")
+}
+
 // Returns the dog's row on the board.
 pub fn Desk.row_of(edit self, dog: Str) -> Text {
   @go_to_dog(dog)
@@ -108,6 +115,8 @@ pub table Action | keys: Str       | marks_at: Int? | waits_until: Int? {
   withdraw       | "x"             | none           | none
   withdraw_next  | "\x1b[Bx"       | none           | none
   hand_over      | "h"             | none           | none
+  enter_late     | "a"             | none           | none
+  enter_large    | "a\x7f\x7fL"    | none           | none
   undo           | "u"             | none           | none
   fix            | "f\r"           | none           | none
   mark           | "m\r"           | at(8, 20)      | none
@@ -123,7 +132,7 @@ pub table Action | keys: Str       | marks_at: Int? | waits_until: Int? {
 // True if u is meant to take the action back, once it has changed anything.
 pub fn Action.can_be_undone(self) -> Bool {
   self is :earlier | :later | :send_left | :send_right | :fix | :withdraw | :withdraw_next
-    | :hand_over
+    | :hand_over | :enter_late | :enter_large
 }
 
 // Returns the screen after the action, and keeps the notebook up to date. She says yes to a slip.
@@ -144,7 +153,14 @@ pub fn Desk.act(edit self, action: Action) -> Text {
   if action.waits_until is some(time) { @notebook.wait(ring, runs, time) }
   if action is :take_back { @notebook.forget(ring, runs) }
   screen = @press(action.keys + answer)
-  if @app.dialog is some(:handler(_)) { @fill_in("h1") } else { screen }
+  match @app.dialog {
+    some(:handler(_)) => @fill_in("h1")
+    some(:late_entry(_)) => {
+      @late_number += 1
+      @fill_in("\t{@late_number}\th2\tDog{@late_number}")
+    }
+    else => screen
+  }
 }
 
 // She gives up on a form that's refused.

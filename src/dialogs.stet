@@ -1,7 +1,7 @@
 // The boxes that open over the board. Each takes every key until it's closed.
 import extra/term_ui as ui
 import extra/tui { Style }
-import ./app { App, FixChoice, HandlerForm, RunsQuestion, SlipQuestion, TimeForm }
+import ./app { App, FixChoice, EntryForm, HandlerForm, RunsQuestion, SlipQuestion, TimeForm }
 import ./clashes
 import ./club_settings
 import ./rings { Ring }
@@ -21,6 +21,7 @@ pub fn show(edit app: App) {
     :finish => confirm_finish(edit app)
     :clear_mark => confirm_clear_mark(edit app)
     :handler(form) => type_handler(edit app, form)
+    :late_entry(form) => type_entry(edit app, form)
     :which_runs(question) => choose_runs(edit app, question)
     :settings(selected) => adjust_settings(edit app, selected)
     :help => list_keys(edit app)
@@ -195,6 +196,32 @@ fn type_handler(edit app: App, take form: HandlerForm) {
   })
 }
 
+fn type_entry(edit app: App, take form: EntryForm) {
+  ring = app.trial.rings[app.cursor.ring]
+  ui.dialog(
+    "entry",
+    "Late entry in {ring.runs[app.cursor.row.place].class}, {ring.title()}",
+    () => {
+      entered = [
+        field("Height", edit form.typed.height),
+        field("Number", edit form.typed.number),
+        field("Handler", edit form.typed.handler),
+        field("Dog", edit form.typed.dog),
+      ]
+
+      ui.label("Tab goes to the next field, and Enter adds it.", style: Style { dim: true })
+      say_problem(form.problem)
+      if entered.has(true) {
+        app.add_late_entry(form.typed)
+      } else {
+        app.dialog = :late_entry(form)
+      }
+
+      footer(edit app)
+    },
+  )
+}
+
 fn choose_runs(edit app: App, question: RunsQuestion) {
   entry = app.trial.rings[app.cursor.ring].runs[app.cursor.row.place]
   others = (question.all.size - 1).with_noun("other run", "other runs")
@@ -241,6 +268,7 @@ const keys: [(Str, Str)] = [
   ("< >", "Send the class to the end of another ring"),
   ("x", "Withdraw the run, or put it back"),
   ("h", "Give the run another handler"),
+  ("a", "Add a late entry to the class"),
   ("u", "Undo the last move, fix or change to the entries"),
   ("n p", "Go to the next or previous clash"),
   ("f", "Propose fixes for the selected clash"),

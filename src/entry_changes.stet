@@ -33,13 +33,37 @@ pub fn withdrawals(trial: Trial, cursor: Cursor) -> List<Amendment> {
   for_each_run(trial, cursor, run => Details { ..run.details(), is_withdrawn: true })
 }
 
-// The handler is spelled as `known_handler` has it, or is new.
+// The handler is spelled as `read_handler` gives it.
 pub fn handovers(trial: Trial, cursor: Cursor, handler: Str) -> List<Amendment> {
   for_each_run(trial, cursor, run => Details {
     ..run.details(),
     handler,
     dog: dog_spelling(trial, handler, run.class, run.dog),
   })
+}
+
+// A late entry as it's typed.
+pub data Typed { height: Text, number: Text = "", handler: Text = "", dog: Text = "" }
+
+pub data Mistake { message: Text }
+
+// Checks and matches each field as the entry list does.
+pub fn late_entry(trial: Trial, class: Str, typed: Typed) -> Entry {
+  height = names.read_height(filled_in("height", typed.height))
+    else fail Mistake { message: "The height isn't XS, S, M, L or XL." }
+  number = filled_in("number", typed.number)
+  handler = read_handler(trial, typed.handler)
+  dog = dog_spelling(trial, handler, class, filled_in("dog", typed.dog))
+  Entry { class, height, number, handler, dog }
+}
+
+fn filled_in(field: Str, typed: Str) -> Text {
+  names.tidied(typed) else fail Mistake { message: "The {field} is missing." }
+}
+
+pub fn read_handler(trial: Trial, typed: Str) -> Text {
+  name = filled_in("handler", typed)
+  known_handler(trial, name) else name
 }
 
 // Returns the name as the trial has it, unless it's new. Only an older trial can have several that

@@ -79,6 +79,14 @@ pub spec fn class_end(runs: [Entry], first: Int) -> Int {
   first + (runs[first..].find_where(run => run.class != runs[first].class) else runs.size - first)
 }
 
+// The place after the last run of the entry's height, or else of its class, or else of the ring.
+pub spec fn place_for(runs: [Entry], entry: Entry) -> Int {
+  claim 0 <= result <= runs.size
+
+  in_height = runs.find_last_where(run => run.class == entry.class and run.height == entry.height)
+  1 + (in_height else runs.find_last_where(run => run.class == entry.class) else runs.size - 1)
+}
+
 pub fn Ring.new(name: Str) -> Ring { Ring { name } }
 
 // The entry list may call a ring "1" or "Ring 1".
@@ -87,14 +95,33 @@ pub fn Ring.title(self) -> Text {
 }
 
 // Puts the entry last in its height. A new height goes last in its class, and a new class goes last
-// in the ring.
+// in the ring. It's refused if that's before a run that has started.
 pub fn Ring.add(edit self, take entry: Entry) {
-  require @marks.is_empty()
-  claim is_permutation(@runs, old @runs + [old entry])
+  spec place = place_for(old @runs, old entry)
+  claim fails == (place < (old self).started_count())
+  claim if fails { self == old self }
+  claim if succeeds {
+    @runs == (old @runs)[..place] + [old entry] + (old @runs)[place..]
+  }
+
+  claim if succeeds { is_permutation(@runs, old @runs + [old entry]) }
 
   neighbor = @runs.find_last_where(run => Grouping.height.joins(run, entry))
     else @runs.find_last_where(run => Grouping.class.joins(run, entry))
-  @runs.insert(if neighbor is some(place) { place + 1 } else { @runs.size }, entry)
+  to = if neighbor is some(last) { last + 1 } else { @runs.size }
+  if to < @started_count() { fail Refusal.already_started }
+  @runs.insert(to, entry)
+}
+
+// Takes out the run at this place, unless it or a later one has started.
+pub fn Ring.remove(edit self, place: Size) {
+  require place < @runs.size
+  claim fails == (place < (old self).started_count())
+  claim if fails { self == old self }
+  claim if succeeds { @runs == (old @runs)[..place] + (old @runs)[place + 1..] }
+
+  if place < @started_count() { fail Refusal.already_started }
+  _ = @runs.remove(place)
 }
 
 // Changes the run at this place, unless it or a later one has started.

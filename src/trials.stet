@@ -6,8 +6,8 @@ import ./times { TimeOfDay, Timing }
 
 pub type Trial { pub readonly timing: Timing = Timing {}, pub readonly rings: List<Ring> = [] }
   claim every entry: Entry { @times_listed(entry) <= 1 }
-  // Nothing but entering or amending a run changes how often any entry appears.
-  claim every method except [enter, amend, amend_all] {
+  // Nothing but entering, amending or removing a run changes how often any entry appears.
+  claim every method except [enter, remove, amend, amend_all] {
     every entry: Entry { @times_listed(entry) == (old self).times_listed(entry) }
   }
   claim every method except [clear_mark] {
@@ -26,7 +26,7 @@ pub type Trial { pub readonly timing: Timing = Timing {}, pub readonly rings: Li
     every index, ring in old @rings { @rings[index].opens == ring.opens }
   }
   // A mark, a wait or a setting moves nothing.
-  claim every method except [enter, amend, amend_all, find_or_add_ring, apply, apply_all] {
+  claim every method except [enter, remove, amend, amend_all, find_or_add_ring, apply, apply_all] {
     @orders() == (old self).orders()
   }
 
@@ -49,6 +49,13 @@ pub spec fn all_amended(orders: [[Entry]], all: [Amendment]) -> [[Entry]] {
   all_amended(amended(orders, amendment), all[1..])
 }
 
+// The rings' runs without this one.
+pub spec fn removed(orders: [[Entry]], ring: Int, place: Int) -> [[Entry]] {
+  runs = orders.get(ring) else return orders
+  if not 0 <= place < runs.size { return orders }
+  orders.with_item_at(ring, runs[..place] + runs[place + 1..])
+}
+
 // How often the entry appears, in all the rings together.
 pub spec fn Trial.times_listed(self, entry: Entry) -> Int {
   @rings.sum(ring => ring.runs.count_of(entry))
@@ -62,8 +69,7 @@ pub spec fn Trial.marks(self) -> [[Mark]] { @rings.map(ring => ring.marks[..]) }
 
 pub fn Trial.new() -> Trial { Trial {} }
 
-// Adds the entry to the ring with this name, which is added if it's new. That ring can't have
-// started.
+// Adds the entry to the ring with this name, which is added if it's new.
 pub fn Trial.enter(edit self, ring_name: Str, entry: Entry) {
   claim if (old self).times_listed(entry) > 0 { fails }
   claim if fails { self == old self }
@@ -79,6 +85,14 @@ pub fn Trial.enter(edit self, ring_name: Str, entry: Entry) {
 
   index = @find_or_add_ring(ring_name)
   @rings[index].add(entry)
+}
+
+// This is only for undoing a late entry.
+pub fn Trial.remove(edit self, ring: Size, place: Size) {
+  claim if fails { self == old self }
+  claim if succeeds { @orders() == removed((old self).orders(), ring, place) }
+
+  @rings[ring].remove(place)
 }
 
 fn refuse_repeat(run: Entry, new: Entry) {

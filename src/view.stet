@@ -90,6 +90,7 @@ fn press(edit app: App, key: Key, now: TimeOfDay) -> Bool {
     :char('>') => app.send_class(:right)
     :char('x') => app.toggle_withdrawal()
     :char('h') => app.ask_for_handler()
+    :char('a') => app.ask_for_late_entry()
     :char('u') => app.undo()
     :char('n') => app.visit_clash(:later)
     :char('p') => app.visit_clash(:earlier)

@@ -233,6 +233,10 @@ test "? lists the keys" {
   expect desk.press("").contains("q quit")
   expect desk.press("?").contains("Undo the last move")
   expect desk.press("").contains("w          Finish the current dog, and make the ring wait")
+  for line in ["x          Withdraw the run", "h          Give the run", "a          Add a late"] {
+    expect desk.press("").contains(line)
+  }
+
   expect not desk.press(escape).contains("Undo the last move")
 }
 
@@ -274,11 +278,16 @@ test "whatever is pressed, each entry is there once, started runs stay and clash
 ) {
   if draws.is_empty() { return }
   var desk = Desk { app: App.new(drawn_trial(draws, 255)), session: ui.Session.new((80, 16)) }
+  first = sorted_dogs(desk.app.trial)
   for action in actions.first_items(25) {
     before = copy desk.app.trial
     screen = desk.act(action)
     after = desk.app.trial
-    expect sorted_dogs(after) == sorted_dogs(before)
+    gained = sorted_dogs(after).filter(dog => not sorted_dogs(before).has(dog))
+    lost = sorted_dogs(before).filter(dog => not sorted_dogs(after).has(dog))
+    expect (sorted_dogs(after) + lost).sorted() == (sorted_dogs(before) + gained).sorted()
+    expect gained.size <= Int(action is :enter_late | :enter_large)
+    expect lost.size <= Int(action is :undo) and not lost.any(dog => first.has(dog))
     for index, ring in before.rings {
       expect after.rings[index].runs.first_items(ring.started_count())
         == ring.runs[..ring.started_count()]

@@ -47,8 +47,6 @@ test "x withdraws a run or puts it back, and u undoes each in turn with the move
   for order in ["A/S: Bo (Anna) Cia", "A/S: (Anna) Bo Cia", "A/S: Anna Bo Cia"] {
     expect desk.press("u").contains("Undone.") and orders(desk.app.trial) == [order]
   }
-
-  expect desk.press("?").contains("x          Withdraw the run, or put it back")
 }
 
 test "a withdrawal may make a clash, and it says so" {
