@@ -6,7 +6,7 @@ import server/scenarios {
   start_command, wait, write_file,
 }
 import ./rings { Mark }
-import ./samples { annas_two_dogs, at, trial_of }
+import ./samples { annas_two_dogs, at, nine_runs, trial_of }
 import ./times { Timing }
 
 with scenarios
@@ -393,6 +393,55 @@ test "a wait is there after quitting or a power cut, and in the gate lists" {
     expect html.contains("<td>done</td><td>1</td>") and html.contains("<td>09:30</td><td>2</td>")
     expect html.contains("<td>Pixel</td><td>Anna</td><td><div>Loke 09:04 Ring 2, gap 3:50<")
     expect html.contains("<td>Loke</td><td>Anna</td><td><div>Pixel done Ring 1, gap 3:50<")
+  })
+}
+
+test "changes to the entries are there after quitting or a power cut, and in the gate lists" {
+  on_laptop(() => {
+    write_file("entries.csv", nine_runs)
+    first = start_command("trial --entries entries.csv", has_terminal: true)
+    press(first, "", "Pixel")
+    press(first, "{down}{down}x1", "out     2 Kex")
+    press(first, "{home}a\t9\tGun\tBus\r", "Gun is new")
+    press(first, "{right}{home}{down}hCia\r", "gap 2:00   Cia:")
+    expect screen(first).contains("gap 3:40   Åsa Ek:")
+    board: Text = screen(first).cut_text("Clash ").0
+    if each(true, false) {
+      first.type_text("q")
+      expect first.wait_for_exit(5s) == 0
+    } else {
+      power_loss()
+    }
+
+    second = start_command("trial", has_terminal: true)
+    press(second, "", "gap 2:00   Cia:")
+    expect screen(second).contains("gap 3:40   Åsa Ek:") and screen(second).starts_with(board)
+    press(second, "g", "Saved gate-lists.html")
+    html = read_file("trial/gate-lists.html") else ""
+    expect html.count("<tr class=") == 10 and html.count("<td>out</td>") == 1
+    expect html.cut_text("Ring 1 · A2").0.contains("<td>out</td><td>2</td><td>Kex</td>")
+    expect html.count("gap 2:00") == 2 and html.count("gap 3:40") == 2
+  })
+}
+
+// As the program saved it before a run could be withdrawn.
+const two_spellings = [
+  `{"timing":{"minimum_gap":300,"run":50,"height_change":120,"course_build":600,`,
+  `"course_walk":480},"rings":[{"name":"1","opens":28800,"earlier_marks":[],`,
+  `"mark":{"place":0,"time":28800},"wait":{"until":29400},"runs":[`,
+  `{"class":"A1","height":"small","number":"1","handler":"Bo","dog":"Kex"},`,
+  `{"class":"A1","height":"medium","number":"2","handler":"Anna-Karin Ek","dog":"Pixel"}]},`,
+  `{"name":"2","opens":28800,"earlier_marks":[],"runs":[`,
+  `{"class":"H1","height":"large","number":"6","handler":"Anna Karin Ek","dog":"Loke"}]}]}`,
+].join("")
+
+test "an older trial opens as it was, and h makes one handler of its two spellings" {
+  on_laptop(() => {
+    write_file("trial/order.json", two_spellings)
+    window = start_command("trial", has_terminal: true)
+    press(window, "", "08:10   2 Pixel    Anna-Karin Ek")
+    expect screen(window).contains("No clashes") and read_file("trial/order.json") == two_spellings
+    press(window, "{right}hAnna-Karin Ek\r", "gap 1:10   Anna-Karin Ek:")
   })
 }
 

@@ -34,6 +34,12 @@ timed("a wait", "w0950\r", "waits until 09:50")
 marked = saved_rings()[0]
 started = marked["runs"][: marked["mark"]["place"] + 1]
 
+timed("a question about a dog's other runs", "\x1b[H\x1b[Bx", "other runs")
+timed("withdrawing all of them", "a", "out  ")
+timed("another handler for all of a dog's runs", "\x1b[BhGun\ra", "Gun is new")
+timed("a late entry", "a\t9001\tHans\tBus\r", "Hans is new")
+timed("another, and its undo", "a\t9002\tHans\tRex\ru", "Undone.")
+
 # The n goes past a clash that has no fix.
 timed("50 fixes, and gate lists", "f\rn" * 50 + "g", "Saved gate-lists.html")
 program.quit()
@@ -46,7 +52,10 @@ assert rings[0]["wait"] == {"until": 9 * 3600 + 50 * 60}
 
 with open("entries.csv", encoding="utf-8") as file:
     entered = collections.Counter((row["class"], row["number"]) for row in csv.DictReader(file))
-listed = collections.Counter((run["class"], run["number"]) for ring in rings for run in ring["runs"])
+entered[started[-1]["class"], "9001"] += 1
+runs = [run for ring in rings for run in ring["runs"]]
+assert sum(run["is_withdrawn"] for run in runs) == sum(run["handler"] == "Gun" for run in runs) == 4
+listed = collections.Counter((run["class"], run["number"]) for run in runs)
 assert listed == entered
 
 with open("trial/gate-lists.html", encoding="utf-8") as file:
