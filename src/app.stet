@@ -359,6 +359,8 @@ pub fn App.ask_for_handler(edit self) {
 
 // Gives the run under the cursor to the handler whose name was typed.
 pub fn App.change_handler(edit self, typed: Str) {
+  claim @trial.marks() == (old @trial).marks()
+
   handler = entry_changes.read_handler(@trial, typed) catch mistake {
     return @refuse_handler(typed, mistake.message)
   }
@@ -385,6 +387,8 @@ fn App.ask_which_runs(edit self, question: RunsQuestion) {
 
 // Makes the first `count` of the question's amendments.
 pub fn App.answer(edit self, question: RunsQuestion, count: Size) {
+  claim @trial.marks() == (old @trial).marks()
+
   Details { handler, dog, .. } = question.all[0].details
   is_new = entry_changes.known_handler(@trial, handler) is none
   runs = count.with_noun("run", "runs")
@@ -426,6 +430,8 @@ pub fn App.ask_for_late_entry(edit self) {
 
 // Adds the entry to the cursor's class, in the cursor's ring.
 pub fn App.add_late_entry(edit self, typed: Typed) {
+  claim @trial.marks() == (old @trial).marks()
+
   class = @trial.rings[@cursor.ring].runs[@cursor.row.place].class
   entry = entry_changes.late_entry(@trial, class, typed) catch mistake {
     @dialog = :late_entry(EntryForm { typed, problem: mistake.message })

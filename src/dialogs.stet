@@ -7,12 +7,16 @@ import ./club_settings
 import ./rings { Ring }
 import ./search { Step }
 import ./times
+import ./timetable
 import ./trials { Trial }
 import ./wording
 
 const width = ui.Length.at_most(78)
 
 pub fn show(edit app: App) {
+  claim timetable.has_no_new_slip(old app.trial, app.trial)
+    or ui.is_pressed(:char('y'), _, _) returned true
+
   match app.dialog else return {
     :fixes(choice) => choose_fix(edit app, choice)
     :mark(form) => confirm_mark(edit app, form)
@@ -185,6 +189,8 @@ fn say_problem(problem: Str) {
 }
 
 fn type_handler(edit app: App, take form: HandlerForm) {
+  claim app.trial.marks() == (old app.trial).marks()
+
   entry = app.trial.rings[app.cursor.ring].runs[app.cursor.row.place]
   ui.dialog("handler", "Another handler", () => {
     ui.text("{entry.number} {entry.dog} ({entry.handler})", style: Style { bold: true })
@@ -197,6 +203,8 @@ fn type_handler(edit app: App, take form: HandlerForm) {
 }
 
 fn type_entry(edit app: App, take form: EntryForm) {
+  claim app.trial.marks() == (old app.trial).marks()
+
   ring = app.trial.rings[app.cursor.ring]
   ui.dialog(
     "entry",
@@ -223,6 +231,8 @@ fn type_entry(edit app: App, take form: EntryForm) {
 }
 
 fn choose_runs(edit app: App, question: RunsQuestion) {
+  claim app.trial.marks() == (old app.trial).marks()
+
   entry = app.trial.rings[app.cursor.ring].runs[app.cursor.row.place]
   others = (question.all.size - 1).with_noun("other run", "other runs")
   title = if question.typed is none {

@@ -6,6 +6,12 @@ import ./times { TimeOfDay, Timing }
 
 pub type Trial { pub readonly timing: Timing = Timing {}, pub readonly rings: List<Ring> = [] }
   claim every entry: Entry { @times_listed(entry) <= 1 }
+  // No number is in a height twice, and no dog and handler in a class, even if one is withdrawn.
+  claim every a: Entry {
+    every b: Entry {
+      if @times_listed(a) > 0 and @times_listed(b) > 0 and a.repeats(b) { a == b }
+    }
+  }
   // Nothing but entering, amending or removing a run changes how often any entry appears.
   claim every method except [enter, remove, amend, amend_all] {
     every entry: Entry { @times_listed(entry) == (old self).times_listed(entry) }
@@ -79,10 +85,7 @@ pub fn Trial.enter(edit self, ring_name: Str, entry: Entry) {
     }
   }
 
-  for ring in @rings {
-    for run in ring.runs { refuse_repeat(run, entry) }
-  }
-
+  @refuse_repeat(entry, none)
   index = @find_or_add_ring(ring_name)
   @rings[index].add(entry)
 }
@@ -95,12 +98,23 @@ pub fn Trial.remove(edit self, ring: Size, place: Size) {
   @rings[ring].remove(place)
 }
 
-fn refuse_repeat(run: Entry, new: Entry) {
-  claim fails == run.repeats(new)
+// Fails if the new entry repeats any run but the one that it replaces.
+fn Trial.refuse_repeat(self, new: Entry, replaced: Entry?) {
+  claim succeeds == every ring in @rings {
+    every run in ring.runs { run == replaced or not run.repeats(new) }
+  }
 
-  if not run.repeats(new) { return }
-  if run.dog == new.dog and run.handler == new.handler { fail Refusal.dog_is_there(run) }
-  fail Refusal.number_is_there(run)
+  claim if succeeds {
+    every run: Entry {
+      @times_listed(run) == 0 or run == replaced or not run.repeats(new)
+    }
+  }
+
+  for ring in @rings {
+    run = ring.runs.first_where(each => each.repeats(new) and each != replaced) else continue
+    if run.dog == new.dog and run.handler == new.handler { fail Refusal.dog_is_there(run) }
+    fail Refusal.number_is_there(run)
+  }
 }
 
 // Withdraws a run, puts it back or gives it another handler. Returns the amendment that undoes it.
@@ -108,15 +122,16 @@ pub fn Trial.amend(edit self, amendment: Amendment) -> Amendment {
   claim if fails { self == old self }
   claim if succeeds { @orders() == amended((old self).orders(), amendment) }
   claim if succeeds { amended(@orders(), result) == (old self).orders() }
-
-  was = @rings[amendment.ring].runs[amendment.place]
-  entry = was.amended(amendment.details)
-  for index, ring in @rings {
-    for place, run in ring.runs {
-      if index != amendment.ring or place != amendment.place { refuse_repeat(run, entry) }
+  claim if succeeds {
+    run = (old @rings)[amendment.ring].runs[amendment.place]
+    every entry: Entry {
+      @times_listed(entry) + Int(entry == run)
+        == (old self).times_listed(entry) + Int(entry == run.amended(amendment.details))
     }
   }
 
+  was = @rings[amendment.ring].runs[amendment.place]
+  @refuse_repeat(was.amended(amendment.details), was)
   @rings[amendment.ring].amend(amendment.place, amendment.details)
   Amendment { ..amendment, details: was.details() }
 }
