@@ -1,4 +1,6 @@
 // Estimates when each run starts.
+part timetable_proofs
+
 import ./entries { Entry, Grouping }
 import ./rings { Mark, Ring }
 import ./times { Timing }
@@ -101,6 +103,62 @@ pub proof fn a_wait_keeps_started_times(a: Ring, b: Ring, timing: Timing) {
   claim every place in 0..a.started_count() { starts(a, timing)[place] == starts(b, timing)[place] }
 }
 
+// Nor does anything that happens to the runs to come: a move, a withdrawal, a late entry or an
+// undo.
+pub proof fn later_runs_keep_started_times(a: Ring, b: Ring, timing: Timing) {
+  require rings.keeps_started(a, b), a.marks == b.marks, a.opens == b.opens
+  claim every place in 0..a.started_count() { starts(a, timing)[place] == starts(b, timing)[place] }
+
+  prove every place in 1..a.started_count() {
+    interval(a, place, timing) == interval(b, place, timing)
+  }
+
+  prove every place in 0..a.started_count() {
+    planned_starts(a, timing)[place] == planned_starts(b, timing)[place]
+  }
+}
+
+// The same ring, except that the withdrawn run at `gone` was never entered.
+spec fn lacks_only(with_it: Ring, without: Ring, gone: Int) -> Bool {
+  0 <= gone < with_it.runs.size
+    and with_it.runs[gone].is_withdrawn
+    and without.runs == with_it.runs[..gone] + with_it.runs[gone + 1..]
+    and without.opens == with_it.opens
+    and without.wait == with_it.wait
+    and are_shifted(with_it.marks, without.marks, gone)
+}
+
+// Where the run that's at this place in the ring without `gone` is in the ring with it.
+spec fn place_with(place: Int, gone: Int) -> Int {
+  if place < gone { place } else { place + 1 }
+}
+
+spec fn are_shifted(with_it: [Mark], without: [Mark], gone: Int) -> Bool {
+  with_it.size == without.size and every at, mark in without {
+    with_it[at].time == mark.time and with_it[at].place == place_with(mark.place, gone)
+  }
+}
+
+// Every time is what it would be if a withdrawn run had never been entered. That holds for any
+// number of them, by leaving out one at a time.
+pub proof fn a_withdrawn_run_changes_no_time(
+  with_it: Ring,
+  without: Ring,
+  gone: Size,
+  timing: Timing,
+) {
+  require lacks_only(with_it, without, gone)
+  claim every place in 0..without.runs.size {
+    starts(without, timing)[place] == starts(with_it, timing)[place_with(place, gone)]
+  }
+
+  prove every place in 0..without.runs.size {
+    starts(without, timing)[place] == starts(with_it, timing)[place_with(place, gone)]
+  } by {
+    same_start(with_it, without, gone, timing, place)
+  }
+}
+
 // When each run would start if the ring kept to its timings all day.
 fn planned_starts(ring: Ring, timing: Timing) -> List<Int> {
   claim result.size == ring.runs.size
@@ -131,6 +189,7 @@ fn planned_starts(ring: Ring, timing: Timing) -> List<Int> {
 
 // Returns the marks that aren't slips, in running order.
 fn trusted_marks(ring: Ring) -> List<Mark> {
+  claim result == without_slips(ring.marks)
   claim result.last() == ring.last_mark()
   claim every mark in ring.marks { is_slip(ring, mark) or result.has(mark) }
   claim every mark in result { ring.marks.has(mark) and not is_slip(ring, mark) }
@@ -142,6 +201,7 @@ fn trusted_marks(ring: Ring) -> List<Mark> {
 
   var trusted = List<Mark>()
   for at, mark in reverse ring.marks {
+    invariant trusted.reversed() == without_slips(ring.marks[at..])
     invariant trusted.first() == ring.marks[at..].last()
     invariant every each in ring.marks[at..] { is_slip(ring, each) or trusted.has(each) }
     invariant every each in trusted { ring.marks[at..].has(each) and not is_slip(ring, each) }
