@@ -109,10 +109,6 @@ pub proof fn later_runs_keep_started_times(a: Ring, b: Ring, timing: Timing) {
   require rings.keeps_started(a, b), a.marks == b.marks, a.opens == b.opens
   claim every place in 0..a.started_count() { starts(a, timing)[place] == starts(b, timing)[place] }
 
-  prove every place in 1..a.started_count() {
-    interval(a, place, timing) == interval(b, place, timing)
-  }
-
   prove every place in 0..a.started_count() {
     planned_starts(a, timing)[place] == planned_starts(b, timing)[place]
   }
@@ -202,7 +198,6 @@ fn trusted_marks(ring: Ring) -> List<Mark> {
   var trusted = List<Mark>()
   for at, mark in reverse ring.marks {
     invariant trusted.reversed() == without_slips(ring.marks[at..])
-    invariant trusted.first() == ring.marks[at..].last()
     invariant every each in ring.marks[at..] { is_slip(ring, each) or trusted.has(each) }
     invariant every each in trusted { ring.marks[at..].has(each) and not is_slip(ring, each) }
     invariant every each in ring.marks[at..] { trusted[trusted.size - 1].time <= each.time }

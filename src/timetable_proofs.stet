@@ -30,8 +30,6 @@ proof fn same_start(with_it: Ring, without: Ring, gone: Size, timing: Timing, pl
   same_plan(with_it, without, gone, timing)
   same_trust(with_it.marks, without.marks, gone)
   spec own = place_with(place, gone)
-  prove trusted_marks(with_it).partition_point(mark => mark.place < own)
-    == trusted_marks(without).partition_point(mark => mark.place < place)
   prove start_at(own, planned_starts(with_it, timing), trusted_marks(with_it))
     == start_at(place, planned_starts(without, timing), trusted_marks(without))
   prove planned_starts(without, timing).get(without.started_count()) is none

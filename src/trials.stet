@@ -151,6 +151,8 @@ pub fn Trial.amend_all(edit self, all: [Amendment]) -> List<Amendment> {
   var changed = self, back = List<Amendment>()
   for at, amendment in all {
     invariant all_amended(changed.orders(), all[at..]) == all_amended(@orders(), all)
+
+    // `back` undoes the amendments so far, the latest first.
     invariant all_amended(changed.orders(), back) == @orders()
 
     back.insert(0, changed.amend(amendment))
