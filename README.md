@@ -6,14 +6,17 @@ A full-screen terminal program for a trial's secretary. It shows the rings side 
     tmp/main tmp/saturday --entries demo/entries.csv   # starts a trial in the folder tmp/saturday
     tmp/main tmp/saturday                              # opens it again
 
-The entry list is a CSV file with a row for each run. Its columns are `ring`, `class`, `height`, `number`, `handler` and `dog`, or in Swedish `ring`, `klass`, `storlek`, `startnummer`, `förare` and `hund`. The heights are XS, S, M, L and XL, or X-Small to X-Large. Commas or semicolons will do, and other columns are ignored. A handler is known by name, so tell two namesakes apart, as in "Anna Berg (Lund)". When the list is read, case, spaces, hyphens, dashes, full stops and apostrophes count for nothing in a handler's name. **Any other difference in spelling makes two handlers,** so a clash between "Anna-Karin Ek" and "Anna-Carin Ek" isn't found.
+The entry list is a CSV file with a row for each run. Its columns are `ring`, `class`, `height`, `number`, `handler` and `dog`, or in Swedish `ring`, `klass`, `storlek`, `startnummer`, `förare` and `hund`. The heights are XS, S, M, L and XL, or X-Small to X-Large. Commas or semicolons will do, and other columns are ignored. A handler is known by name, so tell two namesakes apart, as in "Anna Berg (Lund)". When the list is read or a name is typed, case, spaces, hyphens, dashes, full stops and apostrophes count for nothing in a handler's name. **Any other difference in spelling makes two handlers,** so a clash between "Anna-Karin Ek" and "Anna-Carin Ek" isn't found.
 
 | Key | What it does |
 |-|-|
 | Arrows, PgUp, PgDn, Home | Go to a dog, or to the heading of a height or a class |
 | `-` `+` | Run that dog, height or class earlier or later |
 | `<` `>` | Send that class to the end of another ring |
-| `u` | Undo a move or a fix |
+| `x` | Withdraw that run, or put it back |
+| `h` | Give that run another handler |
+| `a` | Add a late entry to that class |
+| `u` | Undo a move, a fix or a change to the entries |
 | `n` `p` | Go to the next or previous clash |
 | `f` | Propose fixes for the selected clash. Enter takes the first |
 | `m` | Mark the dog that's in the ring, which finishes the runs before it and updates the times |
@@ -39,19 +42,31 @@ When a ring stands still, press `w`, type the time that it goes on as HHMM, and 
 
 A second `w` replaces the time, the ring's next mark ends the wait, and `u` leaves it alone. If no run is to come, `w` and Enter just finish the current dog. Check a dog's time before `w` finishes it, since only `M` can mend it afterwards. A ring with no mark can't wait, so set its opening time instead.
 
+## Changing the entries
+**`x` withdraws a run.** It stays in its place and reads "out", on the screen and the gate lists. It takes no time and is in no clash, and a height or a class with nobody left takes none either. It can be moved but not marked. `x` again puts it back.
+
+**`h` changes a run's handler.** Type the name and press Enter. If the dog has other runs to come with the same handler, `x` and `h` ask first: press `1` for this run, or `a` for all of them. Neither key works on a run once it, or a later one in its ring, has started.
+
+**`a` adds a late entry** to the cursor's class and ring. Give the height, the number, the handler and the dog, with Tab between them, and press Enter. It goes last in its height, and a new height goes last in its class, unless that's before a run that has started.
+
+What you type is checked and matched as the entry list is, and withdrawn entries count. A refusal changes nothing, and leaves what you typed. If the handler is new to the trial, the bottom line says so, since a typing slip would hide a clash. An older trial may have one handler under two spellings, and `h` with one of them, typed exactly, joins the runs to come.
+
 ## What's proved
-- No entry is ever listed twice, and no move loses or alters one.
+- No entry is ever listed twice, and no move loses or alters one. No height has a number twice, and no class has the same dog and handler twice, as they're spelled. Matching the spellings is only tested.
+- A withdrawal or a change of handler alters just the runs that it names, all of them or none, and never their class, height, number or place. Finding a dog's other runs is only tested.
+- In its ring, a late entry goes last in its height, or else in its class, and reorders no other run.
 - In each ring, a class runs without a break, and so does each height within it.
-- Finished runs and the current dog keep their places, through every move, fix and undo, unless the ring's mark is taken back.
-- A move reorders just the runs that it names, and a mark, a wait or a setting reorders none. No move, fix, undo, mark or wait changes a setting.
-- Straight after a move, its opposite is allowed, and gives back the same trial. Each move or fix saves a way back to the order before it, and undo takes the latest of those or changes nothing. That undo is refused only when a run has started since, and that other keys leave the saved ways alone, is only tested.
-- Marking a dog leaves every other run's mark as it was. No move, fix, undo, wait or setting changes a mark, and taking one back forgets that ring's marks and no others.
+- Finished runs and the current dog keep their places, their entries and their times, through every move, fix, change to the entries and undo, unless the ring's mark is taken back.
+- A move reorders just the runs that it names, and a mark, a wait or a setting reorders none. No move, fix, change to the entries, undo, mark or wait changes a setting.
+- Straight after a move, its opposite is allowed, and gives back the same trial. Each move, fix or change to the entries saves a way back to the order before it, and undo takes the latest of those or changes nothing. That undo is refused only when a run has started since, and that other keys leave the saved ways alone, is only tested.
+- Marking a dog leaves every other run's mark as it was. No move, fix, change to the entries, undo, wait or setting changes a mark, and taking one back forgets that ring's marks and no others.
 - The time that's worked out for a typed mark is within the typed minute, and no earlier than any earlier run's mark in that minute.
 - No time becomes a slip unless `y` is pressed. The times that a mark would set aside are worked out exactly. That the question shows them, and that a mark that needs none is made at once, is only tested.
 - A marked run starts at its marked time, unless that's a slip. The other finished runs are counted back as described above, and the runs to come follow from the timings and the ring's last mark, or else its opening. In a ring that waits, the next run starts at the wait's time if that's later. No run starts before one that's ahead of it in its ring.
-- A wait finishes the current dog, and changes the time of no run that has started. A mark ends its own ring's wait, and no move, fix, undo or setting changes one.
-- The list of clashes has every two runs of one handler that are closer than the minimum by those times, unless both are finished. It has nothing else and nothing twice, and its gaps are right.
-- A move by hand that makes clashes sets a warning with the number that are new, however many others it ends. An undo sets none, though any clash that it makes is listed.
+- A wait finishes the current dog, and changes the time of no run that has started. A mark ends its own ring's wait, and no move, fix, change to the entries, undo or setting changes one.
+- A withdrawn run is never marked, and every other run starts just when it would if that one had never been entered.
+- The list of clashes has every two runs of one handler that are closer than the minimum by those times, unless both are finished or either is withdrawn. It has nothing else and nothing twice, and its gaps are right.
+- A move by hand or a change to the entries that makes clashes sets a warning with the number that are new, however many others it ends. An undo sets none, though any clash that it makes is listed.
 - The gap that a fix states, and the number of clashes that it says it leaves, are those after its moves.
 - The program writes a file only by saving the whole of it.
 
@@ -61,8 +76,9 @@ These stop short of the screen, the paper and the disk. That a key asks for the 
 Each fix is tried on a copy of the trial before it's offered. It's proved that one that passes separates the two runs, and gives nobody a new clash or a tighter one.
 
 ## What's only tested
-- **The search.** On generated trials, it finds every safe move of one dog, both dogs, a height or a class that a slow model finds, and the five smallest are offered, in order. NOTES.md says which moves count.
+- **The search.** On generated trials, it finds every safe move of one dog, both dogs, a height or a class that a slow model finds, and the five smallest are offered, in order. They're the fixes of a trial without the withdrawn runs, and none names one. NOTES.md says which moves count.
 - **The screen and the gate lists.** Under generated keys, each row of the board with its time and its shortest gap, the list of clashes, the warnings, the dialog of fixes and the gate lists are compared with a slow model of the day. So are the times and the clashes, through generated days of marks, waits, moves and fixes. Examples cover what each key does.
+- **`x`, `h` and `a`.** Among generated moves, marks and undos, each one's question, refusal and result, and whether the handler is called new, are compared with plain lists.
 - **Saving and loading.** Every trial that generated keys reach reads back the same, and older trials open. A change that's shown as saved outlasts a power cut, and a kill, a power cut or a failing disk during a save leaves the trial with that change or without it. Of two windows, just one gets the trial, and a window doesn't overwrite an order.json that isn't its own.
 - **The entry list.** Each row becomes one entry, and a name is matched whatever its case and spacing, and a handler's whatever its hyphens, dashes, full stops and apostrophes.
 - **Size.** test/largest.py runs a trial of 4,000 runs, where a proposal takes about a tenth of a second.
