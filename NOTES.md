@@ -1,7 +1,7 @@
 # Notes
 
 ## Open questions
-- **Which handler is meant if a typed name matches several, and none is spelled exactly so?** That takes an older trial with both "Anna-Karin Ek" and "Anna Karin Ek". For now it's the one whose run comes first, going ring by ring. It could be refused instead.
+None.
 
 ## Rules that always hold
 1. Every entry, late or withdrawn too, appears exactly once, whatever I move. Only undoing a late entry removes one.
@@ -15,6 +15,9 @@
 9. A wait moves no run, and never changes the time of one that has started. Rules 4 and 5 hold while a ring waits.
 10. Every time and every clash is just what it would be if the withdrawn runs had never been entered.
 11. A withdrawal, a late entry or another handler, or undoing one, doesn't reorder the other runs, or alter a run that has started, its time or a wait.
+12. `F` never changes the order of the heights or the classes. Rule 4 holds for all that it takes.
+13. Straight after `F`, a second `F` finds nothing to take.
+14. Straight after an `F` that moved anything, one `u` gives back just the order that I had.
 
 ## Other rules
 - Only runs clash. A course walk takes time in its ring, but a run in another ring during it isn't reported.
@@ -43,6 +46,8 @@
 - A fix moves one dog, both dogs, a height or a class, in that order of preference, and never to another ring. Up to five are offered. Some clashes have none, and stay on the list.
 - A fix moves only the clash's own dogs, or their heights or classes. Both dogs move only if neither move is far enough alone, and they pass each other only if they're in different rings.
 - The fixes are those that there would be without the withdrawn runs. But a fix's "3 places later" counts every run that it passes on the list, withdrawn or not.
+- `F` goes down the list from the top, whichever clash is selected, and takes the fix that `f` would offer first by then. It goes through the list again until it takes nothing, since one fix can make room for another.
+- The clashes that `F` says have gone include those that another clash's fix ended.
 - Undo covers the moves, fixes, withdrawals, late entries and changes of handler made since the program started, but not marks or settings. It stops at one whose runs have started since, or whose turn has passed.
 - Gate lists are saved only on `g`. They have every run, even one that's finished or withdrawn, and note each short gap at both of its runs.
 - A trial is open in one window at a time, and `--entries` never replaces one.
