@@ -49,7 +49,7 @@ A second `w` replaces the time, the ring's next mark ends the wait, and `u` leav
 
 **`a` adds a late entry** to the cursor's class and ring. Give the height, the number, the handler and the dog, with Tab between them, and press Enter. It goes last in its height, and a new height goes last in its class, unless that's before a run that has started.
 
-What you type is checked and matched as the entry list is, and withdrawn entries count. A refusal changes nothing, and leaves what you typed. If the handler is new to the trial, the bottom line says so, since a typing slip would hide a clash. An older trial may have one handler under two spellings, and `h` with one of them, typed exactly, joins the runs to come.
+What you type is checked and matched as the entry list is, and withdrawn entries count. A refusal changes nothing, and leaves what you typed. If the handler is new to the trial, the bottom line says so, since a typing slip would hide a clash. An older trial may have one handler under two spellings, and `h` with one of them, typed exactly, joins the runs to come. If a typed name matches several handlers and none is spelled exactly so, it's the one whose run comes first, going ring by ring.
 
 ## What's proved
 - No entry is ever listed twice, and no move loses or alters one. No height has a number twice, and no class has the same dog and handler twice, as they're spelled. Matching the spellings is only tested.

@@ -98,3 +98,14 @@ test "of two handlers that an older trial spells alike, the one that's typed exa
   expect desk.press_on(dog, "h{typed}\r").contains("Clash 1 of 1")
   expect orders(desk.app.trial) == [order]
 }
+
+test "if none is typed exactly, it's the first going ring by ring, and not by the time of day" {
+  saved = trial_file.encode(trial_of(["A/S: Bo First", "B/S: Second"]))
+    .replace("First", "Anna-Karin Ek")
+    .replace("Second", "Anna Karin Ek")
+
+  var desk = Desk.new(["A/S: Bo"])
+  desk.app = App.new(trial_file.decode(saved))
+  _ = desk.press_on("Dog1", "hanna karin ek\r")
+  expect orders(desk.app.trial) == ["A/S: Anna-Karin Ek Anna-Karin Ek", "B/S: Anna Karin Ek"]
+}
