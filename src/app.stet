@@ -1,6 +1,7 @@
 // The state of the interface, and what the secretary can do to it. There are no ports here.
 import ./clashes { Clash, is_same_pair }
 import ./cursors { Cursor, Row, Side }
+import ./easy_fixes
 import ./entries { Details, Entry }
 import ./entry_changes { Typed }
 import ./fixes { Fix }
@@ -256,6 +257,36 @@ pub fn App.accept(edit self, fix: Fix) {
   @dialog = none
   @say("Fixed for {last.from.entry.handler}.")
   @make(fix.steps.map(step => step.move), cursors.on_dog(last.from.ring, last.to))
+}
+
+// Takes every first fix that moves only dogs, as one change.
+pub fn App.take_easy_fixes(edit self) {
+  claim @trial.marks() == (old @trial).marks()
+
+  all = easy_fixes.moves_for_all(@trial)
+  if all.is_empty() {
+    return @say("There's nothing to take: no clash has a fix that moves only dogs.")
+  }
+
+  before = clashes.find(@trial)
+  dog = @selected_entry()
+  back = @trial.apply_all(all) catch _ { panic("the fixes were tried") }
+
+  // The heights and the classes stay where they are, and so do their headings.
+  var cursor = copy @cursor
+  if dog is some(entry) {
+    cursor.row.place =
+      @trial.rings[cursor.ring].runs.find(entry) else panic("a fix keeps each run in its ring")
+  }
+
+  left = clashes.find(@trial).size
+  @say(progress_text(before.size - left, left))
+  @record(:moves(back), cursor, before)
+}
+
+fn progress_text(gone: Size, left: Size) -> Text {
+  rest = if left == 0 { "none is" } else { left.with_noun("is", "are") }
+  "{gone.with_noun("clash has", "clashes have")} gone, and {rest} left."
 }
 
 pub fn App.ask_to_mark(edit self, now: TimeOfDay) {

@@ -282,6 +282,7 @@ const keys: [(Str, Str)] = [
   ("u", "Undo the last move, fix or change to the entries"),
   ("n p", "Go to the next or previous clash"),
   ("f", "Propose fixes for the selected clash"),
+  ("F", "Take every clash's first fix, if it moves only dogs"),
   ("m", "Mark the dog as the current one, which updates the times"),
   ("w", "Finish the current dog, and make the ring wait until a time"),
   ("M", "Take back this ring's mark, if it was a mistake"),

@@ -6,7 +6,7 @@ import server/scenarios {
   start_command, wait, write_file,
 }
 import ./rings { Mark }
-import ./samples { annas_two_dogs, at, nine_runs, trial_of }
+import ./samples { annas_two_dogs, at, nine_runs, trial_of, two_easy_clashes }
 import ./times { Timing }
 
 with scenarios
@@ -421,6 +421,26 @@ test "changes to the entries are there after quitting or a power cut, and in the
     expect html.count("<tr class=") == 10 and html.count("<td>out</td>") == 1
     expect html.cut_text("Ring 1 · A2").0.contains("<td>out</td><td>2</td><td>Kex</td>")
     expect html.count("gap 2:00") == 2 and html.count("gap 3:40") == 2
+  })
+}
+
+test "what F did is there after quitting or a power cut" {
+  on_laptop(() => {
+    write_file("entries.csv", two_easy_clashes)
+    first = start_command("trial --entries entries.csv", has_terminal: true)
+    press(first, "s--------\x1b", "Clash 1 of 2 · minimum gap 1:00")
+    press(first, "", "Pixel    Anna")
+    press(first, "{down}F", "2 clashes have gone, and none is left.")
+    if each(true, false) {
+      first.type_text("q")
+      expect first.wait_for_exit(5s) == 0
+    } else {
+      power_loss()
+    }
+
+    press(start_command("trial", has_terminal: true), "", "08:10   2 Loke")
+    expect saved_trial().rings.map(ring => ring.runs.map(run => run.dog).join(" "))
+      == ["Pixel Kex Ior Loke", "Nova Saga Zack Tuva"]
   })
 }
 

@@ -45,6 +45,19 @@ pub const annas_two_dogs = """
   2,H1,L,6,Anna,Loke
   """
 
+// With a minimum gap of 1:00, Anna and Dan each have a clash that a move of one dog fixes.
+pub const two_easy_clashes = """
+  ring,class,height,number,handler,dog
+  1,A1,L,1,Anna,Pixel
+  1,A1,L,2,Anna,Loke
+  1,A1,L,3,Bo,Kex
+  1,A1,L,4,Cia,Ior
+  2,H1,L,5,Dan,Nova
+  2,H1,L,6,Eva,Saga
+  2,H1,L,7,Dan,Tuva
+  2,H1,L,8,Fia,Zack
+  """
+
 // It has no clashes. Kex runs twice, and Åsa Ek has two dogs.
 pub const nine_runs = """
   ring,class,height,number,handler,dog

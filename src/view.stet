@@ -95,6 +95,7 @@ fn press(edit app: App, key: Key, now: TimeOfDay) -> Bool {
     :char('n') => app.visit_clash(:later)
     :char('p') => app.visit_clash(:earlier)
     :char('f') => app.propose_fixes()
+    :char('F') => app.take_easy_fixes()
     :char('m') => app.ask_to_mark(now)
     :char('w') => app.ask_to_wait(now)
     :char('M') => app.ask_to_clear_mark()

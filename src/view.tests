@@ -240,6 +240,18 @@ test "? lists the keys" {
   expect not desk.press(escape).contains("Undo the last move")
 }
 
+test "the list of keys has F, and all of it fits in 80 columns and 24 rows" {
+  var desk = Desk.new(two_rings, (80, 24))
+  lines = desk.press("?").lines().map(line => "{line}")
+  top = lines.find_where(line => line.contains("╭ Keys")) else panic("the list has a title")
+  for index, key in "↑ PgUp ← Home - < x h a u n f F m w M g s q".words().list() {
+    expect lines[top + 1 + index].contains("│ {key} ") and not lines[top + 1 + index].contains("…")
+  }
+
+  expect lines[top + 13].contains("F          Take every clash's first fix, if it moves only dogs")
+  expect lines[top + 21].contains("close") and lines[top + 22].contains("╰──")
+}
+
 test "a fix that moves both dogs is taken and undone as one" {
   rings: [Str] = ["A/S: B C D E Anna", "C/S: F G H I Anna J K L M"]
   var desk = Desk.new(rings)
