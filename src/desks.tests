@@ -119,6 +119,7 @@ pub table Action | keys: Str       | marks_at: Int? | waits_until: Int? {
   enter_large    | "a\x7f\x7fL"    | none           | none
   undo           | "u"             | none           | none
   fix            | "f\r"           | none           | none
+  fix_all        | "F"             | none           | none
   mark           | "m\r"           | at(8, 20)      | none
   mark_early     | "m0000\r"       | 0              | none
   mark_soon      | "m0803\r"       | at(8, 3)       | none
@@ -131,8 +132,8 @@ pub table Action | keys: Str       | marks_at: Int? | waits_until: Int? {
 
 // True if u is meant to take the action back, once it has changed anything.
 pub fn Action.can_be_undone(self) -> Bool {
-  self is :earlier | :later | :send_left | :send_right | :fix | :withdraw | :withdraw_next
-    | :hand_over | :enter_late | :enter_large
+  self is :earlier | :later | :send_left | :send_right | :fix | :fix_all | :withdraw
+    | :withdraw_next | :hand_over | :enter_late | :enter_large
 }
 
 // Returns the screen after the action, and keeps the notebook up to date. She says yes to a slip.

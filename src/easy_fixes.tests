@@ -1,6 +1,9 @@
 // What pressing F does.
-import ./desks { Desk, down, escape, right, shows_only, up }
-import ./samples { orders, two_easy_clashes }
+import extra/term_ui as ui
+import ./all_fixes { safe_fixes }
+import ./desks { Action, Desk, down, escape, right, shows_only, up }
+import ./samples { orders, runs_of, two_easy_clashes }
+import ./times { Timing }
 
 const as_entered: List<Text> = ["Pixel Loke Kex Ior", "Nova Saga Tuva Zack"]
 const as_fixed: List<Text> = ["Pixel Kex Ior Loke", "Nova Saga Zack Tuva"]
@@ -102,4 +105,83 @@ test "with nothing to take, F changes nothing, and u undoes what came before" {
 test "F counts every clash that a fix ends, and every one that's left" {
   var desk = Desk.new(["A/S: Anna B C D E F G H", "B/S: Anna", "C/S: Anna Ida Ida"])
   expect desk.press("F").contains("2 clashes have gone, and 2 are left.")
+}
+
+// A handler needs one dog's run between two of their own.
+fn Desk.brisk(rings: [Str]) -> Desk {
+  var desk = Desk.new(rings)
+  desk.app.trial.set_timing(Timing { minimum_gap: 50, run: 50 })
+  desk
+}
+
+test "F goes back to a clash once a later fix has made room for it" {
+  var desk = Desk.brisk(["A/S: Cia Anna Bo Bo Dan Anna", "B/S: Anna", "C/S: Bo"])
+  expect desk.press("f").contains("No small move fixes that")
+  expect desk.press("F").contains("2 clashes have gone, and none is left.")
+  expect orders(desk.app.trial)[0] == "A/S: Cia Dan Bo Anna Bo Anna"
+}
+
+// What she did before there was F: f on each clash, and Enter if the first fix moves only dogs.
+fn Desk.fix_one_by_one(edit self) {
+  listed = clashes.find(@app.trial)
+  for clash in listed {
+    @app.clash =
+      clashes.find(@app.trial).find_where(each => each.has_same_runs(clash)) else continue
+    first =
+      @press("f").lines().first_where(line => line.contains("│ 1  Ring"))?.trim() else continue
+    moves_dog = first.contains(": run Dog") or first.contains(": swap Dog")
+    _ = @press(if moves_dog { "\r" } else { escape })
+  }
+
+  if clashes.find(@app.trial).size < listed.size { @fix_one_by_one() }
+}
+
+test "F gives the order that f and Enter would, clash by clash" (seed: u64, actions: [Action; 6]) {
+  var desk = Desk.seeded(seed)
+  for action in actions { _ = desk.act(action) }
+  var by_hand = Desk { app: desk.app, session: ui.Session.new((80, 24)) }
+  by_hand.fix_one_by_one()
+  _ = desk.press("F")
+  expect desk.app.trial == by_hand.app.trial
+}
+
+fn Desk.heights(self) -> List<List<Text>> {
+  runs_of(@app.trial).map(runs => runs.map(run => "{run.class} {run.height}"))
+}
+
+test "whatever came before, F harms nobody, leaves no easy fix, and is undone by one u" (
+  seed: u64,
+  actions: [Action; 6],
+) {
+  var desk = Desk.seeded(seed)
+  for action in actions { _ = desk.act(action) }
+  before = copy desk.app
+  heights = desk.heights()
+  had = desk.notebook.short_gaps(before.trial)
+
+  screen = desk.press("F")
+  after = copy desk.app
+  left = desk.notebook.squeezes(after.trial)
+  expect desk.heights() == heights
+  expect desk.notebook.short_gaps(after.trial)
+    .all((dogs, gap) => had.get(dogs) is some(was) and was <= gap)
+  expect after.selected_entry() == before.selected_entry()
+  expect after.selected_entry() is not none or after.cursor == before.cursor
+  for clash in left.last_items(3) {
+    safe = safe_fixes(desk.notebook, after.trial, clash.first.entry, clash.second.entry)
+    expect safe.all(outcome => outcome.kind is :height | :class)
+  }
+
+  expect desk.press("F").contains("There's nothing to take")
+  expect desk.app.trial == after.trial and desk.app.history == after.history
+  if left.size == had.size {
+    expect screen.contains("There's nothing to take")
+    expect after.trial == before.trial and after.history == before.history
+    return
+  }
+
+  expect screen.contains("\n{had.size - left.size} clash")
+  expect screen.contains(" gone, and {if left.is_empty() { "none" } else { "{left.size}" }} ")
+  expect desk.press("u").contains("Undone.")
+  expect desk.app.trial == before.trial and desk.app.history == before.history
 }
