@@ -263,14 +263,14 @@ pub fn App.accept(edit self, fix: Fix) {
 pub fn App.take_easy_fixes(edit self) {
   claim @trial.marks() == (old @trial).marks()
 
-  all = easy_fixes.moves_for_all(@trial)
-  if all.is_empty() {
+  fixed = easy_fixes.all_taken(@trial)
+  if fixed == @trial {
     return @say("There's nothing to take: no clash has a fix that moves only dogs.")
   }
 
   before = clashes.find(@trial)
   dog = @selected_entry()
-  back = @trial.apply_all(all) catch _ { panic("the fixes were tried") }
+  back = @trial.reorder_dogs(fixed)
 
   // The heights and the classes stay where they are, and so do their headings.
   var cursor = copy @cursor

@@ -2,7 +2,7 @@
 import extra/term_ui as ui
 import ./all_fixes { safe_fixes }
 import ./desks { Action, Desk, down, escape, right, shows_only, up }
-import ./samples { orders, runs_of, two_easy_clashes }
+import ./samples { orders, runs_of, trial_of, two_easy_clashes }
 import ./times { Timing }
 
 const as_entered: List<Text> = ["Pixel Loke Kex Ior", "Nova Saga Tuva Zack"]
@@ -119,6 +119,18 @@ test "F goes back to a clash once a later fix has made room for it" {
   expect desk.press("f").contains("No small move fixes that")
   expect desk.press("F").contains("2 clashes have gone, and none is left.")
   expect orders(desk.app.trial)[0] == "A/S: Cia Dan Bo Anna Bo Anna"
+}
+
+test "a run that F moved and then moved back can start, and u still undoes the rest" {
+  rings: [Str] = ["A/S: Anna Bo Cia Anna", "B/S: Dan Cia Cia Anna Eva"]
+  var desk = Desk.brisk(rings)
+  _ = desk.press("f\r")
+  expect orders(desk.app.trial)[0] == "A/S: Anna Bo Anna Cia"
+
+  _ = desk.press("uF")
+  expect orders(desk.app.trial) == [rings[0], "B/S: Cia Dan Anna Eva Cia"]
+  _ = desk.mark("Dog4 0900")
+  expect desk.press("u").contains("Undone.") and orders(desk.app.trial) == orders(trial_of(rings))
 }
 
 // What she did before there was F: f on each clash, and Enter if the first fix moves only dogs.

@@ -32,9 +32,16 @@ pub type Trial { pub readonly timing: Timing = Timing {}, pub readonly rings: Li
     every index, ring in old @rings { @rings[index].opens == ring.opens }
   }
   // A mark, a wait or a setting moves nothing.
-  claim every method except [enter, remove, amend, amend_all, find_or_add_ring, apply, apply_all] {
-    @orders() == (old self).orders()
-  }
+  claim every method except [
+    enter,
+    remove,
+    amend,
+    amend_all,
+    find_or_add_ring,
+    apply,
+    apply_all,
+    reorder_dogs,
+  ] { @orders() == (old self).orders() }
 
 // New details for the run at this place.
 pub data Amendment { ring: Size, place: Size, details: Details }
@@ -256,5 +263,23 @@ pub fn Trial.apply_all(edit self, all: [Move]) -> List<Move> {
   }
 
   self = changed
+  back
+}
+
+// Takes on the order of `wanted`, which differs only in where the dogs to come are in their
+// heights. Returns the moves that undo that. They leave alone each run that's in the same place in
+// both, so they're still allowed once such a run has started.
+pub fn Trial.reorder_dogs(edit self, wanted: Trial) -> List<Move> {
+  var back = List<Move>()
+  for index, ring in wanted.rings {
+    for place, run in ring.runs {
+      if @rings[index].runs[place] == run { continue }
+      from = @rings[index].runs.find(run) else panic("each run stays in its ring")
+      move = Move.exchange(index, place, from)
+      @apply(move) catch _ { panic("only the dogs to come move, each in its own height") }
+      back.insert(0, move)
+    }
+  }
+
   back
 }
