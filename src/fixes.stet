@@ -50,6 +50,13 @@ pub fn propose(trial: Trial, clash: Clash) -> List<Fix> {
   found
 }
 
+// Returns the fix that `propose` would put first, unless that moves a height or a class.
+pub fn easy_fix(trial: Trial, before: [Clash], clash: Clash) -> Fix? {
+  proved require before == clashes.find(trial)
+
+  check(trial, before, clash, try search.first_dog_plan(trial, clash))
+}
+
 fn check(trial: Trial, before: [Clash], clash: Clash, steps: [Step]) -> Fix? {
   proved require before == clashes.find(trial)
   claim if result is some(fix) { is_safe_fix(trial, clash, fix.steps) }

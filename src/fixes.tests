@@ -253,6 +253,9 @@ fn expect_the_smallest_fixes(desk: Desk) {
   trial = desk.app.trial
   for clash in clashes.find(trial).first_items(3) {
     proposed = propose(trial, clash)
+    expect easy_fix(trial, clashes.find(trial), clash)
+      == proposed.first_items(1).first_where(fix => fix.steps[0].level is :dog)
+
     for step in proposed.flat_map(fix => fix.steps) {
       partner = trial.rings[step.from.ring].runs[step.to]
       expect not step.from.entry.is_withdrawn

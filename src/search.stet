@@ -109,6 +109,15 @@ pub fn plans(trial: Trial, clash: Clash) -> List<List<Step>> {
   one_dog.map(step => List.filled(1, step)) + both_dogs + groups.map(step => List.filled(1, step))
 }
 
+// Returns the first of those plans if it moves only dogs, without looking for the rest.
+pub fn first_dog_plan(trial: Trial, clash: Clash) -> List<Step>? {
+  day = Day.new(trial)
+  dogs = steps_of_either(trial, clash, :dog)
+  one_dog = dogs.first_where(step => day.separates([step], clash) and day.is_harmless([step]))
+  if one_dog is some(step) { return List.filled(1, step) }
+  day.pairs(dogs.filter(step => not day.separates([step], clash)), clash).first()
+}
+
 // In short heights, neither dog may have room to go far enough. Then one goes earlier and the other
 // later. In one ring they only move apart, so that neither step changes the places that the other
 // one names. In two rings they may pass each other. The steps are judged together, since the first

@@ -16,8 +16,8 @@ class Program:
         self.process = subprocess.Popen(command, stdin=terminal, stdout=terminal)
         os.close(terminal)
 
-    def read(self):
-        if not select.select([self.keyboard], [], [], 60)[0]:
+    def read(self, seconds=60):
+        if not select.select([self.keyboard], [], [], seconds)[0]:
             self.process.kill()
             raise TimeoutError("the program drew nothing more")
         try:
@@ -25,13 +25,13 @@ class Program:
         except OSError:
             return b""  # On Linux, this is how a read says that the program has ended.
 
-    def press(self, keys, expected):
+    def press(self, keys, expected, seconds=60):
         """Types the keys, and waits until the expected text is drawn."""
         # Only the cells that change are sent, which can split the text, so Ctrl-L redraws them all.
         os.write(self.keyboard, keys.encode() + (b"\x0c" if keys else b""))
         drawn = b""
         while expected.encode() not in drawn:
-            more = self.read()
+            more = self.read(seconds)
             assert more, f"it ended without showing {expected!r}: {drawn!r}"
             drawn += more
 

@@ -12,9 +12,9 @@ with open("entries.csv", "w", encoding="utf-8") as file:
     file.write(entry_list(600, 8, ["Agility A", "Hopp A", "Agility B", "Hopp B"]))
 
 
-def timed(what, keys, expected):
+def timed(what, keys, expected, seconds=60):
     began = time.monotonic()
-    program.press(keys, expected)
+    program.press(keys, expected, seconds)
     print(f"{what}: {time.monotonic() - began:.2f} s")
 
 
@@ -42,6 +42,13 @@ timed("another, and its undo", "a\t9002\tHans\tRex\ru", "Undone.")
 
 # The n goes past a clash that has no fix.
 timed("50 fixes, and gate lists", "f\rn" * 50 + "g", "Saved gate-lists.html")
+
+unfixed = saved_rings()
+timed("F, with hundreds of clashes", "F", "clashes have gone", seconds=240)
+timed("a second F", "F", "nothing to take")
+assert saved_rings() != unfixed
+timed("undoing F", "u", "Undone.")
+assert saved_rings() == unfixed
 program.quit()
 
 rings = saved_rings()
