@@ -262,6 +262,18 @@ pub fn App.accept(edit self, fix: Fix) {
 // Takes every first fix that moves only dogs, as one change.
 pub fn App.take_easy_fixes(edit self) {
   claim @trial.marks() == (old @trial).marks()
+  claim trials.has_same_groups(old @trial, @trial), easy_fixes.harms_nobody(old @trial, @trial)
+  claim (@trial == old @trial and @history == old @history) or has_way_back(old self, self)
+
+  // So a second F changes nothing.
+  claim easy_fixes.has_nothing_to_take(@trial)
+  claim if easy_fixes.has_nothing_to_take(old @trial) {
+    @trial == old @trial and @history == old @history and @cursor == old @cursor
+  }
+
+  // The cursor stays on its dog or its heading.
+  claim @selected_entry() == (old self).selected_entry()
+  claim @cursor.row.level is :dog or @cursor == old @cursor
 
   fixed = easy_fixes.all_taken(@trial)
   if fixed == @trial {

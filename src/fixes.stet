@@ -12,7 +12,7 @@ const fixes_offered = 5
 
 // The steps can be taken. After them, these two runs don't clash, and every clash that's left was
 // there before, with a gap that was no longer.
-spec fn is_safe_fix(trial: Trial, clash: Clash, steps: [Step]) -> Bool {
+pub spec fn is_safe_fix(trial: Trial, clash: Clash, steps: [Step]) -> Bool {
   moved(trial, steps) is some(after) and every left in clashes.find(after) {
     not is_same_pair(left, clash)
       and any was in clashes.find(trial) { is_same_pair(was, left) and was.gap <= left.gap }
@@ -53,6 +53,7 @@ pub fn propose(trial: Trial, clash: Clash) -> List<Fix> {
 // Returns the fix that `propose` would put first, unless that moves a height or a class.
 pub fn easy_fix(trial: Trial, before: [Clash], clash: Clash) -> Fix? {
   proved require before == clashes.find(trial)
+  claim if result is some(fix) { is_safe_fix(trial, clash, fix.steps) }
 
   check(trial, before, clash, try search.first_dog_plan(trial, clash))
 }
@@ -76,7 +77,7 @@ fn check(trial: Trial, before: [Clash], clash: Clash, steps: [Step]) -> Fix? {
 }
 
 // The claims above share this with the code, so it has claims of its own.
-fn moved(take trial: Trial, steps: [Step]) -> Trial? {
+pub fn moved(take trial: Trial, steps: [Step]) -> Trial? {
   claim if result is some(after) {
     after.orders() == replayed((old trial).orders(), steps.map(step => step.move))
       and after.timing == (old trial).timing

@@ -266,13 +266,31 @@ pub fn Trial.apply_all(edit self, all: [Move]) -> List<Move> {
   back
 }
 
+// Every place in every ring has the same class and height in both.
+pub spec fn has_same_groups(a: Trial, b: Trial) -> Bool {
+  a.rings.size == b.rings.size and every index, ring in a.rings {
+    ring.runs.size == b.rings[index].runs.size and every place, run in ring.runs {
+      run.class == b.rings[index].runs[place].class
+        and run.height == b.rings[index].runs[place].height
+    }
+  }
+}
+
 // Takes on the order of `wanted`, which differs only in where the dogs to come are in their
 // heights. Returns the moves that undo that. They leave alone each run that's in the same place in
 // both, so they're still allowed once such a run has started.
 pub fn Trial.reorder_dogs(edit self, wanted: Trial) -> List<Move> {
+  claim self == wanted
+  claim has_same_groups(old self, self)
+  claim replayed(@orders(), result) == (old self).orders()
+
   var back = List<Move>()
   for index, ring in wanted.rings {
+    invariant has_same_groups(old self, self), replayed(@orders(), back) == (old self).orders()
+
     for place, run in ring.runs {
+      invariant has_same_groups(old self, self), replayed(@orders(), back) == (old self).orders()
+
       if @rings[index].runs[place] == run { continue }
       from = @rings[index].runs.find(run) else panic("each run stays in its ring")
       move = Move.exchange(index, place, from)
@@ -281,5 +299,6 @@ pub fn Trial.reorder_dogs(edit self, wanted: Trial) -> List<Move> {
     }
   }
 
+  if self != wanted { panic("only the order differs") }
   back
 }
