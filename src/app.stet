@@ -296,6 +296,17 @@ pub fn App.take_easy_fixes(edit self) {
   @record(:moves(back), cursor, before)
 }
 
+// Straight after an F that moved anything, u isn't refused, and gives back the order and the
+// history. This is here to be proved, as a claim can't press a key itself.
+pub fn are_easy_fixes_undone(app: App) -> ProofOnly<Bool> {
+  claim result
+
+  var changed = copy app
+  changed.take_easy_fixes()
+  if changed.trial != app.trial { changed.undo() }
+  proof_only(changed.trial.orders() == app.trial.orders() and changed.history == app.history)
+}
+
 fn progress_text(gone: Size, left: Size) -> Text {
   rest = if left == 0 { "none is" } else { left.with_noun("is", "are") }
   "{gone.with_noun("clash has", "clashes have")} gone, and {rest} left."

@@ -222,6 +222,10 @@ pub fn Trial.apply(edit self, move: Move) {
   claim if fails { self == old self }
   claim if succeeds { @orders() == reordered((old self).orders(), move) }
   claim if succeeds { reordered(@orders(), move.opposite()) == (old self).orders() }
+  claim if move is :exchange(..) { succeeds == (old self).allows_exchange(move) }
+  claim if move is :exchange(..) {
+    every other: Move { @allows_exchange(other) == (old self).allows_exchange(other) }
+  }
 
   match move {
     :swap(ring, first, middle, end) => @rings[ring].swap(first, middle, end)
@@ -245,11 +249,22 @@ pub fn is_undone_by_opposite(trial: Trial, move: Move) -> Bool {
   changed == trial
 }
 
+// True if the move trades the places of two dogs to come in one height.
+pub spec fn Trial.allows_exchange(self, move: Move) -> Bool {
+  :exchange(index, a, b) = move else return false
+  ring = @rings.get(index) else return false
+  ring.started_count() <= min(a, b)
+    and max(a, b) < ring.runs.size
+    and ring.runs[a].class == ring.runs[b].class
+    and ring.runs[a].height == ring.runs[b].height
+}
+
 // Makes all of the moves, or none. Returns the moves that undo them.
 pub fn Trial.apply_all(edit self, all: [Move]) -> List<Move> {
   claim if fails { self == old self }
   claim if succeeds { @orders() == replayed((old self).orders(), all) }
   claim if succeeds { replayed(@orders(), result) == (old self).orders() }
+  claim if all.all(move => (old self).allows_exchange(move)) { succeeds }
 
   var changed = self, back = List<Move>()
   for at, move in all {
@@ -257,6 +272,9 @@ pub fn Trial.apply_all(edit self, all: [Move]) -> List<Move> {
 
     // `back` undoes the moves so far, the latest first.
     invariant replayed(changed.orders(), back) == @orders()
+    invariant if all.all(move => @allows_exchange(move)) {
+      all.all(move => changed.allows_exchange(move))
+    }
 
     changed.apply(move)
     back.insert(0, move.opposite())
@@ -283,13 +301,16 @@ pub fn Trial.reorder_dogs(edit self, wanted: Trial) -> List<Move> {
   claim self == wanted
   claim has_same_groups(old self, self)
   claim replayed(@orders(), result) == (old self).orders()
+  claim every move in result { @allows_exchange(move) }
 
   var back = List<Move>()
   for index, ring in wanted.rings {
     invariant has_same_groups(old self, self), replayed(@orders(), back) == (old self).orders()
+    invariant every move in back { @allows_exchange(move) }
 
     for place, run in ring.runs {
       invariant has_same_groups(old self, self), replayed(@orders(), back) == (old self).orders()
+      invariant every move in back { @allows_exchange(move) }
 
       if @rings[index].runs[place] == run { continue }
       from = @rings[index].runs.find(run) else panic("each run stays in its ring")
