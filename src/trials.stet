@@ -305,9 +305,6 @@ pub fn Trial.reorder_dogs(edit self, wanted: Trial) -> List<Move> {
 
   var back = List<Move>()
   for index, ring in wanted.rings {
-    invariant has_same_groups(old self, self), replayed(@orders(), back) == (old self).orders()
-    invariant every move in back { @allows_exchange(move) }
-
     for place, run in ring.runs {
       invariant has_same_groups(old self, self), replayed(@orders(), back) == (old self).orders()
       invariant every move in back { @allows_exchange(move) }
