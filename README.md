@@ -19,6 +19,7 @@ The entry list is a CSV file with a row for each run. Its columns are `ring`, `c
 | `u` | Undo a move, a fix or a change to the entries |
 | `n` `p` | Go to the next or previous clash |
 | `f` | Propose fixes for the selected clash. Enter takes the first |
+| `F` | Take the first fix of every clash, if it moves only dogs |
 | `m` | Mark the dog that's in the ring, which finishes the runs before it and updates the times |
 | `w` | Make the ring wait until a time, which finishes the current dog. Also finishes a ring's last dog |
 | `M` | Take back a ring's mark, if it was a mistake. This forgets all of that ring's marks, and its wait |
@@ -27,6 +28,11 @@ The entry list is a CSV file with a row for each run. Its columns are `ring`, `c
 | `?` `q` | List the keys, and quit |
 
 Begin with `s`, since the timings start as guesses. Every change is saved as it's made, in order.json in the trial's folder.
+
+## All the easy fixes
+`F` takes the first fix of every clash on the list, in all the rings and with no question, and says how many clashes have gone and how many are left. It takes only fixes that move one dog or both dogs, and leaves a clash whose first fix moves a height or a class, or that has none. The cursor stays on its dog or its heading.
+
+One `u` undoes all of it. That's refused, and nothing changes, if a run that `F` left in another place has started. If there's nothing to take, `F` says so, and `u` still undoes what came before.
 
 ## Marks
 A run that you've marked keeps that time once it's finished, and clashes, fixes and gate lists all go by it. Marking the current dog again replaces its time. A time that you type is on the minute, unless earlier runs in the ring are marked within that minute. Then it takes the latest of their times, seconds and all.
@@ -68,17 +74,21 @@ What you type is checked and matched as the entry list is, and withdrawn entries
 - The list of clashes has every two runs of one handler that are closer than the minimum by those times, unless both are finished or either is withdrawn. It has nothing else and nothing twice, and its gaps are right.
 - A move by hand or a change to the entries that makes clashes sets a warning with the number that are new, however many others it ends. An undo sets none, though any clash that it makes is listed.
 - The gap that a fix states, and the number of clashes that it says it leaves, are those after its moves.
+- `F` leaves the cursor on its dog or its heading, and a second `F` straight after it changes nothing. An `F` that moves nothing leaves nothing to undo. That it takes just the fixes that `f` would offer first, and that its counts are right, is only tested.
 - The program writes a file only by saving the whole of it.
 
 These stop short of the screen, the paper and the disk. That a key asks for the right move, that an allowed move isn't refused, and that what's drawn, printed and saved is what was worked out, is only tested.
 
 ## What's checked as it runs
-Each fix is tried on a copy of the trial before it's offered. It's proved that one that passes separates the two runs, and gives nobody a new clash or a tighter one.
+Each fix is tried on a copy of the trial before it's offered. It's proved that one that passes separates the two runs, and gives nobody a new clash or a tighter one. `F` takes only fixes that pass, and it's proved that together they give nobody one either.
+
+`F` works out its order on a copy, and then reaches it by trading the places of dogs to come within their heights, which is checked on every call. It's proved that this leaves every height and class where it was, and that `u` straight afterwards is never refused and gives back just the order before.
 
 ## What's only tested
 - **The search.** On generated trials, it finds every safe move of one dog, both dogs, a height or a class that a slow model finds, and the five smallest are offered, in order. They're the fixes of a trial without the withdrawn runs, and none names one. NOTES.md says which moves count.
 - **The screen and the gate lists.** Under generated keys, each row of the board with its time and its shortest gap, the list of clashes, the warnings, the dialog of fixes and the gate lists are compared with a slow model of the day. So are the times and the clashes, through generated days of marks, waits, moves and fixes. Examples cover what each key does.
+- **`F`.** After generated keys, it gives the order that `f` and Enter give clash by clash, and its counts are those of the slow model of the day.
 - **`x`, `h` and `a`.** Among generated moves, marks and undos, each one's question, refusal and result, and whether the handler is called new, are compared with plain lists.
 - **Saving and loading.** Every trial that generated keys reach reads back the same, and older trials open. A change that's shown as saved outlasts a power cut, and a kill, a power cut or a failing disk during a save leaves the trial with that change or without it. Of two windows, just one gets the trial, and a window doesn't overwrite an order.json that isn't its own.
 - **The entry list.** Each row becomes one entry, and a name is matched whatever its case and spacing, and a handler's whatever its hyphens, dashes, full stops and apostrophes.
-- **Size.** test/largest.py runs a trial of 4,000 runs, where a proposal takes about a tenth of a second.
+- **Size.** test/largest.py runs a trial of 4,000 runs, where a proposal takes about a tenth of a second, and `F` about 20 seconds for its 800 clashes. test/easy_fixes.py gives `F` two seconds for about 800 runs and 50 clashes, where it takes under a tenth of one.
