@@ -58,31 +58,45 @@ A second `w` replaces the time, the ring's next mark ends the wait, and `u` leav
 What you type is checked and matched as the entry list is, and withdrawn entries count. A refusal changes nothing, and leaves what you typed. If the handler is new to the trial, the bottom line says so, since a typing slip would hide a clash. An older trial may have one handler under two spellings, and `h` with one of them, typed exactly, joins the runs to come. If a typed name matches several handlers and none is spelled exactly so, it's the one whose run comes first, going ring by ring.
 
 ## What's proved
-- No entry is ever listed twice, and no move loses or alters one. No height has a number twice, and no class has the same dog and handler twice, as they're spelled. Matching the spellings is only tested.
-- A withdrawal or a change of handler alters just the runs that it names, all of them or none, and never their class, height, number or place. Finding a dog's other runs is only tested.
-- In its ring, a late entry goes last in its height, or else in its class, and reorders no other run.
+The proofs cover what the program works out from the entries and the times that it has. Around that, these are only tested:
+- reading the entry list, and deciding which names and numbers are the same
+- that a key asks for the right change, with the time or the name that you typed, and that an allowed change isn't refused
+- that what's drawn, printed and saved is what was worked out
+
+**The order**
+- No entry is ever listed twice, and no move loses or alters one. No height has a number twice, and no class has the same dog and handler twice.
 - In each ring, a class runs without a break, and so does each height within it.
 - Finished runs and the current dog keep their places, their entries and their times, through every move, fix, change to the entries and undo, unless the ring's mark is taken back.
-- A move reorders just the runs that it names, and a mark, a wait or a setting reorders none. No move, fix, change to the entries, undo, mark or wait changes a setting.
-- Straight after a move, its opposite is allowed, and gives back the same trial. Each move, fix or change to the entries saves a way back to the order before it, and undo takes the latest of those or changes nothing. That undo is refused only when a run has started since, and that other keys leave the saved ways alone, is only tested.
-- Marking a dog leaves every other run's mark as it was. No move, fix, change to the entries, undo, wait or setting changes a mark, and taking one back forgets that ring's marks and no others.
-- The time that's worked out for a typed mark is within the typed minute, and no earlier than any earlier run's mark in that minute.
-- No time becomes a slip unless `y` is pressed. The times that a mark would set aside are worked out exactly. That the question shows them, and that a mark that needs none is made at once, is only tested.
-- A marked run starts at its marked time, unless that's a slip. The other finished runs are counted back as described above, and the runs to come follow from the timings and the ring's last mark, or else its opening. In a ring that waits, the next run starts at the wait's time if that's later. No run starts before one that's ahead of it in its ring.
-- A wait finishes the current dog, and changes the time of no run that has started. A mark ends its own ring's wait, and no move, fix, change to the entries, undo or setting changes one.
+- A move reorders just the runs that it names. A mark, a wait or a setting reorders none.
+- A withdrawal or a change of handler alters just the runs that it names, all of them or none, and never their class, height, number or place. Finding a dog's other runs is only tested.
+- In its ring, a late entry goes last in its height, or else in its class, and reorders no other run.
+
+**Marks, waits and times**
+- No move, fix, change to the entries or undo changes a mark, a wait or a setting. No mark or wait changes a setting, and no setting changes a mark or a wait.
+- Marking a dog ends its ring's wait, and leaves every other run's mark as it was. Taking a mark back forgets that ring's marks and no others.
+- A typed mark stays within its minute, and never comes before an earlier run's mark in that minute.
+- No marked time becomes a slip unless you press `y`. The times that a mark would make slips of are found exactly. That the question shows them, and isn't asked if there are none, is only tested.
+- A marked run starts at its marked time, unless that's a slip. The other finished runs are counted back, as "Marks" describes. The runs to come follow by the timings from the ring's last mark, or else from its opening. No run starts before one that's ahead of it in its ring.
+- A wait finishes the current dog, and changes no mark and no started run's time. The next run starts at the wait's time, or by the timings if that's later.
 - A withdrawn run is never marked, and every other run starts just when it would if that one had never been entered.
-- The list of clashes has every two runs of one handler that are closer than the minimum by those times, unless both are finished or either is withdrawn. It has nothing else and nothing twice, and its gaps are right.
-- A move by hand or a change to the entries that makes clashes sets a warning with the number that are new, however many others it ends. An undo sets none, though any clash that it makes is listed.
-- The gap that a fix states, and the number of clashes that it says it leaves, are those after its moves.
-- `F` leaves the cursor on its dog or its heading, and a second `F` straight after it changes nothing. An `F` that moves nothing leaves nothing to undo. That it takes just the fixes that `f` would offer first, and that its counts are right, is only tested.
+
+**Clashes and fixes**
+
+These go by the estimated times, which don't follow the clock. In a ring whose mark is old, a clash can be missed, and a fix can move a dog to a time that has passed. So mark every ring before `f` or `F`.
+- The list of clashes has every two runs of one handler that are closer than the minimum, unless both are finished or either is withdrawn. It has nothing else and nothing twice, and its gaps are right.
+- If a move by hand or a change to the entries makes new clashes, a warning counts them, however many others it ends. There's no warning for a clash that only gets tighter, or for one that an undo makes, but both are on the list.
+- The gap that a fix states, and the number of clashes that it says it leaves, are right.
+- `F` leaves the cursor on its dog or its heading, and a second `F` straight after it changes nothing. That it takes every fix that it should and no other, and that its counts are right, is only tested.
+
+**Undo and saving**
+- Straight after a move, the opposite move is allowed, and gives back the same trial.
+- Each move, fix or change to the entries records how to undo it, and `u` carries out the latest record or changes nothing. An `F` that moves nothing adds no record. That `u` is refused only if a run has started since, and that other keys leave the records alone, is only tested.
 - The program writes a file only by saving the whole of it.
 
-These stop short of the screen, the paper and the disk. That a key asks for the right move, that an allowed move isn't refused, and that what's drawn, printed and saved is what was worked out, is only tested.
-
 ## What's checked as it runs
-Each fix is tried on a copy of the trial before it's offered. It's proved that one that passes separates the two runs, and gives nobody a new clash or a tighter one. `F` takes only fixes that pass, and it's proved that together they give nobody one either.
+Each fix is tried on a copy of the trial, and is offered only if it passes. It's proved that one that passes separates the two runs, and gives nobody a new clash or a tighter one. `F` takes only fixes that pass, and it's proved that together they give nobody one either.
 
-`F` works out its order on a copy, and then reaches it by trading the places of dogs to come within their heights, which is checked on every call. It's proved that this leaves every height and class where it was, and that `u` straight afterwards is never refused and gives back just the order before.
+Every `F` checks that it moves only dogs that haven't started, each within its own height. It's proved that every height and class then stays where it was, and that `u` straight afterwards is never refused and gives back just the order before.
 
 ## What's only tested
 - **The search.** On generated trials, it finds every safe move of one dog, both dogs, a height or a class that a slow model finds, and the five smallest are offered, in order. They're the fixes of a trial without the withdrawn runs, and none names one. NOTES.md says which moves count.
