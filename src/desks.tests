@@ -56,6 +56,16 @@ pub fn Desk.from_list(list: Str) -> Desk {
   Desk { app: App.new(entry_list.read(list)), session: ui.Session.new((80, 24)) }
 }
 
+pub fn Desk.with_gap_of_a_minute(list: Str) -> Desk {
+  var desk = Desk.from_list(list)
+  expect desk.press("s--------" + escape).contains("minimum gap 1:00")
+  desk
+}
+
+pub fn Desk.dogs(self) -> List<Text> {
+  @app.trial.rings.map(ring => ring.runs.map(run => run.dog).join(" "))
+}
+
 // Goes to the dog's first run, or to one such as "Kex in H2".
 pub fn Desk.go_to_dog(edit self, dog: Str) {
   slot = timetable.slots(@app.trial)

@@ -8,18 +8,8 @@ import ./times { Timing }
 const as_entered: List<Text> = ["Pixel Loke Kex Ior", "Nova Saga Tuva Zack"]
 const as_fixed: List<Text> = ["Pixel Kex Ior Loke", "Nova Saga Zack Tuva"]
 
-fn Desk.with_gap_of_a_minute(list: Str = two_easy_clashes) -> Desk {
-  var desk = Desk.from_list(list)
-  expect desk.press("s--------" + escape).contains("minimum gap 1:00")
-  desk
-}
-
-fn Desk.dogs(self) -> List<Text> {
-  @app.trial.rings.map(ring => ring.runs.map(run => run.dog).join(" "))
-}
-
 test "F fixes the clashes in every ring, and the cursor stays on its dog" {
-  var desk = Desk.with_gap_of_a_minute()
+  var desk = Desk.with_gap_of_a_minute(two_easy_clashes)
   screen = desk.press_on("Loke", "F")
   expect screen.contains("2 clashes have gone, and none is left.") and screen.contains("No clashes")
   expect desk.dogs() == as_fixed and desk.selected("") == "08:10 2 Loke Anna"
@@ -34,13 +24,13 @@ test "the cursor stays on a heading, or on a dog that's passed, even a withdrawn
     (right + down + down + down + down, "08:09 8 Zack Fia"),
   )
 
-  var desk = Desk.with_gap_of_a_minute()
+  var desk = Desk.with_gap_of_a_minute(two_easy_clashes)
   _ = desk.press(keys)
   expect desk.press("F").contains(" gone, and ") and desk.selected("") == row
 }
 
 test "a second F finds nothing to take, and one u undoes all of the first" {
-  var desk = Desk.with_gap_of_a_minute()
+  var desk = Desk.with_gap_of_a_minute(two_easy_clashes)
   expect desk.press_on("Loke", "FF").contains("There's nothing to take") and desk.dogs() == as_fixed
   screen = desk.press("u")
   expect screen.contains("gap 0:00   Anna:") and screen.contains("gap 0:50   Dan:")
@@ -48,7 +38,7 @@ test "a second F finds nothing to take, and one u undoes all of the first" {
 }
 
 test "F moves both dogs if it has to, and u goes on to the moves before it" {
-  var desk = Desk.with_gap_of_a_minute()
+  var desk = Desk.with_gap_of_a_minute(two_easy_clashes)
   _ = desk.press_on("Kex", "--F")
   expect desk.dogs() == as_fixed
   for order in ["Kex Pixel Loke Ior", "Pixel Kex Loke Ior"] {
@@ -73,21 +63,21 @@ test "F leaves a clash whose first fix moves a class" {
 }
 
 test "F leaves a clash that a withdrawal has left with no fix" {
-  var desk = Desk.with_gap_of_a_minute()
+  var desk = Desk.with_gap_of_a_minute(two_easy_clashes)
   screen = desk.press_on("Zack", "xF")
   expect screen.contains("1 clash has gone, and 1 is left.")
   expect shows_only(screen, "gap 0:50   Dan:") and desk.dogs() == [as_fixed[0], as_entered[1]]
 }
 
 test "F moves no run that has started" {
-  var desk = Desk.with_gap_of_a_minute()
+  var desk = Desk.with_gap_of_a_minute(two_easy_clashes)
   _ = desk.mark("Loke 0900")
   expect shows_only(desk.press("F"), "gap 0:00   Anna:")
   expect desk.dogs() == [as_entered[0], as_fixed[1]]
 }
 
 test "once a run that F moved has started, u undoes none of it" {
-  var desk = Desk.with_gap_of_a_minute()
+  var desk = Desk.with_gap_of_a_minute(two_easy_clashes)
   _ = desk.press("F")
   _ = desk.mark(each("Zack 0900", "Kex 0900"))
   expect desk.press("u").contains("Can't undo.") and desk.dogs() == as_fixed

@@ -58,6 +58,18 @@ pub const two_easy_clashes = """
   2,H1,L,8,Fia,Zack
   """
 
+// Anna has the only run in one ring, and the last of six in the other.
+pub const annas_last_dog = """
+  ring,class,height,number,handler,dog
+  1,A1,L,1,Anna,Pixel
+  2,H1,L,2,Bo,Kex
+  2,H1,L,3,Cia,Ior
+  2,H1,L,4,Dan,Nova
+  2,H1,L,5,Eva,Saga
+  2,H1,L,6,Fia,Zack
+  2,H1,L,7,Anna,Loke
+  """
+
 // It has no clashes. Kex runs twice, and Åsa Ek has two dogs.
 pub const nine_runs = """
   ring,class,height,number,handler,dog

@@ -1,0 +1,43 @@
+// What the keys make of runs that are due before the latest mark.
+import ./desks { Desk, shows_only }
+import ./samples { annas_last_dog }
+
+test "no fix puts a dog before the latest mark, but a move by hand may" {
+  var desk = Desk.with_gap_of_a_minute(annas_last_dog)
+  _ = desk.mark("Kex 0900, Pixel 0904")
+  before = copy desk.app.trial
+  for (key, answer) in [("F", "There's nothing to take"), ("f", "No small move fixes that")] {
+    screen = desk.press(key)
+    expect screen.contains(answer) and desk.app.trial == before
+    expect shows_only(screen, "same time  Anna:") and not screen.contains("fresh mark")
+  }
+
+  expect desk.row_of("Loke") == "09:04 7 Loke Anna !same"
+  _ = desk.press("-")
+  expect desk.dogs()[1] == "Kex Ior Nova Saga Loke Zack"
+}
+
+test "no fix moves a dog that's due before the latest mark, until its ring has a fresh one" {
+  var desk = Desk.with_gap_of_a_minute(annas_last_dog + "\n2,H1,L,8,Gun,Bus\n2,H1,L,9,Hans,Rex")
+  _ = desk.mark("Zack 0903, Pixel 0904")
+  before = copy desk.app.trial
+  screen = desk.press(each("f", "F"))
+  expect screen.contains("Ring 2 needs a fresh mark.") and shows_only(screen, "same time  Anna:")
+  expect desk.app.trial == before and desk.row_of("Loke") == "09:03 7 Loke Anna !same"
+
+  _ = desk.mark("Zack 0904")
+  fixed = desk.press("F")
+  expect fixed.contains("1 clash has gone, and none is left.") and not fixed.contains("fresh mark")
+  expect desk.dogs()[1].ends_with("Rex Loke") and desk.row_of("Loke") == "09:06 7 Loke Anna"
+}
+
+test "in a ring with no mark too, a dog can be moved until the latest mark is after its time" {
+  var desk = Desk.with_gap_of_a_minute(annas_last_dog)
+  _ = desk.press_on("Loke", "-----")
+  _ = desk.mark("Pixel 0808")
+  expect desk.press("f\r").contains("No clashes") and desk.row_of("Loke") == "08:10 7 Loke Anna"
+
+  _ = desk.press("u")
+  expect shows_only(desk.mark("Pixel 0809"), "gap 0:10   Anna:")
+  expect desk.press("f").contains("Ring 2 needs a fresh mark.") and desk.app.dialog is none
+}
