@@ -56,8 +56,8 @@ fn orders_after(notebook: Notebook, runs: [Entry], entry: Entry, kind: Kind) -> 
   orders.filter(order => order[..started] == runs[..started])
 }
 
-// The short gaps if the rings had these runs. The notebook needs no marks from the trial.
-fn gaps_with(notebook: Notebook, trial: Trial, rings: [List<Entry>]) -> Map<Text, Int> {
+// The trial if the rings had these runs. The notebook needs no marks from it.
+fn with_runs(trial: Trial, rings: [List<Entry>]) -> Trial {
   var changed = Trial.new()
   changed.set_timing(trial.timing)
   for index, ring in trial.rings {
@@ -67,7 +67,7 @@ fn gaps_with(notebook: Notebook, trial: Trial, rings: [List<Entry>]) -> Map<Text
     }
   }
 
-  notebook.short_gaps(changed)
+  changed
 }
 
 fn single_moves(notebook: Notebook, trial: Trial, entry: Entry, kind: Kind) -> List<Outcome> {
@@ -82,8 +82,9 @@ fn single_moves(notebook: Notebook, trial: Trial, entry: Entry, kind: Kind) -> L
 // Each dog makes a move that's too small by itself. In one ring, `first` stays ahead of `second`.
 fn double_moves(notebook: Notebook, trial: Trial, first: Entry, second: Entry) -> List<Outcome> {
   [of_first, of_second] = [first, second].map(entry => {
-    single_moves(notebook, trial, entry, :both_dogs)
-      .filter(outcome => gaps_with(notebook, trial, outcome.rings).has(pair(first, second)))
+    single_moves(notebook, trial, entry, :both_dogs).filter(
+      outcome => notebook.short_gaps(with_runs(trial, outcome.rings)).has(pair(first, second))
+    )
   }) else panic("there are two")
 
   var found = List<Outcome>()
@@ -115,8 +116,8 @@ fn combined(
   rings
 }
 
-// Returns every small move that separates the two runs, and gives nobody a new or tighter clash.
-// Two moves that give the same order count as one.
+// Returns every small move that separates the two runs, gives nobody a new or tighter clash, and
+// leaves the past alone. Two moves that give the same order count as one.
 pub fn safe_fixes(notebook: Notebook, trial: Trial, first: Entry, second: Entry) -> List<Outcome> {
   var tried = double_moves(notebook, trial, first, second)
   for kind in [Kind.one_dog, :height, :class] {
@@ -128,9 +129,12 @@ pub fn safe_fixes(notebook: Notebook, trial: Trial, first: Entry, second: Entry)
   }
 
   before = notebook.short_gaps(trial)
+  past = notebook.the_past(trial)
   tried.filter(outcome => {
-    after = gaps_with(notebook, trial, outcome.rings)
+    changed = with_runs(trial, outcome.rings)
+    after = notebook.short_gaps(changed)
     not after.has(pair(first, second))
       and after.all((dogs, gap) => before.get(dogs) is some(was) and was <= gap)
+      and notebook.the_past(changed) == past
   })
 }

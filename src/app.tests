@@ -41,6 +41,7 @@ fn App.take_checked_fix(edit self, notebook: Notebook, clash: Clash) {
     after = notebook.short_gaps(fixed)
     expect not after.has(pair(clash.earlier.entry, clash.later.entry))
     expect after.all((dogs, gap) => before.get(dogs) is some(was) and was <= gap)
+    expect notebook.the_past(fixed) == notebook.the_past(@trial)
   }
 
   if offered.first() is some(fix) { @accept(fix) }

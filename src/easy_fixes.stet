@@ -7,9 +7,10 @@ pub spec fn has_nothing_to_take(trial: Trial) -> Bool {
   every clash in clashes.find(trial) { fixes.easy_fix(trial, clashes.find(trial), clash) is none }
 }
 
-// Every clash that's left was there before, with a gap that was no longer.
+// The past is left alone, and every clash that's left was there before, with a gap that was no
+// longer.
 pub spec fn harms_nobody(before: Trial, after: Trial) -> Bool {
-  every left in clashes.find(after) {
+  fixes.keeps_the_past(before, after) and every left in clashes.find(after) {
     any was in clashes.find(before) { is_same_pair(was, left) and was.gap <= left.gap }
   }
 }

@@ -10,13 +10,20 @@ pub data Fix { steps: List<Step>, new_gap: Int, clashes_left: Size }
 
 const fixes_offered = 5
 
-// The steps can be taken. After them, these two runs don't clash, and every clash that's left was
-// there before, with a gap that was no longer.
+// The same runs are due before the latest mark in both, in the same places and at the same times.
+pub fn keeps_the_past(before: Trial, after: Trial) -> Bool {
+  timetable.passed_slots(after) == timetable.passed_slots(before)
+}
+
+// The steps can be taken, and leave the past alone. After them, these two runs don't clash, and
+// every clash that's left was there before, with a gap that was no longer.
 pub spec fn is_safe_fix(trial: Trial, clash: Clash, steps: [Step]) -> Bool {
-  moved(trial, steps) is some(after) and every left in clashes.find(after) {
-    not is_same_pair(left, clash)
-      and any was in clashes.find(trial) { is_same_pair(was, left) and was.gap <= left.gap }
-  }
+  moved(trial, steps) is some(after)
+    and keeps_the_past(trial, after)
+    and every left in clashes.find(after) {
+      not is_same_pair(left, clash)
+        and any was in clashes.find(trial) { is_same_pair(was, left) and was.gap <= left.gap }
+    }
 }
 
 // The fix's figures are those of the day after its steps: the number of clashes on the list, and

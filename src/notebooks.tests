@@ -127,6 +127,13 @@ pub fn Notebook.runs(self, trial: Trial) -> List<Run> {
   all
 }
 
+// The runs that are due before the latest of the rings' last marks, in running order.
+pub fn Notebook.the_past(self, trial: Trial) -> List<Run> {
+  last_marks =
+    trial.rings.filter_map(ring => ring.runs.filter_map(run => @marked.get(run.dog)).last())
+  @runs(trial).filter(run => last_marks.any(time => run.start < time))
+}
+
 pub fn pair(a: Entry, b: Entry) -> Text { [a.dog, b.dog].sorted().join(" ") }
 
 // Two runs of one handler that are too close.

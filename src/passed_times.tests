@@ -1,6 +1,8 @@
 // What the keys make of runs that are due before the latest mark.
-import ./desks { Desk, shows_only }
+import ./desks { Action, Desk, shows_only }
 import ./samples { annas_last_dog }
+import ./clashes
+import ./entries { Entry }
 
 test "no fix puts a dog before the latest mark, but a move by hand may" {
   var desk = Desk.with_gap_of_a_minute(annas_last_dog)
@@ -40,4 +42,46 @@ test "in a ring with no mark too, a dog can be moved until the latest mark is af
   _ = desk.press("u")
   expect shows_only(desk.mark("Pixel 0809"), "gap 0:10   Anna:")
   expect desk.press("f").contains("Ring 2 needs a fresh mark.") and desk.app.dialog is none
+}
+
+// The rings in which any of these runs is still to come, though it's due before the latest mark.
+fn Desk.rings_behind(self, wanted: [Entry]) -> List<Text> {
+  @notebook.the_past(@app.trial)
+    .filter(run => wanted.has(run.entry))
+    .filter(run => not run.is_finished and not @notebook.marked.has(run.entry.dog))
+    .map(run => "Ring {@app.trial.rings[run.ring].name}")
+}
+
+fn asks_for_mark_in_one_of(screen: Str, rings: [Text]) -> Bool {
+  if rings.is_empty() { return not screen.contains("fresh mark") }
+  rings.any(ring => screen.contains("{ring} needs a fresh mark."))
+}
+
+test "whatever came before, f and F leave the past alone, and name a ring that it holds back" (
+  seed: u64,
+  actions: [Action; 6],
+) {
+  var desk = Desk.seeded(seed)
+  for action in [Action.mark_soon][..] + actions { _ = desk.act(action) }
+  past = desk.notebook.the_past(desk.app.trial)
+  for index, clash in clashes.find(desk.app.trial).first_items(4) {
+    desk.app.clash = index
+    screen = desk.press("f")
+    if desk.app.dialog is none {
+      behind = desk.rings_behind([clash.earlier.entry, clash.later.entry])
+      expect asks_for_mark_in_one_of(screen, behind)
+    } else {
+      expect not desk.press("\r").contains("fresh mark")
+      expect desk.notebook.the_past(desk.app.trial) == past
+      _ = desk.press("u")
+    }
+  }
+
+  screen = desk.press("F")
+  left = desk.notebook.squeezes(desk.app.trial)
+  expect desk.notebook.the_past(desk.app.trial) == past
+  expect asks_for_mark_in_one_of(
+    screen,
+    desk.rings_behind(left.map(each => each.first.entry) + left.map(each => each.second.entry)),
+  )
 }

@@ -295,3 +295,18 @@ pub fn running_slots(trial: Trial) -> List<Slot> {
   all.retain(slot => not slot.entry.is_withdrawn)
   all
 }
+
+// The runs that are due before the latest mark, whether or not they have started.
+pub fn passed_slots(trial: Trial) -> List<Slot> {
+  claim every slot in running_slots(trial) {
+    every ring in trial.rings {
+      if ring.marks.last() is some(mark) and slot.start < mark.time { result.has(slot) }
+    }
+  }
+
+  claim every slot in result { running_slots(trial).has(slot) }
+
+  var all = running_slots(trial)
+  all.retain(slot => trial.has_passed(slot.start))
+  all
+}

@@ -82,6 +82,11 @@ pub spec fn Trial.marks(self) -> [[Mark]] { @rings.map(ring => ring.marks[..]) }
 
 pub fn Trial.new() -> Trial { Trial {} }
 
+// True if the time is before the latest mark, which is the latest of the rings' last marks.
+pub fn Trial.has_passed(self, time: Int) -> Bool {
+  @rings.any(ring => ring.last_mark() is some(mark) and time < mark.time)
+}
+
 // Adds the entry to the ring with this name, which is added if it's new.
 pub fn Trial.enter(edit self, ring_name: Str, entry: Entry) {
   claim if (old self).times_listed(entry) > 0 { fails }
