@@ -18,6 +18,7 @@ None.
 12. `F` never changes the order of the heights or the classes. Rule 4 holds for all that it takes.
 13. Straight after `F`, a second `F` finds nothing to take.
 14. Straight after an `F` that moved anything, one `u` gives back just the order that I had.
+15. A fix never moves a run from or to a time before the latest mark, which is the latest time among the rings' last marks.
 
 ## Other rules
 - Only runs clash. A course walk takes time in its ring, but a run in another ring during it isn't reported.
@@ -45,6 +46,8 @@ None.
 - If the cursor's own run can't go to the typed handler, that's refused before any question about the dog's other runs.
 - A fix moves one dog, both dogs, a height or a class, in that order of preference, and never to another ring. Up to five are offered. Some clashes have none, and stay on the list.
 - A fix moves only the clash's own dogs, or their heights or classes. Both dogs move only if neither move is far enough alone, and they pass each other only if they're in different rings.
+- A run is before the latest mark by its time in seconds, so one that reads 09:04 can be before a mark that the clock gave at 09:04. Only runs count, so a fix can move a class whose course walk has begun.
+- A dog that's in the ring isn't "still to come", so it never makes `f` or `F` ask for a fresh mark. `F` asks for any clash that it leaves with such a run, even one that `f` could fix by moving a height or a class, and names the ring of the first on the list.
 - The fixes are those that there would be without the withdrawn runs. But a fix's "3 places later" counts every run that it passes on the list, withdrawn or not.
 - `F` goes down the list from the top, whichever clash is selected, and takes the fix that `f` would offer first by then. It goes through the list again until it takes nothing, since one fix can make room for another.
 - The clashes that `F` says have gone include those that another clash's fix ended.

@@ -29,6 +29,11 @@ The entry list is a CSV file with a row for each run. Its columns are `ring`, `c
 
 Begin with `s`, since the timings start as guesses. Every change is saved as it's made, in order.json in the trial's folder.
 
+## Times that have passed
+The **latest mark** is the latest time among the rings' last marks, and a wait isn't a mark. No fix, by `f` or `F`, moves a run that's due before it, or puts a run before it, even in a ring with no mark. A run that's due exactly then may move.
+
+Those runs don't count as finished, so their clashes are shown, and you can move them by hand. If `f` has no fix for a clash that has such a run still to come, or `F` leaves one, the bottom line says that the run's ring needs a fresh mark.
+
 ## All the easy fixes
 `F` takes the first fix of every clash on the list, in all the rings and with no question, and says how many clashes have gone and how many are left. It takes only fixes that move one dog or both dogs, and leaves a clash whose first fix moves a height or a class, or that has none. The cursor stays on its dog or its heading.
 
@@ -82,7 +87,7 @@ The proofs cover what the program works out from the entries and the times that 
 
 **Clashes and fixes**
 
-These go by the estimated times, which don't follow the clock. In a ring whose mark is old, a clash can be missed, and a fix can move a dog to a time that has passed. So mark every ring before `f` or `F`.
+These go by the estimated times, which don't follow the clock. In a ring whose mark is old, a clash can be missed. If every ring's mark is old, a fix can move a dog to a time that has passed since. So mark every ring before `f` or `F`.
 - The list of clashes has every two runs of one handler that are closer than the minimum, unless both are finished or either is withdrawn. It has nothing else and nothing twice, and its gaps are right.
 - If a move by hand or a change to the entries makes new clashes, a warning counts them, however many others it ends. There's no warning for a clash that only gets tighter, or for one that an undo makes, but both are on the list.
 - The gap that a fix states, and the number of clashes that it says it leaves, are right.
@@ -94,7 +99,7 @@ These go by the estimated times, which don't follow the clock. In a ring whose m
 - The program writes a file only by saving the whole of it.
 
 ## What's checked as it runs
-Each fix is tried on a copy of the trial, and is offered only if it passes. It's proved that one that passes separates the two runs, and gives nobody a new clash or a tighter one. `F` takes only fixes that pass, and it's proved that together they give nobody one either.
+Each fix is tried on a copy of the trial, and is offered only if it passes. It's proved that one that passes separates the two runs, gives nobody a new clash or a tighter one, and moves no run from or to a time before the latest mark. `F` takes only fixes that pass, and it's proved that together they do no such harm either.
 
 Every `F` checks that it moves only dogs that haven't started, each within its own height. It's proved that every height and class then stays where it was, and that `u` straight afterwards is never refused and gives back just the order before.
 
@@ -102,6 +107,7 @@ Every `F` checks that it moves only dogs that haven't started, each within its o
 - **The search.** On generated trials, it finds every safe move of one dog, both dogs, a height or a class that a slow model finds, and the five smallest are offered, in order. They're the fixes of a trial without the withdrawn runs, and none names one. NOTES.md says which moves count.
 - **The screen and the gate lists.** Under generated keys, each row of the board with its time and its shortest gap, the list of clashes, the warnings, the dialog of fixes and the gate lists are compared with a slow model of the day. So are the times and the clashes, through generated days of marks, waits, moves and fixes. Examples cover what each key does.
 - **`F`.** After generated keys, it gives the order that `f` and Enter give clash by clash, and its counts are those of the slow model of the day.
+- **Times that have passed.** After generated keys, `f` and `F` ask for a fresh mark just when the slow model of the day calls for it.
 - **`x`, `h` and `a`.** Among generated moves, marks and undos, each one's question, refusal and result, and whether the handler is called new, are compared with plain lists.
 - **Saving and loading.** Every trial that generated keys reach reads back the same, and older trials open. A change that's shown as saved outlasts a power cut, and a kill, a power cut or a failing disk during a save leaves the trial with that change or without it. Of two windows, just one gets the trial, and a window doesn't overwrite an order.json that isn't its own.
 - **The entry list.** Each row becomes one entry, and a name is matched whatever its case and spacing, and a handler's whatever its hyphens, dashes, full stops and apostrophes.

@@ -18,8 +18,8 @@ pub data App {
   clash: Size = 0,
   // What the last key did, or why it did nothing.
   notice: Text = "",
-  // A handler that the last key brought into the trial.
-  new_handler: Text? = none,
+  // What the last key leaves her to see to. It has a line of its own, so no notice can hide it.
+  reminder: Reminder? = none,
   history: List<Undo> = [],
   dialog: Dialog? = none,
   // The caller saves them, since it has the files.
@@ -27,6 +27,11 @@ pub data App {
   // Why the last save failed, until one succeeds.
   save_error: Text? = none,
 }
+
+pub type Reminder =
+  // A handler that's new to the trial may be a typing slip.
+  | new_handler(name: Text)
+  | old_mark(ring: Size)
 
 pub type Dialog =
   | fixes(FixChoice)
@@ -244,10 +249,24 @@ pub fn App.propose_fixes(edit self) {
   proposed = fixes.propose(@trial, clash)
   if proposed.is_empty() {
     @go_to(cursors.on_dog(clash.later.ring, clash.later.place))
+    @remind_of_old_mark([clash])
     return @say("No small move fixes that without harming someone. Press n for the next clash.")
   }
 
   @dialog = :fixes(FixChoice { clash, fixes: proposed })
+}
+
+// No fix moves a run that's due before the latest mark. If one of these clashes has such a run
+// still to come, its ring's times are out of date.
+fn App.remind_of_old_mark(edit self, unfixed: [Clash]) {
+  for clash in unfixed {
+    for slot in [clash.earlier, clash.later] {
+      if slot.place >= @trial.rings[slot.ring].started_count() and @trial.has_passed(slot.start) {
+        @reminder = :old_mark(slot.ring)
+        return
+      }
+    }
+  }
 }
 
 pub fn App.accept(edit self, fix: Fix) {
@@ -275,12 +294,13 @@ pub fn App.take_easy_fixes(edit self) {
   claim @selected_entry() == (old self).selected_entry()
   claim @cursor.row.level is :dog or @cursor == old @cursor
 
+  before = clashes.find(@trial)
   fixed = easy_fixes.all_taken(@trial)
   if fixed == @trial {
+    @remind_of_old_mark(before)
     return @say("There's nothing to take: no clash has a fix that moves only dogs.")
   }
 
-  before = clashes.find(@trial)
   dog = @selected_entry()
   back = @trial.reorder_dogs(fixed)
 
@@ -291,8 +311,9 @@ pub fn App.take_easy_fixes(edit self) {
       @trial.rings[cursor.ring].runs.find(entry) else panic("a fix keeps each run in its ring")
   }
 
-  left = clashes.find(@trial).size
-  @say(progress_text(before.size - left, left))
+  left = clashes.find(@trial)
+  @say(progress_text(before.size - left.size, left.size))
+  @remind_of_old_mark(left)
   @record(:moves(back), cursor, before)
 }
 
@@ -458,7 +479,7 @@ pub fn App.answer(edit self, question: RunsQuestion, count: Size) {
     return @refuse_handler(typed, change_refusal_text(refusal))
   }
 
-  if is_new { @new_handler = handler }
+  if is_new { @reminder = :new_handler(handler) }
 }
 
 fn App.amend(edit self, all: [Amendment], notice: Str) {
@@ -505,7 +526,7 @@ pub fn App.add_late_entry(edit self, typed: Typed) {
     return
   }
 
-  if is_new { @new_handler = entry.handler }
+  if is_new { @reminder = :new_handler(entry.handler) }
 }
 
 fn App.enter(edit self, entry: Entry) {

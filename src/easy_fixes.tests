@@ -69,9 +69,12 @@ test "F leaves a clash that a withdrawal has left with no fix" {
   expect shows_only(screen, "gap 0:50   Dan:") and desk.dogs() == [as_fixed[0], as_entered[1]]
 }
 
-test "F moves no run that has started" {
+test "F moves no run that has started, and none in a ring whose times have passed" {
   var desk = Desk.with_gap_of_a_minute(two_easy_clashes)
   _ = desk.mark("Loke 0900")
+  expect desk.press("F").contains("Ring 2 needs a fresh mark.") and desk.dogs() == as_entered
+
+  _ = desk.mark("Nova 0900")
   expect shows_only(desk.press("F"), "gap 0:00   Anna:")
   expect desk.dogs() == [as_entered[0], as_fixed[1]]
 }

@@ -72,7 +72,7 @@ fn check(trial: Trial, before: [Clash], clash: Clash, steps: [Step]) -> Fix? {
 
   after = try moved(trial, steps)
   new_gap = (start_of(after, clash.later) - start_of(after, clash.earlier)).abs() - trial.timing.run
-  if new_gap < trial.timing.minimum_gap { return none }
+  if new_gap < trial.timing.minimum_gap or not keeps_the_past(trial, after) { return none }
 
   remaining = clashes.find(after)
   for left in remaining {

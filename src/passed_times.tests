@@ -1,6 +1,6 @@
 // What the keys make of runs that are due before the latest mark.
-import ./desks { Action, Desk, shows_only }
-import ./samples { annas_last_dog }
+import ./desks { Action, Desk, down, shows_only }
+import ./samples { annas_last_dog, two_easy_clashes }
 import ./clashes
 import ./entries { Entry }
 
@@ -42,6 +42,22 @@ test "in a ring with no mark too, a dog can be moved until the latest mark is af
   _ = desk.press("u")
   expect shows_only(desk.mark("Pixel 0809"), "gap 0:10   Anna:")
   expect desk.press("f").contains("Ring 2 needs a fresh mark.") and desk.app.dialog is none
+}
+
+test "F tells both what it fixed and which ring holds it back, however long that ring's name is" {
+  name = each("Stora ringen", "Ringen på stora gräsplanen bakom klubbstugan, mot sjön och bastun")
+  var desk = Desk.with_gap_of_a_minute(two_easy_clashes.replace("\n2,", "\n\"{name}\","))
+  _ = desk.mark("Pixel 0900")
+  words = desk.press("F").words().list().join(" ")
+  expect words.contains("1 clash has gone, and 1 is left.")
+  expect words.contains("{name} needs a fresh mark.") and desk.press("n").contains("? help")
+}
+
+test "a wait isn't a mark, and nor does a slip count as the latest one" {
+  var desk = Desk.with_gap_of_a_minute(two_easy_clashes)
+  _ = desk.press_on("Pixel", "m0800\r" + each("w0930\r", "m0930\r{down}m0800\ry"))
+  _ = desk.press("F")
+  expect desk.dogs()[1] == "Nova Saga Zack Tuva"
 }
 
 // The rings in which any of these runs is still to come, though it's due before the latest mark.

@@ -3,6 +3,7 @@
 import ./clashes { Clash }
 import ./entries { Entry }
 import ./moves { Direction, Level, Move }
+import ./rings { Ring }
 import ./timetable { Slot }
 import ./trials { Trial }
 
@@ -149,16 +150,22 @@ fn steps_of_either(trial: Trial, clash: Clash, level: Level) -> List<Step> {
   all.sorted_by(step => (step.disturbance, not step.is_delay()))
 }
 
-// Every way to move the dog, its height or its class in one direction, among what hasn't started.
+// The first place whose run hasn't started, and isn't due before the latest mark.
+fn first_free_place(trial: Trial, ring: Ring) -> Size {
+  passed = timetable.starts(ring, trial.timing).partition_point(start => trial.has_passed(start))
+  max(ring.started_count(), passed)
+}
+
+// Every way to move the dog, its height or its class in one direction, among the free places.
 fn steps(trial: Trial, from: Slot, level: Level, direction: Direction) -> List<Step> {
   ring = trial.rings[from.ring]
   span = moves.span_at(ring, from.place, level)
-  if span.first < ring.started_count() { return [] }
+  first_free = first_free_place(trial, ring)
+  if span.first < first_free { return [] }
 
   size = ring.running_count(span.first, span.end)
   var found = List<Step>(), passed = span, distance = 0, dogs_passed = 0
-  while moves.neighbor(ring, passed, level, direction) is some(next)
-      and next.first >= ring.started_count() {
+  while moves.neighbor(ring, passed, level, direction) is some(next) and next.first >= first_free {
     passed = next
     distance += next.end - next.first
     dogs = ring.running_count(next.first, next.end)

@@ -62,12 +62,16 @@ fn status_line(app: App) {
   ui.label("{entry.handler}: {left}", style: Style { color: :cyan })
 }
 
-// A new handler takes the place of the hints, so that no other notice can hide a typing slip.
+// A reminder takes the place of the hints. One that names a ring wraps, as the name may be long.
 fn bottom_line(app: App) {
-  name = app.new_handler else return ui.label(key_hints, style: Style { dim: true })
-  ui.label("{name} is new to the trial. If that's a typing slip, press u.", style: Style {
-    color: :yellow,
-  })
+  style = Style { color: :yellow }
+  match app.reminder {
+    none => ui.label(key_hints, style: Style { dim: true })
+    some(:new_handler(name)) => {
+      ui.label("{name} is new to the trial. If that's a typing slip, press u.", style)
+    }
+    some(:old_mark(ring)) => ui.text("{app.trial.rings[ring].title()} needs a fresh mark.", style)
+  }
 }
 
 // Returns false if the key means nothing.
@@ -75,7 +79,7 @@ fn press(edit app: App, key: Key, now: TimeOfDay) -> Bool {
   claim app.trial.marks() == (old app.trial).marks()
 
   app.notice.clear()
-  app.new_handler = none
+  app.reminder = none
   match key {
     :up => app.go_to(app.cursor.step(app.trial, :earlier, _ => true))
     :down => app.go_to(app.cursor.step(app.trial, :later, _ => true))
