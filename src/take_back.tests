@@ -1,0 +1,37 @@
+// What pressing M and 1 does.
+import ./desks { Desk, shows_only }
+import ./samples { annas_last_dog }
+
+test "M and 1 give a dog that was passed over a later turn, and lose just the mistaken mark" {
+  var desk = Desk.with_gap_of_a_minute(annas_last_dog + "\n1,A1,L,8,Bo,Moa")
+  _ = desk.mark("Pixel 0900, Kex 0900, Ior 0903, Saga 0904")
+  expect shows_only(desk.press("M1"), "gap 0:00   Bo:") and desk.app.dialog is none
+  expect desk.row_of("Kex") == "done 2 Kex Bo !0:00" and desk.row_of("Ior") == "▶09:03 3 Ior Cia"
+
+  _ = desk.press_on("Nova", "+")
+  expect desk.dogs()[1] == "Kex Ior Saga Nova Zack Loke"
+
+  expect desk.press("M1").contains("▶09:00   2 Kex")
+  screen = desk.press("M1")
+  expect screen.contains(" 08:08   2 Kex") and screen.contains("▶09:00   1 Pixel")
+  expect desk.press("M").contains("This ring has no mark.")
+}
+
+test "M and 1 end a wait, and bring back the time that the mark had made a slip of" {
+  var desk = Desk.with_gap_of_a_minute(annas_last_dog)
+  _ = desk.mark("Kex 0900")
+  expect desk.press_on("Ior", "m0801\ryw0930\r").contains("waits until 09:30")
+  expect not desk.press("M1").contains("waits")
+  expect desk.row_of("Kex") == "▶09:00 2 Kex Bo" and desk.row_of("Ior") == "09:00 3 Ior Cia"
+
+  _ = desk.mark("Ior 0901")
+  expect desk.press("My").contains(" 08:08   2 Kex")
+}
+
+test "a wait that the mistaken mark ended doesn't come back" {
+  var desk = Desk.from_list(annas_last_dog)
+  _ = desk.press_on("Kex", "m0900\rw0930\r")
+  _ = desk.mark("Nova 0931")
+  expect not desk.press("M1").contains("waits")
+  expect desk.row_of("Kex") == "▶09:00 2 Kex Bo" and desk.row_of("Ior") == "09:00 3 Ior Cia"
+}
