@@ -37,6 +37,14 @@ pub fn Notebook.forget(edit self, ring: Size, runs: [Entry]) {
   }
 }
 
+// The dog that was marked before the last one is in the ring again.
+pub fn Notebook.forget_last(edit self, ring: Size, runs: [Entry]) {
+  last = runs.last_where(run => @marked.has(run.dog)) else return
+  _ = @marked.swap_remove(last.dog)
+  _ = @waits.swap_remove(ring)
+  for run in runs { _ = @seen_out.swap_remove(run.dog) }
+}
+
 pub fn Notebook.is_finished(self, runs: [Entry], place: Size) -> Bool {
   @seen_out.has(runs[place].dog) or runs[place + 1..].any(run => @marked.has(run.dog))
 }

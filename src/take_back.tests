@@ -1,6 +1,7 @@
 // What pressing M and 1 does.
-import ./desks { Desk, shows_only }
-import ./samples { annas_last_dog }
+import ./desks { Action, Desk, shows_only }
+import ./samples { Few, annas_last_dog }
+import ./timetable
 
 test "M and 1 give a dog that was passed over a later turn, and lose just the mistaken mark" {
   var desk = Desk.with_gap_of_a_minute(annas_last_dog + "\n1,A1,L,8,Bo,Moa")
@@ -34,4 +35,34 @@ test "a wait that the mistaken mark ended doesn't come back" {
   _ = desk.mark("Nova 0931")
   expect not desk.press("M1").contains("waits")
   expect desk.row_of("Kex") == "▶09:00 2 Kex Bo" and desk.row_of("Ior") == "09:00 3 Ior Cia"
+}
+
+test "whatever came before, a mark on any later dog is taken back whole, and nothing else is" (
+  seed: u64,
+  actions: [Action; 10],
+  ahead: Few,
+  is_early: Bool,
+  then_waits: Bool,
+) {
+  var desk = Desk.seeded(seed)
+  for action in actions { _ = desk.act(action) }
+  before = copy desk.app.trial
+  index = desk.app.cursor.ring
+  ring = before.rings[index]
+  mistaken =
+    ring.runs[ring.started_count()..].filter(run => not run.is_withdrawn).get(ahead) else return
+
+  desk.go_to_dog(mistaken.dog)
+  _ = desk.act(if is_early { :mark_early } else { :mark })
+  if then_waits { _ = desk.act(:wait_long) }
+  _ = desk.act(:take_back_last)
+
+  after = desk.app.trial
+  for at, was in before.rings {
+    expect after.rings[at].runs == was.runs and after.rings[at].marks == was.marks
+    expect after.rings[at].wait == if at == index { none } else { was.wait }
+  }
+
+  expect timetable.running_slots(after).map(slot => (slot.start, slot.is_finished))
+    == desk.notebook.runs(after).map(run => (run.start, run.is_finished))
 }
