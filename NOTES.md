@@ -19,6 +19,7 @@ None.
 13. Straight after `F`, a second `F` finds nothing to take.
 14. Straight after an `F` that moved anything, one `u` gives back just the order that I had.
 15. A fix never moves a run from or to a time before the latest mark, which is the latest time among the rings' last marks.
+16. Taking back the last mark leaves every other mark, and the order, as they were.
 
 ## Other rules
 - Only runs clash. A course walk takes time in its ring, but a run in another ring during it isn't reported.
@@ -39,6 +40,7 @@ None.
 - A ring whose runs are all withdrawn is headed "empty".
 - Finished runs read "done" and show no time, even if they were marked.
 - Two marks with the same time are no slip. A mark for the present time has its seconds, and never takes another run's.
+- `M` and `1` take back the last dog's whole mark, even if it was marked twice. As after a mark, the screen counts the new clashes and says to press `g`.
 - A move by hand may make a clash, and the screen says so. A fix may not.
 - A clash whose two runs both go to another handler counts as new, since it's new to that handler.
 - A withdrawn run can be given another handler, and stays withdrawn. `h` with the handler that the run has already is refused.

@@ -22,7 +22,7 @@ The entry list is a CSV file with a row for each run. Its columns are `ring`, `c
 | `F` | Take the first fix of every clash, if it moves only dogs |
 | `m` | Mark the dog that's in the ring, which finishes the runs before it and updates the times |
 | `w` | Make the ring wait until a time, which finishes the current dog. Also finishes a ring's last dog |
-| `M` | Take back a ring's mark, if it was a mistake. This forgets all of that ring's marks, and its wait |
+| `M` | Take back a mistaken mark: `1` for the ring's last mark, or `y` for all of its marks. Either ends its wait |
 | `g` | Save gate-lists.html in the trial's folder, to print from a browser |
 | `s` | Set the club's minimum gap, the timings and when each ring opens |
 | `?` `q` | List the keys, and quit |
@@ -46,12 +46,14 @@ A run that you've marked keeps that time once it's finished, and clashes, fixes 
 
 For as long as a marked time is later than that of a marked run after it in its ring, it's taken for a slip, and its run counts as never marked. That can hide a short gap, so a mark that would make a new slip asks first. Only `y` makes the mark, and Escape changes nothing. If you said yes by mistake, mark that dog again before it's finished.
 
+**`M` and `1` take back only the ring's last mark,** and end any wait. The dog that was marked before it is current again, with its time, and the runs after that dog are to come, so one that was passed over can be given a later turn. With no earlier mark, the ring hasn't started. A wait that the mistaken mark ended doesn't come back. `M` and `y` forget all of the ring's marks.
+
 **A trial is one day.** A mark after midnight counts as that morning, so it gets the same question, and its ring's clashes with rings that read 24:00 aren't found. A wait until after midnight counts as that morning too, so it delays nothing.
 
 ## Standstills
 When a ring stands still, press `w`, type the time that it goes on as HHMM, and press Enter. The current dog is finished and keeps its marked time. The next run starts at the time that you typed, or when the timings would have it if that's later, and the rest follow. The runs to come can still be moved, and the time stays with the ring.
 
-A second `w` replaces the time, the ring's next mark ends the wait, and `u` leaves it alone. If no run is to come, `w` and Enter just finish the current dog. Check a dog's time before `w` finishes it, since only `M` can mend it afterwards. A ring with no mark can't wait, so set its opening time instead.
+A second `w` replaces the time, the ring's next mark ends the wait, and `u` leaves it alone. If no run is to come, `w` and Enter just finish the current dog. To mend a dog's time once `w` has finished it, press `M` and `1`, and mark it again. A ring with no mark can't wait, so set its opening time instead.
 
 ## Changing the entries
 **`x` withdraws a run.** It stays in its place and reads "out", on the screen and the gate lists. It takes no time and is in no clash, and a height or a class with nobody left takes none either. It can be moved but not marked. `x` again puts it back.
@@ -71,14 +73,14 @@ The proofs cover what the program works out from the entries and the times that 
 **The order**
 - No entry is ever listed twice, and no move loses or alters one. No height has a number twice, and no class has the same dog and handler twice.
 - In each ring, a class runs without a break, and so does each height within it.
-- Finished runs and the current dog keep their places, their entries and their times, through every move, fix, change to the entries and undo, unless the ring's mark is taken back.
+- Finished runs and the current dog keep their places, their entries and their times, through every move, fix, change to the entries and undo, unless a mark in their ring is taken back.
 - A move reorders just the runs that it names. A mark, a wait or a setting reorders none.
 - A withdrawal or a change of handler alters just the runs that it names, all of them or none, and never their class, height, number or place. Finding a dog's other runs is only tested.
 - In its ring, a late entry goes last in its height, or else in its class, and reorders no other run.
 
 **Marks, waits and times**
 - No move, fix, change to the entries or undo changes a mark, a wait or a setting. No mark or wait changes a setting, and no setting changes a mark or a wait.
-- Marking a dog ends its ring's wait, and leaves every other run's mark as it was. Taking a mark back forgets that ring's marks and no others.
+- Marking a dog ends its ring's wait, and leaves every other run's mark as it was. Taking back a ring's last mark ends its wait, and leaves every other mark and the order as they were. Taking back all of its marks forgets those and no others.
 - A typed mark stays within its minute, and never comes before an earlier run's mark in that minute.
 - No marked time becomes a slip unless you press `y`. The times that a mark would make slips of are found exactly. That the question shows them, and isn't asked if there are none, is only tested.
 - A marked run starts at its marked time, unless that's a slip. The other finished runs are counted back, as "Marks" describes. The runs to come follow by the timings from the ring's last mark, or else from its opening. No run starts before one that's ahead of it in its ring.

@@ -396,6 +396,13 @@ pub fn App.ask_to_clear_mark(edit self) {
   @dialog = :clear_mark
 }
 
+pub fn App.take_back_last_mark(edit self) {
+  before = clashes.find(@trial)
+  @dialog = none
+  @trial.take_back_last_mark(@cursor.ring)
+  @report_new_times("Taken back", before)
+}
+
 pub fn App.clear_mark(edit self) {
   @dialog = none
   @trial.clear_mark(@cursor.ring)

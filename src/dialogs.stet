@@ -4,7 +4,7 @@ import extra/tui { Style }
 import ./app { App, FixChoice, EntryForm, HandlerForm, RunsQuestion, SlipQuestion, TimeForm }
 import ./clashes
 import ./club_settings
-import ./rings { Ring }
+import ./rings { Mark, Ring }
 import ./search { Step }
 import ./times
 import ./timetable
@@ -120,15 +120,14 @@ fn confirm_mark(edit app: App, take form: TimeForm) {
 
 // Enter is no answer, since it's easily pressed twice.
 fn confirm_slips(edit app: App, question: SlipQuestion) {
-  runs = app.trial.rings[app.cursor.ring].runs
+  ring = app.trial.rings[app.cursor.ring]
   count = question.set_aside.size
-  last = question.set_aside[count - 1]
-  title = "Mark {runs[app.cursor.row.place].dog} at {times.clock_text(question.time)}?"
+  title = "Mark {ring.runs[app.cursor.row.place].dog} at {times.clock_text(question.time)}?"
   ui.dialog("slips", title, () => {
     ui.text(
       "That sets aside {count.with_noun("time", "times")} that you marked, which can hide a short gap."
     )
-    ui.text("The last is {runs[last.place].dog}'s {times.clock_text(last.time)}.")
+    ui.text("The last is {mark_text(ring, question.set_aside[count - 1])}.")
     if ui.is_pressed(:char('y'), help: "mark it anyway") { app.mark_without_asking(question.time) }
     footer(edit app)
   })
@@ -165,12 +164,28 @@ fn say_who_finishes(ring: Ring) {
 }
 
 fn confirm_clear_mark(edit app: App) {
-  ui.dialog("clear", "Take back the mark in {app.trial.rings[app.cursor.ring].title()}?", () => {
+  ring = app.trial.rings[app.cursor.ring]
+  last = ring.marks.size - 1
+  ui.dialog("clear", "Take back the mark in {ring.title()}?", width: width, () => {
+    ui.text(
+      "1 takes back only the last mark, {mark_text(ring, ring.marks[last])}, and ends any wait."
+    )
+    ui.text(match ring.marks.get(last - 1) {
+      some(earlier) => "The mark before it, {mark_text(ring, earlier)}, is then current again."
+      none => "The ring then hasn't started."
+    })
+
+    ui.label(" ")
+    ui.text("y takes back all of the ring's marks, and forgets every time marked in it.")
     ui.text("None of its runs will count as finished until you mark a dog again.")
-    ui.text("Every time that you marked in this ring is forgotten.")
-    if ui.is_pressed(:char('y'), help: "take it back") { app.clear_mark() }
+    if ui.is_pressed(:char('1'), help: "the last mark") { app.take_back_last_mark() }
+    if ui.is_pressed(:char('y'), help: "all of them") { app.clear_mark() }
     footer(edit app)
   })
+}
+
+fn mark_text(ring: Ring, mark: Mark) -> Text {
+  "{ring.runs[mark.place].dog}'s {times.clock_text(mark.time)}"
 }
 
 // Returns true when Enter is pressed in the field.
@@ -285,7 +300,7 @@ const keys: [(Str, Str)] = [
   ("F", "Take every clash's first fix, if it moves only dogs"),
   ("m", "Mark the dog as the current one, which updates the times"),
   ("w", "Finish the current dog, and make the ring wait until a time"),
-  ("M", "Take back this ring's mark, if it was a mistake"),
+  ("M", "Take back this ring's last mark, or all of its marks"),
   ("g", "Save fresh gate lists"),
   ("s", "Set the minimum gap, the timings and when the rings open"),
   ("q", "Quit. Every change is saved as it's made"),

@@ -6,7 +6,7 @@ import server/scenarios {
   start_command, wait, write_file,
 }
 import ./rings { Mark }
-import ./samples { annas_two_dogs, at, nine_runs, trial_of, two_easy_clashes }
+import ./samples { annas_last_dog, annas_two_dogs, at, nine_runs, trial_of, two_easy_clashes }
 import ./times { Timing }
 
 with scenarios
@@ -393,6 +393,28 @@ test "a wait is there after quitting or a power cut, and in the gate lists" {
     expect html.contains("<td>done</td><td>1</td>") and html.contains("<td>09:30</td><td>2</td>")
     expect html.contains("<td>Pixel</td><td>Anna</td><td><div>Loke 09:04 Ring 2, gap 3:50<")
     expect html.contains("<td>Loke</td><td>Anna</td><td><div>Pixel done Ring 1, gap 3:50<")
+  })
+}
+
+test "the marks that M and 1 leave are there after quitting or a power cut" {
+  on_laptop(() => {
+    write_file("entries.csv", annas_last_dog + "\n1,A1,L,8,Bo,Moa")
+    first = start_command("trial --entries entries.csv", has_terminal: true)
+    press(first, "s--------\x1b", "Clash 1 of 1 · minimum gap 1:00")
+    press(first, "", "Pixel    Anna")
+    press(first, "m0900\r{right}{home}m0900\r{down}m0903\r{down}{down}m0904\r", "▶09:04   5 Saga")
+    press(first, "M1", "▶09:03   3 Ior")
+    if each(true, false) {
+      first.type_text("q")
+      expect first.wait_for_exit(5s) == 0
+    } else {
+      power_loss()
+    }
+
+    second = start_command("trial", has_terminal: true)
+    press(second, "", "gap 0:00   Bo: Kex done")
+    expect screen(second).contains("▶09:03   3 Ior")
+    press(second, "{right}M1", "▶09:00   2 Kex")
   })
 }
 

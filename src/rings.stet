@@ -27,9 +27,11 @@ pub type Ring {
   // A class runs without a break, and so does each height within it.
   claim is_grouped(@runs, :class), is_grouped(@runs, :height)
   // The runs that have started keep their places, and stay started or finished.
-  claim every method except [clear_mark] { keeps_started(old self, self) }
-  claim every method except [mark_current, clear_mark] { @marks == old @marks }
-  claim every method except [start_wait, mark_current, clear_mark] { @wait == old @wait }
+  claim every method except [take_back_last_mark, clear_mark] { keeps_started(old self, self) }
+  claim every method except [mark_current, take_back_last_mark, clear_mark] { @marks == old @marks }
+  claim every method except [start_wait, mark_current, take_back_last_mark, clear_mark] {
+    @wait == old @wait
+  }
   claim every method except [open_at] { @opens == old @opens }
 
 pub type Refusal =
@@ -202,8 +204,17 @@ pub fn Ring.start_wait(edit self, wait: Wait) {
   @wait = wait
 }
 
-// Takes back a mark that was made by mistake, and forgets those before it and any wait. This is the
-// only way for a run to become unfinished.
+// Takes back a mark that was made by mistake, and ends any wait. Only this and `clear_mark` can
+// make a run unfinished.
+pub fn Ring.take_back_last_mark(edit self) {
+  require not @marks.is_empty()
+  claim @runs == old @runs, @marks == (old @marks)[..(old @marks).size - 1], @wait is none
+
+  _ = @marks.pop()
+  @wait = none
+}
+
+// Forgets all of the marks, and any wait.
 pub fn Ring.clear_mark(edit self) {
   claim @runs == old @runs, @marks.is_empty()
 

@@ -1,5 +1,5 @@
 // What pressing M and 1 does.
-import ./desks { Action, Desk, shows_only }
+import ./desks { Action, Desk, escape, shows_only }
 import ./samples { Few, annas_last_dog }
 import ./timetable
 
@@ -35,6 +35,36 @@ test "a wait that the mistaken mark ended doesn't come back" {
   _ = desk.mark("Nova 0931")
   expect not desk.press("M1").contains("waits")
   expect desk.row_of("Kex") == "▶09:00 2 Kex Bo" and desk.row_of("Ior") == "09:00 3 Ior Cia"
+}
+
+test "the question explains both keys, and no other changes anything" {
+  var desk = Desk.from_list(annas_last_dog)
+  _ = desk.mark("Ior 0903")
+  expect desk.press("M").contains("The ring then hasn't started.")
+
+  _ = desk.press(escape)
+  _ = desk.mark("Saga 0904")
+  before = copy desk.app.trial
+  question = desk.press("M")
+  for line in [
+    "1 takes back only the last mark, Saga's 09:04, and ends any wait.",
+    "The mark before it, Ior's 09:03, is then current again.",
+    "y takes back all of the ring's marks, and forgets every time marked in it.",
+    "1 the last mark  y all of them  escape close",
+  ] {
+    expect question.contains(line)
+  }
+
+  expect desk.press("\r2Ymu") == question
+  _ = desk.press(escape)
+  expect desk.app.trial == before and desk.app.dialog is none
+  expect desk.press("M1").contains("Taken back, with 0 new clashes. Press g for fresh gate lists.")
+}
+
+test "two keys that come at once take back one mark" {
+  var desk = Desk.from_list(annas_last_dog)
+  _ = desk.mark("Ior 0903, Saga 0904")
+  expect desk.press(each("M11", "M1y")).contains("▶09:03   3 Ior")
 }
 
 test "whatever came before, a mark on any later dog is taken back whole, and nothing else is" (

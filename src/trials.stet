@@ -16,14 +16,14 @@ pub type Trial { pub readonly timing: Timing = Timing {}, pub readonly rings: Li
   claim every method except [enter, remove, amend, amend_all] {
     every entry: Entry { @times_listed(entry) == (old self).times_listed(entry) }
   }
-  claim every method except [clear_mark] {
+  claim every method except [take_back_last_mark, clear_mark] {
     @rings.size >= (old @rings).size
       and every index, ring in old @rings { rings.keeps_started(ring, @rings[index]) }
   }
-  claim every method except [mark_current, clear_mark] {
+  claim every method except [mark_current, take_back_last_mark, clear_mark] {
     every index, ring in old @rings { @rings[index].marks == ring.marks }
   }
-  claim every method except [start_wait, mark_current, clear_mark] {
+  claim every method except [start_wait, mark_current, take_back_last_mark, clear_mark] {
     every index, ring in old @rings { @rings[index].wait == ring.wait }
   }
   // No move or mark changes a setting, so a fix can't end a clash by lowering the minimum.
@@ -212,6 +212,18 @@ pub fn Trial.start_wait(edit self, ring: Size, wait: Wait) {
   }
 
   @rings[ring].start_wait(wait)
+}
+
+pub fn Trial.take_back_last_mark(edit self, ring: Size) {
+  claim every index, was in old @rings {
+    if index == ring {
+      @rings[index].marks == was.marks[..was.marks.size - 1] and @rings[index].wait is none
+    } else {
+      @rings[index] == was
+    }
+  }
+
+  @rings[ring].take_back_last_mark()
 }
 
 pub fn Trial.clear_mark(edit self, ring: Size) {

@@ -205,7 +205,7 @@ test "no key moves a run that has started, not even undo" {
   expect orders(desk.app.trial) == marked
 }
 
-test "a mistaken mark is taken back only with M and y" {
+test "M takes back a mistaken mark only once its question is answered" {
   var desk = Desk.new(two_rings)
   expect desk.press("M").contains("This ring has no mark.")
   expect desk.press(down + "m\r" + up + "m").contains("That run is finished.")
