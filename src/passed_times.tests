@@ -1,6 +1,6 @@
 // What the keys make of runs that are due before the latest mark.
-import ./desks { Action, Desk, down, shows_only }
-import ./samples { annas_last_dog, two_easy_clashes }
+import ./desks { Action, Desk, down, shows_only, up }
+import ./samples { annas_last_dog, at, two_easy_clashes }
 import ./clashes
 import ./entries { Entry }
 
@@ -58,6 +58,36 @@ test "a wait isn't a mark, and nor does a slip count as the latest one" {
   _ = desk.press_on("Pixel", "m0800\r" + each("w0930\r", "m0930\r{down}m0800\ry"))
   _ = desk.press("F")
   expect desk.dogs()[1] == "Nova Saga Zack Tuva"
+}
+
+const with_second_class = annas_last_dog + "\n2,H2,L,8,Gun,Bus"
+
+test "a class that's sent to a ring which finished hours ago goes there, with a warning" {
+  var desk = Desk.with_gap_of_a_minute(with_second_class)
+  _ = desk.press_on("Pixel", "m0900\rw\r")
+  _ = desk.mark("Loke 1300")
+  expect desk.press_on("Bus", up + up + "<").contains("Those times in Ring 1 have passed.")
+  expect desk.dogs()[0] == "Pixel Bus" and desk.row_of("Bus") == "09:18 8 Bus Gun"
+  expect desk.selected("w1330\r") == "13:30 8 Bus Gun"
+}
+
+test "there's no warning if the class's first run is due at the latest mark or after it" {
+  (pixel, bus) = each(("1250", "13:08"), ("", "13:00"))
+  var desk = Desk.with_gap_of_a_minute(with_second_class)
+  desk.clock = at(12, 41, 10)
+  _ = desk.press_on("Pixel", "m{pixel}\rw\r")
+  _ = desk.mark("Loke 1300")
+  expect not desk.press_on("Bus", up + up + "<").contains("passed")
+  expect desk.row_of("Bus").starts_with(bus) and desk.dogs()[0] == "Pixel Bus"
+}
+
+test "the warning of new clashes shows as well" {
+  var desk = Desk.new(["A/S: Anna, B/S: Bo", "C/S: Cia", "D/S: Bo"])
+  _ = desk.press("m1300\r")
+  _ = desk.press_on("Dog4", "m0827\r")
+  screen = desk.press_on("Dog2", up + up + ">")
+  expect screen.contains("That made 1 new clash. Press u to undo it.")
+  expect screen.contains("Those times in Ring 2 have passed.")
 }
 
 // The rings in which any of these runs is still to come, though it's due before the latest mark.
