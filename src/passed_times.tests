@@ -1,8 +1,11 @@
 // What the keys make of runs that are due before the latest mark.
-import ./desks { Action, Desk, down, shows_only, up }
-import ./samples { annas_last_dog, at, two_easy_clashes }
+import ./app { App }
 import ./clashes
+import ./cursors { Cursor }
+import ./desks { Action, Desk, down, shows_only, up }
 import ./entries { Entry }
+import ./samples { Few, annas_last_dog, at, two_easy_clashes, withdrawal }
+import ./timetable
 
 test "no fix puts a dog before the latest mark, but a move by hand may" {
   var desk = Desk.with_gap_of_a_minute(annas_last_dog)
@@ -130,4 +133,41 @@ test "whatever came before, f and F leave the past alone, and name a ring that i
     screen,
     desk.rings_behind(left.map(each => each.first.entry) + left.map(each => each.second.entry)),
   )
+}
+
+test "whatever came before, sending any class warns just if it gets times that have passed" (
+  seed: u64,
+  withdrawn: [Few; 13],
+  actions: [Action; 6],
+) {
+  var desk = Desk.seeded(seed)
+  for number, slot in timetable.slots(desk.app.trial) {
+    if withdrawn[number % withdrawn.size] == 0 {
+      _ = desk.app.trial.amend(withdrawal(desk.app.trial, slot.ring, slot.place))
+    }
+  }
+
+  for action in [Action.mark][..] + actions { _ = desk.act(action) }
+  before = copy desk.app
+  had = desk.notebook.short_gaps(before.trial)
+  for index, ring in before.trial.rings {
+    for row in cursors.rows(ring).filter(row => row.level is :class) {
+      for key in ["<", ">"] {
+        desk.app = App { ..before, cursor: Cursor { ring: index, row } }
+        screen = desk.press(key)
+        after = desk.app.trial
+        passed = desk.notebook.the_past(after).first_where(run => {
+          run.entry.class == ring.runs[row.place].class and run.ring != index
+        })
+
+        expect match passed {
+          some(run) => screen.contains("times in Ring {after.rings[run.ring].name} have passed.")
+          none => not screen.contains("passed")
+        }
+
+        is_new = desk.notebook.short_gaps(after).any((dogs, _) => not had.has(dogs))
+        expect screen.contains("That made") == is_new
+      }
+    }
+  }
 }
