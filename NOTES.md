@@ -1,7 +1,7 @@
 # Notes
 
 ## Open questions
-None.
+- Should `a`, `x` and `u` warn of times that have passed, as sending a class does? A late entry in a ring that finished hours ago, a run that's put back there or a class that `u` brings back gets such a time too. The ticket names only sending, so they don't warn.
 
 ## Rules that always hold
 1. Every entry, late or withdrawn too, appears exactly once, whatever I move. Only undoing a late entry removes one.
@@ -32,6 +32,7 @@ None.
 - The entry list may be in UTF-8 or Latin-1, but not in a mix of the two.
 - The entry list is refused if a class has the same dog and handler twice, or the same number twice in one height. So is a late entry or another handler, even if the other run is withdrawn or in another ring.
 - A class's name may be used in several rings, as when its heights are shared out. Such a part can't be sent to a ring that has another.
+- The warning that a sent class's times have passed goes by its first run that isn't withdrawn, so a class with nobody left gets none.
 - Times never follow the clock by themselves, so each ring needs its own mark, and a wait stays after its time has passed. A break can't be planned ahead.
 - `w` and Enter, with no time typed, waits until the present time. Once a ring has no runs left, `w` changes nothing.
 - A wait stays with its ring even if every run to come is sent away or withdrawn, and holds for a run that's sent there, added or put back. If `w` took no time, such a run follows by the timings.

@@ -34,6 +34,8 @@ The **latest mark** is the latest time among the rings' last marks, and a wait i
 
 Those runs don't count as finished, so their clashes are shown, and you can move them by hand. If `f` has no fix for a clash that has such a run still to come, or `F` leaves one, the bottom line says that the run's ring needs a fresh mark.
 
+If you send a class to a ring where its first run is due before the latest mark, it goes there, and the bottom line warns that its times have passed. Its clashes can go unseen until you give that ring a fresh mark, a wait or a later opening.
+
 ## All the easy fixes
 `F` takes the first fix of every clash on the list, in all the rings and with no question, and says how many clashes have gone and how many are left. It takes only fixes that move one dog or both dogs, and leaves a clash whose first fix moves a height or a class, or that has none. The cursor stays on its dog or its heading.
 
@@ -109,7 +111,7 @@ Every `F` checks that it moves only dogs that haven't started, each within its o
 - **The search.** On generated trials, it finds every safe move of one dog, both dogs, a height or a class that a slow model finds, and the five smallest are offered, in order. They're the fixes of a trial without the withdrawn runs, and none names one. NOTES.md says which moves count.
 - **The screen and the gate lists.** Under generated keys, each row of the board with its time and its shortest gap, the list of clashes, the warnings, the dialog of fixes and the gate lists are compared with a slow model of the day. So are the times and the clashes, through generated days of marks, waits, moves and fixes. Examples cover what each key does.
 - **`F`.** After generated keys, it gives the order that `f` and Enter give clash by clash, and its counts are those of the slow model of the day.
-- **Times that have passed.** After generated keys, `f` and `F` ask for a fresh mark just when the slow model of the day calls for it.
+- **Times that have passed.** After generated keys, `f` and `F` ask for a fresh mark, and a class that's sent gets its warning, just when the slow model of the day calls for it.
 - **`x`, `h` and `a`.** Among generated moves, marks and undos, each one's question, refusal and result, and whether the handler is called new, are compared with plain lists.
 - **Saving and loading.** Every trial that generated keys reach reads back the same, and older trials open. A change that's shown as saved outlasts a power cut, and a kill, a power cut or a failing disk during a save leaves the trial with that change or without it. Of two windows, just one gets the trial, and a window doesn't overwrite an order.json that isn't its own.
 - **The entry list.** Each row becomes one entry, and a name is matched whatever its case and spacing, and a handler's whatever its hyphens, dashes, full stops and apostrophes.

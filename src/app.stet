@@ -32,6 +32,7 @@ pub type Reminder =
   // A handler that's new to the trial may be a typing slip.
   | new_handler(name: Text)
   | old_mark(ring: Size)
+  | passed_times(ring: Size)
 
 pub type Dialog =
   | fixes(FixChoice)
@@ -172,6 +173,12 @@ pub fn App.send_class(edit self, side: Side) {
     ring,
     row: Row { place: to, level: :class },
   })
+
+  // If the class went, it's all that the ring has from that place on.
+  first = @trial.rings[ring].next_running(to) else return
+  if @trial.has_passed(timetable.starts(@trial.rings[ring], @trial.timing)[first]) {
+    @reminder = :passed_times(ring)
+  }
 }
 
 // The clashes whose two runs didn't clash before, however many others have ended.

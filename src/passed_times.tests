@@ -156,9 +156,8 @@ test "whatever came before, sending any class warns just if it gets times that h
         desk.app = App { ..before, cursor: Cursor { ring: index, row } }
         screen = desk.press(key)
         after = desk.app.trial
-        passed = desk.notebook.the_past(after).first_where(run => {
-          run.entry.class == ring.runs[row.place].class and run.ring != index
-        })
+        passed = desk.notebook.the_past(after)
+          .first_where(run => { ring.runs.has(run.entry) and run.ring != index })
 
         expect match passed {
           some(run) => screen.contains("times in Ring {after.rings[run.ring].name} have passed.")

@@ -71,6 +71,9 @@ fn bottom_line(app: App) {
       ui.label("{name} is new to the trial. If that's a typing slip, press u.", style)
     }
     some(:old_mark(ring)) => ui.text("{app.trial.rings[ring].title()} needs a fresh mark.", style)
+    some(:passed_times(ring)) => {
+      ui.text("Those times in {app.trial.rings[ring].title()} have passed.", style)
+    }
   }
 }
 
