@@ -15,6 +15,15 @@ test "F fixes the clashes in every ring, and the cursor stays on its dog" {
   expect desk.dogs() == as_fixed and desk.selected("") == "08:10 2 Loke Anna"
 }
 
+test "after a fix, by F or by f, the screen says to press g, however long the handler's name is" {
+  handler = each("Anna", "Anna-Karin Elisabeth Lindström-Nyström (Lunds brukshundklubb)")
+  (keys, done) =
+    each(("F", "2 clashes have gone, and none is left."), ("f\r", "Fixed for {handler}."))
+  var desk = Desk.with_gap_of_a_minute(two_easy_clashes.replace("Anna", handler))
+  screen = desk.press(keys)
+  expect screen.contains(done) and screen.contains("Press g for fresh gate lists.")
+}
+
 test "the cursor stays on a heading, or on a dog that's passed, even a withdrawn one" {
   (keys, row) = each(
     (up, "Large · 4 dogs"),

@@ -33,6 +33,7 @@ test "no fix moves a dog that's due before the latest mark, until its ring has a
   _ = desk.mark("Zack 0904")
   fixed = desk.press("F")
   expect fixed.contains("1 clash has gone, and none is left.") and not fixed.contains("fresh mark")
+  expect fixed.contains("Press g for fresh gate lists.")
   expect desk.dogs()[1].ends_with("Rex Loke") and desk.row_of("Loke") == "09:06 7 Loke Anna"
 }
 
@@ -40,7 +41,9 @@ test "in a ring with no mark too, a dog can be moved until the latest mark is af
   var desk = Desk.with_gap_of_a_minute(annas_last_dog)
   _ = desk.press_on("Loke", "-----")
   _ = desk.mark("Pixel 0808")
-  expect desk.press("f\r").contains("No clashes") and desk.row_of("Loke") == "08:10 7 Loke Anna"
+  screen = desk.press("f\r")
+  expect screen.contains("No clashes") and screen.contains("Press g for fresh gate lists.")
+  expect desk.row_of("Loke") == "08:10 7 Loke Anna"
 
   _ = desk.press("u")
   expect shows_only(desk.mark("Pixel 0809"), "gap 0:10   Anna:")
@@ -52,7 +55,7 @@ test "F tells both what it fixed and which ring holds it back, however long that
   var desk = Desk.with_gap_of_a_minute(two_easy_clashes.replace("\n2,", "\n\"{name}\","))
   _ = desk.mark("Pixel 0900")
   words = desk.press("F").words().list().join(" ")
-  expect words.contains("1 clash has gone, and 1 is left.")
+  expect words.contains("1 clash has gone, and 1 is left. Press g for fresh gate lists.")
   expect words.contains("{name} needs a fresh mark.") and desk.press("n").contains("? help")
 }
 
