@@ -150,6 +150,24 @@ test "whatever is pressed, a move, a change of entry, a mark or a wait says how 
   }
 }
 
+test "whatever is pressed, it says to press g once a fix, a mark or a wait changes anything" (
+  seed: u64,
+  actions: [Action; 8],
+) {
+  var desk = Desk.seeded(seed)
+  for action in [Action.fix][..] + actions + [Action.fix_all] {
+    before = copy desk.app.trial
+    says_so = desk.act(action).contains("Press g for fresh gate lists.")
+    if action is :fix | :fix_all {
+      expect says_so == (desk.app.trial != before)
+    } else if action is :take_back_last
+        or action.marks_at is not none
+        or action.waits_until is not none {
+      expect says_so or desk.app.trial == before
+    }
+  }
+}
+
 const long_rings: [Str] = ["A/S: Anna B C D E F G H, A/L: I", "C/S: Anna J"]
 
 test "f proposes fixes, and nothing changes until one is taken" {
