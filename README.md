@@ -27,7 +27,7 @@ The entry list is a CSV file with a row for each run. Its columns are `ring`, `c
 | `s` | Set the club's minimum gap, the timings and when each ring opens |
 | `?` `q` | List the keys, and quit |
 
-Begin with `s`, since the timings start as guesses. Every change is saved as it's made, in order.json in the trial's folder.
+Begin with `s`, since the timings start as guesses. Every change is saved as it's made, in order.json in the trial's folder. After a mark, a wait or a fix, the screen says to press `g` for fresh gate lists.
 
 ## Times that have passed
 The **latest mark** is the latest time among the rings' last marks, and a wait isn't a mark. No fix, by `f` or `F`, moves a run that's due before it, or puts a run before it, even in a ring with no mark. A run that's due exactly then may move.

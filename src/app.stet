@@ -33,6 +33,9 @@ pub type Reminder =
   | new_handler(name: Text)
   | old_mark(ring: Size)
   | passed_times(ring: Size)
+  | gate_lists
+
+pub const gate_lists_text = "Press g for fresh gate lists."
 
 pub type Dialog =
   | fixes(FixChoice)
@@ -282,6 +285,7 @@ pub fn App.accept(edit self, fix: Fix) {
   last = fix.steps.last() else panic("a fix has a step")
   @dialog = none
   @say("Fixed for {last.from.entry.handler}.")
+  @reminder = :gate_lists  // A long name would cut it off the notice.
   @make(fix.steps.map(step => step.move), cursors.on_dog(last.from.ring, last.to))
 }
 
@@ -337,7 +341,7 @@ pub fn are_easy_fixes_undone(app: App) -> ProofOnly<Bool> {
 
 fn progress_text(gone: Size, left: Size) -> Text {
   rest = if left == 0 { "none is" } else { left.with_noun("is", "are") }
-  "{gone.with_noun("clash has", "clashes have")} gone, and {rest} left."
+  "{gone.with_noun("clash has", "clashes have")} gone, and {rest} left. {gate_lists_text}"
 }
 
 pub fn App.ask_to_mark(edit self, now: TimeOfDay) {
@@ -373,7 +377,7 @@ pub fn App.mark_without_asking(edit self, time: TimeOfDay) {
 fn App.report_new_times(edit self, cause: Str, before: [Clash]) {
   @go_to(@cursor)  // The list of clashes has changed, so this dog's is looked for again.
   made = @new_clash_count(before)
-  @say("{cause}, with {made.with_noun("new clash", "new clashes")}. Press g for fresh gate lists.")
+  @say("{cause}, with {made.with_noun("new clash", "new clashes")}. {gate_lists_text}")
 }
 
 pub fn App.ask_to_wait(edit self, now: TimeOfDay) {

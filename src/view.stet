@@ -1,7 +1,7 @@
 // What the screen shows, and what each key does.
 import extra/term_ui as ui
 import extra/tui { Key, Style }
-import ./app { App }
+import ./app { App, gate_lists_text }
 import ./board
 import ./clashes { Clash }
 import ./cursors
@@ -70,6 +70,7 @@ fn bottom_line(app: App) {
     some(:new_handler(name)) => {
       ui.label("{name} is new to the trial. If that's a typing slip, press u.", style)
     }
+    some(:gate_lists) => ui.label(gate_lists_text, style)
     some(:old_mark(ring)) => ui.text("{app.trial.rings[ring].title()} needs a fresh mark.", style)
     some(:passed_times(ring)) => {
       ui.text("Those times in {app.trial.rings[ring].title()} have passed.", style)
