@@ -90,6 +90,34 @@ test "a mistake is reported with its line" {
   expect problem(each(header, "")) == "it has no entries"
 }
 
+const header_with_note = "ring,class,height,number,handler,dog,note\n"
+
+fn joined_rows_at(line: Int) -> Text { "line {line}: check the quotes, which join rows" }
+
+test "two stray quotes don't swallow the rows between them, even in a column that isn't used" {
+  list = each(
+    header + "1,A1,L,1,Anna,\"Pixel\n1,A1,L,2,Bo,Kex\n1,A1,L,3,Cia,Ior\"",
+    header_with_note + "1,A1,L,1,Anna,Pixel,\"late\n1,A1,L,2,Bo,Kex,\n1,A1,L,3,Cia,Ior,19\"",
+  )
+
+  expect problem(list.replace(",", each(",", ";"))) == joined_rows_at(2)
+}
+
+test "a note is refused only if it has both a line break and five of the list's separators" {
+  (note, is_read) = each(
+    ("late,\nin heat", true),
+    ("a,b,c\r\nd,e,f", true),
+    ("a,b,c,d,e,f,g", true),
+    ("a;b;c;d\ne;f;g", true),
+    ("a,b,c\nd,e,f,g", false),
+    ("a,b,c\rd,e,f,g", false),
+  )
+
+  list = header_with_note + "1,A1,L,1,Anna,Pixel,\"in\nheat\"\n\n1,A1,L,2,Bo,Kex,\"{note}\""
+  expect problem(list) == if is_read { "none" } else { joined_rows_at(5) }
+  if is_read { expect dogs(read(list)) == ["1: Pixel Kex"] }
+}
+
 // Each height as a list may spell it, and each handler in ways that have to match.
 const height_names: [(Str, Str)] = [
   ("xs", "X-Small"),

@@ -99,6 +99,15 @@ test "a bad entry list makes no trial" {
   })
 }
 
+test "stray quotes make no trial, and the message fits in 80 columns" {
+  on_laptop(() => {
+    write_file("entries.csv", entries.replace("Tuva", "\"Tuva") + "\"")
+    message = refusal("trial --entries entries.csv").trim()
+    expect message.contains("line 2: check the quotes") and message.size <= 80
+    expect refusal("trial").contains("there's no trial there")
+  })
+}
+
 test "a damaged file is left alone" {
   on_laptop(() => {
     write_file("trial/order.json", "shopping list")
