@@ -163,6 +163,40 @@ test "every row becomes one entry, in its own ring, class and height" (lines: [L
   }
 }
 
+type ColumnPlace = Int where 0 <= it <= 6
+
+test "wherever two stray quotes are, every row is an entry, or the list is refused" (
+  first: (Few, ColumnPlace),
+  rows_on: Few,
+  other_column: ColumnPlace?,
+  has_note: Bool,
+  are_ditto_marks: Bool,
+) {
+  var rows: List<List<Text>> = [header_with_note.trim().split(',').map(heading => "{heading}")]
+  for number in 1..=4 {
+    rows.push(["1", "A", "S", "{number}", "Bo", "Dog{number}", ""])
+  }
+
+  if not has_note {
+    for edit row in rows { _ = row.pop() }
+  }
+
+  column = first.1 % rows[0].size
+  edit opening = rows[first.0][column]
+  opening = if are_ditto_marks { "\"" } else { "\"{opening}" }
+  last_column = (other_column else column) % rows[0].size
+  edit closing = rows[first.0 + rows_on][last_column]
+  closing = if are_ditto_marks { "\"" } else { "{closing}\"" }
+
+  separator = each(",", ";", "\t", "|")
+  list = rows.map(row => row.join(separator)).join(each("\n", "\r\n"))
+  if rows_on > 0 and last_column == column {
+    expect problem(list) == joined_rows_at(first.0 + 1)
+  } else if problem(list) == "none" {
+    expect read(list).rings.sum(ring => ring.runs.size) == 4
+  }
+}
+
 // Writes the name as someone else might: in any case, with any spaces and invisible characters, and
 // with an accent as a character of its own.
 fn respelled(name: Str, edit rng: random.Rng) -> Text {
