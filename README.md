@@ -8,6 +8,8 @@ A full-screen terminal program for a trial's secretary. It shows the rings side 
 
 The entry list is a CSV file with a row for each run. Its columns are `ring`, `class`, `height`, `number`, `handler` and `dog`, or in Swedish `ring`, `klass`, `storlek`, `startnummer`, `förare` and `hund`. The heights are XS, S, M, L and XL, or X-Small to X-Large. Commas or semicolons will do, and other columns are ignored. A handler is known by name, so tell two namesakes apart, as in "Anna Berg (Lund)". When the list is read or a name is typed, case, spaces, hyphens, dashes, full stops and apostrophes count for nothing in a handler's name. **Any other difference in spelling makes two handlers,** so a clash between "Anna-Karin Ek" and "Anna-Carin Ek" isn't found.
 
+Two stray quotes would make one cell of the rows between them. So **a list is refused if any cell, used or not, has both a line break and five or more of the list's separators,** and the message gives the line where that row starts. Other cells with line breaks are read.
+
 | Key | What it does |
 |-|-|
 | Arrows, PgUp, PgDn, Home | Go to a dog, or to the heading of a height or a class |
@@ -114,5 +116,5 @@ Every `F` checks that it moves only dogs that haven't started, each within its o
 - **Times that have passed.** After generated keys, `f` and `F` ask for a fresh mark, and a class that's sent gets its warning, just when the slow model of the day calls for it.
 - **`x`, `h` and `a`.** Among generated moves, marks and undos, each one's question, refusal and result, and whether the handler is called new, are compared with plain lists.
 - **Saving and loading.** Every trial that generated keys reach reads back the same, and older trials open. A change that's shown as saved outlasts a power cut, and a kill, a power cut or a failing disk during a save leaves the trial with that change or without it. Of two windows, just one gets the trial, and a window doesn't overwrite an order.json that isn't its own.
-- **The entry list.** Each row becomes one entry, and a name is matched whatever its case and spacing, and a handler's whatever its hyphens, dashes, full stops and apostrophes.
+- **The entry list.** Each row becomes one entry, two stray quotes never lose one, and a name is matched whatever its case and spacing, and a handler's whatever its hyphens, dashes, full stops and apostrophes.
 - **Size.** test/largest.py runs a trial of 4,000 runs, where a proposal takes about a tenth of a second, and `F` about 20 seconds for its 800 clashes. test/easy_fixes.py gives `F` two seconds for about 800 runs and 50 clashes, where it takes under a tenth of one.

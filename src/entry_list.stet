@@ -17,6 +17,8 @@ table Column | swedish: Str {
   dog        | "hund"
 }
 
+const separators_in_a_row = 5
+
 // The first spelling of each name, by its key. If "anna berg" and "Anna Berg" were two handlers,
 // their clash would be missed.
 type Spellings { first: Map<Text, Text> = Map() }
@@ -50,8 +52,9 @@ fn is_utf8_of_latin1(first: u8, second: u8) -> Bool {
 
 fn read_rows(text: Str) -> Trial {
   // A named reader would refuse any heading that's repeated, even over columns that aren't used.
-  var reader = csv.reader(text, csv.guess_separator(text))
-  if not reader.next() { return Trial.new() }
+  separator = csv.guess_separator(text)
+  var reader = csv.reader(text, separator)
+  if not next_row(edit reader, separator) { return Trial.new() }
   columns = reader.row.map(column_headed)
   if Column.all.first_where(column => columns.count(each => each == column) > 1) is some(column) {
     fail Invalid { message: "it has more than one {column.name} column" }
@@ -59,7 +62,7 @@ fn read_rows(text: Str) -> Trial {
 
   var trial = Trial.new(), rings = Spellings {}, classes = Spellings {}
   var handlers = Spellings {}, dogs_by_handler = Map<Text, Spellings>()
-  while reader.next() {
+  while next_row(edit reader, separator) {
     if reader.row.all(value => value.is_blank()) { continue }
     if reader.row.size != columns.size {
       fail Invalid { message: "line {reader.line}: it doesn't have one cell for each heading" }
@@ -84,6 +87,20 @@ fn read_rows(text: Str) -> Trial {
   }
 
   trial
+}
+
+// Two stray quotes make one cell of the rows between them. A row has at least five separators, and
+// a note of several lines seldom has that many.
+fn next_row(edit reader: csv.Reader, separator: csv.Separator) -> Bool {
+  if not reader.next() { return false }
+  for value in reader.row {
+    has_line_break = value.has('\n') or value.has('\r')
+    if has_line_break and value.bytes.count(byte => byte == separator) >= separators_in_a_row {
+      fail Invalid { message: "line {reader.line}: check the quotes, which join rows" }
+    }
+  }
+
+  true
 }
 
 fn column_headed(heading: Str) -> Column? {
