@@ -79,6 +79,11 @@ test "a dog or a number can't be entered twice, even in another ring" {
   expect problem(header + "1,A,S,1,Bo,Tuva\n1,A,M,1,Cia,Tuva\n1,B,S,1,Bo,Tuva") == "none"
 }
 
+test "zeros at the start of a number don't make it another number" {
+  expect problem(header + "1,A1,L,1,Anna,Pixel\n1,A1,L,01,Bo,Kex")
+    == "line 3: that dog or number is already in the class"
+}
+
 test "a mistake is reported with its line" {
   expect problem(header + "1,A,XXL,1,Bo,Tuva") == "line 2: the height isn't XS, S, M, L or XL"
   expect problem(header + "1,A,S,1, ,Tuva") == "line 2: the handler is missing"

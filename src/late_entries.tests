@@ -60,6 +60,24 @@ test "what's typed is checked and matched as the entry list is, and withdrawn en
   expect desk.app.dialog is none and desk.app.trial == before
 }
 
+test "a number is shown as written, but zeros at its start don't count when it's checked" {
+  var desk =
+    Desk.from_list("ring,class,height,number,handler,dog\n1,A1,L,1,Anna,Pixel\n1,A1,L,02,Bo,Kex")
+  expect desk.row_of("Kex") == "08:08 02 Kex Bo"
+  before = copy desk.app.trial
+  for (number, problem) in [
+    ("2", "Kex already has number 02"),
+    ("001", "Pixel already has number 1"),
+  ] {
+    expect desk.add_beside("Kex", "L,{number},Cia,Ior").contains(problem)
+      and desk.app.trial == before
+    _ = desk.press(escape)
+  }
+
+  _ = desk.add_beside("Kex", "L,10,Cia,Ior")
+  expect desk.row_of("Ior") == "08:09 10 Ior Cia"
+}
+
 test "a place before a run that has started is refused, and the height can be corrected" {
   var desk = Desk.from_list(nine_runs)
   _ = desk.press_on("Ior", "x")
