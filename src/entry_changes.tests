@@ -20,7 +20,7 @@ fn Name.typed(self, all: [Str; 3]) -> Text {
 type Deed =
   | withdraw(is_for_all: Bool)
   | hand_over(handler: Name, is_for_all: Bool)
-  | add(height: Height, number: Few, handler: Name, dog: Name)
+  | add(height: Height, zeros: Few, number: Few, handler: Name, dog: Name)
   | move
   | mark
   | wait
@@ -43,7 +43,9 @@ fn dogs_of(lists: Lists, handler: Str) -> List<Text> {
 // True if the entry list would take these runs, and those that have started are as they were.
 fn is_allowed(trial: Trial, lists: Lists) -> Bool {
   all = lists.join([])
-  Set.of(all.map(run => "{run.class} {run.height} {run.number}")).size == all.size
+  Set.of(
+    all.map(run => (run.class, run.height, run.number.to_int() else panic("it's a number")))
+  ).size == all.size
     and Set.of(all.map(run => unicode.lower("{run.class} {run.handler} {run.dog}"))).size
       == all.size
     and every index, ring in trial.rings {
@@ -95,10 +97,11 @@ fn Desk.change(edit self, slot: timetable.Slot, deed: Deed) -> Lists? {
       others = other_runs(trial, own).filter(_ => alone != lists and is_allowed(trial, alone))
       changed(lists, @choose(own, others, is_for_all), run => Entry { ..run, handler, dog })
     }
-    :add(height, number, handler_name, dog_name) => {
+    :add(height, zeros, value, handler_name, dog_name) => {
+      number = "0".repeat(zeros) + "{value}"
       handler = spelled(handler_name.typed(handlers), handlers_in(lists))
       dog = spelled(dog_name.typed(dogs), dogs_of(lists, handler))
-      fields = [height.short, "{number}", handler_name.typed(handlers), dog_name.typed(dogs)]
+      fields = [height.short, number, handler_name.typed(handlers), dog_name.typed(dogs)]
       _ = @press("a\x7f\x7f{fields.join("\t")}\r")
 
       edit runs = lists[slot.ring]
@@ -109,7 +112,7 @@ fn Desk.change(edit self, slot: timetable.Slot, deed: Deed) -> Lists? {
         place -= 1
       }
 
-      runs.insert(place, Entry { class: own.class, height, number: "{number}", handler, dog })
+      runs.insert(place, Entry { class: own.class, height, number, handler, dog })
       lists
     }
     else => none

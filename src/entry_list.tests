@@ -168,6 +168,23 @@ test "every row becomes one entry, in its own ring, class and height" (lines: [L
   }
 }
 
+test "two rows in one height are refused just if their numbers have the same value" (
+  numbers: [[Few; 3]; 2],
+  lengths: [Few; 2],
+  is_same_height: Bool,
+) {
+  [a, b] = [0, 1].map(row => numbers[row][lengths[row]..].map(digit => "{digit}").join("")) else {
+    panic("there are two")
+  }
+
+  list = header + "1,A,S,{a},Bo,Tuva\n2,A,{if is_same_height { "S" } else { "L" }},{b},Cia,Rex"
+  if is_same_height and a.to_int() == b.to_int() {
+    expect problem(list) == "line 3: that dog or number is already in the class"
+  } else {
+    expect read(list).rings.map(ring => ring.runs[0].number) == [a, b]
+  }
+}
+
 type ColumnPlace = Int where 0 <= it <= 6
 
 test "wherever two stray quotes are, every row is an entry, or the list is refused" (
