@@ -31,6 +31,7 @@
 - In a handler's name, ´ and \` count as apostrophes, and a minus sign as a dash.
 - The entry list may be in UTF-8 or Latin-1, but not in a mix of the two.
 - The entry list is refused if a class has the same dog and handler twice, or the same number twice in one height. So is a late entry or another handler, even if the other run is withdrawn or in another ring.
+- Zeros at the start of a number don't count when the list or `a` checks it for repeats, even if it has letters, so 07B repeats 7B. It's shown as written. A saved trial that has both 1 and 01 still opens, and both runs can be changed.
 - A class's name may be used in several rings, as when its heights are shared out. Such a part can't be sent to a ring that has another.
 - The warning that a sent class's times have passed goes by its first run that isn't withdrawn, so a class with nobody left gets none.
 - Times never follow the clock by themselves, so each ring needs its own mark, and a wait stays after its time has passed. A break can't be planned ahead.

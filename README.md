@@ -75,7 +75,7 @@ The proofs cover what the program works out from the entries and the times that 
 - that what's drawn, printed and saved is what was worked out
 
 **The order**
-- No entry is ever listed twice, and no move loses or alters one. No height has a number twice, and no class has the same dog and handler twice.
+- No entry is ever listed twice, and no move loses or alters one. No height has a number twice as it's written, and no class has the same dog and handler twice.
 - In each ring, a class runs without a break, and so does each height within it.
 - Finished runs and the current dog keep their places, their entries and their times, through every move, fix, change to the entries and undo, unless a mark in their ring is taken back.
 - A move reorders just the runs that it names. A mark, a wait or a setting reorders none.

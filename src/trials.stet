@@ -87,9 +87,16 @@ pub fn Trial.has_passed(self, time: Int) -> Bool {
   @rings.any(ring => ring.last_mark() is some(mark) and time < mark.time)
 }
 
-// Adds the entry to the ring with this name, which is added if it's new.
-pub fn Trial.enter(edit self, ring_name: Str, entry: Entry) {
+// Adds the entry to the ring with this name, which is added if it's new. Only one that was saved
+// may have the number 01 beside a 1.
+pub fn Trial.enter(edit self, ring_name: Str, entry: Entry, was_saved: Bool = false) {
   claim if (old self).times_listed(entry) > 0 { fails }
+  claim if succeeds and not was_saved {
+    every ring in old @rings {
+      every run in ring.runs { not run.has_number_of(entry) }
+    }
+  }
+
   claim if fails { self == old self }
   claim if succeeds {
     every other: Entry {
@@ -98,6 +105,7 @@ pub fn Trial.enter(edit self, ring_name: Str, entry: Entry) {
   }
 
   @refuse_repeat(entry, none)
+  if not was_saved { @refuse_taken_number(entry) }
   index = @find_or_add_ring(ring_name)
   @rings[index].add(entry)
 }
@@ -125,6 +133,13 @@ fn Trial.refuse_repeat(self, new: Entry, replaced: Entry?) {
   for ring in @rings {
     run = ring.runs.first_where(each => each.repeats(new) and each != replaced) else continue
     if run.dog == new.dog and run.handler == new.handler { fail Refusal.dog_is_there(run) }
+    fail Refusal.number_is_there(run)
+  }
+}
+
+fn Trial.refuse_taken_number(self, new: Entry) {
+  for ring in @rings {
+    run = ring.runs.first_where(each => each.has_number_of(new)) else continue
     fail Refusal.number_is_there(run)
   }
 }
