@@ -30,6 +30,8 @@ next_dogs = "".join(f"\x1b[Bm09{minute}\r" for minute in range(31, 41))
 timed("10 more marks in that height", next_dogs, "▶09:40")
 timed("a mark that would set 11 times aside", "\x1b[Bm0841\r", "sets aside 11 times")
 timed("that mark, and the right one", "ym0941\r", "▶09:41")
+timed("a mistaken mark", "\x1b[B\x1b[Bm0943\r", "▶09:43")
+timed("taking it back", "M1", "▶09:41")
 timed("a wait", "w0950\r", "waits until 09:50")
 marked = saved_rings()[0]
 started = marked["runs"][: marked["mark"]["place"] + 1]
@@ -40,13 +42,19 @@ timed("another handler for all of a dog's runs", "\x1b[BhGun\ra", "Gun is new")
 timed("a late entry", "a\t9001\tHans\tBus\r", "Hans is new")
 timed("another, and its undo", "a\t9002\tHans\tRex\ru", "Undone.")
 
+before_fixes = saved_rings()
+
 # The n goes past a clash that has no fix.
 timed("50 fixes, and gate lists", "f\rn" * 50 + "g", "Saved gate-lists.html")
 
 unfixed = saved_rings()
 timed("F, with hundreds of clashes", "F", "clashes have gone", seconds=240)
 timed("a second F", "F", "nothing to take")
+program.press("F", "needs a fresh mark")
 assert saved_rings() != unfixed
+# The first 90 runs of every ring are due before the mark at 09:41.
+for was, ring in zip(before_fixes, saved_rings()):
+    assert ring["runs"][:90] == was["runs"][:90]
 timed("undoing F", "u", "Undone.")
 assert saved_rings() == unfixed
 program.quit()
