@@ -112,8 +112,10 @@ pub fn plans(trial: Trial, clash: Clash) -> List<List<Step>> {
 
 // Returns the first of those plans if it moves only dogs, without looking for the rest.
 pub fn first_dog_plan(trial: Trial, clash: Clash) -> List<Step>? {
-  day = Day.new(trial)
   dogs = steps_of_either(trial, clash, :dog)
+  if dogs.is_empty() { return none }  // F can meet many such clashes, in rings with old marks.
+
+  day = Day.new(trial)
   one_dog = dogs.first_where(step => day.separates([step], clash) and day.is_harmless([step]))
   if one_dog is some(step) { return List.filled(1, step) }
   day.pairs(dogs.filter(step => not day.separates([step], clash)), clash).first()
