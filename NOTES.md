@@ -56,7 +56,7 @@
 - `F` goes down the list from the top, whichever clash is selected, and takes the fix that `f` would offer first by then. It goes through the list again until it takes nothing, since one fix can make room for another.
 - The clashes that `F` says have gone include those that another clash's fix ended.
 - Undo covers the moves, fixes, withdrawals, late entries and changes of handler made since the program started, but not marks or settings. It stops at one whose runs have started since, or whose turn has passed.
-- Gate lists are saved only on `g`. They have every run, even one that's finished or withdrawn, and note each short gap at both of its runs. A move by hand, a change to the entries, an undo, a setting and `M` with `y` don't remind me to save them.
+- Gate lists are saved only on `g`. They have every run, even one that's finished or withdrawn, and note each short gap at both of its runs.
 - A trial is open in one window at a time, and `--entries` never replaces one.
 - If something else replaces order.json while a window is open, as when the trial is started afresh or a backup is put back, that window can't save its changes or its gate lists until the file is put back or removed.
 - If a save fails, the screen says NOT SAVED and it's tried again every two seconds. If it still fails at the end, the trial is printed and the exit code is 1.

@@ -34,7 +34,7 @@ Begin with `s`, since the timings start as guesses. Every change is saved as it'
 ## Times that have passed
 The **latest mark** is the latest time among the rings' last marks, and a wait isn't a mark. No fix, by `f` or `F`, moves a run that's due before it, or puts a run before it, even in a ring with no mark. A run that's due exactly then may move.
 
-Those runs don't count as finished, so their clashes are shown, and you can move them by hand. If `f` has no fix for a clash that has such a run still to come, or `F` leaves one, the bottom line says that the run's ring needs a fresh mark.
+Those runs don't count as finished, so their clashes are shown, and you can move them by hand. If `f` has no fix for a clash that has such a run still to come, or `F` leaves one, the bottom line says that the run's ring needs a fresh mark. A mark that's mistyped as later, such as 1904 for 0904, holds back the fixes in every ring until you mend it.
 
 If you send a class to a ring where its first run is due before the latest mark, it goes there, and the bottom line warns that its times have passed. Its clashes can go unseen until you give that ring a fresh mark, a wait or a later opening.
 
@@ -114,7 +114,8 @@ Every `F` checks that it moves only dogs that haven't started, each within its o
 - **The screen and the gate lists.** Under generated keys, each row of the board with its time and its shortest gap, the list of clashes, the warnings, the dialog of fixes and the gate lists are compared with a slow model of the day. So are the times and the clashes, through generated days of marks, waits, moves and fixes. Examples cover what each key does.
 - **`F`.** After generated keys, it gives the order that `f` and Enter give clash by clash, and its counts are those of the slow model of the day.
 - **Times that have passed.** After generated keys, `f` and `F` ask for a fresh mark, and a class that's sent gets its warning, just when the slow model of the day calls for it.
+- **`M` and `1`.** After generated keys and a mistaken mark, they give back the marks and the times of the slow model.
 - **`x`, `h` and `a`.** Among generated moves, marks and undos, each one's question, refusal and result, and whether the handler is called new, are compared with plain lists.
 - **Saving and loading.** Every trial that generated keys reach reads back the same, and older trials open. A change that's shown as saved outlasts a power cut, and a kill, a power cut or a failing disk during a save leaves the trial with that change or without it. Of two windows, just one gets the trial, and a window doesn't overwrite an order.json that isn't its own.
-- **The entry list.** Each row becomes one entry, two stray quotes never lose one, and a name is matched whatever its case and spacing, and a handler's whatever its hyphens, dashes, full stops and apostrophes.
-- **Size.** test/largest.py runs a trial of 4,000 runs, where a proposal takes about a tenth of a second, and `F` about 20 seconds for its 800 clashes. test/easy_fixes.py gives `F` two seconds for about 800 runs and 50 clashes, where it takes under a tenth of one.
+- **The entry list.** Each row becomes one entry, two stray quotes don't lose one, zeros at the start of a number don't hide a repeat, and a name is matched whatever its case and spacing, and a handler's whatever its hyphens, dashes, full stops and apostrophes.
+- **Size.** test/largest.py runs a trial of 4,000 runs, where a proposal takes about a tenth of a second, and `F` about 10 seconds for its hundreds of clashes, or 20 with no marks. test/easy_fixes.py gives `F` two seconds for about 800 runs and 50 clashes, where it takes under a tenth of one.
