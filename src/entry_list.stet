@@ -51,8 +51,9 @@ fn is_utf8_of_latin1(first: u8, second: u8) -> Bool {
 }
 
 fn read_rows(text: Str) -> Trial {
-  // A named reader would refuse any heading that's repeated, even over columns that aren't used.
   separator = csv.guess_separator(text)
+
+  // A named reader would refuse any heading that's repeated, even over columns that aren't used.
   var reader = csv.reader(text, separator)
   if not next_row(edit reader, separator) { return Trial.new() }
   columns = reader.row.map(column_headed)
