@@ -1,7 +1,7 @@
 # Notes
 
 ## Open questions
-- Should `a`, `x` and `u` warn of times that have passed, as sending a class does? A late entry in a ring that finished hours ago, a run that's put back there or a class that `u` brings back gets such a time too. The ticket names only sending, so they don't warn.
+None.
 
 ## Rules that always hold
 1. Every entry, late or withdrawn too, appears exactly once, whatever I move. Only undoing a late entry removes one.

@@ -36,7 +36,7 @@ The **latest mark** is the latest time among the rings' last marks, and a wait i
 
 Those runs don't count as finished, so their clashes are shown, and you can move them by hand. If `f` has no fix for a clash that has such a run still to come, or `F` leaves one, the bottom line says that the run's ring needs a fresh mark. A mark that's mistyped as later, such as 1904 for 0904, holds back the fixes in every ring until you mend it.
 
-If you send a class to a ring where its first run is due before the latest mark, it goes there, and the bottom line warns that its times have passed. Its clashes can go unseen until you give that ring a fresh mark, a wait or a later opening.
+If you send a class to a ring where its first run is due before the latest mark, it goes there, and the bottom line warns that its times have passed. Its clashes can go unseen until you give that ring a fresh mark, a wait or a later opening. `a`, `x` and `u` can also give a run a time that has passed, and they give no warning.
 
 ## All the easy fixes
 `F` takes the first fix of every clash on the list, in all the rings and with no question, and says how many clashes have gone and how many are left. It takes only fixes that move one dog or both dogs, and leaves a clash whose first fix moves a height or a class, or that has none. The cursor stays on its dog or its heading.
