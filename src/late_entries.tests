@@ -78,6 +78,23 @@ test "a number is shown as written, but zeros at its start don't count when it's
   expect desk.row_of("Ior") == "08:09 10 Ior Cia"
 }
 
+test "zeros don't count before a number with letters either, and a repeated dog is told first" {
+  var desk = Desk.with_gap_of_a_minute(nine_runs)
+  expect desk.add_beside("Pixel", "L,7B,Gun,Bus").contains("Bus is entered.")
+  for (fields, problem) in [
+    ("L,07B,Hans,Rex", "Bus already has number 7B in Large."),
+    ("L,03,Åsa Ek,Tuva", "Åsa Ek already has Tuva in A1."),
+    // A number that's written just the same is told first, if its run comes before the dog's.
+    ("L,3,Åsa Ek,Tuva", "Ior already has number 3 in Large."),
+  ] {
+    expect desk.add_beside("Pixel", fields).contains(problem)
+    _ = desk.press(escape)
+  }
+
+  _ = desk.add_beside("Pixel", "M,07B,Hans,Rex")
+  expect desk.row_of("Rex") == "08:11 07B Rex Hans"
+}
+
 test "a place before a run that has started is refused, and the height can be corrected" {
   var desk = Desk.from_list(nine_runs)
   _ = desk.press_on("Ior", "x")

@@ -4,7 +4,7 @@ import ./clashes
 import ./cursors { Cursor }
 import ./desks { Action, Desk, down, shows_only, up }
 import ./entries { Entry }
-import ./samples { Few, annas_last_dog, at, two_easy_clashes, withdrawal }
+import ./samples { Few, annas_last_dog, at, nine_runs, two_easy_clashes, withdrawal }
 import ./timetable
 
 test "no fix puts a dog before the latest mark, but a move by hand may" {
@@ -94,6 +94,42 @@ test "the warning of new clashes shows as well" {
   screen = desk.press_on("Dog2", up + up + ">")
   expect screen.contains("That made 1 new clash. Press u to undo it.")
   expect screen.contains("Those times in Ring 2 have passed.")
+}
+
+// Ring 1 finished with Nova at 09:00, and Saga is in ring 2 at 13:00.
+fn Desk.after_lunch() -> Desk {
+  var desk = Desk.with_gap_of_a_minute(nine_runs)
+  _ = desk.mark("Nova 0900")
+  expect desk.press("w\r").contains("Finished, with 0 new clashes.")
+  _ = desk.mark("Saga 1300")
+  desk
+}
+
+test "a, x and u give no warning of times that have passed" {
+  var desk = Desk.after_lunch()
+  entered = desk.add_beside("Nova", "L,9,Eva,Bus")
+  expect entered.contains("Bus is entered.") and not entered.contains("passed")
+  expect desk.selected("") == "09:00 9 Bus Eva"
+  for keys in ["xx", "uu"] {
+    expect not desk.press(keys).contains("passed") and desk.selected("") == "09:00 9 Bus Eva"
+  }
+}
+
+test "the warning goes by a class's first run that isn't withdrawn, and only if the class went" {
+  var desk = Desk.after_lunch()
+  before = copy desk.app.trial
+  refused = desk.press_on("Loke", up + up + "<")
+  expect refused.contains("Runs that have started stay where they are.")
+  expect not refused.contains("passed") and desk.app.trial == before
+
+  _ = desk.press_on("Kex in H2", "x")
+  expect desk.press(up + up + "<").contains("Those times in Ring 1 have passed.")
+  expect desk.row_of("Zack") == "09:18 8 Zack Fia"
+
+  _ = desk.press("u")
+  _ = desk.press_on("Zack", "x")
+  expect not desk.press_on("Kex in H2", up + up + "<").contains("passed")
+  expect desk.dogs() == ["Pixel Kex Ior Tuva Nova Kex Zack", "Loke Saga"]
 }
 
 // The rings in which any of these runs is still to come, though it's due before the latest mark.

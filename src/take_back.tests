@@ -1,6 +1,6 @@
 // What pressing M and 1 does.
 import ./desks { Action, Desk, escape, shows_only }
-import ./samples { Few, annas_last_dog }
+import ./samples { Few, annas_last_dog, nine_runs }
 import ./timetable
 
 test "M and 1 give a dog that was passed over a later turn, and lose just the mistaken mark" {
@@ -27,6 +27,15 @@ test "M and 1 end a wait, and bring back the time that the mark had made a slip 
 
   _ = desk.mark("Ior 0901")
   expect desk.press("My").contains(" 08:08   2 Kex")
+}
+
+test "M and 1 take back the whole mark of a dog that was marked twice, and y takes back the rest" {
+  var desk = Desk.with_gap_of_a_minute(nine_runs)
+  _ = desk.mark("Pixel 0900, Kex 0903, Kex 0904")
+  _ = desk.press("M1")
+  expect desk.row_of("Pixel") == "▶09:00 1 Pixel Anna" and desk.row_of("Kex") == "09:02 2 Kex Bo"
+  expect desk.press("My").contains("The mark is gone.")
+  expect desk.row_of("Pixel") == "08:08 1 Pixel Anna"
 }
 
 test "a wait that the mistaken mark ended doesn't come back" {

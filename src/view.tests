@@ -2,7 +2,7 @@ import ./desks { Action, Desk, annas_clash, down, escape, left, page_down, right
 import ./times { Timing }
 import ./entries { Entry }
 import ./trials { Trial }
-import ./samples { Draw, annas_two_dogs, at, drawn_trial, orders, runs_of, trial_of }
+import ./samples { Draw, annas_two_dogs, at, drawn_trial, nine_runs, orders, runs_of, trial_of }
 
 // Anna is due in both rings at 08:08.
 const two_rings: [Str] = ["A/S: Anna Bo Cia, A/L: Dan Eva, B/L: Fia", "C/S: Anna Gun Hans"]
@@ -90,6 +90,15 @@ test "it says why a dog can't leave its height or its ring" {
   expect desk.press("-").contains("A dog stays in its own height.")
   expect desk.press(">").contains("Only a whole class changes rings.")
   expect orders(desk.app.trial) == orders(trial_of(two_rings))
+}
+
+test "on a heading, it says why there's nothing to move past, or to mark" {
+  var desk = Desk.with_gap_of_a_minute(nine_runs)
+  before = copy desk.app.trial
+  expect desk.press(up + "-").contains("A height stays in its own class.")
+  expect desk.press("m").contains("Go to the dog that's in the ring first.")
+  expect desk.press(up + "-").contains("There's no class to move past.")
+  expect desk.app.trial == before
 }
 
 test "a class goes to the next ring that can take it" {

@@ -1,6 +1,6 @@
 // What pressing w does.
 import ./desks { Action, Desk, annas_clash, escape, home, shows_only, up }
-import ./samples { annas_two_dogs, at }
+import ./samples { annas_two_dogs, at, nine_runs }
 import ./times
 import ./timetable
 
@@ -58,6 +58,21 @@ test "w needs a mark, and with no run to come it just finishes the current dog" 
   screen = desk.press("\r")
   expect screen.contains(" done    6 Loke") and screen.contains("No clashes")
   expect not screen.contains("waits") and desk.press("w").contains("This ring has no runs left.")
+}
+
+test "the dialog names the dog that it finishes, and a wait's time is the next dog's" {
+  var desk = Desk.with_gap_of_a_minute(nine_runs)
+  _ = desk.mark("Tuva 1200")
+  expect desk.press("w").contains("This finishes 4 Tuva (Åsa Ek).")
+  expect desk.press("13").contains("Goes on at 13_ (not a time yet)")
+  expect desk.press("00").contains("Goes on at 13:00")
+
+  screen = desk.press("\r")
+  expect screen.contains("Waiting, with 0 new clashes. Press g for fresh gate lists.")
+  expect screen.contains("A2 · walk 12:52") and desk.row_of("Nova") == "13:00 5 Nova Dan"
+
+  again = desk.press("w")
+  expect again.contains("type HHMM") and not again.contains("This finishes")
 }
 
 test "Escape changes nothing, and nor does Enter on what isn't a time" {

@@ -81,6 +81,17 @@ test "x asks about a dog's other runs, and one u brings back all that it withdre
   expect not desk.press("u").contains("out ") and desk.row_of("Zack") == "08:28 8 Zack Fia"
 }
 
+test "x puts back one run at a time, and x and h say how many runs they changed" {
+  var desk = Desk.with_gap_of_a_minute(nine_runs)
+  expect desk.press_on("Kex", "xa").contains("Kex is withdrawn from 2 runs.")
+  expect desk.press("x").contains("Kex is back.")
+  expect desk.row_of("Kex in H2") == "out 2 Kex Bo" and desk.row_of("Kex") == "08:10 2 Kex Bo"
+
+  screen = desk.press("uuhBo Ek\ra")
+  expect screen.contains("Bo Ek has Kex for 2 runs.")
+  expect screen.contains("Bo Ek is new to the trial.")
+}
+
 test "only 1 and a answer the question, and Escape changes nothing" {
   var desk = Desk.from_list(nine_runs)
   before = copy desk.app.trial
