@@ -5,8 +5,9 @@ import ./easy_fixes
 import ./entries { Details, Entry }
 import ./entry_changes { Typed }
 import ./fixes { Fix }
-import ./moves { Direction, Level, Move, replayed }
-import ./rings { Mark, Refusal, Wait }
+import ./moves { Direction, Move, replayed }
+import ./notices
+import ./rings { Mark, Wait }
 import ./times { TimeOfDay }
 import ./timetable
 import ./trials { Amendment, Trial, all_amended, removed }
@@ -34,8 +35,6 @@ pub type Reminder =
   | old_mark(ring: Size)
   | passed_times(ring: Size)
   | gate_lists
-
-pub const gate_lists_text = "Press g for fresh gate lists."
 
 pub type Dialog =
   | fixes(FixChoice)
@@ -88,28 +87,6 @@ spec fn undone(orders: [[Entry]], way: WayBack) -> [[Entry]] {
   }
 }
 
-fn refusal_text(refusal: Refusal) -> Text {
-  match refusal {
-    :already_started => "Runs that have started stay where they are."
-    :splits_a_group => "That would split a class or a height."
-    :class_is_there => "That ring already has a class of this name."
-    :withdrawn => "That run is withdrawn, so it can't be marked."
-    :dog_is_there(run) => "{run.handler} already has {run.dog} in {run.class}."
-    :number_is_there(run) => "{run.dog} already has number {run.number} in {run.height.title}."
-  }
-}
-
-fn change_refusal_text(refusal: Refusal) -> Text {
-  if refusal is :already_started { return "That run, or a later one in its ring, has started." }
-  refusal_text(refusal)
-}
-
-table no_neighbor_text(level: Level) -> Str {
-  :dog    => "A dog stays in its own height. To move the whole height, go to its heading."
-  :height => "A height stays in its own class. To move the whole class, go to its heading."
-  :class  => "There's no class to move past. < and > send it to another ring."
-}
-
 pub fn App.new(trial: Trial) -> App { App { trial, cursor: cursors.first(trial) } }
 
 // The dog that the cursor is on, unless it's on a heading.
@@ -149,7 +126,7 @@ pub fn App.shift(edit self, direction: Direction) {
   ring = @trial.rings[@cursor.ring]
   level = @cursor.row.level
   span = moves.span_at(ring, @cursor.row.place, level)
-  next = moves.neighbor(ring, span, level, direction) else return @say(no_neighbor_text(level))
+  next = moves.neighbor(ring, span, level, direction) else return @say(notices.no_neighbor(level))
   place = match direction {
     :earlier => next.first
     :later => span.first + next.end - next.first
@@ -190,10 +167,6 @@ spec fn clashes_made(before: Trial, after: Trial) -> Int {
     .count(clash => every was in clashes.find(before) { not is_same_pair(was, clash) })
 }
 
-fn warning_text(made: Size) -> Text {
-  "That made {made.with_noun("new clash", "new clashes")}. Press u to undo it."
-}
-
 // The history has gained a way back to the runs as they were.
 spec fn has_way_back(before: App, after: App) -> Bool {
   after.history.last() is some(undo)
@@ -207,11 +180,11 @@ fn App.make(edit self, all: [Move], cursor_after: Cursor) {
     or (@trial.orders() == replayed((old @trial).orders(), all) and has_way_back(old self, self))
 
   claim if clashes_made(old @trial, @trial) > 0 {
-    @notice == warning_text(clashes_made(old @trial, @trial))
+    @notice == notices.new_clashes(clashes_made(old @trial, @trial))
   }
 
   before = clashes.find(@trial)
-  back = @trial.apply_all(all) catch refusal { return @say(refusal_text(refusal)) }
+  back = @trial.apply_all(all) catch refusal { return @say(notices.refused(:move, refusal)) }
   @record(:moves(back), cursor_after, before)
 }
 
@@ -221,7 +194,7 @@ fn App.record(edit self, take way: WayBack, cursor_after: Cursor, before: [Clash
   @go_to(cursor_after)
 
   made = @new_clash_count(before)
-  if made > 0 { @say(warning_text(made)) }
+  if made > 0 { @say(notices.new_clashes(made)) }
 }
 
 fn App.new_clash_count(self, before: [Clash]) -> Size {
@@ -238,13 +211,13 @@ pub fn App.undo(edit self) {
   last = @history.last() else return @say("There's no move to undo.")
   match last.way {
     :moves(all) => _ = @trial.apply_all(all) catch refusal {
-      return @say("Can't undo. {refusal_text(refusal)}")
+      return @say("Can't undo. {notices.refused(:move, refusal)}")
     }
     :amendments(all) => _ = @trial.amend_all(all) catch refusal {
-      return @say("Can't undo. {change_refusal_text(refusal)}")
+      return @say("Can't undo. {notices.refused(:change_of_run, refusal)}")
     }
     :removal(ring, place) => @trial.remove(ring, place) catch refusal {
-      return @say("Can't undo. {change_refusal_text(refusal)}")
+      return @say("Can't undo. {notices.refused(:change_of_run, refusal)}")
     }
   }
 
@@ -323,7 +296,7 @@ pub fn App.take_easy_fixes(edit self) {
   }
 
   left = clashes.find(@trial)
-  @say(progress_text(before.size - left.size, left.size))
+  @say(notices.clashes_gone(before.size - left.size, left.size))
   @remind_of_old_mark(left)
   @record(:moves(back), cursor, before)
 }
@@ -339,16 +312,11 @@ pub fn are_easy_fixes_undone(app: App) -> ProofOnly<Bool> {
   proof_only(changed.trial.orders() == app.trial.orders() and changed.history == app.history)
 }
 
-fn progress_text(gone: Size, left: Size) -> Text {
-  rest = if left == 0 { "none is" } else { left.with_noun("is", "are") }
-  "{gone.with_noun("clash has", "clashes have")} gone, and {rest} left. {gate_lists_text}"
-}
-
 pub fn App.ask_to_mark(edit self, now: TimeOfDay) {
   entry = @selected_entry() else return @say("Go to the dog that's in the ring first.")
-  if entry.is_withdrawn { return @say(refusal_text(:withdrawn)) }
+  if entry.is_withdrawn { return @say(notices.refused(:mark, :withdrawn)) }
   if @trial.rings[@cursor.ring].is_finished(@cursor.row.place) {
-    return @say("That run is finished. If the ring's mark is a mistake, press M.")
+    return @say(notices.refused(:mark, :already_started))
   }
 
   @dialog = :mark(TimeForm { opened: now })
@@ -368,7 +336,7 @@ pub fn App.mark_without_asking(edit self, time: TimeOfDay) {
   before = clashes.find(@trial)
   @dialog = none
   @trial.mark_current(@cursor.ring, Mark { place: @cursor.row.place, time }) catch refusal {
-    return @say(refusal_text(refusal))
+    return @say(notices.refused(:mark, refusal))
   }
 
   @report_new_times("Marked", before)
@@ -376,8 +344,7 @@ pub fn App.mark_without_asking(edit self, time: TimeOfDay) {
 
 fn App.report_new_times(edit self, cause: Str, before: [Clash]) {
   @go_to(@cursor)  // The list of clashes has changed, so this dog's is looked for again.
-  made = @new_clash_count(before)
-  @say("{cause}, with {made.with_noun("new clash", "new clashes")}. {gate_lists_text}")
+  @say(notices.new_times(cause, @new_clash_count(before)))
 }
 
 pub fn App.ask_to_wait(edit self, now: TimeOfDay) {
@@ -425,7 +392,7 @@ fn App.run_to_change(edit self) -> Entry? {
   if @cursor.row.level is not :dog {
     @say("Go to a dog first.")
   } else if @cursor.row.place < @trial.rings[@cursor.ring].started_count() {
-    @say(change_refusal_text(:already_started))
+    @say(notices.refused(:change_of_run, :already_started))
   } else {
     return @selected_entry()
   }
@@ -439,7 +406,10 @@ pub fn App.toggle_withdrawal(edit self) {
   if entry.is_withdrawn {
     details = Details { ..entry.details(), is_withdrawn: false }
     amendment = Amendment { ring: @cursor.ring, place: @cursor.row.place, details }
-    @amend([amendment], "{entry.dog} is back.") catch refusal { @say(change_refusal_text(refusal)) }
+    @amend([amendment], "{entry.dog} is back.") catch refusal {
+      @say(notices.refused(:change_of_run, refusal))
+    }
+
     return
   }
 
@@ -493,8 +463,8 @@ pub fn App.answer(edit self, question: RunsQuestion, count: Size) {
 
   @dialog = none
   @amend(question.all[..count], notice) catch refusal {
-    typed = question.typed else return @say(change_refusal_text(refusal))
-    return @refuse_handler(typed, change_refusal_text(refusal))
+    typed = question.typed else return @say(notices.refused(:change_of_run, refusal))
+    return @refuse_handler(typed, notices.refused(:change_of_run, refusal))
   }
 
   if is_new { @reminder = :new_handler(handler) }
@@ -507,7 +477,7 @@ fn App.amend(edit self, all: [Amendment], notice: Str) {
   }
 
   claim if clashes_made(old @trial, @trial) > 0 {
-    @notice == warning_text(clashes_made(old @trial, @trial))
+    @notice == notices.new_clashes(clashes_made(old @trial, @trial))
   }
 
   before = clashes.find(@trial)
@@ -534,13 +504,7 @@ pub fn App.add_late_entry(edit self, typed: Typed) {
   is_new = entry_changes.known_handler(@trial, entry.handler) is none
   @dialog = none
   @enter(entry) catch refusal {
-    problem = if refusal is :already_started {
-      "It would go before a run that has started."
-    } else {
-      refusal_text(refusal)
-    }
-
-    @dialog = :late_entry(EntryForm { typed, problem })
+    @dialog = :late_entry(EntryForm { typed, problem: notices.refused(:late_entry, refusal) })
     return
   }
 
@@ -551,7 +515,7 @@ fn App.enter(edit self, entry: Entry) {
   claim if fails { self == old self }
   claim if succeeds { has_way_back(old self, self) }
   claim if clashes_made(old @trial, @trial) > 0 {
-    @notice == warning_text(clashes_made(old @trial, @trial))
+    @notice == notices.new_clashes(clashes_made(old @trial, @trial))
   }
 
   before = clashes.find(@trial)

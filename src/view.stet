@@ -1,11 +1,12 @@
 // What the screen shows, and what each key does.
 import extra/term_ui as ui
 import extra/tui { Key, Style }
-import ./app { App, gate_lists_text }
+import ./app { App }
 import ./board
 import ./clashes { Clash }
 import ./cursors
 import ./dialogs
+import ./notices
 import ./times { TimeOfDay }
 import ./timetable
 import ./wording
@@ -70,7 +71,7 @@ fn bottom_line(app: App) {
     some(:new_handler(name)) => {
       ui.label("{name} is new to the trial. If that's a typing slip, press u.", style)
     }
-    some(:gate_lists) => ui.label(gate_lists_text, style)
+    some(:gate_lists) => ui.label(notices.gate_lists, style)
     some(:old_mark(ring)) => ui.text("{app.trial.rings[ring].title()} needs a fresh mark.", style)
     some(:passed_times(ring)) => {
       ui.text("Those times in {app.trial.rings[ring].title()} have passed.", style)
