@@ -5,6 +5,7 @@ import ./easy_fixes
 import ./entries { Details, Entry }
 import ./entry_changes { Typed }
 import ./fixes { Fix }
+import ./forms { Dialog, EntryForm, FixChoice, HandlerForm, RunsQuestion, SlipQuestion, TimeForm }
 import ./moves { Direction, Move, replayed }
 import ./notices
 import ./rings { Mark, Wait }
@@ -35,40 +36,6 @@ pub type Reminder =
   | old_mark(ring: Size)
   | passed_times(ring: Size)
   | gate_lists
-
-pub type Dialog =
-  | fixes(FixChoice)
-  | mark(TimeForm)
-  | slips(SlipQuestion)
-  | wait(TimeForm)
-  | finish
-  | clear_mark
-  | handler(HandlerForm)
-  | late_entry(EntryForm)
-  | which_runs(RunsQuestion)
-  | settings(selected: Size)
-  | help
-
-// The order can't change while the dialog is open, so these stay safe.
-pub data FixChoice { clash: Clash, fixes: List<Fix> } where not fixes.is_empty()
-
-// A mark or a wait is for the time that the dialog opened, unless another is typed.
-pub data TimeForm { opened: TimeOfDay, digits: Text = "" }
-
-pub fn TimeForm.time(self) -> TimeOfDay? {
-  if @digits.is_empty() { @opened } else { times.from_digits(@digits) }
-}
-
-// A mark for this time would make slips of those in `set_aside`.
-pub data SlipQuestion { time: TimeOfDay, set_aside: List<Mark> } where not set_aside.is_empty()
-
-// `problem` says why the last Enter was refused.
-pub data HandlerForm { name: Text = "", problem: Text = "" }
-pub data EntryForm { typed: Typed, problem: Text = "" }
-
-// The first amendment is for the cursor's run, and the rest are for that dog's other runs. A change
-// of handler has the name as it was typed, and a withdrawal has none.
-pub data RunsQuestion { all: List<Amendment>, typed: Text? = none } where not all.is_empty()
 
 // An undo is a change like any other, so it can't disturb a run that has started since.
 pub data Undo { way: WayBack, cursor: Cursor }
@@ -413,7 +380,10 @@ pub fn App.toggle_withdrawal(edit self) {
     return
   }
 
-  @ask_which_runs(RunsQuestion { all: entry_changes.withdrawals(@trial, @cursor) })
+  @ask_which_runs(RunsQuestion {
+    change: :withdrawal,
+    all: entry_changes.withdrawals(@trial, @cursor),
+  })
 }
 
 pub fn App.ask_for_handler(edit self) {
@@ -432,7 +402,10 @@ pub fn App.change_handler(edit self, typed: Str) {
     return @refuse_handler(typed, "{handler} has this run already.")
   }
 
-  @ask_which_runs(RunsQuestion { all: entry_changes.handovers(@trial, @cursor, handler), typed })
+  @ask_which_runs(RunsQuestion {
+    change: :handover(typed),
+    all: entry_changes.handovers(@trial, @cursor, handler),
+  })
 }
 
 fn App.refuse_handler(edit self, name: Str, problem: Str) {
@@ -444,27 +417,29 @@ fn App.ask_which_runs(edit self, question: RunsQuestion) {
   if question.all.size > 1 and @trial.allows(question.all[0]) {
     @dialog = :which_runs(question)
   } else {
-    @answer(question, 1)
+    @change_runs(question, 1)
   }
 }
 
 // Makes the first `count` of the question's amendments.
-pub fn App.answer(edit self, question: RunsQuestion, count: Size) {
+pub fn App.change_runs(edit self, question: RunsQuestion, count: Size) {
   claim @trial.marks() == (old @trial).marks()
 
   Details { handler, dog, .. } = question.all[0].details
   is_new = entry_changes.known_handler(@trial, handler) is none
   runs = count.with_noun("run", "runs")
-  notice = if question.typed is none {
-    "{dog} is withdrawn from {runs}."
-  } else {
-    "{handler} has {dog} for {runs}."
+  notice = match question.change {
+    :withdrawal => "{dog} is withdrawn from {runs}."
+    :handover(_) => "{handler} has {dog} for {runs}."
   }
 
   @dialog = none
   @amend(question.all[..count], notice) catch refusal {
-    typed = question.typed else return @say(notices.refused(:change_of_run, refusal))
-    return @refuse_handler(typed, notices.refused(:change_of_run, refusal))
+    problem = notices.refused(:change_of_run, refusal)
+    return match question.change {
+      :withdrawal => @say(problem)
+      :handover(typed) => @refuse_handler(typed, problem)
+    }
   }
 
   if is_new { @reminder = :new_handler(handler) }

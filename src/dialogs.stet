@@ -1,9 +1,10 @@
 // The boxes that open over the board. Each takes every key until it's closed.
 import extra/term_ui as ui
 import extra/tui { Style }
-import ./app { App, FixChoice, EntryForm, HandlerForm, RunsQuestion, SlipQuestion, TimeForm }
+import ./app { App }
 import ./clashes
 import ./club_settings
+import ./forms { EntryForm, FixChoice, HandlerForm, RunsQuestion, SlipQuestion, TimeForm }
 import ./rings { Mark, Ring }
 import ./search { Step }
 import ./times
@@ -250,16 +251,18 @@ fn choose_runs(edit app: App, question: RunsQuestion) {
 
   entry = app.trial.rings[app.cursor.ring].runs[app.cursor.row.place]
   others = (question.all.size - 1).with_noun("other run", "other runs")
-  title = if question.typed is none {
-    "Withdraw {entry.dog} from {entry.class}?"
-  } else {
-    "Give {entry.dog} in {entry.class} to {question.all[0].details.handler}?"
+  title = match question.change {
+    :withdrawal => "Withdraw {entry.dog} from {entry.class}?"
+    :handover(_) => "Give {entry.dog} in {entry.class} to {question.all[0].details.handler}?"
   }
 
   ui.dialog("runs", title, () => {
     ui.text("{entry.dog} has {others} to come with {entry.handler}.")
-    if ui.is_pressed(:char('1'), help: "this run") { app.answer(question, 1) }
-    if ui.is_pressed(:char('a'), help: "all of them") { app.answer(question, question.all.size) }
+    if ui.is_pressed(:char('1'), help: "this run") { app.change_runs(question, 1) }
+    if ui.is_pressed(:char('a'), help: "all of them") {
+      app.change_runs(question, question.all.size)
+    }
+
     footer(edit app)
   })
 }
