@@ -99,10 +99,10 @@ pub fn App.shift(edit self, direction: Direction) {
     :later => span.first + next.end - next.first
   }
 
-  @make([moves.past(@cursor.ring, span, next)], Cursor {
-    ring: @cursor.ring,
-    row: Row { place, level },
-  })
+  cursor = Cursor { ring: @cursor.ring, row: Row { place, level } }
+  @make([moves.past(@cursor.ring, span, next)], cursor) catch refusal {
+    @say(notices.refused(:move, refusal))
+  }
 }
 
 // Sends the class under the cursor to the end of the next ring that has no class of its name.
@@ -116,12 +116,12 @@ pub fn App.send_class(edit self, side: Side) {
   while @trial.rings.get(ring) is some(other) and other.has_class(class) { ring += side.offset }
   to = @trial.rings.get(ring)?.runs.size
     else return @say("No ring on that side can take this class.")
-  @make([Move.send_class(@cursor.ring, @cursor.row.place, ring, to)], Cursor {
-    ring,
-    row: Row { place: to, level: :class },
-  })
+  cursor = Cursor { ring, row: Row { place: to, level: :class } }
+  @make([Move.send_class(@cursor.ring, @cursor.row.place, ring, to)], cursor) catch refusal {
+    return @say(notices.refused(:move, refusal))
+  }
 
-  // If the class went, it's all that the ring has from that place on.
+  // A class with nobody left has no times to warn of.
   first = @trial.rings[ring].next_running(to) else return
   if @trial.has_passed(timetable.starts(@trial.rings[ring], @trial.timing)[first]) {
     @reminder = :passed_times(ring)
@@ -141,17 +141,19 @@ spec fn has_way_back(before: App, after: App) -> Bool {
     and undone(after.trial.orders(), undo.way) == before.trial.orders()
 }
 
+// Makes all of the moves as one change, or fails with the refusal.
 fn App.make(edit self, all: [Move], cursor_after: Cursor) {
-  // Either nothing moves, or these moves are made and the history gains the way back.
-  claim (@trial == old @trial and @history == old @history)
-    or (@trial.orders() == replayed((old @trial).orders(), all) and has_way_back(old self, self))
+  claim if fails { self == old self }
+  claim if succeeds {
+    @trial.orders() == replayed((old @trial).orders(), all) and has_way_back(old self, self)
+  }
 
   claim if clashes_made(old @trial, @trial) > 0 {
     @notice == notices.new_clashes(clashes_made(old @trial, @trial))
   }
 
   before = clashes.find(@trial)
-  back = @trial.apply_all(all) catch refusal { return @say(notices.refused(:move, refusal)) }
+  back = @trial.apply_all(all)
   @record(:moves(back), cursor_after, before)
 }
 
@@ -226,7 +228,9 @@ pub fn App.accept(edit self, fix: Fix) {
   @dialog = none
   @say("Fixed for {last.from.entry.handler}.")
   @reminder = :gate_lists  // A long name would cut it off the notice.
-  @make(fix.steps.map(step => step.move), cursors.on_dog(last.from.ring, last.to))
+  @make(fix.steps.map(step => step.move), cursors.on_dog(last.from.ring, last.to)) catch refusal {
+    @say(notices.refused(:move, refusal))
+  }
 }
 
 // Takes every first fix that moves only dogs, as one change.
