@@ -1,4 +1,6 @@
 // The state of the interface, and what the secretary can do to it. There are no ports here.
+part app/history, app/moving, app/fixing
+
 import ./clashes { Clash, is_same_pair }
 import ./cursors { Cursor, Row, Side }
 import ./easy_fixes
@@ -37,23 +39,6 @@ pub type Reminder =
   | passed_times(ring: Size)
   | gate_lists
 
-// An undo is a change like any other, so it can't disturb a run that has started since.
-pub data Undo { way: WayBack, cursor: Cursor }
-
-pub type WayBack =
-  | moves(List<Move>)
-  | amendments(List<Amendment>)
-  | removal(ring: Size, place: Size)
-
-// The rings' runs once the way back is taken.
-spec fn undone(orders: [[Entry]], way: WayBack) -> [[Entry]] {
-  match way {
-    :moves(all) => replayed(orders, all)
-    :amendments(all) => all_amended(orders, all)
-    :removal(ring, place) => removed(orders, ring, place)
-  }
-}
-
 pub fn App.new(trial: Trial) -> App { App { trial, cursor: cursors.first(trial) } }
 
 // The dog that the cursor is on, unless it's on a heading.
@@ -87,201 +72,6 @@ pub fn App.visit_clash(edit self, direction: Direction) {
 }
 
 pub fn App.say(edit self, notice: Str) { @notice = notice }
-
-// Moves the dog, the height or the class under the cursor past its neighbor.
-pub fn App.shift(edit self, direction: Direction) {
-  ring = @trial.rings[@cursor.ring]
-  level = @cursor.row.level
-  span = moves.span_at(ring, @cursor.row.place, level)
-  next = moves.neighbor(ring, span, level, direction) else return @say(notices.no_neighbor(level))
-  place = match direction {
-    :earlier => next.first
-    :later => span.first + next.end - next.first
-  }
-
-  cursor = Cursor { ring: @cursor.ring, row: Row { place, level } }
-  @make([moves.past(@cursor.ring, span, next)], cursor) catch refusal {
-    @say(notices.refused(:move, refusal))
-  }
-}
-
-// Sends the class under the cursor to the end of the next ring that has no class of its name.
-pub fn App.send_class(edit self, side: Side) {
-  if @cursor.row.level is not :class {
-    return @say("Only a whole class changes rings. Go to its heading.")
-  }
-
-  class = @trial.rings[@cursor.ring].runs[@cursor.row.place].class
-  var ring = @cursor.ring + side.offset
-  while @trial.rings.get(ring) is some(other) and other.has_class(class) { ring += side.offset }
-  to = @trial.rings.get(ring)?.runs.size
-    else return @say("No ring on that side can take this class.")
-  cursor = Cursor { ring, row: Row { place: to, level: :class } }
-  @make([Move.send_class(@cursor.ring, @cursor.row.place, ring, to)], cursor) catch refusal {
-    return @say(notices.refused(:move, refusal))
-  }
-
-  // A class with nobody left has no times to warn of.
-  first = @trial.rings[ring].next_running(to) else return
-  if @trial.has_passed(timetable.starts(@trial.rings[ring], @trial.timing)[first]) {
-    @reminder = :passed_times(ring)
-  }
-}
-
-// The clashes whose two runs didn't clash before, however many others have ended.
-spec fn clashes_made(before: Trial, after: Trial) -> Int {
-  clashes.find(after)
-    .count(clash => every was in clashes.find(before) { not is_same_pair(was, clash) })
-}
-
-// The history has gained a way back to the runs as they were.
-spec fn has_way_back(before: App, after: App) -> Bool {
-  after.history.last() is some(undo)
-    and after.history == before.history + [undo]
-    and undone(after.trial.orders(), undo.way) == before.trial.orders()
-}
-
-// Makes all of the moves as one change, or fails with the refusal.
-fn App.make(edit self, all: [Move], cursor_after: Cursor) {
-  claim if fails { self == old self }
-  claim if succeeds {
-    @trial.orders() == replayed((old @trial).orders(), all) and has_way_back(old self, self)
-  }
-
-  claim if clashes_made(old @trial, @trial) > 0 {
-    @notice == notices.new_clashes(clashes_made(old @trial, @trial))
-  }
-
-  before = clashes.find(@trial)
-  back = @trial.apply_all(all)
-  @record(:moves(back), cursor_after, before)
-}
-
-// Follows each change that can be undone.
-fn App.record(edit self, take way: WayBack, cursor_after: Cursor, before: [Clash]) {
-  @history.push(Undo { way, cursor: @cursor })
-  @go_to(cursor_after)
-
-  made = @new_clash_count(before)
-  if made > 0 { @say(notices.new_clashes(made)) }
-}
-
-fn App.new_clash_count(self, before: [Clash]) -> Size {
-  clashes.find(@trial).count(clash => not before.any(was => was.has_same_runs(clash)))
-}
-
-pub fn App.undo(edit self) {
-  // Either nothing moves, or the latest way back is taken and leaves the history.
-  claim (@trial == old @trial and @history == old @history)
-    or ((old @history).last() is some(undo)
-      and old @history == @history + [undo]
-      and @trial.orders() == undone((old @trial).orders(), undo.way))
-
-  last = @history.last() else return @say("There's no move to undo.")
-  match last.way {
-    :moves(all) => _ = @trial.apply_all(all) catch refusal {
-      return @say("Can't undo. {notices.refused(:move, refusal)}")
-    }
-    :amendments(all) => _ = @trial.amend_all(all) catch refusal {
-      return @say("Can't undo. {notices.refused(:change_of_run, refusal)}")
-    }
-    :removal(ring, place) => @trial.remove(ring, place) catch refusal {
-      return @say("Can't undo. {notices.refused(:change_of_run, refusal)}")
-    }
-  }
-
-  @go_to(last.cursor)
-  _ = @history.pop()
-  @say("Undone.")
-}
-
-pub fn App.propose_fixes(edit self) {
-  found = clashes.find(@trial)
-  clash = found[@selected_clash(found) else return @say("There are no clashes.")]
-  proposed = fixes.propose(@trial, clash)
-  if proposed.is_empty() {
-    @go_to(cursors.on_dog(clash.later.ring, clash.later.place))
-    @remind_of_old_mark([clash])
-    return @say("No small move fixes that without harming someone. Press n for the next clash.")
-  }
-
-  @dialog = :fixes(FixChoice { clash, fixes: proposed })
-}
-
-// No fix moves a run that's due before the latest mark. If one of these clashes has such a run
-// still to come, its ring's times are out of date.
-fn App.remind_of_old_mark(edit self, unfixed: [Clash]) {
-  for clash in unfixed {
-    for slot in [clash.earlier, clash.later] {
-      if slot.place >= @trial.rings[slot.ring].started_count() and @trial.has_passed(slot.start) {
-        @reminder = :old_mark(slot.ring)
-        return
-      }
-    }
-  }
-}
-
-pub fn App.accept(edit self, fix: Fix) {
-  claim @trial.marks() == (old @trial).marks()
-
-  last = fix.steps.last() else panic("a fix has a step")
-  @dialog = none
-  @say("Fixed for {last.from.entry.handler}.")
-  @reminder = :gate_lists  // A long name would cut it off the notice.
-  @make(fix.steps.map(step => step.move), cursors.on_dog(last.from.ring, last.to)) catch refusal {
-    @say(notices.refused(:move, refusal))
-  }
-}
-
-// Takes every first fix that moves only dogs, as one change.
-pub fn App.take_easy_fixes(edit self) {
-  claim @trial.marks() == (old @trial).marks()
-  claim trials.has_same_groups(old @trial, @trial), easy_fixes.harms_nobody(old @trial, @trial)
-  claim (@trial == old @trial and @history == old @history) or has_way_back(old self, self)
-
-  // So a second F changes nothing.
-  claim easy_fixes.has_nothing_to_take(@trial)
-  claim if easy_fixes.has_nothing_to_take(old @trial) {
-    @trial == old @trial and @history == old @history and @cursor == old @cursor
-  }
-
-  // The cursor stays on its dog or its heading.
-  claim @selected_entry() == (old self).selected_entry()
-  claim @cursor.row.level is :dog or @cursor == old @cursor
-
-  before = clashes.find(@trial)
-  fixed = easy_fixes.all_taken(@trial)
-  if fixed == @trial {
-    @remind_of_old_mark(before)
-    return @say("There's nothing to take: no clash has a fix that moves only dogs.")
-  }
-
-  dog = @selected_entry()
-  back = @trial.reorder_dogs(fixed)
-
-  // The heights and the classes stay where they are, and so do their headings.
-  var cursor = copy @cursor
-  if dog is some(entry) {
-    cursor.row.place =
-      @trial.rings[cursor.ring].runs.find(entry) else panic("a fix keeps each run in its ring")
-  }
-
-  left = clashes.find(@trial)
-  @say(notices.clashes_gone(before.size - left.size, left.size))
-  @remind_of_old_mark(left)
-  @record(:moves(back), cursor, before)
-}
-
-// Straight after an F that moved anything, u isn't refused, and gives back the order and the
-// history. This is here to be proved, as a claim can't press a key itself.
-pub fn are_easy_fixes_undone(app: App) -> ProofOnly<Bool> {
-  claim result
-
-  var changed = copy app
-  changed.take_easy_fixes()
-  if changed.trial != app.trial { changed.undo() }
-  proof_only(changed.trial.orders() == app.trial.orders() and changed.history == app.history)
-}
 
 pub fn App.ask_to_mark(edit self, now: TimeOfDay) {
   entry = @selected_entry() else return @say("Go to the dog that's in the ring first.")
