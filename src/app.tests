@@ -85,7 +85,7 @@ test "all day, the times, the clashes and the fixes go by what was marked" (
   draws: [Draw; 15],
   events: [Event; 20],
 ) {
-  var app = App.new(drawn_trial(draws, 255)), notebook = Notebook {}
+  var app = App.new(drawn_trial(draws)), notebook = Notebook {}
   for event in events {
     app.play(edit notebook, event)
     runs = timetable.slots(app.trial).map(slot => Run {

@@ -8,6 +8,7 @@ import ./notebooks { Notebook }
 import ./samples { at, seeded_trial, trial_of }
 import ./times { TimeOfDay }
 import ./timetable
+import ./trials { Trial }
 import ./view
 
 pub const up = "\x1b[A"
@@ -28,8 +29,24 @@ pub data Desk {
   late_number: Int = 100,
 }
 
+pub fn Desk.of(trial: Trial, size: (Int, Int) = (80, 24)) -> Desk {
+  Desk { app: App.new(trial), session: ui.Session.new(size) }
+}
+
 pub fn Desk.new(rings: [Str], size: (Int, Int) = (80, 24)) -> Desk {
-  Desk { app: App.new(trial_of(rings)), session: ui.Session.new(size) }
+  Desk.of(trial_of(rings), size)
+}
+
+pub fn Desk.seeded(seed: u64, size: (Int, Int) = (80, 24)) -> Desk {
+  Desk.of(seeded_trial(seed), size)
+}
+
+pub fn Desk.from_list(list: Str) -> Desk { Desk.of(entry_list.read(list)) }
+
+pub fn Desk.with_gap_of_a_minute(list: Str) -> Desk {
+  var desk = Desk.from_list(list)
+  expect desk.press("s--------" + escape).contains("minimum gap 1:00")
+  desk
 }
 
 pub fn Desk.render(edit self) -> Frame {
@@ -46,20 +63,6 @@ pub fn Desk.press(edit self, keys: Str) -> Text {
 pub fn Desk.selected(edit self, keys: Str) -> Text {
   @session.send_keys(keys, uses_alt: false)
   ui.highlighted_text(@render()).words().list().join(" ")
-}
-
-pub fn Desk.seeded(seed: u64, size: (Int, Int) = (80, 24)) -> Desk {
-  Desk { app: App.new(seeded_trial(seed)), session: ui.Session.new(size) }
-}
-
-pub fn Desk.from_list(list: Str) -> Desk {
-  Desk { app: App.new(entry_list.read(list)), session: ui.Session.new((80, 24)) }
-}
-
-pub fn Desk.with_gap_of_a_minute(list: Str) -> Desk {
-  var desk = Desk.from_list(list)
-  expect desk.press("s--------" + escape).contains("minimum gap 1:00")
-  desk
 }
 
 pub fn Desk.dogs(self) -> List<Text> {
@@ -91,12 +94,15 @@ pub fn Desk.row_of(edit self, dog: Str) -> Text {
   @selected("")
 }
 
+pub fn Desk.start_of(self, dog: Str) -> Int? {
+  timetable.slots(@app.trial).first_where(slot => slot.entry.dog == dog)?.start
+}
+
 // Returns the screen after marks such as "Pixel 0900, Nova 0903".
 pub fn Desk.mark(edit self, marks: Str) -> Text {
   for mark in marks.split_text(", ") {
     (dog, some(digits)) = mark.cut(' ') else panic("a mark has a time")
-    @go_to_dog(dog)
-    expect @press("m{digits}\r").contains("Marked, with")
+    expect @press_on(dog, "m{digits}\r").contains("Marked, with")
   }
 
   @press("")

@@ -2,8 +2,7 @@
 import extra/term_ui as ui
 import ./all_fixes { safe_fixes }
 import ./desks { Action, Desk, down, escape, right, shows_only, up }
-import ./samples { orders, runs_of, trial_of, two_easy_clashes }
-import ./times { Timing }
+import ./samples { brisk_trial, orders, runs_of, trial_of, two_easy_clashes }
 
 const as_entered: List<Text> = ["Pixel Loke Kex Ior", "Nova Saga Tuva Zack"]
 const as_fixed: List<Text> = ["Pixel Kex Ior Loke", "Nova Saga Zack Tuva"]
@@ -109,15 +108,8 @@ test "F counts every clash that a fix ends, and every one that's left" {
   expect desk.press("F").contains("2 clashes have gone, and 2 are left.")
 }
 
-// A handler needs one dog's run between two of their own.
-fn Desk.brisk(rings: [Str]) -> Desk {
-  var desk = Desk.new(rings)
-  desk.app.trial.set_timing(Timing { minimum_gap: 50, run: 50 })
-  desk
-}
-
 test "F goes back to a clash once a later fix has made room for it" {
-  var desk = Desk.brisk(["A/S: Cia Anna Bo Bo Dan Anna", "B/S: Anna", "C/S: Bo"])
+  var desk = Desk.of(brisk_trial(["A/S: Cia Anna Bo Bo Dan Anna", "B/S: Anna", "C/S: Bo"]))
   expect desk.press("f").contains("No small move fixes that")
   expect desk.press("F").contains("2 clashes have gone, and none is left.")
   expect orders(desk.app.trial)[0] == "A/S: Cia Dan Bo Anna Bo Anna"
@@ -125,7 +117,7 @@ test "F goes back to a clash once a later fix has made room for it" {
 
 test "a run that F moved and then moved back can start, and u still undoes the rest" {
   rings: [Str] = ["A/S: Anna Bo Cia Anna", "B/S: Dan Cia Cia Anna Eva"]
-  var desk = Desk.brisk(rings)
+  var desk = Desk.of(brisk_trial(rings))
   _ = desk.press("f\r")
   expect orders(desk.app.trial)[0] == "A/S: Anna Bo Anna Cia"
 

@@ -2,16 +2,9 @@ import ./all_fixes { Kind, Outcome, running_of, safe_fixes }
 import ./desks { Action, Desk }
 import ./entries { Grouping }
 import ./rings { Mark, Span }
-import ./samples { Draw, Few, at, drawn_trial, orders, trial_of, withdrawal }
+import ./samples { Draw, Few, at, brisk_trial, drawn_trial, orders, withdraw_some }
 import ./times { Timing }
 import ./moves
-
-// A handler needs one dog's run between two of their own.
-fn brisk_trial(rings: [Str]) -> Trial {
-  var trial = trial_of(rings)
-  trial.set_timing(Timing { minimum_gap: 50, run: 50 })
-  trial
-}
 
 // Returns the orders that each fix for the handler's first clash would give.
 fn outcomes(trial: Trial, handler: Str) -> List<List<Text>> {
@@ -238,12 +231,7 @@ test "the fixes are those of a trial that never had the withdrawn runs, and none
   actions: [Action; 3],
 ) {
   var desk = Desk.seeded(seed)
-  for number, slot in timetable.slots(desk.app.trial) {
-    if withdrawn[number % withdrawn.size] == 0 {
-      _ = desk.app.trial.amend(withdrawal(desk.app.trial, slot.ring, slot.place))
-    }
-  }
-
+  withdraw_some(edit desk.app.trial, withdrawn)
   for action in actions { _ = desk.act(action) }
   expect_just_the_safe_moves(desk)
   expect_the_smallest_fixes(desk)

@@ -1,5 +1,4 @@
 // What pressing h does.
-import ./app { App }
 import ./desks { Desk, escape, shows_only, up }
 import ./samples { nine_runs, orders, trial_of }
 import ./trial_file
@@ -92,8 +91,7 @@ test "of two handlers that an older trial spells alike, the one that's typed exa
     ("Dog3", "anna karin ek", "A/S: Anna-Karin Ek Anna Karin Ek Anna-Karin Ek"),
   )
 
-  var desk = Desk.new(["A/S: Bo"])
-  desk.app = App.new(trial_file.decode(saved))
+  var desk = Desk.of(trial_file.decode(saved))
   expect desk.press("").contains("No clashes")
   expect desk.press_on(dog, "h{typed}\r").contains("Clash 1 of 1")
   expect orders(desk.app.trial) == [order]
@@ -104,8 +102,7 @@ test "if none is typed exactly, it's the first going ring by ring, and not by th
     .replace("First", "Anna-Karin Ek")
     .replace("Second", "Anna Karin Ek")
 
-  var desk = Desk.new(["A/S: Bo"])
-  desk.app = App.new(trial_file.decode(saved))
+  var desk = Desk.of(trial_file.decode(saved))
   _ = desk.press_on("Dog1", "hanna karin ek\r")
   expect orders(desk.app.trial) == ["A/S: Anna-Karin Ek Anna-Karin Ek", "B/S: Anna Karin Ek"]
 }

@@ -1,11 +1,6 @@
 // What pressing a does.
 import ./desks { Desk, escape, shows_only, up }
 import ./samples { at, nine_runs, orders }
-import ./timetable
-
-fn Desk.start_of(self, dog: Str) -> Int? {
-  timetable.slots(@app.trial).first_where(slot => slot.entry.dog == dog)?.start
-}
 
 test "a late entry goes last in its height, with a known handler's own spelling, until u" {
   var desk = Desk.from_list(nine_runs)

@@ -5,8 +5,7 @@ import ./times
 
 fn Desk.mark_by_clock(edit self, dog: Str, time: Int) {
   @clock = time
-  @go_to_dog(dog)
-  expect @press("m\r").contains("Marked, with")
+  expect @press_on(dog, "m\r").contains("Marked, with")
 }
 
 fn Desk.marked_times(self) -> List<Int> { @app.trial.rings[0].marks.map(mark => mark.time) }
@@ -19,12 +18,6 @@ test "a typed minute doesn't throw away a time that the clock gave in that minut
   expect desk.marked_times() == [at(9, 0, 20), at(9, 0, 20)]
 }
 
-// Returns the screen after m, the digits and Enter.
-fn Desk.type_mark(edit self, dog: Str, digits: Str) -> Text {
-  @go_to_dog(dog)
-  @press("m{digits}\r")
-}
-
 fn asks_about(screen: Str, count: Str, last: Str) -> Bool {
   screen.contains("That sets aside {count} that") and screen.contains("The last is {last}.")
 }
@@ -33,14 +26,14 @@ test "a mark that would make a slip is made only by y" {
   var desk = Desk.from_list(annas_two_dogs)
   _ = desk.mark("Pixel 0900, Nova 0903")
   before = copy desk.app.trial
-  question = desk.type_mark("Kex", "0801")
+  question = desk.press_on("Kex", "m0801\r")
   expect asks_about(question, "1 time", "Pixel's 09:00") and desk.press("\r") == question
 
   screen = desk.press(escape)
   expect desk.app.trial == before
   expect screen.contains("▶09:00   1 Pixel") and shows_only(screen, "gap 3:50   Anna: Pixel 09:00")
 
-  _ = desk.type_mark("Kex", "0801")
+  _ = desk.press_on("Kex", "m0801\r")
   expect desk.press("y").contains("No clashes")
   expect desk.mark("Kex 0802").contains("No clashes")  // Pixel's time is a slip already.
   expect shows_only(desk.mark("Kex 0901"), annas_clash)
@@ -49,7 +42,7 @@ test "a mark that would make a slip is made only by y" {
 test "the question counts the times, and names the last of their dogs" {
   var desk = Desk.from_list(annas_two_dogs)
   _ = desk.mark("Pixel 0900, Kex 0901")
-  expect asks_about(desk.type_mark("Ior", "0802"), "2 times", "Kex's 09:01")
+  expect asks_about(desk.press_on("Ior", "m0802\r"), "2 times", "Kex's 09:01")
 }
 
 test "the current dog's own time is replaced by an earlier one with no question" {
@@ -61,7 +54,7 @@ test "a mark after midnight counts as that morning, so it's asked about" {
   var desk = Desk.from_list(annas_two_dogs)
   _ = desk.mark("Pixel 2358")
   desk.clock = at(0, 0, 10)
-  expect asks_about(desk.type_mark("Kex", each("0000", "")), "1 time", "Pixel's 23:58")
+  expect asks_about(desk.press_on("Kex", each("m0000\r", "m\r")), "1 time", "Pixel's 23:58")
 }
 
 // Few minutes and few seconds, so that marks often share a minute, tie and slip.
@@ -82,7 +75,7 @@ test "whatever is marked, it gets the right time, and no time becomes a slip wit
     }
 
     before = copy desk.app.trial
-    var screen = desk.type_mark(runs[place].dog, digits)
+    var screen = desk.press_on(runs[place].dog, "m{digits}\r")
     lost = desk.notebook.set_aside(runs, place, time)
     if lost.last() is some(last) {
       was = desk.notebook.marked.get(last.dog) else panic("it's marked")

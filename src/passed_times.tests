@@ -4,8 +4,7 @@ import ./clashes
 import ./cursors { Cursor }
 import ./desks { Action, Desk, down, shows_only, up }
 import ./entries { Entry }
-import ./samples { Few, annas_last_dog, at, nine_runs, two_easy_clashes, withdrawal }
-import ./timetable
+import ./samples { Few, annas_last_dog, at, nine_runs, two_easy_clashes, withdraw_some }
 
 test "no fix puts a dog before the latest mark, but a move by hand may" {
   var desk = Desk.with_gap_of_a_minute(annas_last_dog)
@@ -180,12 +179,7 @@ test "whatever came before, sending any class warns just if it gets times that h
   actions: [Action; 6],
 ) {
   var desk = Desk.seeded(seed)
-  for number, slot in timetable.slots(desk.app.trial) {
-    if withdrawn[number % withdrawn.size] == 0 {
-      _ = desk.app.trial.amend(withdrawal(desk.app.trial, slot.ring, slot.place))
-    }
-  }
-
+  withdraw_some(edit desk.app.trial, withdrawn)
   for action in [Action.mark][..] + actions { _ = desk.act(action) }
   before = copy desk.app
   had = desk.notebook.short_gaps(before.trial)

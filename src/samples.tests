@@ -3,6 +3,7 @@ import random
 import ./entries { Details, Entry, Height }
 import ./rings { Mark }
 import ./times { Timing }
+import ./timetable
 import ./trials { Amendment, Trial }
 
 // Each text is a ring, such as "A/S: Anna Bo, A/L: Cia, B/S: Anna", which has the classes A and B.
@@ -31,6 +32,13 @@ pub fn trial_of(orders: [Str]) -> Trial {
     }
   }
 
+  trial
+}
+
+// A handler needs one dog's run between two of their own.
+pub fn brisk_trial(rings: [Str]) -> Trial {
+  var trial = trial_of(rings)
+  trial.set_timing(Timing { minimum_gap: 50, run: 50 })
   trial
 }
 
@@ -123,8 +131,9 @@ const short_pauses = Timing {
   course_walk: 30,
 }
 
-// A generated trial, perhaps with a ring under way.
-pub fn drawn_trial(draws: [Draw], marked: u8) -> Trial {
+// A generated trial. If its first ring has a run at the place `marked`, that's the current dog.
+// Otherwise it has no mark.
+pub fn drawn_trial(draws: [Draw], marked: u8? = none) -> Trial {
   var trial = Trial.new()
   trial.set_timing(short_pauses)
   for number, draw in draws.first_items(30) {
@@ -139,10 +148,8 @@ pub fn drawn_trial(draws: [Draw], marked: u8) -> Trial {
     trial.enter("{draw.ring}", entry) catch _ { panic("the entries differ") }
   }
 
-  if trial.rings.first() is some(ring) and marked < ring.runs.size {
-    trial.mark_current(0, Mark { place: marked, time: at(8, 3) }) catch _ {
-      panic("nothing has run")
-    }
+  if trial.rings.first() is some(ring) and marked is some(place) and place < ring.runs.size {
+    trial.mark_current(0, Mark { place, time: at(8, 3) }) catch _ { panic("nothing has run") }
   }
 
   trial
@@ -168,4 +175,13 @@ pub fn seeded_trial(seed: u64) -> Trial {
   var trial = trial_of(rings.map(ring => ring[..]))
   trial.set_timing(Timing { ..short_pauses, minimum_gap: 60 * (1 + rng.below(3)) })
   trial
+}
+
+// Withdraws about a third of the runs: those whose choice is 0. The choices repeat as needed.
+pub fn withdraw_some(edit trial: Trial, choices: [Few]) {
+  for number, slot in timetable.slots(trial) {
+    if choices[number % choices.size] == 0 {
+      _ = trial.amend(withdrawal(trial, slot.ring, slot.place))
+    }
+  }
 }

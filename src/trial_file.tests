@@ -55,8 +55,7 @@ test "a saved trial keeps its names, even two that an entry list would take for 
 
 test "a saved trial that has both 1 and 01 in a height opens, and those runs can be changed" {
   saved = encode(trial_of(["A/S: Anna Bo"])).replace(`"number":"2"`, `"number":"01"`)
-  var desk = Desk.new(["A/S: Anna"])
-  desk.app.trial = decode(saved)
+  var desk = Desk.of(decode(saved))
   expect desk.row_of("Dog2") == "08:08 01 Dog2 Bo"
   expect desk.selected("hCia\rx") == "out 01 Dog2 Cia"
   expect desk.press("uu").contains("Undone.") and encode(desk.app.trial) == saved

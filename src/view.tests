@@ -302,7 +302,7 @@ test "a name can't reach the terminal as a command, or push a gap off its row" {
     })
   }
 
-  var desk = Desk { app: App.new(trial), session: ui.Session.new((80, 24)) }
+  var desk = Desk.of(trial)
   screen = desk.press("")
   expect screen.count("!same│") == 2 and not screen.contains("\x1b") and not screen.contains("\x07")
 }
@@ -316,7 +316,7 @@ test "whatever is pressed, each entry is there once, started runs stay and clash
   actions: List<Action>,
 ) {
   if draws.is_empty() { return }
-  var desk = Desk { app: App.new(drawn_trial(draws, 255)), session: ui.Session.new((80, 16)) }
+  var desk = Desk.of(drawn_trial(draws), (80, 16))
   first = sorted_dogs(desk.app.trial)
   for action in actions.first_items(25) {
     before = copy desk.app.trial

@@ -4,20 +4,10 @@ import ./samples { annas_two_dogs, at, nine_runs }
 import ./times
 import ./timetable
 
-// Returns the screen after w, the digits and Enter in ring 1.
-fn Desk.wait(edit self, digits: Str) -> Text {
-  @go_to_dog("Pixel")
-  @press("w{digits}\r")
-}
-
-fn Desk.start_of(self, dog: Str) -> Int? {
-  timetable.slots(@app.trial).first_where(slot => slot.entry.dog == dog)?.start
-}
-
 test "a wait finishes the current dog and keeps its short gap, and M forgets the wait" {
   var desk = Desk.from_list(annas_two_dogs)
   _ = desk.mark("Pixel 0900, Nova 0903")
-  screen = desk.wait("0930")
+  screen = desk.press_on("Pixel", "w0930\r")
   expect screen.contains(" done    1 Pixel") and screen.contains(" 09:30   2 Kex")
   expect screen.contains("Ring 1 · waits until 09:30") and shows_only(screen, annas_clash)
 
@@ -29,7 +19,7 @@ test "a wait finishes the current dog and keeps its short gap, and M forgets the
 test "the time stays with the ring through a move and an undo, until another wait or a mark" {
   var desk = Desk.from_list(annas_two_dogs.replace("Anna,Loke", "Bo,Loke"))
   _ = desk.mark("Pixel 0900, Nova 0933")
-  expect shows_only(desk.wait("0930"), "gap 3:50   Bo:")
+  expect shows_only(desk.press_on("Pixel", "w0930\r"), "gap 3:50   Bo:")
 
   desk.go_to_dog("Kex")
   expect shows_only(desk.press("+"), "gap 3:00   Bo:")
@@ -38,10 +28,10 @@ test "the time stays with the ring through a move and an undo, until another wai
   undone = desk.press("u")
   expect shows_only(undone, "gap 3:50   Bo:") and undone.contains("waits until 09:30")
 
-  early = desk.wait("0901")
+  early = desk.press_on("Pixel", "w0901\r")
   expect early.contains("09:02   2 Kex") and early.contains("No clashes")
 
-  _ = desk.wait("0930")
+  _ = desk.press_on("Pixel", "w0930\r")
   marked = desk.mark("Kex 0928")
   expect marked.contains("09:28   3 Ior") and marked.contains("No clashes")
   expect not marked.contains("waits")
