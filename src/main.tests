@@ -5,6 +5,7 @@ import server/scenarios {
   HostProcess, becomes_true, power_loss, read_file, remove_file, run_command, set_disk_fault,
   start_command, wait, write_file,
 }
+import ./desks { annas_clash, down, escape, home, left, right, up }
 import ./rings { Mark }
 import ./samples { annas_last_dog, annas_two_dogs, at, nine_runs, trial_of, two_easy_clashes }
 import ./times { Timing }
@@ -35,11 +36,28 @@ fn press(window: HostProcess, keys: Str, expected: Str) {
   expect becomes_true(5s, () => screen(window).contains(expected))
 }
 
+fn start_trial(list: Str) -> HostProcess {
+  write_file("entries.csv", list)
+  start_command("trial --entries entries.csv", has_terminal: true)
+}
+
 fn open_new_trial() -> HostProcess {
-  write_file("entries.csv", entries)
-  window = start_command("trial --entries entries.csv", has_terminal: true)
+  window = start_trial(entries)
   press(window, "", "08:08   1 Tuva")
   window
+}
+
+fn reopen() -> HostProcess { start_command("trial", has_terminal: true) }
+
+fn quit(window: HostProcess) {
+  window.type_text("q")
+  expect window.wait_for_exit(5s) == 0
+}
+
+// A test that calls this runs once for each way to stop.
+fn quit_or_lose_power_and_reopen(window: HostProcess) -> HostProcess {
+  if each(true, false) { quit(window) } else { power_loss() }
+  reopen()
 }
 
 // Returns the message of a command that has to fail.
@@ -86,7 +104,7 @@ test "a move is there when the trial is opened again, and a new trial doesn't re
     window.type_text("+q")
     expect window.wait_for_exit(5s) == 0
     expect refusal("trial --entries entries.csv").contains("there's a trial there already")
-    press(start_command("trial", has_terminal: true), "", "gap 0:00")
+    press(reopen(), "", "gap 0:00")
     expect (read_file("trial/order.json") else "").contains(`"dog":"Rex"},{"class"`)
   })
 }
@@ -132,7 +150,7 @@ test "a mark that has been shown outlasts a power cut" {
   on_laptop(() => {
     press(open_new_trial(), "+m0915\r", "▶09:15   1 Tuva")
     power_loss()
-    press(start_command("trial", has_terminal: true), "", "▶09:15   1 Tuva")
+    press(reopen(), "", "▶09:15   1 Tuva")
   })
 }
 
@@ -158,9 +176,9 @@ test "every kind of change that has been shown outlasts a power cut" {
   on_laptop(() => {
     window = open_new_trial()
     window.type_text(keys)
-    press(window, "\x1b", shown)
+    press(window, escape, shown)
     power_loss()
-    press(start_command("trial", has_terminal: true), "", shown)
+    press(reopen(), "", shown)
   })
 }
 
@@ -185,7 +203,7 @@ test "whatever fails during a save, the trial opens with that change or without 
     is_promised = screen(window).contains("▶09:15") and not screen(window).contains("NOT SAVED")
     power_loss()
     expect saved_trial() == after or (saved_trial() == before and not is_promised)
-    press(start_command("trial", has_terminal: true), "", "1 Tuva")
+    press(reopen(), "", "1 Tuva")
   })
 }
 
@@ -197,7 +215,7 @@ test "a second window can't open the trial until the first has gone" {
     press(first, "+m0915\r", "▶09:15   1 Tuva")
     first.signal(:kill)
     wait(1s)
-    press(start_command("trial", has_terminal: true), "", "▶09:15   1 Tuva")
+    press(reopen(), "", "▶09:15   1 Tuva")
   })
 }
 
@@ -266,7 +284,7 @@ test "whatever happens to order.json, a window only replaces its own, and says i
           shown.mark_current(0, Mark { place: 0, time: at(9, 10 + minute) })
         }
         :setting => {
-          window.type_text("s+\x1b")
+          window.type_text("s+{escape}")
           shown.set_timing(Timing { minimum_gap: shown.timing.minimum_gap + 30 })
         }
         :gate_lists => window.type_text("g")
@@ -309,7 +327,7 @@ test "a failed save is made good once the disk has room" {
     set_disk_fault(:ok)
     expect becomes_true(5s, () => not screen(window).contains("NOT SAVED"))
     power_loss()
-    press(start_command("trial", has_terminal: true), "", "▶09:15   1 Tuva")
+    press(reopen(), "", "▶09:15   1 Tuva")
   })
 }
 
@@ -356,23 +374,14 @@ test "g saves fresh gate lists, or says that it couldn't" {
   })
 }
 
-const home = "\x1b[H"
-const up = "\x1b[A"
-const down = "\x1b[B"
-const right = "\x1b[C"
-const left = "\x1b[D"
-const annas_clash = "gap 3:50   Anna: Pixel done Ring 1 → Loke 09:04 Ring 2"
-
 test "a finished run's marked time is there when the trial is opened again, and in the gate lists" {
   on_laptop(() => {
-    write_file("entries.csv", annas_two_dogs)
-    first = start_command("trial --entries entries.csv", has_terminal: true)
+    first = start_trial(annas_two_dogs)
     press(first, "", "Pixel")
     press(first, "m0900\r{right}{home}m0903\r{left}{home}{down}{down}m0901\r", "▶09:01   2 Kex")
-    first.type_text("q")
-    expect first.wait_for_exit(5s) == 0
+    quit(first)
 
-    second = start_command("trial", has_terminal: true)
+    second = reopen()
     press(second, "", annas_clash)
     press(second, "g", "Saved gate-lists.html")
     html = read_file("trial/gate-lists.html") else ""
@@ -383,18 +392,11 @@ test "a finished run's marked time is there when the trial is opened again, and 
 
 test "a wait is there after quitting or a power cut, and in the gate lists" {
   on_laptop(() => {
-    write_file("entries.csv", annas_two_dogs)
-    first = start_command("trial --entries entries.csv", has_terminal: true)
+    first = start_trial(annas_two_dogs)
     press(first, "", "Pixel")
     press(first, "m0900\r{right}{home}m0903\r{left}w0930\r", "waits until 09:30")
-    if each(true, false) {
-      first.type_text("q")
-      expect first.wait_for_exit(5s) == 0
-    } else {
-      power_loss()
-    }
 
-    second = start_command("trial", has_terminal: true)
+    second = quit_or_lose_power_and_reopen(first)
     press(second, "", annas_clash)
     expect screen(second).contains("Ring 1 · waits until 09:30")
     press(second, "g", "Saved gate-lists.html")
@@ -407,20 +409,13 @@ test "a wait is there after quitting or a power cut, and in the gate lists" {
 
 test "the marks that M and 1 leave are there after quitting or a power cut" {
   on_laptop(() => {
-    write_file("entries.csv", annas_last_dog + "\n1,A1,L,8,Bo,Moa")
-    first = start_command("trial --entries entries.csv", has_terminal: true)
-    press(first, "s--------\x1b", "Clash 1 of 1 · minimum gap 1:00")
+    first = start_trial(annas_last_dog + "\n1,A1,L,8,Bo,Moa")
+    press(first, "s--------{escape}", "Clash 1 of 1 · minimum gap 1:00")
     press(first, "", "Pixel    Anna")
     press(first, "m0900\r{right}{home}m0900\r{down}m0903\r{down}{down}m0904\r", "▶09:04   5 Saga")
     press(first, "M1", "▶09:03   3 Ior")
-    if each(true, false) {
-      first.type_text("q")
-      expect first.wait_for_exit(5s) == 0
-    } else {
-      power_loss()
-    }
 
-    second = start_command("trial", has_terminal: true)
+    second = quit_or_lose_power_and_reopen(first)
     press(second, "", "gap 0:00   Bo: Kex done")
     expect screen(second).contains("▶09:03   3 Ior")
     press(second, "{right}M1", "▶09:00   2 Kex")
@@ -429,22 +424,15 @@ test "the marks that M and 1 leave are there after quitting or a power cut" {
 
 test "changes to the entries are there after quitting or a power cut, and in the gate lists" {
   on_laptop(() => {
-    write_file("entries.csv", nine_runs)
-    first = start_command("trial --entries entries.csv", has_terminal: true)
+    first = start_trial(nine_runs)
     press(first, "", "Pixel")
     press(first, "{down}{down}x1", "out     2 Kex")
     press(first, "{home}a\t9\tGun\tBus\r", "Gun is new")
     press(first, "{right}{home}{down}hCia\r", "gap 2:00   Cia:")
     expect screen(first).contains("gap 3:40   Åsa Ek:")
     board: Text = screen(first).cut_text("Clash ").0
-    if each(true, false) {
-      first.type_text("q")
-      expect first.wait_for_exit(5s) == 0
-    } else {
-      power_loss()
-    }
 
-    second = start_command("trial", has_terminal: true)
+    second = quit_or_lose_power_and_reopen(first)
     press(second, "", "gap 2:00   Cia:")
     expect screen(second).contains("gap 3:40   Åsa Ek:") and screen(second).starts_with(board)
     press(second, "g", "Saved gate-lists.html")
@@ -457,19 +445,12 @@ test "changes to the entries are there after quitting or a power cut, and in the
 
 test "what F did is there after quitting or a power cut" {
   on_laptop(() => {
-    write_file("entries.csv", two_easy_clashes)
-    first = start_command("trial --entries entries.csv", has_terminal: true)
-    press(first, "s--------\x1b", "Clash 1 of 2 · minimum gap 1:00")
+    first = start_trial(two_easy_clashes)
+    press(first, "s--------{escape}", "Clash 1 of 2 · minimum gap 1:00")
     press(first, "", "Pixel    Anna")
     press(first, "{down}F", "2 clashes have gone, and none is left.")
-    if each(true, false) {
-      first.type_text("q")
-      expect first.wait_for_exit(5s) == 0
-    } else {
-      power_loss()
-    }
 
-    press(start_command("trial", has_terminal: true), "", "08:10   2 Loke")
+    press(quit_or_lose_power_and_reopen(first), "", "08:10   2 Loke")
     expect saved_trial().rings.map(ring => ring.runs.map(run => run.dog).join(" "))
       == ["Pixel Kex Ior Loke", "Nova Saga Zack Tuva"]
   })
@@ -489,7 +470,7 @@ const two_spellings = [
 test "an older trial opens as it was, and h makes one handler of its two spellings" {
   on_laptop(() => {
     write_file("trial/order.json", two_spellings)
-    window = start_command("trial", has_terminal: true)
+    window = reopen()
     press(window, "", "08:10   2 Pixel    Anna-Karin Ek")
     expect screen(window).contains("No clashes") and read_file("trial/order.json") == two_spellings
     press(window, "{right}hAnna-Karin Ek\r", "gap 1:10   Anna-Karin Ek:")
@@ -512,7 +493,7 @@ const one_mark_a_ring = [
 test "an older trial opens with its marks, and keeps them" {
   on_laptop(() => {
     write_file("trial/order.json", one_mark_a_ring)
-    window = start_command("trial", has_terminal: true)
+    window = reopen()
     press(window, "", "gap 3:50   Anna: Pixel 09:00 Ring 1 → Loke 09:04 Ring 2")
     expect screen(window).contains("▶09:00   1 Pixel")
       and screen(window).contains("▶09:03   4 Nova")
@@ -531,7 +512,7 @@ test "a trial that was saved with a slip opens with no question, and the slip ca
 
   on_laptop(() => {
     write_file("trial/order.json", saved)
-    window = start_command("trial", has_terminal: true)
+    window = reopen()
     press(window, "", "▶08:01   2 Kex")
     expect screen(window).contains("No clashes") and not screen(window).contains("sets aside")
     press(window, "m0901\r", annas_clash)
