@@ -1,7 +1,30 @@
-// What pressing h does.
+// Which names are one handler, and what pressing h does.
 import ./desks { Desk, escape, shows_only, up }
-import ./samples { nine_runs, orders, trial_of }
+import ./samples { annas_two_dogs, nine_runs, orders, trial_of }
 import ./trial_file
+
+// Returns the screen of a new trial in which Pixel and Loke have these handlers.
+fn screen_with_handlers(of_pixel: Str, of_loke: Str) -> Text {
+  list = annas_two_dogs.replace("Anna,Pixel", "{of_pixel},Pixel")
+  var desk = Desk.from_list(list.replace("Anna,Loke", "{of_loke},Loke"))
+  desk.press("")
+}
+
+test "a hyphen, a dash or a full stop doesn't hide a handler's clash" {
+  again = each("Anna Karin Ek", "Anna–Karin Ek", "anna karin ek.")
+  screen = screen_with_handlers("Anna-Karin Ek", again)
+  expect shows_only(screen, "gap 0:50   Anna-Karin Ek:")
+  expect screen.contains("Pixel    Anna-Karin") and screen.contains("Loke     Anna-Karin")
+}
+
+test "an apostrophe doesn't hide a handler's clash" {
+  screen = screen_with_handlers("O'Neill", each("O’Neill", "ONeill"))
+  expect shows_only(screen, "gap 0:50   O'Neill:")
+}
+
+test "another letter makes another handler" {
+  expect screen_with_handlers("Anna-Karin Ek", "Anna-Carin Ek").contains("No clashes")
+}
 
 test "h gives a run to a known handler, as the trial spells her, and u gives it back" {
   var desk = Desk.from_list(nine_runs)

@@ -1,7 +1,60 @@
-// What pressing m does with a time, given the times that are marked already.
-import ./desks { Desk, annas_clash, escape, shows_only }
-import ./samples { Few, annas_two_dogs, at }
+// What pressing m does, and when a marked time is taken for a slip.
+import ./desks { Desk, annas_clash, down, escape, shows_only }
+import ./samples { Few, annas_two_dogs, at, two_rings }
 import ./times
+
+test "m marks the current dog at the present time, and the later runs follow" {
+  var desk = Desk.new(two_rings)
+  expect desk.press(down + "m").contains("This finishes 1 more run.")
+  screen = desk.press("\r")
+  for text in ["done    1 Dog1", "▶08:20   2 Dog2", "08:20   3 Dog3", "B · walk 08:35"] {
+    expect screen.contains(text)
+  }
+}
+
+test "another time can be typed, and one that isn't a time is refused" {
+  var desk = Desk.new(two_rings)
+  expect desk.press("m975\r").contains("not a time yet")
+    and desk.app.trial.rings[0].last_mark() is none
+  expect desk.press("\x7f\x7f15\r").contains("▶09:15")
+}
+
+test "a mark that puts its own dog in a clash selects that clash" {
+  var desk = Desk.new(["A/S: Anna", "B/S: Bo Bo, C/S: Anna"])
+  expect desk.press("m0825\r").contains("› gap 1:50   Anna:")
+}
+
+test "a short gap stays when the next dog goes in early, and when a setting changes" {
+  var desk = Desk.from_list(annas_two_dogs)
+  expect shows_only(desk.mark("Pixel 0900, Nova 0903, Kex 0901"), annas_clash)
+
+  screen = desk.press("s" + down + down + "++" + escape)
+  expect desk.app.trial.timing.height_change == 180 and shows_only(screen, annas_clash)
+}
+
+test "a slow ring makes no clash for a run that's finished" {
+  var desk = Desk.from_list(annas_two_dogs)
+  expect desk.mark("Pixel 0900, Nova 0914, Kex 0915").contains("No clashes")
+}
+
+test "a run that was never marked counts back from the next mark, but not past the one before" {
+  (ior, gap) = each(("0901", "3:40"), ("0900", "3:50"))
+  var desk = Desk.from_list(annas_two_dogs.replace("Anna,Loke", "Bo,Loke"))
+  expect shows_only(desk.mark("Pixel 0900, Ior {ior}, Nova 0903"), "gap {gap}   Bo: Kex done")
+}
+
+test "marking the current dog again replaces its time" {
+  var desk = Desk.from_list(annas_two_dogs)
+  expect shows_only(desk.mark("Pixel 0850, Pixel 0900, Nova 0903, Kex 0901"), annas_clash)
+}
+
+test "a time is a slip only for as long as a later run has an earlier one" {
+  var desk = Desk.from_list(annas_two_dogs)
+  _ = desk.mark("Pixel 0900, Nova 0903")
+  desk.go_to_dog("Kex")
+  expect desk.press("m0801\ry").contains("No clashes")
+  expect shows_only(desk.mark("Kex 0901"), annas_clash)
+}
 
 fn Desk.mark_by_clock(edit self, dog: Str, time: Int) {
   @clock = time

@@ -42,6 +42,9 @@ pub fn brisk_trial(rings: [Str]) -> Trial {
   trial
 }
 
+// Anna is due in both rings at 08:08.
+pub const two_rings: [Str] = ["A/S: Anna Bo Cia, A/L: Dan Eva, B/L: Fia", "C/S: Anna Gun Hans"]
+
 // Anna has the first run in one ring, just before a change of height, and the last in the other.
 pub const annas_two_dogs = """
   ring,class,height,number,handler,dog

@@ -1,7 +1,23 @@
-// What pressing M and 1 does.
-import ./desks { Action, Desk, escape, shows_only }
-import ./samples { Few, annas_last_dog, nine_runs }
+// What pressing M does: 1 takes back a ring's last mark, and y all of its marks.
+import ./desks { Action, Desk, down, escape, shows_only, up }
+import ./samples { Few, annas_last_dog, annas_two_dogs, at, nine_runs, two_rings }
 import ./timetable
+
+test "M takes back a mistaken mark only once its question is answered" {
+  var desk = Desk.new(two_rings)
+  expect desk.press("M").contains("This ring has no mark.")
+  expect desk.press(down + "m\r" + up + "m").contains("That run is finished.")
+  expect desk.press("M\r" + escape).contains("done ")
+  expect not desk.press("My").contains("done ")
+}
+
+test "taking back a ring's mark forgets all of its marks" {
+  var desk = Desk.from_list(annas_two_dogs)
+  _ = desk.mark("Pixel 0900, Nova 0903, Kex 0901")
+  _ = desk.press("My")
+  expect desk.mark("Kex 0901").contains("No clashes")
+  expect timetable.slots(desk.app.trial)[0].start == at(8, 58, 10)
+}
 
 test "M and 1 give a dog that was passed over a later turn, and lose just the mistaken mark" {
   var desk = Desk.with_gap_of_a_minute(annas_last_dog + "\n1,A1,L,8,Bo,Moa")

@@ -1,11 +1,10 @@
-import ./desks { Action, Desk, annas_clash, down, escape, left, page_down, right, shows_only, up }
+import ./desks { Action, Desk, down, escape, left, page_down, right, shows_only, up }
 import ./times { Timing }
 import ./entries { Entry }
 import ./trials { Trial }
-import ./samples { Draw, annas_two_dogs, at, drawn_trial, nine_runs, orders, runs_of, trial_of }
-
-// Anna is due in both rings at 08:08.
-const two_rings: [Str] = ["A/S: Anna Bo Cia, A/L: Dan Eva, B/L: Fia", "C/S: Anna Gun Hans"]
+import ./samples {
+  Draw, annas_two_dogs, drawn_trial, nine_runs, orders, runs_of, trial_of, two_rings,
+}
 
 test "the board has each ring's classes, heights and times, and flags a clash at both ends" {
   var desk = Desk.new(two_rings)
@@ -204,22 +203,6 @@ test "a clash that has no fix stays on the screen" {
   expect screen.contains("No small move fixes that") and screen.contains("Clash 1 of 1")
 }
 
-test "m marks the current dog at the present time, and the later runs follow" {
-  var desk = Desk.new(two_rings)
-  expect desk.press(down + "m").contains("This finishes 1 more run.")
-  screen = desk.press("\r")
-  for text in ["done    1 Dog1", "▶08:20   2 Dog2", "08:20   3 Dog3", "B · walk 08:35"] {
-    expect screen.contains(text)
-  }
-}
-
-test "another time can be typed, and one that isn't a time is refused" {
-  var desk = Desk.new(two_rings)
-  expect desk.press("m975\r").contains("not a time yet")
-    and desk.app.trial.rings[0].last_mark() is none
-  expect desk.press("\x7f\x7f15\r").contains("▶09:15")
-}
-
 test "no key moves a run that has started, not even undo" {
   var desk = Desk.new(two_rings)
   _ = desk.press("+m\r")
@@ -230,14 +213,6 @@ test "no key moves a run that has started, not even undo" {
   }
 
   expect orders(desk.app.trial) == marked
-}
-
-test "M takes back a mistaken mark only once its question is answered" {
-  var desk = Desk.new(two_rings)
-  expect desk.press("M").contains("This ring has no mark.")
-  expect desk.press(down + "m\r" + up + "m").contains("That run is finished.")
-  expect desk.press("M\r" + escape).contains("done ")
-  expect not desk.press("My").contains("done ")
 }
 
 test "each setting is adjusted by its own step" {
@@ -409,77 +384,9 @@ test "n goes on from a clash that has no fix, wherever the cursor was" {
   expect desk.press("n").contains("Clash 2 of 2")
 }
 
-test "a mark that puts its own dog in a clash selects that clash" {
-  var desk = Desk.new(["A/S: Anna", "B/S: Bo Bo, C/S: Anna"])
-  expect desk.press("m0825\r").contains("› gap 1:50   Anna:")
-}
-
-test "a short gap stays when the next dog goes in early, and when a setting changes" {
-  var desk = Desk.from_list(annas_two_dogs)
-  expect shows_only(desk.mark("Pixel 0900, Nova 0903, Kex 0901"), annas_clash)
-
-  screen = desk.press("s" + down + down + "++" + escape)
-  expect desk.app.trial.timing.height_change == 180 and shows_only(screen, annas_clash)
-}
-
-test "a slow ring makes no clash for a run that's finished" {
-  var desk = Desk.from_list(annas_two_dogs)
-  expect desk.mark("Pixel 0900, Nova 0914, Kex 0915").contains("No clashes")
-}
-
 test "no fix brings a dog too close to its handler's finished run" {
   var desk = Desk.from_list(annas_two_dogs + "\n3,A2,S,7,Eva,Tuva")
   expect desk.press("s+" + escape).contains("minimum gap 5:30")
   expect shows_only(desk.mark("Pixel 0900, Tuva 0900, Kex 0901, Nova 0905"), "gap 5:00   Eva:")
   expect desk.press("f").contains("No small move fixes that")
-}
-
-test "a run that was never marked counts back from the next mark, but not past the one before" {
-  (ior, gap) = each(("0901", "3:40"), ("0900", "3:50"))
-  var desk = Desk.from_list(annas_two_dogs.replace("Anna,Loke", "Bo,Loke"))
-  expect shows_only(desk.mark("Pixel 0900, Ior {ior}, Nova 0903"), "gap {gap}   Bo: Kex done")
-}
-
-test "marking the current dog again replaces its time" {
-  var desk = Desk.from_list(annas_two_dogs)
-  expect shows_only(desk.mark("Pixel 0850, Pixel 0900, Nova 0903, Kex 0901"), annas_clash)
-}
-
-test "a time is a slip only for as long as a later run has an earlier one" {
-  var desk = Desk.from_list(annas_two_dogs)
-  _ = desk.mark("Pixel 0900, Nova 0903")
-  desk.go_to_dog("Kex")
-  expect desk.press("m0801\ry").contains("No clashes")
-  expect shows_only(desk.mark("Kex 0901"), annas_clash)
-}
-
-test "taking back a ring's mark forgets all of its marks" {
-  var desk = Desk.from_list(annas_two_dogs)
-  _ = desk.mark("Pixel 0900, Nova 0903, Kex 0901")
-  _ = desk.press("My")
-  expect desk.mark("Kex 0901").contains("No clashes")
-  expect timetable.slots(desk.app.trial)[0].start == at(8, 58, 10)
-}
-
-// Returns the screen of a new trial in which Pixel and Loke have these handlers.
-fn screen_with_handlers(of_pixel: Str, of_loke: Str) -> Text {
-  list = annas_two_dogs.replace("Anna,Pixel", "{of_pixel},Pixel")
-  var desk = Desk.from_list(list.replace("Anna,Loke", "{of_loke},Loke"))
-  desk.press("")
-}
-
-test "a hyphen, a dash or a full stop doesn't hide a handler's clash" {
-  again = each("Anna Karin Ek", "Anna–Karin Ek", "anna karin ek.")
-  screen = screen_with_handlers("Anna-Karin Ek", again)
-  expect shows_only(screen, "gap 0:50   Anna-Karin Ek:")
-  expect screen.contains("Pixel    Anna-Karin") and screen.contains("Loke     Anna-Karin")
-}
-
-test "an apostrophe doesn't hide a handler's clash" {
-  screen = screen_with_handlers("O'Neill", each("O’Neill", "ONeill"))
-  expect shows_only(screen, "gap 0:50   O'Neill:")
-}
-
-test "another letter makes another handler" {
-  expect screen_with_handlers("Anna-Karin Ek", "Anna-Carin Ek").contains("No clashes")
 }
