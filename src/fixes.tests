@@ -1,8 +1,10 @@
 import ./all_fixes { Kind, Outcome, running_of, safe_fixes }
-import ./desks { Action, Desk }
+import ./desks { Action, Desk, escape, shows_only }
 import ./entries { Grouping }
 import ./rings { Mark, Span }
-import ./samples { Draw, Few, at, brisk_trial, drawn_trial, orders, withdraw_some }
+import ./samples {
+  Draw, Few, annas_two_dogs, at, brisk_trial, drawn_trial, orders, trial_of, withdraw_some,
+}
 import ./times { Timing }
 import ./moves
 
@@ -84,6 +86,51 @@ test "two heights that trade places are one fix, even with an empty one between 
 
 test "some clashes have no fix" {
   expect outcomes(brisk_trial(["A/S: Anna", "B/S: Anna"]), "Anna") == []
+}
+
+const long_rings: [Str] = ["A/S: Anna B C D E F G H, A/L: I", "C/S: Anna J"]
+
+test "f proposes fixes, and nothing changes until one is taken" {
+  var desk = Desk.new(long_rings)
+  screen = desk.press("f")
+  expect screen.contains("1  Ring 1: run Dog1 7 places later")
+  expect screen.contains("2  Ring 1: swap Dog1 with 8 Dog8 (H)")
+  expect screen.contains("gap 5:00 · leaves 0 clashes")
+
+  _ = desk.press("+9" + escape)
+  expect desk.app.dialog is none and orders(desk.app.trial) == orders(trial_of(long_rings))
+}
+
+test "Enter takes the first fix, a number takes another, and either can be undone" {
+  var desk = Desk.new(long_rings)
+  expect desk.selected("f\r") == "08:13 1 Dog1 Anna"
+  expect orders(desk.app.trial)[0] == "A/S: B C D E F G H Anna, A/L: I"
+  expect desk.press("uf2").contains("No clashes")
+  expect orders(desk.app.trial)[0] == "A/S: H B C D E F G Anna, A/L: I"
+}
+
+test "a fix that moves both dogs is taken and undone as one" {
+  rings: [Str] = ["A/S: B C D E Anna", "C/S: F G H I Anna J K L M"]
+  var desk = Desk.new(rings)
+  screen = desk.press("f")
+  expect screen.contains("1  Ring 1: run Dog5 3 places earlier")
+  expect screen.contains("and Ring 2: run Dog10 4 places later")
+  expect desk.press("\r").contains("No clashes")
+  _ = desk.press("u")
+  expect orders(desk.app.trial) == orders(trial_of(rings))
+}
+
+test "a clash that has no fix stays on the screen" {
+  var desk = Desk.new(["A/S: Anna", "B/S: Anna"])
+  screen = desk.press("f")
+  expect screen.contains("No small move fixes that") and screen.contains("Clash 1 of 1")
+}
+
+test "no fix brings a dog too close to its handler's finished run" {
+  var desk = Desk.from_list(annas_two_dogs + "\n3,A2,S,7,Eva,Tuva")
+  expect desk.press("s+" + escape).contains("minimum gap 5:30")
+  expect shows_only(desk.mark("Pixel 0900, Tuva 0900, Kex 0901, Nova 0905"), "gap 5:00   Eva:")
+  expect desk.press("f").contains("No small move fixes that")
 }
 
 // How far apart each two runs of a handler start, by their dogs, leaving out what's finished.

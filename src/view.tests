@@ -1,10 +1,9 @@
-import ./desks { Action, Desk, down, escape, left, page_down, right, shows_only, up }
-import ./times { Timing }
+// The screen as a whole: getting around, the lists of clashes and keys, and what holds whatever is
+// pressed. What each key changes is tested in the file for that job.
+import ./desks { Action, Desk, down, escape, left, page_down, right, up }
 import ./entries { Entry }
 import ./trials { Trial }
-import ./samples {
-  Draw, annas_two_dogs, drawn_trial, nine_runs, orders, runs_of, trial_of, two_rings,
-}
+import ./samples { Draw, drawn_trial, runs_of, two_rings }
 
 test "the board has each ring's classes, heights and times, and flags a clash at both ends" {
   var desk = Desk.new(two_rings)
@@ -72,68 +71,11 @@ test "it says so when there are no clashes" {
   expect desk.press("").contains("No clashes") and desk.press("n").contains("There are no clashes.")
 }
 
-test "+ and - move whatever the cursor is on, and the cursor follows" {
-  var desk = Desk.new(two_rings)
-  expect desk.selected(down + "+") == "08:09 2 Dog2 Bo"
-  expect desk.selected(page_down + "-") == "Large · 2 dogs"
-  expect desk.selected(up + "+") == "A · walk 08:18"
-  expect orders(desk.app.trial)[0] == "B/L: Fia, A/L: Dan Eva, A/S: Anna Cia Bo"
-
-  expect desk.selected("uuu") == "08:08 2 Dog2 Bo"
-  expect orders(desk.app.trial) == orders(trial_of(two_rings))
-  expect desk.press("u").contains("There's no move to undo.")
-}
-
-test "it says why a dog can't leave its height or its ring" {
-  var desk = Desk.new(two_rings)
-  expect desk.press("-").contains("A dog stays in its own height.")
-  expect desk.press(">").contains("Only a whole class changes rings.")
-  expect orders(desk.app.trial) == orders(trial_of(two_rings))
-}
-
-test "on a heading, it says why there's nothing to move past, or to mark" {
-  var desk = Desk.with_gap_of_a_minute(nine_runs)
-  before = copy desk.app.trial
-  expect desk.press(up + "-").contains("A height stays in its own class.")
-  expect desk.press("m").contains("Go to the dog that's in the ring first.")
-  expect desk.press(up + "-").contains("There's no class to move past.")
-  expect desk.app.trial == before
-}
-
-test "a class goes to the next ring that can take it" {
-  var desk = Desk.new(["A/S: Anna", "A/L: Bo", "B/S: Cia"])
-  expect desk.press(up + up + "<").contains("No ring on that side")
-  _ = desk.press(">")
-  expect orders(desk.app.trial) == ["", "A/L: Bo", "B/S: Cia, A/S: Anna"]
-  expect desk.selected(left + left) == "08:08 2 Dog2 Bo"
-  _ = desk.press("u")
-  expect orders(desk.app.trial) == ["A/S: Anna", "A/L: Bo", "B/S: Cia"]
-}
-
-test "a class skips a ring that has its name on the way left too" {
-  var desk = Desk.new(["B/S: Cia", "A/L: Bo", "A/S: Anna"])
-  _ = desk.press(right + right + up + up + "<")
-  expect orders(desk.app.trial) == ["B/S: Cia, A/S: Anna", "A/L: Bo", ""]
-}
-
 test "a run in a clash is red, even while it's in the ring" {
   var desk = Desk.new(two_rings)
   _ = desk.press("m0808\r")
   flagged = desk.render().runs().flat_map(row => row.filter(run => run.text.contains("!same")))
   expect flagged.size == 2 and flagged.all(run => run.style.color == :red)
-}
-
-test "a move by hand may make a clash, and it says so" {
-  var desk = Desk.new(["A/S: Anna B C D E F G Anna"])
-  expect desk.press("+").contains("That made 1 new clash.")
-  expect desk.press("u").contains("No clashes")
-}
-
-test "a move that ends one clash and makes another says so" {
-  var desk = Desk.new(["A/S: Anna Bo C D E F G Anna", "B/S: H I J K L M N Bo"])
-  expect shows_only(desk.press(""), "gap 4:10   Bo:")
-  screen = desk.press("+")
-  expect shows_only(screen, "gap 4:10   Anna:") and screen.contains("That made 1 new clash.")
 }
 
 test "whatever is pressed, a move, a change of entry, a mark or a wait says how many clashes are new" (
@@ -176,60 +118,6 @@ test "whatever is pressed, it says to press g once a fix, a mark or a wait chang
   }
 }
 
-const long_rings: [Str] = ["A/S: Anna B C D E F G H, A/L: I", "C/S: Anna J"]
-
-test "f proposes fixes, and nothing changes until one is taken" {
-  var desk = Desk.new(long_rings)
-  screen = desk.press("f")
-  expect screen.contains("1  Ring 1: run Dog1 7 places later")
-  expect screen.contains("2  Ring 1: swap Dog1 with 8 Dog8 (H)")
-  expect screen.contains("gap 5:00 · leaves 0 clashes")
-
-  _ = desk.press("+9" + escape)
-  expect desk.app.dialog is none and orders(desk.app.trial) == orders(trial_of(long_rings))
-}
-
-test "Enter takes the first fix, a number takes another, and either can be undone" {
-  var desk = Desk.new(long_rings)
-  expect desk.selected("f\r") == "08:13 1 Dog1 Anna"
-  expect orders(desk.app.trial)[0] == "A/S: B C D E F G H Anna, A/L: I"
-  expect desk.press("uf2").contains("No clashes")
-  expect orders(desk.app.trial)[0] == "A/S: H B C D E F G Anna, A/L: I"
-}
-
-test "a clash that has no fix stays on the screen" {
-  var desk = Desk.new(["A/S: Anna", "B/S: Anna"])
-  screen = desk.press("f")
-  expect screen.contains("No small move fixes that") and screen.contains("Clash 1 of 1")
-}
-
-test "no key moves a run that has started, not even undo" {
-  var desk = Desk.new(two_rings)
-  _ = desk.press("+m\r")
-  marked = orders(desk.app.trial)
-  expect desk.press("u").contains("Can't undo. Runs that have started stay where they are.")
-  for keys in ["+", "-", down + "-", page_down + "-", up.repeat(9) + "+", ">"] {
-    expect desk.press(keys).contains("Runs that have started stay where they are.")
-  }
-
-  expect orders(desk.app.trial) == marked
-}
-
-test "each setting is adjusted by its own step" {
-  var desk = Desk.new(two_rings)
-  screen = desk.press("s-" + [down + "+"; 6].join(""))
-  expect desk.app.trial.timing
-    == Timing { minimum_gap: 270, run: 51, height_change: 150, course_build: 660, course_walk: 540 }
-  expect screen.contains("4:30 min") and screen.count("at 08:05") == 2
-}
-
-test "a later ring or a lower minimum ends a clash, and no setting goes below nothing" {
-  var desk = Desk.new(two_rings)
-  expect desk.press("s" + down.repeat(6) + "+").contains("With these settings: 1 clash")
-  expect desk.press(up.repeat(6) + "--").contains("With these settings: 0 clashes")
-  expect desk.press("-".repeat(20) + escape).contains("No clashes · minimum gap 0:00")
-}
-
 test "? lists the keys" {
   var desk = Desk.new(two_rings)
   expect desk.press("").contains("q quit")
@@ -252,17 +140,6 @@ test "the list of keys has F, and all of it fits in 80 columns and 24 rows" {
 
   expect lines[top + 13].contains("F          Take every clash's first fix, if it moves only dogs")
   expect lines[top + 21].contains("close") and lines[top + 22].contains("╰──")
-}
-
-test "a fix that moves both dogs is taken and undone as one" {
-  rings: [Str] = ["A/S: B C D E Anna", "C/S: F G H I Anna J K L M"]
-  var desk = Desk.new(rings)
-  screen = desk.press("f")
-  expect screen.contains("1  Ring 1: run Dog5 3 places earlier")
-  expect screen.contains("and Ring 2: run Dog10 4 places later")
-  expect desk.press("\r").contains("No clashes")
-  _ = desk.press("u")
-  expect orders(desk.app.trial) == orders(trial_of(rings))
 }
 
 test "a name can't reach the terminal as a command, or push a gap off its row" {
@@ -382,11 +259,4 @@ test "n goes on from a clash that has no fix, wherever the cursor was" {
   var desk = Desk.new(["A/S: Anna Bo Cia", "B/S: Anna Bo"])
   expect desk.press(down + down + up + up + up + "f").contains("No small move fixes that")
   expect desk.press("n").contains("Clash 2 of 2")
-}
-
-test "no fix brings a dog too close to its handler's finished run" {
-  var desk = Desk.from_list(annas_two_dogs + "\n3,A2,S,7,Eva,Tuva")
-  expect desk.press("s+" + escape).contains("minimum gap 5:30")
-  expect shows_only(desk.mark("Pixel 0900, Tuva 0900, Kex 0901, Nova 0905"), "gap 5:00   Eva:")
-  expect desk.press("f").contains("No small move fixes that")
 }
