@@ -43,21 +43,3 @@ pub fn Grouping.joins(self, a: Entry, b: Entry) -> Bool {
 
   (self is :class or a.height == b.height) and a.class == b.class
 }
-
-// True if these can't both be entered: they share a start number in one height of a class, or
-// they're the same dog in one class.
-pub fn Entry.repeats(self, other: Entry) -> Bool {
-  is_same_start = @height == other.height and @number == other.number
-  is_same_dog = @dog == other.dog and @handler == other.handler
-  (is_same_start or is_same_dog) and @class == other.class
-}
-
-// True if they share a start number in one height of a class, once zeros at its start are left out.
-// An older trial may have two such entries, but no new one is let in.
-pub fn Entry.has_number_of(self, other: Entry) -> Bool {
-  @height == other.height
-    and @class == other.class
-    and without_zeros(@number) == without_zeros(other.number)
-}
-
-fn without_zeros(number: [u8]) -> [u8] { number[number.skip(0, "0")..] }

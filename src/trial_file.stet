@@ -51,7 +51,7 @@ pub fn decode(bytes: [u8]) -> Trial {
 
     trial.open_at(index, ring.opens)
     for entry in ring.runs {
-      trial.enter(ring.name, entry, was_saved: true) catch _ {
+      trial.restore(ring.name, entry) catch _ {
         fail Damaged { message: "{entry.dog} is in {entry.class} twice" }
       }
     }

@@ -1,7 +1,8 @@
 // A day's rings.
 import ./entries { Details, Entry }
 import ./moves { Move, reordered, replayed }
-import ./rings { Mark, Refusal, Ring, Wait }
+import ./repeats
+import ./rings { Mark, Ring, Wait }
 import ./times { TimeOfDay, Timing }
 
 pub type Trial { pub readonly timing: Timing = Timing {}, pub readonly rings: List<Ring> = [] }
@@ -9,11 +10,11 @@ pub type Trial { pub readonly timing: Timing = Timing {}, pub readonly rings: Li
   // No number is in a height twice, and no dog and handler in a class, even if one is withdrawn.
   claim every a: Entry {
     every b: Entry {
-      if @times_listed(a) > 0 and @times_listed(b) > 0 and a.repeats(b) { a == b }
+      if @times_listed(a) > 0 and @times_listed(b) > 0 and repeats.are_repeats(a, b) { a == b }
     }
   }
-  // Nothing but entering, amending or removing a run changes how often any entry appears.
-  claim every method except [enter, remove, amend, amend_all] {
+  // Nothing but adding, amending or removing a run changes how often any entry appears.
+  claim every method except [enter, restore, remove, amend, amend_all] {
     every entry: Entry { @times_listed(entry) == (old self).times_listed(entry) }
   }
   claim every method except [take_back_last_mark, clear_mark] {
@@ -34,6 +35,7 @@ pub type Trial { pub readonly timing: Timing = Timing {}, pub readonly rings: Li
   // A mark, a wait or a setting moves nothing.
   claim every method except [
     enter,
+    restore,
     remove,
     amend,
     amend_all,
@@ -74,6 +76,13 @@ pub spec fn Trial.times_listed(self, entry: Entry) -> Int {
   @rings.sum(ring => ring.runs.count_of(entry))
 }
 
+// The entry appears once more, and every other as often as before.
+pub spec fn has_gained(before: Trial, after: Trial, entry: Entry) -> Bool {
+  every other: Entry {
+    after.times_listed(other) == before.times_listed(other) + Int(other == entry)
+  }
+}
+
 // Each ring's runs.
 pub spec fn Trial.orders(self) -> [[Entry]] { @rings.map(ring => ring.runs[..]) }
 
@@ -87,25 +96,30 @@ pub fn Trial.has_passed(self, time: Int) -> Bool {
   @rings.any(ring => ring.last_mark() is some(mark) and time < mark.time)
 }
 
-// Adds the entry to the ring with this name, which is added if it's new. Only one that was saved
-// may have the number 01 beside a 1.
-pub fn Trial.enter(edit self, ring_name: Str, entry: Entry, was_saved: Bool = false) {
-  claim if (old self).times_listed(entry) > 0 { fails }
-  claim if succeeds and not was_saved {
-    every ring in old @rings {
-      every run in ring.runs { not run.has_number_of(entry) }
-    }
-  }
-
-  claim if fails { self == old self }
+// Adds a new entry, from the entry list or a late one, to the ring with this name.
+pub fn Trial.enter(edit self, ring_name: Str, entry: Entry) {
   claim if succeeds {
-    every other: Entry {
-      @times_listed(other) == (old self).times_listed(other) + Int(other == entry)
+    every ring in old @rings {
+      every run in ring.runs { not repeats.have_one_number(run, entry) }
     }
   }
 
-  @refuse_repeat(entry, none)
-  if not was_saved { @refuse_taken_number(entry) }
+  claim if (old self).times_listed(entry) > 0 { fails }
+  claim if fails { self == old self }
+  claim if succeeds { has_gained(old self, self, entry) }
+
+  repeats.check_new_entry(@rings, entry)
+  @restore(ring_name, entry)
+}
+
+// Adds an entry that a trial has had before, so it only has to keep to what every trial does. The
+// ring is added if it's new.
+pub fn Trial.restore(edit self, ring_name: Str, entry: Entry) {
+  claim if (old self).times_listed(entry) > 0 { fails }
+  claim if fails { self == old self }
+  claim if succeeds { has_gained(old self, self, entry) }
+
+  repeats.check_for_any_trial(@rings, entry, none)
   index = @find_or_add_ring(ring_name)
   @rings[index].add(entry)
 }
@@ -116,32 +130,6 @@ pub fn Trial.remove(edit self, ring: Size, place: Size) {
   claim if succeeds { @orders() == removed((old self).orders(), ring, place) }
 
   @rings[ring].remove(place)
-}
-
-// Fails if the new entry repeats any run but the one that it replaces.
-fn Trial.refuse_repeat(self, new: Entry, replaced: Entry?) {
-  claim succeeds == every ring in @rings {
-    every run in ring.runs { run == replaced or not run.repeats(new) }
-  }
-
-  claim if succeeds {
-    every run: Entry {
-      @times_listed(run) == 0 or run == replaced or not run.repeats(new)
-    }
-  }
-
-  for ring in @rings {
-    run = ring.runs.first_where(each => each.repeats(new) and each != replaced) else continue
-    if run.dog == new.dog and run.handler == new.handler { fail Refusal.dog_is_there(run) }
-    fail Refusal.number_is_there(run)
-  }
-}
-
-fn Trial.refuse_taken_number(self, new: Entry) {
-  for ring in @rings {
-    run = ring.runs.first_where(each => each.has_number_of(new)) else continue
-    fail Refusal.number_is_there(run)
-  }
 }
 
 // Withdraws a run, puts it back or gives it another handler. Returns the amendment that undoes it.
@@ -158,7 +146,7 @@ pub fn Trial.amend(edit self, amendment: Amendment) -> Amendment {
   }
 
   was = @rings[amendment.ring].runs[amendment.place]
-  @refuse_repeat(was.amended(amendment.details), was)
+  repeats.check_for_any_trial(@rings, was.amended(amendment.details), was)
   @rings[amendment.ring].amend(amendment.place, amendment.details)
   Amendment { ..amendment, details: was.details() }
 }
