@@ -11,7 +11,7 @@ type Event =
   | mark(ring: Few, ahead: Few, minute: Minute, second: Few)
   | mark_next(ring: Few, minute: Minute)
   | wait(ring: Few, minute: Minute)
-  | take_back(ring: Few)
+  | take_back_all(ring: Few)
   | adjust(Figure, steps: Few)
   | delay_last_but_one(ring: Few)
   | take_fix(clash: u8)
@@ -60,11 +60,11 @@ fn App.play(edit self, edit notebook: Notebook, event: Event) {
       @go_to(cursors.on_dog(ring, 0))
       @wait(if place < runs.size - 1 { at(8, minute) } else { none })
     }
-    :take_back(ring) => {
+    :take_back_all(ring) => {
       if ring >= @trial.rings.size { return }
-      notebook.forget(ring, @trial.rings[ring].runs)
+      notebook.forget_all(ring, @trial.rings[ring].runs)
       @go_to(cursors.on_dog(ring, 0))
-      @clear_mark()
+      @take_back_all_marks()
     }
     :adjust(figure, steps) => Setting.figure(figure).adjust(edit @trial, steps - 1)
     :delay_last_but_one(ring) => {

@@ -141,7 +141,7 @@ pub table Action | keys: Str       | marks_at: Int? | waits_until: Int? {
   mark_soon      | "m0803\r"       | at(8, 3)       | none
   wait_soon      | "w0806\r"       | none           | at(8, 6)
   wait_long      | "w0825\r"       | none           | at(8, 25)
-  take_back      | "My"            | none           | none
+  take_back_all  | "My"            | none           | none
   take_back_last | "M1"            | none           | none
   lower_gap      | "s-\x1b"        | none           | none
   slow_down      | "s\x1b[B+\x1b"  | none           | none
@@ -169,7 +169,7 @@ pub fn Desk.act(edit self, action: Action) -> Text {
   }
 
   if action.waits_until is some(time) { @notebook.wait(ring, runs, time) }
-  if action is :take_back { @notebook.forget(ring, runs) }
+  if action is :take_back_all { @notebook.forget_all(ring, runs) }
   if action is :take_back_last { @notebook.forget_last(ring, runs) }
   screen = @press(action.keys + answer)
   match @app.dialog {

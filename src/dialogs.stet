@@ -24,7 +24,7 @@ pub fn show(edit app: App) {
     :slips(question) => confirm_slips(edit app, question)
     :wait(form) => confirm_wait(edit app, form)
     :finish => confirm_finish(edit app)
-    :clear_mark => confirm_clear_mark(edit app)
+    :take_back => choose_marks_to_take_back(edit app)
     :handler(form) => type_handler(edit app, form)
     :late_entry(form) => type_entry(edit app, form)
     :which_runs(question) => choose_runs(edit app, question)
@@ -164,10 +164,10 @@ fn say_who_finishes(ring: Ring) {
   ui.text("This finishes {entry.number} {entry.dog} ({entry.handler}).")
 }
 
-fn confirm_clear_mark(edit app: App) {
+fn choose_marks_to_take_back(edit app: App) {
   ring = app.trial.rings[app.cursor.ring]
   last = ring.marks.size - 1
-  ui.dialog("clear", "Take back the mark in {ring.title()}?", width: width, () => {
+  ui.dialog("take back", "Take back the mark in {ring.title()}?", width: width, () => {
     ui.text(
       "1 takes back only the last mark, {mark_text(ring, ring.marks[last])}, and ends any wait."
     )
@@ -180,7 +180,7 @@ fn confirm_clear_mark(edit app: App) {
     ui.text("y takes back all of the ring's marks, and forgets every time marked in it.")
     ui.text("None of its runs will count as finished until you mark a dog again.")
     if ui.is_pressed(:char('1'), help: "the last mark") { app.take_back_last_mark() }
-    if ui.is_pressed(:char('y'), help: "all of them") { app.clear_mark() }
+    if ui.is_pressed(:char('y'), help: "all of them") { app.take_back_all_marks() }
     footer(edit app)
   })
 }

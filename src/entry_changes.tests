@@ -24,7 +24,7 @@ type Deed =
   | move
   | mark
   | wait
-  | take_back
+  | take_back_all
   | undo
 
 type Lists = List<List<Entry>>
@@ -120,7 +120,7 @@ fn Desk.change(edit self, slot: timetable.Slot, deed: Deed) -> Lists? {
 }
 
 // The runs that have started with their times, and each ring's marks and wait.
-fn the_past(trial: Trial) -> Text {
+fn what_has_started(trial: Trial) -> Text {
   started =
     timetable.slots(trial).filter(slot => slot.place < trial.rings[slot.ring].started_count())
   "{started} {trial.rings.map(ring => (ring.marks, ring.wait is none, ring.wait?.until else -1))}"
@@ -141,7 +141,7 @@ test "x, h, a and u change just what they should, or nothing, and the trial can 
       is_made = asked != had and is_allowed(before, asked)
       if is_made { earlier.push(had) }
       expect runs_of(desk.app.trial) == if is_made { asked } else { had }
-      expect the_past(desk.app.trial) == the_past(before)
+      expect what_has_started(desk.app.trial) == what_has_started(before)
 
       is_new = is_made and not Set.of(handlers_in(had)).has_all(Set.of(handlers_in(asked)))
       expect desk.press("").contains("is new to the trial") == is_new
@@ -150,7 +150,7 @@ test "x, h, a and u change just what they should, or nothing, and the trial can 
       _ = desk.press("u")
       can_undo = earlier.last() is some(last) and is_allowed(before, last)
       expect runs_of(desk.app.trial) == if can_undo { earlier.pop() else had } else { had }
-      expect the_past(desk.app.trial) == the_past(before)
+      expect what_has_started(desk.app.trial) == what_has_started(before)
     } else {
       _ = desk.press(match deed {
         :move => "+"

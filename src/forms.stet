@@ -12,7 +12,7 @@ pub type Dialog =
   | slips(SlipQuestion)
   | wait(TimeForm)
   | finish
-  | clear_mark
+  | take_back
   | handler(HandlerForm)
   | late_entry(EntryForm)
   | which_runs(RunsQuestion)

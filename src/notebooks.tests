@@ -29,7 +29,7 @@ pub fn Notebook.wait(edit self, ring: Size, runs: [Entry], time: Int) {
   if not running(runs[place + 1..]).is_empty() { @waits[ring] = time }
 }
 
-pub fn Notebook.forget(edit self, ring: Size, runs: [Entry]) {
+pub fn Notebook.forget_all(edit self, ring: Size, runs: [Entry]) {
   _ = @waits.swap_remove(ring)
   for run in runs {
     _ = @marked.swap_remove(run.dog)

@@ -27,9 +27,13 @@ pub type Ring {
   // A class runs without a break, and so does each height within it.
   claim is_grouped(@runs, :class), is_grouped(@runs, :height)
   // The runs that have started keep their places, and stay started or finished.
-  claim every method except [take_back_last_mark, clear_mark] { keeps_started(old self, self) }
-  claim every method except [mark_current, take_back_last_mark, clear_mark] { @marks == old @marks }
-  claim every method except [start_wait, mark_current, take_back_last_mark, clear_mark] {
+  claim every method except [take_back_last_mark, take_back_all_marks] {
+    keeps_started(old self, self)
+  }
+  claim every method except [mark_current, take_back_last_mark, take_back_all_marks] {
+    @marks == old @marks
+  }
+  claim every method except [start_wait, mark_current, take_back_last_mark, take_back_all_marks] {
     @wait == old @wait
   }
   claim every method except [open_at] { @opens == old @opens }
@@ -204,8 +208,8 @@ pub fn Ring.start_wait(edit self, wait: Wait) {
   @wait = wait
 }
 
-// Takes back a mark that was made by mistake, and ends any wait. Only this and `clear_mark` can
-// make a run unfinished.
+// Takes back a mark that was made by mistake, and ends any wait. Only this and
+// `take_back_all_marks` can make a run unfinished.
 pub fn Ring.take_back_last_mark(edit self) {
   require not @marks.is_empty()
   claim @runs == old @runs, @marks == (old @marks)[..(old @marks).size - 1], @wait is none
@@ -215,7 +219,7 @@ pub fn Ring.take_back_last_mark(edit self) {
 }
 
 // Forgets all of the marks, and any wait.
-pub fn Ring.clear_mark(edit self) {
+pub fn Ring.take_back_all_marks(edit self) {
   claim @runs == old @runs, @marks.is_empty()
 
   @marks.clear()

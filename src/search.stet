@@ -166,24 +166,25 @@ fn steps(trial: Trial, from: Slot, level: Level, direction: Direction) -> List<S
   if span.first < first_free { return [] }
 
   size = ring.running_count(span.first, span.end)
-  var found = List<Step>(), passed = span, distance = 0, dogs_passed = 0
-  while moves.neighbor(ring, passed, level, direction) is some(next) and next.first >= first_free {
-    passed = next
+  var found = List<Step>(), last_jumped = span, distance = 0, dogs_jumped = 0
+  while moves.neighbor(ring, last_jumped, level, direction) is some(next)
+      and next.first >= first_free {
+    last_jumped = next
     distance += next.end - next.first
     dogs = ring.running_count(next.first, next.end)
     if dogs == 0 { continue }  // Stopping just past withdrawn runs would change no time.
 
-    dogs_passed += dogs
+    dogs_jumped += dogs
     to = match direction {
       :earlier => from.place - distance
       :later => from.place + distance
     }
 
-    disturbance = dogs_passed * size
+    disturbance = dogs_jumped * size
     found.push(Step { move: moves.past(from.ring, span, next), level, from, to, disturbance })
 
     // An exchange often works where a slide doesn't, since the dogs between keep their times.
-    if level is :dog and dogs_passed > 1 {
+    if level is :dog and dogs_jumped > 1 {
       found.push(Step { move: :exchange(from.ring, from.place, to), level, from, to, disturbance })
     }
   }

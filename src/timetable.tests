@@ -30,7 +30,7 @@ test "a finished dog is marked again only after the mark is taken back" {
   trial.mark_current(0, Mark { place: 2, time: at(8, 25) })
   expect trial.mark_current(0, Mark { place: 1, time: at(8, 30) }) fails :already_started
 
-  trial.clear_mark(0)
+  trial.take_back_all_marks(0)
   trial.mark_current(0, Mark { place: 1, time: at(8, 30) })
   expect starts(trial.rings[0], trial.timing)[1] == at(8, 30)
 }

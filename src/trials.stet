@@ -17,14 +17,14 @@ pub type Trial { pub readonly timing: Timing = Timing {}, pub readonly rings: Li
   claim every method except [enter, restore, remove, amend, amend_all] {
     every entry: Entry { @times_listed(entry) == (old self).times_listed(entry) }
   }
-  claim every method except [take_back_last_mark, clear_mark] {
+  claim every method except [take_back_last_mark, take_back_all_marks] {
     @rings.size >= (old @rings).size
       and every index, ring in old @rings { rings.keeps_started(ring, @rings[index]) }
   }
-  claim every method except [mark_current, take_back_last_mark, clear_mark] {
+  claim every method except [mark_current, take_back_last_mark, take_back_all_marks] {
     every index, ring in old @rings { @rings[index].marks == ring.marks }
   }
-  claim every method except [start_wait, mark_current, take_back_last_mark, clear_mark] {
+  claim every method except [start_wait, mark_current, take_back_last_mark, take_back_all_marks] {
     every index, ring in old @rings { @rings[index].wait == ring.wait }
   }
   // No move or mark changes a setting, so a fix can't end a clash by lowering the minimum.
@@ -229,12 +229,12 @@ pub fn Trial.take_back_last_mark(edit self, ring: Size) {
   @rings[ring].take_back_last_mark()
 }
 
-pub fn Trial.clear_mark(edit self, ring: Size) {
+pub fn Trial.take_back_all_marks(edit self, ring: Size) {
   claim every index, was in old @rings {
     if index == ring { @rings[index].marks.is_empty() } else { @rings[index] == was }
   }
 
-  @rings[ring].clear_mark()
+  @rings[ring].take_back_all_marks()
 }
 
 // Every change of order goes through here, whether it's by hand, a proposed fix or an undo.

@@ -107,7 +107,7 @@ fn press(edit app: App, key: Key, now: TimeOfDay) -> Bool {
     :char('F') => app.take_easy_fixes()
     :char('m') => app.ask_to_mark(now)
     :char('w') => app.ask_to_wait(now)
-    :char('M') => app.ask_to_clear_mark()
+    :char('M') => app.ask_to_take_back()
     :char('s') => app.dialog = :settings(0)
     :char('g') => app.wants_gate_lists = true
     :char('?') => app.dialog = :help

@@ -58,9 +58,9 @@ pub fn App.wait(edit self, until: TimeOfDay?) {
   @report_new_times(if until is none { "Finished" } else { "Waiting" }, before)
 }
 
-pub fn App.ask_to_clear_mark(edit self) {
+pub fn App.ask_to_take_back(edit self) {
   if @trial.rings[@cursor.ring].last_mark() is none { return @say("This ring has no mark.") }
-  @dialog = :clear_mark
+  @dialog = :take_back
 }
 
 pub fn App.take_back_last_mark(edit self) {
@@ -70,8 +70,8 @@ pub fn App.take_back_last_mark(edit self) {
   @report_new_times("Taken back", before)
 }
 
-pub fn App.clear_mark(edit self) {
+pub fn App.take_back_all_marks(edit self) {
   @dialog = none
-  @trial.clear_mark(@cursor.ring)
+  @trial.take_back_all_marks(@cursor.ring)
   @say("The mark is gone. If the ring has started, mark the right dog now.")
 }
