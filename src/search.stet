@@ -95,9 +95,7 @@ fn Day.separates(self, plan: [Step], clash: Clash) -> Bool {
 // and last of a class.
 pub fn plans(trial: Trial, clash: Clash) -> List<List<Step>> {
   day = Day.new(trial)
-  dogs = steps_of_either(trial, clash, :dog)
-  one_dog = dogs.filter(step => day.separates([step], clash) and day.is_harmless([step]))
-  both_dogs = day.pairs(dogs.filter(step => not day.separates([step], clash)), clash)
+  of_dogs = day.dog_plans(steps_of_either(trial, clash, :dog), clash)
 
   // If the runs are in neighboring heights or classes, their swap is found from both sides.
   var groups = List<Step>()
@@ -107,7 +105,7 @@ pub fn plans(trial: Trial, clash: Clash) -> List<List<Step>> {
     }
   }
 
-  one_dog.map(step => List.filled(1, step)) + both_dogs + groups.map(step => List.filled(1, step))
+  of_dogs + groups.map(step => List.filled(1, step))
 }
 
 // Returns the first of those plans if it moves only dogs, without looking for the rest.
@@ -115,10 +113,20 @@ pub fn first_dog_plan(trial: Trial, clash: Clash) -> List<Step>? {
   dogs = steps_of_either(trial, clash, :dog)
   if dogs.is_empty() { return none }  // F can meet many such clashes, in rings with old marks.
 
-  day = Day.new(trial)
-  one_dog = dogs.first_where(step => day.separates([step], clash) and day.is_harmless([step]))
-  if one_dog is some(step) { return List.filled(1, step) }
-  day.pairs(dogs.filter(step => not day.separates([step], clash)), clash).first()
+  Day.new(trial).dog_plans(dogs, clash, stop_after: 1).first()
+}
+
+// The plans that move only dogs, in the order that both f and F go by: each step that's enough
+// alone and harms nobody, and then the pairs of those that are too small. It stops looking once it
+// has `stop_after` plans.
+fn Day.dog_plans(self, dogs: [Step], clash: Clash, stop_after: Size? = none) -> List<List<Step>> {
+  var found = List<List<Step>>()
+  for step in dogs {
+    if @separates([step], clash) and @is_harmless([step]) { found.push([step]) }
+    if found.size == stop_after { return found }
+  }
+
+  found + @pairs(dogs.filter(step => not @separates([step], clash)), clash)
 }
 
 // In short heights, neither dog may have room to go far enough. Then one goes earlier and the other
