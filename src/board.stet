@@ -8,6 +8,7 @@ import ./rings { Ring }
 import ./times { clock_text }
 import ./timetable
 import ./trials { Trial }
+import ./wording
 
 const min_ring_width = 38
 
@@ -98,14 +99,7 @@ fn height_text(ring: Ring, row: Row) -> Text {
 fn dog_text(ring: Ring, row: Row, start: Int, gap: Int?, columns: Size) -> Text {
   entry = ring.runs[row.place]
   pointer = if ring.is_current(row.place) { "▶" } else { " " }
-  time = if entry.is_withdrawn {
-    "out  "
-  } else if ring.is_finished(row.place) {
-    "done "
-  } else {
-    clock_text(start)
-  }
-
+  time = wording.time(entry, ring.is_finished(row.place), start).pad_end(5)
   flag = if gap is some(short) {
     if short < 0 { " !same" } else { " !{times.length_text(short)}" }
   } else {

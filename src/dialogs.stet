@@ -72,7 +72,7 @@ fn describe(trial: Trial, step: Step) -> Text {
   ring = trial.rings[from.ring]
   if step.move is :exchange(..) {
     other = ring.runs[step.to]
-    return "{ring.title()}: swap {from.entry.dog} with {other.number} {other.dog} ({other.handler})"
+    return "{ring.title()}: swap {from.entry.dog} with {wording.dog_and_handler(other)}"
   }
 
   count = (step.to - from.place).abs()
@@ -84,6 +84,13 @@ fn describe(trial: Trial, step: Step) -> Text {
   }
 
   "{ring.title()}: run {what} {count.with_noun("place", "places")} {way}"
+}
+
+fn prompt_for_time(event: Str, form: TimeForm) {
+  ui.label(match form.time() {
+    some(time) => "{event} at {times.clock_text(time)}. For another time, type HHMM."
+    none => "{event} at {form.digits}_ (not a time yet)"
+  })
 }
 
 // Returns true if a key changed the form.
@@ -103,13 +110,9 @@ fn confirm_mark(edit app: App, take form: TimeForm) {
   entry = ring.runs[place]
   finishing = ring.running_count(ring.finished_count(), place)
   ui.dialog("mark", "Current dog in {ring.title()}", () => {
-    ui.text("{entry.number} {entry.dog} ({entry.handler})", style: Style { bold: true })
+    ui.text(wording.dog_and_handler(entry), style: Style { bold: true })
     ui.text("This finishes {finishing.with_noun("more run", "more runs")}.")
-    ui.label(match form.time() {
-      some(time) => "Went in at {times.clock_text(time)}. For another time, type HHMM."
-      none => "Went in at {form.digits}_ (not a time yet)"
-    })
-
+    prompt_for_time("Went in", form)
     if read_digits(edit form) { app.dialog = :mark(form) }
     if ui.is_pressed(:enter, help: "mark") and form.time() is some(time) {
       app.mark(if form.digits.is_empty() { time } else { ring.typed_time(place, time) })
@@ -138,11 +141,7 @@ fn confirm_wait(edit app: App, take form: TimeForm) {
   ring = app.trial.rings[app.cursor.ring]
   ui.dialog("wait", "Standstill in {ring.title()}", () => {
     say_who_finishes(ring)
-    ui.label(match form.time() {
-      some(time) => "Goes on at {times.clock_text(time)}. For another time, type HHMM."
-      none => "Goes on at {form.digits}_ (not a time yet)"
-    })
-
+    prompt_for_time("Goes on", form)
     if read_digits(edit form) { app.dialog = :wait(form) }
     if ui.is_pressed(:enter, help: "wait") and form.time() is some(time) { app.wait(time) }
     footer(edit app)
@@ -161,7 +160,7 @@ fn confirm_finish(edit app: App) {
 fn say_who_finishes(ring: Ring) {
   if ring.wait is not none { return }
   entry = ring.runs[ring.finished_count()]
-  ui.text("This finishes {entry.number} {entry.dog} ({entry.handler}).")
+  ui.text("This finishes {wording.dog_and_handler(entry)}.")
 }
 
 fn choose_marks_to_take_back(edit app: App) {
@@ -209,7 +208,7 @@ fn type_handler(edit app: App, take form: HandlerForm) {
 
   entry = app.trial.rings[app.cursor.ring].runs[app.cursor.row.place]
   ui.dialog("handler", "Another handler", () => {
-    ui.text("{entry.number} {entry.dog} ({entry.handler})", style: Style { bold: true })
+    ui.text(wording.dog_and_handler(entry), style: Style { bold: true })
     is_entered = field("Handler", edit form.name)
     ui.label("Type the name, and press Enter.", style: Style { dim: true })
     say_problem(form.problem)

@@ -65,7 +65,7 @@ fn row(trial: Trial, found: [Clash], slot: Slot) -> Html {
   }
 
   notes = found.filter(clash => clash.involves(entry)).map(clash => note(trial, clash, slot))
-  "<tr class='{state}'><td>{wording.time(slot)}</td><td>{entry.number}</td><td>{entry.dog}</td><td>{entry.handler}</td><td>{notes}</td></tr>\n"
+  "<tr class='{state}'><td>{wording.slot_time(slot)}</td><td>{entry.number}</td><td>{entry.dog}</td><td>{entry.handler}</td><td>{notes}</td></tr>\n"
 }
 
 fn note(trial: Trial, clash: Clash, slot: Slot) -> Html {

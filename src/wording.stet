@@ -1,16 +1,22 @@
 // How runs and gaps are described, on the screen and on paper.
 import ./clashes { Clash }
+import ./entries { Entry }
 import ./times
 import ./timetable { Slot }
 import ./trials { Trial }
 
-pub fn time(slot: Slot) -> Text {
-  if slot.entry.is_withdrawn { return "out" }
-  if slot.is_finished { "done" } else { times.clock_text(slot.start) }
+// Such as "2 Kex (Bo)".
+pub fn dog_and_handler(entry: Entry) -> Text { "{entry.number} {entry.dog} ({entry.handler})" }
+
+pub fn time(entry: Entry, is_finished: Bool, start: Int) -> Text {
+  if entry.is_withdrawn { return "out" }
+  if is_finished { "done" } else { times.clock_text(start) }
 }
 
+pub fn slot_time(slot: Slot) -> Text { time(slot.entry, slot.is_finished, slot.start) }
+
 pub fn run(trial: Trial, slot: Slot) -> Text {
-  "{slot.entry.dog} {time(slot)} {trial.rings[slot.ring].title()}"
+  "{slot.entry.dog} {slot_time(slot)} {trial.rings[slot.ring].title()}"
 }
 
 pub fn gap(seconds: Int) -> Text {
